@@ -1,0 +1,67 @@
+// The rules that a host follows.
+import ./protocol { AddressId, Heartbeat, Orders, Time }
+
+pub type Host {
+  // The newest orders that it has obeyed, less any addresses that it has since lost.
+  pub readonly orders: Orders,
+  pub readonly is_up: Bool,
+  // An operator has asked it to hand its addresses over. This setting outlasts a restart.
+  pub readonly is_draining: Bool,
+}
+
+// What a host did on receiving orders.
+pub data Change { claimed: List<AddressId> = [], released: List<AddressId> = [] }
+
+pub fn Host.new() -> Host {
+  Host { orders: no_orders(0s), is_up: true, is_draining: false }
+}
+
+fn no_orders(issued: Time) -> Orders { Orders { issued, until: issued, addresses: [] } }
+
+// Whether it answers requests for the address. It needs no message to stop, so a host that's cut
+// off from the coordinator still stops in time.
+pub fn Host.is_active(self, address: AddressId, now: Time) -> Bool {
+  now < @orders.until and @orders.addresses.has(address)
+}
+
+pub fn Host.active_addresses(self, now: Time) -> List<AddressId> {
+  if now < @orders.until { @orders.addresses } else { [] }
+}
+
+pub fn Host.heartbeat(self, now: Time) -> Heartbeat? {
+  if not @is_up { return none }
+  Heartbeat { sent: now, obeyed: @orders.issued, is_draining: @is_draining }
+}
+
+pub fn Host.obey(edit self, orders: Orders, now: Time) -> Change {
+  // Orders that were overtaken on the way could bring back an address that has been released.
+  if not @is_up or orders.issued <= @orders.issued { return Change {} }
+
+  before = @active_addresses(now)
+  @orders = if now < orders.until { orders } else { no_orders(orders.issued) }
+  after = @active_addresses(now)
+  Change { claimed: without(after, before), released: without(before, after) }
+}
+
+fn without(addresses: [AddressId], excluded: [AddressId]) -> List<AddressId> {
+  excluded_set = Set.of(excluded)
+  addresses.filter(address => not excluded_set.has(address))
+}
+
+// Returns the addresses whose holding time has run out, once.
+pub fn Host.expire(edit self, now: Time) -> List<AddressId> {
+  if now < @orders.until { [] } else { replace(edit @orders.addresses, []) }
+}
+
+pub fn Host.crash(edit self) {
+  @is_up = false
+  @orders.addresses = []
+}
+
+// It has forgotten which orders it obeyed, so it refuses all that were issued before it started.
+pub fn Host.restart(edit self, now: Time) {
+  @is_up = true
+  @orders = no_orders(now)
+}
+
+pub fn Host.set_draining(edit self, is_draining: Bool) { @is_draining = is_draining }

@@ -1,0 +1,51 @@
+// A host that was given addresses 0 and 1 at 1s, to hold until 6s.
+fn holder() -> Host {
+  var host = Host.new()
+  change = host.obey(Orders { issued: 1s, until: 6s, addresses: [0, 1] }, 1s)
+  expect change == Change { claimed: [0, 1] }
+  host
+}
+
+test "a host holds exactly what its newest orders list" {
+  var host = holder()
+  change = host.obey(Orders { issued: 2s, until: 7s, addresses: [1, 2] }, 2s)
+  expect change == Change { claimed: [2], released: [0] }
+  expect host.active_addresses(2s) == [1, 2]
+  expect host.heartbeat(3s) == Heartbeat { sent: 3s, obeyed: 2s, is_draining: false }
+}
+
+test "an address stops at the very moment that its holding time ends" {
+  var host = holder()
+  expect host.is_active(0, 5999ms) and host.expire(5999ms) == []
+  expect not host.is_active(0, 6s)
+  expect host.expire(6s) == [0, 1]
+  expect host.expire(6s) == []
+}
+
+test "late orders don't bring back a released address" {
+  var host = holder()
+  _ = host.obey(Orders { issued: 3s, until: 8s, addresses: [] }, 3s)
+  expect host.obey(Orders { issued: 2s, until: 7s, addresses: [0, 1] }, 4s) == Change {}
+  expect host.active_addresses(4s) == []
+}
+
+test "orders that arrive after their holding time give nothing" {
+  var host = Host.new()
+  expect host.obey(Orders { issued: 1s, until: 6s, addresses: [0] }, 6s) == Change {}
+  expect host.expire(7s) == []
+}
+
+test "a crashed host holds, says and obeys nothing" {
+  var host = holder()
+  host.crash()
+  expect host.obey(Orders { issued: 2s, until: 7s, addresses: [0] }, 2s) == Change {}
+  expect not host.is_active(0, 2s) and host.heartbeat(2s) is none
+}
+
+test "a restarted host refuses orders from before its restart, and goes on draining" {
+  var host = holder()
+  host.set_draining(true)
+  host.restart(3s)
+  expect host.obey(Orders { issued: 2s, until: 7s, addresses: [0] }, 4s) == Change {}
+  expect host.heartbeat(4s) == Heartbeat { sent: 4s, obeyed: 3s, is_draining: true }
+}
