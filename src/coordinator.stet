@@ -1,0 +1,199 @@
+// The rules that the coordinator follows.
+import ./protocol { AddressId, Heartbeat, HostId, Orders, SubnetId, Time }
+
+// Both count from when a host sent the last heartbeat that arrived.
+pub data Timing {
+  timeout: Duration,  // After this it's given no more addresses.
+  hold: Duration,     // After this it loses those that it has.
+}
+
+// The coordinator can't see whether a host really holds an address, only whether it might.
+pub data Lease {
+  host: HostId,
+  granted: Time,  // When the last orders that listed the address were issued.
+  until: Time,    // No orders let the host hold it beyond this.
+}
+
+pub data Entry { subnet: SubnetId, lease: Lease? = none }
+
+// What the coordinator knows of a host.
+pub data Member {
+  subnets: List<SubnetId>,
+  heartbeat: Heartbeat? = none,
+  was_healthy: Bool = false,  // As of the last review.
+  is_owed_orders: Bool = false,
+}
+
+pub type Coordinator {
+  pub readonly timing: Timing,
+  pub readonly entries: List<Entry>,   // By address. They outlast a crash, as if on disk.
+  pub readonly members: List<Member>,  // By host.
+  pub readonly is_up: Bool = true,
+  pub readonly started: Time = 0s,
+}
+
+// How many of a subnet's addresses are leased to a host.
+pub data Load { host: HostId, count: Int }
+
+pub type Decision =
+  | found_healthy(HostId)
+  | found_silent(HostId)
+  | saw_release(HostId, AddressId)
+  | saw_expiry(HostId, AddressId)
+  | placed(HostId, AddressId, among: List<Load>)
+
+// Takes the subnets that each host can reach, and the subnet of each address.
+pub fn Coordinator.new(
+  timing: Timing,
+  reach: [List<SubnetId>],
+  subnets: [SubnetId],
+) -> Coordinator {
+  Coordinator {
+    timing,
+    entries: subnets.map(subnet => Entry { subnet }),
+    members: reach.map(reached => Member { subnets: reached }),
+  }
+}
+
+// A host isn't healthy once its holding time is over, since a lease would be of no use to it.
+fn Timing.patience(self) -> Duration { min(@timeout, @hold) }
+
+fn Member.is_healthy(self, timing: Timing, now: Time) -> Bool {
+  @heartbeat is some(last) and now < last.sent + timing.patience()
+}
+
+fn Member.is_draining(self) -> Bool { @heartbeat is some(last) and last.is_draining }
+
+pub fn Coordinator.is_eligible(self, host: HostId, subnet: SubnetId, now: Time) -> Bool {
+  member = @members[host]
+  member.is_healthy(@timing, now) and not member.is_draining() and member.subnets.has(subnet)
+}
+
+// After it starts, it waits to hear from every host, or else the first would get all the addresses.
+pub fn Coordinator.is_listening(self, now: Time) -> Bool {
+  now < @started + @timing.patience() and @members.any(member => member.heartbeat is none)
+}
+
+// Returns the load of each host that's eligible on the subnet, in the hosts' order.
+fn Coordinator.loads(self, subnet: SubnetId, now: Time) -> List<Load> {
+  var loads = List<Load>()
+  for host in 0..@members.size {
+    if @is_eligible(host, subnet, now) {
+      count = @entries.count(entry => entry.subnet == subnet and entry.is_leased_to(host))
+      loads.push(Load { host, count })
+    }
+  }
+
+  loads
+}
+
+fn Entry.is_leased_to(self, host: HostId) -> Bool { @lease is some(lease) and lease.host == host }
+
+// Whether the heartbeat shows that its sender has given up the lease for good.
+pub fn Lease.is_released_by(self, host: HostId, heartbeat: Heartbeat) -> Bool {
+  @host == host and @granted < heartbeat.obeyed
+}
+
+pub fn Coordinator.hear(edit self, host: HostId, heartbeat: Heartbeat) -> List<Decision> {
+  if not @is_up { return [] }
+  edit member = @members[host]
+  if member.heartbeat is some(last) and heartbeat.sent < last.sent { return [] }
+  member.heartbeat = heartbeat
+  member.is_owed_orders = true
+
+  var decisions = List<Decision>()
+  for address in 0..@entries.size {
+    if @entries[address].lease is some(lease) and lease.is_released_by(host, heartbeat) {
+      @entries[address].lease = none
+      decisions.push(:saw_release(host, address))
+    }
+  }
+
+  decisions
+}
+
+// Call this after heartbeats arrive and at each deadline, and then send the orders that are owed.
+pub fn Coordinator.review(edit self, now: Time) -> List<Decision> {
+  var decisions = List<Decision>()
+  if not @is_up { return decisions }
+
+  @review_health(now, edit decisions)
+  @end_expired_leases(now, edit decisions)
+  if @is_listening(now) { return decisions }
+
+  for address in 0..@entries.size { @place(address, now, edit decisions) }
+
+  decisions
+}
+
+fn Coordinator.review_health(edit self, now: Time, edit decisions: List<Decision>) {
+  for host in 0..@members.size {
+    is_healthy = @members[host].is_healthy(@timing, now)
+    if is_healthy != @members[host].was_healthy {
+      @members[host].was_healthy = is_healthy
+      decisions.push(if is_healthy { :found_healthy(host) } else { :found_silent(host) })
+    }
+  }
+}
+
+fn Coordinator.end_expired_leases(edit self, now: Time, edit decisions: List<Decision>) {
+  for address in 0..@entries.size {
+    if @entries[address].lease is some(lease) and lease.until <= now {
+      decisions.push(:saw_expiry(lease.host, address))
+      @entries[address].lease = none
+    }
+  }
+}
+
+// Leases the address, if it's free. Of hosts that tie, the first gets it.
+fn Coordinator.place(edit self, address: AddressId, now: Time, edit decisions: List<Decision>) {
+  if @entries[address].lease is not none { return }
+  loads = @loads(@entries[address].subnet, now)
+  Load { host, .. } = loads.min_by(load => load.count) else return
+
+  // The orders that the host is now owed will set the holding time.
+  @entries[address].lease = Lease { host, granted: now, until: now }
+  @members[host].is_owed_orders = true
+  decisions.push(:placed(host, address, loads))
+}
+
+// Returns the orders that the host is owed, if any, and renews the leases that they list.
+pub fn Coordinator.issue_orders(edit self, host: HostId, now: Time) -> Orders? {
+  if not @members[host].is_owed_orders { return none }
+  @members[host].is_owed_orders = false
+  heartbeat = try @members[host].heartbeat
+
+  until = heartbeat.sent + @timing.hold
+  var addresses = List<AddressId>()
+  for address in 0..@entries.size {
+    if @entries[address].lease is some(lease) and lease.host == host {
+      @entries[address].lease = Lease { ..lease, granted: now, until: max(lease.until, until) }
+      addresses.push(address)
+    }
+  }
+
+  Orders { issued: now, until, addresses }
+}
+
+// The next time at which a review could decide something even though no heartbeat has arrived.
+pub fn Coordinator.next_deadline(self, now: Time) -> Time? {
+  if not @is_up { return none }
+  patience = @timing.patience()
+  var deadlines = @entries.filter_map(entry => entry.lease?.until)
+  deadlines.append(
+    @members.filter_map(member => member.heartbeat.map(last => last.sent + patience))
+  )
+  deadlines.push(@started + patience)
+  deadlines.filter(deadline => deadline > now).min()
+}
+
+pub fn Coordinator.crash(edit self) {
+  @is_up = false
+  @members = @members.map(member => Member { subnets: member.subnets })
+}
+
+pub fn Coordinator.restart(edit self, now: Time) {
+  @crash()
+  @is_up = true
+  @started = now
+}

@@ -1,0 +1,87 @@
+const timing = Timing { timeout: 3s, hold: 5s }
+
+// Hears an ordinary heartbeat from each of the hosts, and then acts as `act` does.
+fn Coordinator.hear_all(edit self, hosts: [HostId], now: Time) -> ignorable List<Decision> {
+  for host in hosts {
+    _ = @hear(host, Heartbeat { sent: now, obeyed: 0s, is_draining: false })
+  }
+
+  @act(now)
+}
+
+// Reviews, and issues the orders that are owed.
+fn Coordinator.act(edit self, now: Time) -> ignorable List<Decision> {
+  decisions = @review(now)
+  for host in 0..@members.size { _ = @issue_orders(host, now) }
+  decisions
+}
+
+fn Coordinator.holders(self) -> List<HostId?> { @entries.map(entry => entry.lease?.host) }
+
+// Two hosts on one subnet, which were each given one address at 1s, until 6s.
+fn pair() -> Coordinator {
+  var coordinator = Coordinator(timing, [[0], [0]], [0, 0])
+  coordinator.hear_all([0, 1], 1s)
+  expect coordinator.holders() == [0, 1]
+  coordinator
+}
+
+test "each subnet is spread by itself, among the hosts that reach it" {
+  var coordinator = Coordinator(timing, [[0, 1], [0], [1]], [1, 1, 1, 0, 0, 0, 2])
+  coordinator.hear_all([0, 1, 2], 1s)
+  expect coordinator.holders() == [0, 2, 0, 0, 1, 0, none]
+}
+
+test "nothing is placed until every host is heard, or the timeout has passed" {
+  var coordinator = Coordinator(timing, [[0], [0]], [0, 0])
+  coordinator.hear_all([1], 1s)
+  expect coordinator.holders() == [none, none]
+  expect coordinator.next_deadline(1s) == 3s
+  coordinator.act(3s)
+  expect coordinator.holders() == [1, 1]
+}
+
+test "a silent host keeps its address until its holding time ends" {
+  var coordinator = pair()
+  expect coordinator.hear_all([1], 4s) == [:found_silent(0)]
+  expect coordinator.next_deadline(4s) == 6s
+  expect coordinator.act(5999ms) == []
+  expect coordinator.act(6s) == [:saw_expiry(0, 0), :placed(1, 0, [Load { host: 1, count: 1 }])]
+}
+
+test "a heartbeat is answered once, and renews from when it was sent" {
+  var coordinator = pair()
+  _ = coordinator.hear(1, Heartbeat { sent: 2s, obeyed: 1s, is_draining: false })
+  expect coordinator.issue_orders(1, 2500ms) == Orders { issued: 2500ms, until: 7s, addresses: [1] }
+  expect coordinator.issue_orders(1, 2600ms) is none
+}
+
+test "a host that has restarted needn't be waited for" {
+  var coordinator = pair()
+  restarted = Heartbeat { sent: 2s, obeyed: 2s, is_draining: false }
+  expect coordinator.hear(0, restarted) == [:saw_release(0, 0)]
+  expect coordinator.holders() == [none, 1]
+}
+
+test "an overtaken heartbeat is ignored" {
+  var coordinator = pair()
+  _ = coordinator.hear(0, Heartbeat { sent: 500ms, obeyed: 0s, is_draining: true })
+  expect coordinator.is_eligible(0, 0, 3900ms)
+}
+
+test "a host whose holding time is over isn't eligible, however long the timeout" {
+  var coordinator = Coordinator(Timing { timeout: 9s, hold: 2s }, [[0]], [0])
+  coordinator.hear_all([0], 1s)
+  expect coordinator.act(3s) == [:found_silent(0), :saw_expiry(0, 0)]
+}
+
+test "a crashed coordinator decides nothing, and still knows its leases when it restarts" {
+  var coordinator = pair()
+  coordinator.crash()
+  expect coordinator.hear_all([0, 1], 2s) == [] and coordinator.next_deadline(2s) is none
+  coordinator.restart(2s)
+  coordinator.hear_all([1], 5s)
+  expect coordinator.holders() == [0, 1]
+  coordinator.act(6s)
+  expect coordinator.holders() == [1, 1]
+}
