@@ -10,8 +10,9 @@ pub data Timing {
 // The coordinator can't see whether a host really holds an address, only whether it might.
 pub data Lease {
   host: HostId,
-  granted: Time,  // When the last orders that listed the address were issued.
-  until: Time,    // No orders let the host hold it beyond this.
+  granted: Time,              // When the last orders that listed the address were issued.
+  until: Time,                // No orders let the host hold it beyond this.
+  is_recalled: Bool = false,  // Orders now leave the address out, so that the host releases it.
 }
 
 pub data Entry { subnet: SubnetId, lease: Lease? = none }
@@ -41,6 +42,9 @@ pub type Decision =
   | saw_release(HostId, AddressId)
   | saw_expiry(HostId, AddressId)
   | placed(HostId, AddressId, among: List<Load>)
+  | recalled(HostId, AddressId, Recall)
+
+pub type Recall = draining | uneven(most: Load, fewest: Load)
 
 // Takes the subnets that each host can reach, and the subnet of each address.
 pub fn Coordinator.new(
@@ -76,18 +80,18 @@ pub fn Coordinator.is_listening(self, now: Time) -> Bool {
 
 // Returns the load of each host that's eligible on the subnet, in the hosts' order.
 fn Coordinator.loads(self, subnet: SubnetId, now: Time) -> List<Load> {
+  var counts = List.filled(@members.size, 0)
+  for entry in @entries {
+    if entry.subnet == subnet and entry.lease is some(lease) { counts[lease.host] += 1 }
+  }
+
   var loads = List<Load>()
-  for host in 0..@members.size {
-    if @is_eligible(host, subnet, now) {
-      count = @entries.count(entry => entry.subnet == subnet and entry.is_leased_to(host))
-      loads.push(Load { host, count })
-    }
+  for host, count in counts {
+    if @is_eligible(host, subnet, now) { loads.push(Load { host, count }) }
   }
 
   loads
 }
-
-fn Entry.is_leased_to(self, host: HostId) -> Bool { @lease is some(lease) and lease.host == host }
 
 // Whether the heartbeat shows that its sender has given up the lease for good.
 pub fn Lease.is_released_by(self, host: HostId, heartbeat: Heartbeat) -> Bool {
@@ -122,6 +126,10 @@ pub fn Coordinator.review(edit self, now: Time) -> List<Decision> {
   if @is_listening(now) { return decisions }
 
   for address in 0..@entries.size { @place(address, now, edit decisions) }
+  @recall_from_draining_hosts(edit decisions)
+  for subnet in Set.of(@entries.map(entry => entry.subnet)) {
+    @even_out(subnet, now, edit decisions)
+  }
 
   decisions
 }
@@ -157,6 +165,47 @@ fn Coordinator.place(edit self, address: AddressId, now: Time, edit decisions: L
   decisions.push(:placed(host, address, loads))
 }
 
+fn Coordinator.recall_from_draining_hosts(edit self, edit decisions: List<Decision>) {
+  for address in 0..@entries.size {
+    lease = @entries[address].lease else continue
+    if not lease.is_recalled and @members[lease.host].is_draining() {
+      @recall(address, :draining, edit decisions)
+    }
+  }
+}
+
+// Moves one address at a time, so that each choice is made on loads that have settled.
+fn Coordinator.even_out(edit self, subnet: SubnetId, now: Time, edit decisions: List<Decision>) {
+  if @entries.any(entry => entry.subnet == subnet and (entry.lease?.is_recalled else false)) {
+    return
+  }
+
+  loads = @loads(subnet, now)
+  most = loads.max_by(load => load.count) else return
+  fewest = loads.min_by(load => load.count) else return
+  if most.count - fewest.count < 2 { return }
+
+  address = @entries.find_last_where(
+    entry => entry.subnet == subnet and entry.is_leased_to(most.host)
+  ) else panic("the most loaded host has an address")
+  @recall(address, :uneven(most, fewest), edit decisions)
+}
+
+fn Entry.is_leased_to(self, host: HostId) -> Bool { @lease is some(lease) and lease.host == host }
+
+// The lease stands until the host confirms the release, or it runs out.
+fn Coordinator.recall(
+  edit self,
+  address: AddressId,
+  reason: Recall,
+  edit decisions: List<Decision>,
+) {
+  lease = @entries[address].lease else panic("only a leased address is recalled")
+  @entries[address].lease = Lease { ..lease, is_recalled: true }
+  @members[lease.host].is_owed_orders = true
+  decisions.push(:recalled(lease.host, address, reason))
+}
+
 // Returns the orders that the host is owed, if any, and renews the leases that they list.
 pub fn Coordinator.issue_orders(edit self, host: HostId, now: Time) -> Orders? {
   if not @members[host].is_owed_orders { return none }
@@ -166,7 +215,7 @@ pub fn Coordinator.issue_orders(edit self, host: HostId, now: Time) -> Orders? {
   until = heartbeat.sent + @timing.hold
   var addresses = List<AddressId>()
   for address in 0..@entries.size {
-    if @entries[address].lease is some(lease) and lease.host == host {
+    if @entries[address].lease is some(lease) and lease.host == host and not lease.is_recalled {
       @entries[address].lease = Lease { ..lease, granted: now, until: max(lease.until, until) }
       addresses.push(address)
     }

@@ -85,3 +85,52 @@ test "a crashed coordinator decides nothing, and still knows its leases when it 
   coordinator.act(6s)
   expect coordinator.holders() == [1, 1]
 }
+
+// Host 0 was given all four addresses at 3s, until 8s, and host 1 has just turned up, at 4s.
+fn lopsided() -> Coordinator {
+  var coordinator = Coordinator(timing, [[0], [0]], [0, 0, 0, 0])
+  coordinator.hear_all([0], 3s)
+  uneven = Recall.uneven(Load { host: 0, count: 4 }, Load { host: 1, count: 0 })
+  expect coordinator.hear_all([1], 4s) == [:found_healthy(1), :recalled(0, 3, uneven)]
+  coordinator
+}
+
+test "addresses move to a newcomer one by one, each once its release is confirmed" {
+  var coordinator = lopsided()
+  _ = coordinator.hear(0, Heartbeat { sent: 4100ms, obeyed: 3s, is_draining: false })
+  expect coordinator.act(4100ms) == []
+
+  _ = coordinator.hear(0, Heartbeat { sent: 4200ms, obeyed: 4s, is_draining: false })
+  coordinator.act(4200ms)
+  expect coordinator.holders() == [0, 0, 0, 1]
+
+  _ = coordinator.hear(0, Heartbeat { sent: 4300ms, obeyed: 4200ms, is_draining: false })
+  coordinator.act(4300ms)
+  expect coordinator.holders() == [0, 0, 1, 1]
+  expect coordinator.hear_all([0, 1], 5s) == []
+}
+
+test "a recalled lease isn't renewed, so it moves even if the release is never confirmed" {
+  var coordinator = lopsided()
+  coordinator.hear_all([0, 1], 7s)
+  expect coordinator.holders() == [0, 0, 0, 0]
+  coordinator.act(8s)
+  expect coordinator.holders() == [0, 0, 0, 1]
+}
+
+test "a difference of one moves nothing" {
+  var coordinator = Coordinator(timing, [[0], [0]], [0])
+  coordinator.hear_all([1], 3s)
+  expect coordinator.hear_all([0], 4s) == [:found_healthy(0)]
+}
+
+test "a draining host gives up its addresses, and gets no more" {
+  var coordinator = pair()
+  _ = coordinator.hear(0, Heartbeat { sent: 2s, obeyed: 1s, is_draining: true })
+  expect coordinator.review(2s) == [:recalled(0, 0, :draining)]
+  expect coordinator.issue_orders(0, 2s) == Orders { issued: 2s, until: 7s, addresses: [] }
+
+  _ = coordinator.hear(0, Heartbeat { sent: 3s, obeyed: 2s, is_draining: true })
+  coordinator.act(3s)
+  expect coordinator.holders() == [1, 1]
+}
