@@ -1,0 +1,89 @@
+// The coordinator, the hosts and the messages that are on their way between them. The caller plays
+// the world: it chooses when time passes, which nodes fail, and which messages arrive in what
+// order.
+import ./coordinator { Coordinator, Decision, Timing }
+import ./host { Change, Host }
+import ./protocol { AddressId, Heartbeat, HostId, Orders, SubnetId, Time }
+
+pub type Payload = heartbeat(Heartbeat) | orders(Orders)
+
+// The host is the sender of a heartbeat, and the receiver of orders.
+pub data Message { host: HostId, payload: Payload }
+
+pub type MessageId = Int
+
+// What the receiver of a message did.
+pub type Reaction = heard(List<Decision>) | obeyed(Change)
+
+pub type Cluster {
+  pub readonly now: Time,
+  pub readonly coordinator: Coordinator,
+  pub readonly hosts: List<Host>,
+  pub readonly in_flight: Map<MessageId, Message>,
+  next_id: MessageId,
+}
+
+// Takes the subnets that each host can reach, and the subnet of each address.
+pub fn Cluster.new(timing: Timing, reach: [List<SubnetId>], subnets: [SubnetId]) -> Cluster {
+  Cluster {
+    now: 0s,
+    coordinator: Coordinator(timing, reach, subnets),
+    hosts: List.filled(reach.size, Host.new()),
+    in_flight: Map(),
+    next_id: 0,
+  }
+}
+
+// The host on which the address is active.
+pub fn Cluster.holder(self, address: AddressId) -> HostId? {
+  @hosts.find_where(host => host.is_active(address, @now))
+}
+
+pub fn Cluster.advance(edit self, to: Time) {
+  require to >= @now
+
+  @now = to
+}
+
+pub fn Cluster.send_heartbeat(edit self, host: HostId) -> MessageId? {
+  heartbeat = try @hosts[host].heartbeat(@now)
+  @send(Message { host, payload: :heartbeat(heartbeat) })
+}
+
+pub fn Cluster.send_orders(edit self, host: HostId) -> MessageId? {
+  orders = try @coordinator.issue_orders(host, @now)
+  @send(Message { host, payload: :orders(orders) })
+}
+
+fn Cluster.send(edit self, take message: Message) -> MessageId {
+  id = @next_id
+  @next_id += 1
+  @in_flight[id] = message
+  id
+}
+
+pub fn Cluster.deliver(edit self, id: MessageId) -> Reaction {
+  message = @in_flight.swap_remove(id) else panic("only a message in flight can arrive")
+  match message.payload {
+    :heartbeat(heartbeat) => :heard(@coordinator.hear(message.host, heartbeat))
+    :orders(orders) => :obeyed(@hosts[message.host].obey(orders, @now))
+  }
+}
+
+pub fn Cluster.lose(edit self, id: MessageId) { _ = @in_flight.swap_remove(id) }
+
+pub fn Cluster.review(edit self) -> List<Decision> { @coordinator.review(@now) }
+
+pub fn Cluster.crash_coordinator(edit self) { @coordinator.crash() }
+
+pub fn Cluster.restart_coordinator(edit self) { @coordinator.restart(@now) }
+
+pub fn Cluster.expire(edit self, host: HostId) -> List<AddressId> { @hosts[host].expire(@now) }
+
+pub fn Cluster.crash(edit self, host: HostId) { @hosts[host].crash() }
+
+pub fn Cluster.restart(edit self, host: HostId) { @hosts[host].restart(@now) }
+
+pub fn Cluster.set_draining(edit self, host: HostId, is_draining: Bool) {
+  @hosts[host].set_draining(is_draining)
+}
