@@ -1,0 +1,159 @@
+// Reads a scenario from its text. README.md describes the format.
+import addr
+import time
+import unicode
+import ./protocol { HostId, SubnetId }
+import ./scenario {
+  Address, Fault, Percent, Period, Scenario, ScheduledFault, Server, Settings, Subnet,
+}
+
+pub data Mistake { line_number: Int, message: Text }
+
+// A mistake whose line isn't known yet.
+data Problem { message: Text }
+
+fn problem(take message: Text) -> Problem { Problem { message } }
+
+pub fn parse(text: Str) -> Scenario {
+  var plan = Scenario {}
+  for index, line in text.trim_prefix("\u{feff}").lines() {
+    (content, _) = line.cut('#')
+    read_line(edit plan, content.words().list()) catch e {
+      fail Mistake { line_number: index + 1, message: e.message }
+    }
+  }
+
+  plan
+}
+
+fn read_line(edit plan: Scenario, words: [Str]) {
+  match words {
+    [] => {}
+    ["subnet", name, network] => add_subnet(edit plan, name, network)
+    ["host", name, _, ..] => add_host(edit plan, name, words[2..])
+    ["address", _, ..] => for word in words[1..] { add_address(edit plan, word) }
+    ["set", name, value] => change_setting(edit plan.settings, name, value)
+    ["at", at, _, ..] => {
+      scheduled = ScheduledFault { at: read_time(at), fault: read_fault(plan, words[2..]) }
+      plan.faults.push(scheduled)
+    }
+    [keyword, ..] => fail problem("expected {usage(keyword)}")
+  }
+}
+
+table usage(keyword: Str) -> Str {
+  "subnet"  => "subnet NAME NETWORK"
+  "host"    => "host NAME SUBNET..."
+  "address" => "address IP..."
+  "set"     => "set SETTING VALUE"
+  "at"      => "at TIME FAULT"
+  else      => "a line that starts with subnet, host, address, set or at"
+}
+
+fn add_subnet(edit plan: Scenario, name: Str, word: Str) {
+  check_spelling(name)
+  if plan.subnets.any(subnet => subnet.name == name) { fail problem("the name {name} is taken") }
+  network = addr.parse_net(word) else fail problem("{word} isn't a network, such as 203.0.113.0/24")
+  if plan.subnets.first_where(subnet => subnet.network.overlaps(network)) is some(other) {
+    fail problem("{word} overlaps the subnet {other.name}")
+  }
+
+  plan.subnets.push(Subnet { name, network })
+}
+
+fn add_host(edit plan: Scenario, name: Str, subnet_names: [Str]) {
+  check_node_name(plan, name)
+  var subnets = List<SubnetId>()
+  for subnet_name in subnet_names {
+    subnet = plan.subnets.find_where(each => each.name == subnet_name)
+      else fail problem("no subnet named {subnet_name} is declared above")
+    subnets.push_unique(subnet)
+  }
+
+  plan.hosts.push(Server { name, subnets })
+}
+
+fn add_address(edit plan: Scenario, word: Str) {
+  ip = read_ip(word)
+  if plan.addresses.any(address => address.ip == ip) { fail problem("{word} is declared twice") }
+  subnet = plan.subnets.find_where(each => each.network.contains(ip))
+    else fail problem("{word} isn't in any subnet declared above")
+  plan.addresses.push(Address { ip, subnet })
+}
+
+fn change_setting(edit settings: Settings, name: Str, value: Str) {
+  match name {
+    "run" => settings.run = read_period(value)
+    "heartbeat" => settings.heartbeat = read_period(value)
+    "timeout" => settings.timeout = read_period(value)
+    "hold" => settings.hold = read_period(value)
+    "latency" => settings.latency = read_period(value)
+    "jitter" => settings.jitter = read_time(value)
+    "loss" => settings.loss = read_percent(value)
+    else => fail problem("there's no setting named {name}")
+  }
+}
+
+fn read_fault(plan: Scenario, words: [Str]) -> Fault {
+  match words {
+    ["crash", "coordinator"] => :crash_coordinator
+    ["restart", "coordinator"] => :restart_coordinator
+    ["crash", name] => :crash(find_host(plan, name))
+    ["restart", name] => :restart(find_host(plan, name))
+    ["cut", name] => :cut(find_host(plan, name))
+    ["heal", name] => :heal(find_host(plan, name))
+    ["drain", name] => :drain(find_host(plan, name))
+    ["resume", name] => :resume(find_host(plan, name))
+    else => fail problem("expected crash, restart, cut, heal, drain or resume, and then a host")
+  }
+}
+
+fn find_host(plan: Scenario, name: Str) -> HostId {
+  plan.hosts.find_where(host => host.name == name)
+    else fail problem("no host named {name} is declared above")
+}
+
+fn check_node_name(plan: Scenario, name: Str) {
+  check_spelling(name)
+  if name == "coordinator" or plan.hosts.any(host => host.name == name) {
+    fail problem("the name {name} is taken")
+  }
+}
+
+// Names go into the report as they are, so this keeps control characters out of it.
+fn check_spelling(name: Str) {
+  for c in name.chars {
+    if not (unicode.is_letter(c) or c.is_digit() or c is '-' | '_' | '.') {
+      fail problem("a name can have only letters, digits, dots, - and _")
+    }
+  }
+}
+
+// An IPv4 address is the same address when it's spelled as IPv6.
+fn read_ip(word: Str) -> addr.Addr {
+  ip = addr.parse(word) else fail problem("{word} isn't an IP address")
+  ip.unmapped()
+}
+
+fn read_time(word: Str) -> Duration {
+  length =
+    time.parse_duration(word) else fail problem("{word} isn't a time, such as 250ms, 5s or 2m")
+  if length < 0s { fail problem("{word} is negative") }
+  if length.round_down(1ms) != length {
+    fail problem("{word} isn't a whole number of milliseconds")
+  }
+
+  length
+}
+
+fn read_period(word: Str) -> Period {
+  Period.of(read_time(word)) else fail problem("this time has to be at least 1ms")
+}
+
+fn read_percent(word: Str) -> Percent {
+  if word.strip_suffix("%") is some(digits) and digits.to_int() is some(number) {
+    if Percent.of(number) is some(percent) { return percent }
+  }
+
+  fail problem("{word} isn't a whole percentage from 0% to 100%")
+}

@@ -1,0 +1,72 @@
+const sample = """
+  # Two subnets, one of them IPv6.
+  subnet office 203.0.113.0/24
+  subnet lab 2001:db8::/64
+  host web1 office lab   # It reaches both.
+  host niño lab
+
+  address 203.0.113.10 2001:db8::10
+  set hold 1.5s
+  set loss 20%
+  at 1m crash niño
+  at 0s restart coordinator
+  """
+
+test "a scenario is read, with defaults for what it leaves out" {
+  plan = parse(sample)
+  expect plan.hosts
+    == [Server { name: "web1", subnets: [0, 1] }, Server { name: "niño", subnets: [1] }]
+  expect plan.addresses.map(address => "{address.ip} {address.subnet}")
+    == ["203.0.113.10 0", "2001:db8::10 1"]
+  expect plan.settings == Settings { hold: 1500ms, loss: 20 }
+  expect plan.faults == [
+    ScheduledFault { at: 60s, fault: :crash(1) },
+    ScheduledFault { at: 0s, fault: :restart_coordinator },
+  ]
+}
+
+test "a file that was saved on Windows reads the same" {
+  expect parse("\u{feff}" + sample.replace("\n", "\r\n")) == parse(sample)
+}
+
+// What's wrong with a line that's added to the sample.
+fn mistake_in(line: Str) -> Text {
+  _ = parse("{sample}\n{line}") catch e {
+    expect e.line_number == sample.lines().size + 1
+    return e.message
+  }
+
+  "nothing"
+}
+
+test mistake_in {
+  "hots web2 office"              => "expected a line that starts with subnet, host, address, set or at"
+  "host web2"                     => "expected host NAME SUBNET..."
+  "host web1 office"              => "the name web1 is taken"
+  "host coordinator office"       => "the name coordinator is taken"
+  "host web\u{1b}2 office"        => "a name can have only letters, digits, dots, - and _"
+  "host web2 attic"               => "no subnet named attic is declared above"
+  "subnet lab 10.0.0.0/8"         => "the name lab is taken"
+  "subnet attic 10.0.0.1/8"       => "10.0.0.1/8 isn't a network, such as 203.0.113.0/24"
+  "subnet attic 203.0.113.128/25" => "203.0.113.128/25 overlaps the subnet office"
+  "address 203.0.113"             => "203.0.113 isn't an IP address"
+  "address 10.0.0.1"              => "10.0.0.1 isn't in any subnet declared above"
+  "address ::ffff:203.0.113.10"   => "::ffff:203.0.113.10 is declared twice"
+  "set speed 5s"                  => "there's no setting named speed"
+  "set hold 5"                    => "5 isn't a time, such as 250ms, 5s or 2m"
+  "set hold 0s"                   => "this time has to be at least 1ms"
+  "set jitter 0s"                 => "nothing"
+  "set latency 1500us"            => "1500us isn't a whole number of milliseconds"
+  "set loss 101%"                 => "101% isn't a whole percentage from 0% to 100%"
+  "at -1s crash web1"             => "-1s is negative"
+  "at 1s crash web9"              => "no host named web9 is declared above"
+  "at 1s explode web1"            => "expected crash, restart, cut, heal, drain or resume, and then a host"
+}
+
+test "damaged text is read or refused, without a panic" (position: u16, new_byte: u8?) {
+  var damaged = copy sample.bytes
+  index = Int(position) % damaged.size
+  if new_byte is some(byte) { damaged[index] = byte } else { damaged.truncate(index) }
+  text = damaged.utf8_lossy()
+  _ = parse(text) catch e { expect 1 <= e.line_number <= text.lines().size }
+}

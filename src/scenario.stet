@@ -1,0 +1,40 @@
+// What a student describes: the network, its settings, and what goes wrong when.
+import addr
+import ./protocol { HostId, SubnetId, Time }
+
+pub type Period = Duration where it > 0s
+pub type Percent = Int where 0 <= it <= 100
+
+pub data Subnet { name: Text, network: addr.Net }
+pub data Server { name: Text, subnets: List<SubnetId> }
+pub data Address { ip: addr.Addr, subnet: SubnetId }
+
+pub data Settings {
+  run: Period = 60s,
+  heartbeat: Period = 1s,
+  timeout: Period = 3s,
+  hold: Period = 5s,
+  latency: Period = 10ms,
+  jitter: Duration = 0s,  // Each message takes up to this much longer than the latency.
+  loss: Percent = 0,      // Of heartbeats and orders.
+}
+
+pub type Fault =
+  | crash(HostId)
+  | restart(HostId)
+  | cut(HostId)  // From the coordinator. Its clients can still reach it.
+  | heal(HostId)
+  | drain(HostId)
+  | resume(HostId)
+  | crash_coordinator
+  | restart_coordinator
+
+pub data ScheduledFault { at: Time, fault: Fault }
+
+pub data Scenario {
+  subnets: List<Subnet> = [],
+  hosts: List<Server> = [],
+  addresses: List<Address> = [],
+  faults: List<ScheduledFault> = [],
+  settings: Settings = Settings {},
+}
