@@ -11,7 +11,9 @@ import ./scenario { Fault, Percent, Scenario, Settings }
 
 pub data Outcome {
   timeline: List<Record>,
-  cluster: Cluster,  // As it was at the end.
+  // As they were at the end.
+  cluster: Cluster,
+  is_cut: List<Bool>,
 }
 
 type Simulation {
@@ -33,7 +35,7 @@ pub fn run(plan: Scenario, seed: Int, keeps_routine: Bool = false) -> Outcome {
   }
 
   world.cluster.advance(plan.settings.run)
-  Outcome { timeline: world.timeline, cluster: world.cluster }
+  Outcome { timeline: world.timeline, cluster: world.cluster, is_cut: world.is_cut }
 }
 
 fn Simulation.new(plan: Scenario, seed: Int, keeps_routine: Bool) -> Simulation {

@@ -1,0 +1,106 @@
+// The report's timeline: who did what, and when.
+import unicode
+import ./cluster { Message }
+import ./coordinator { Decision, Load }
+import ./history { Event, Record }
+import ./protocol { AddressId, HostId }
+import ./scenario { Fault, Scenario }
+import ./wording { host_name, indented, ip, ips, seconds, subnet_name }
+
+data Line { who: Text, what: Text }
+
+pub fn section(plan: Scenario, records: [Record]) -> Text {
+  var rows = List<List<Text>>()
+  for record in records {
+    line = describe(plan, record.event)
+    rows.push([seconds(record.at), line.who, line.what])
+  }
+
+  "Timeline\n" + indented(unicode.format_table(rows, [:right]))
+}
+
+fn by_coordinator(take what: Text) -> Line { Line { who: "coordinator", what } }
+
+fn by_host(plan: Scenario, host: HostId, take what: Text) -> Line {
+  Line { who: host_name(plan, host), what }
+}
+
+fn by_network(take what: Text) -> Line { Line { who: "(network)", what } }
+
+fn describe(plan: Scenario, event: Event) -> Line {
+  match event {
+    :struck(fault) => describe_fault(plan, fault)
+    :decided(decision) => by_coordinator(describe_decision(plan, decision))
+    :claimed(host, address) => by_host(plan, host, "claims {ip(plan, address)}")
+    :stopped(host, address, ending) => by_host(plan, host, match ending {
+      :released => "releases {ip(plan, address)}"
+      :expired => "drops {ip(plan, address)}, as its holding time is over"
+      :crashed | :restarted => "no longer answers for {ip(plan, address)}"
+    })
+    :sent(message) => describe_sending(plan, message)
+    :lost(message) => by_network(match message.payload {
+      :heartbeat(heartbeat) =>
+        "loses {host_name(plan, message.host)}'s heartbeat of {seconds(heartbeat.sent)}"
+      :orders(orders) =>
+        "loses {host_name(plan, message.host)}'s orders of {seconds(orders.issued)}"
+    })
+  }
+}
+
+fn describe_fault(plan: Scenario, fault: Fault) -> Line {
+  match fault {
+    :crash(host) => by_host(plan, host, "CRASHES")
+    :restart(host) => by_host(plan, host, "RESTARTS")
+    :cut(host) => by_host(plan, host, "IS CUT OFF from the coordinator")
+    :heal(host) => by_host(plan, host, "IS RECONNECTED to the coordinator")
+    :drain(host) => by_host(plan, host, "STARTS DRAINING")
+    :resume(host) => by_host(plan, host, "STOPS DRAINING")
+    :crash_coordinator => by_coordinator("CRASHES")
+    :restart_coordinator => by_coordinator("RESTARTS")
+  }
+}
+
+fn describe_decision(plan: Scenario, decision: Decision) -> Text {
+  match decision {
+    :found_healthy(host) => "hears from {host_name(plan, host)}, and counts it as healthy"
+    :found_silent(host) => "misses {host_name(plan, host)}'s heartbeats, and counts it as unhealthy"
+    :saw_release(host, address) =>
+      "frees {ip(plan, address)}: {host_name(plan, host)} confirms that it doesn't hold it"
+    :saw_expiry(host, address) =>
+      "frees {ip(plan, address)}: {host_name(plan, host)}'s holding time is over"
+    :placed(host, address, among) =>
+      "gives {ip(plan, address)} to {host_name(plan, host)} {loads(plan, address, among)}"
+    :recalled(host, address, reason) => {
+      why = match reason {
+        :draining => "(it's draining)"
+        :uneven(most, fewest) => loads(plan, address, [most, fewest])
+      }
+
+      "asks {host_name(plan, host)} to release {ip(plan, address)} {why}"
+    }
+  }
+}
+
+fn loads(plan: Scenario, address: AddressId, compared: [Load]) -> Text {
+  counts = compared.map(load => "{host_name(plan, load.host)} has {load.count}")
+  "(on {subnet_name(plan, address)}, {counts.join(", ")})"
+}
+
+fn describe_sending(plan: Scenario, message: Message) -> Line {
+  match message.payload {
+    :heartbeat(heartbeat) => {
+      draining = if heartbeat.is_draining { ", and is draining" } else { "" }
+      fence = seconds(heartbeat.obeyed)
+      by_host(plan, message.host, "sends a heartbeat: refuses orders from before {fence}{draining}")
+    }
+    :orders(orders) => {
+      held = if orders.addresses.is_empty() {
+        "nothing"
+      } else {
+        "{ips(plan, orders.addresses)} until {seconds(orders.until)}"
+      }
+
+      by_coordinator("orders {host_name(plan, message.host)} to hold {held}")
+    }
+  }
+}

@@ -1,0 +1,26 @@
+// How the report writes times, names and lists.
+import ./protocol { AddressId, HostId, Time }
+import ./scenario { Scenario }
+
+// Always with three places, so that a column of times lines up.
+pub fn seconds(time: Time) -> Text { "{time.ms() / 1000}.{(time.ms() % 1000).zero_pad(3)}s" }
+
+pub fn host_name(plan: Scenario, host: HostId) -> Text { plan.hosts[host].name }
+
+pub fn ip(plan: Scenario, address: AddressId) -> Text { "{plan.addresses[address].ip}" }
+
+pub fn ips(plan: Scenario, addresses: [AddressId]) -> Text {
+  addresses.map(address => ip(plan, address)).join(", ")
+}
+
+pub fn subnet_name(plan: Scenario, address: AddressId) -> Text {
+  plan.subnets[plan.addresses[address].subnet].name
+}
+
+pub fn indented(text: Str) -> Text { text.lines().map(line => "  {line.trim_end()}\n").join("") }
+
+test seconds {
+  0s      => "0.000s"
+  14010ms => "14.010s"
+  1h      => "3600.000s"
+}
