@@ -1,9 +1,20 @@
 // What the simulation has yet to do, in the order in which it will happen.
 import ./cluster { MessageId }
-import ./protocol { HostId, Time }
+import ./protocol { AddressId, Announcement, ClientId, HostId, Time }
 import ./scenario { Fault }
 
-pub type Task = expire(HostId) | strike(Fault) | arrive(MessageId) | beat(HostId) | review
+// A host's announcement of the claim that it made at `claimed`. The first has the number 1.
+pub data Broadcast { host: HostId, address: AddressId, claimed: Time, number: Int }
+
+pub type Task =
+  | expire(HostId)
+  | strike(Fault)
+  | arrive(MessageId)
+  | beat(HostId)
+  | review
+  | announce(Broadcast)
+  | hear(ClientId, Announcement)
+  | request(ClientId)
 
 // Orders the tasks of one millisecond. The review follows every arrival, so that the coordinator
 // issues a host at most one set of orders with any one time on it.
@@ -14,6 +25,9 @@ fn Task.rank(self) -> Int {
     :arrive(_) => 2
     :beat(_) => 3
     :review => 4
+    :announce(_) => 5
+    :hear(_, _) => 6
+    :request(_) => 7
   }
 }
 

@@ -2,9 +2,10 @@
 import addr
 import time
 import unicode
-import ./protocol { HostId, SubnetId }
+import ./protocol { ClientId, HostId, SubnetId }
 import ./scenario {
-  Address, Fault, Percent, Period, Scenario, ScheduledFault, Server, Settings, Subnet,
+  Address, Count, Fault, Percent, Period, Scenario, ScheduledFault, Server, Settings, Subnet,
+  Visitor,
 }
 
 pub data Mistake { line_number: Int, message: Text }
@@ -32,6 +33,7 @@ fn read_line(edit plan: Scenario, words: [Str]) {
     ["subnet", name, network] => add_subnet(edit plan, name, network)
     ["host", name, _, ..] => add_host(edit plan, name, words[2..])
     ["address", _, ..] => for word in words[1..] { add_address(edit plan, word) }
+    ["client", name, address, ..] => add_client(edit plan, name, address, words[3..])
     ["set", name, value] => change_setting(edit plan.settings, name, value)
     ["at", at, _, ..] => {
       scheduled = ScheduledFault { at: read_time(at), fault: read_fault(plan, words[2..]) }
@@ -45,9 +47,10 @@ table usage(keyword: Str) -> Str {
   "subnet"  => "subnet NAME NETWORK"
   "host"    => "host NAME SUBNET..."
   "address" => "address IP..."
+  "client"  => "client NAME IP [every TIME] [remember TIME] [deaf]"
   "set"     => "set SETTING VALUE"
   "at"      => "at TIME FAULT"
-  else      => "a line that starts with subnet, host, address, set or at"
+  else      => "a line that starts with subnet, host, address, client, set or at"
 }
 
 fn add_subnet(edit plan: Scenario, name: Str, word: Str) {
@@ -81,6 +84,27 @@ fn add_address(edit plan: Scenario, word: Str) {
   plan.addresses.push(Address { ip, subnet })
 }
 
+fn add_client(edit plan: Scenario, name: Str, word: Str, options: [Str]) {
+  check_node_name(plan, name)
+  ip = read_ip(word)
+  address = plan.addresses.find_where(each => each.ip == ip)
+    else fail problem("no address {word} is declared above")
+
+  var client = Visitor { name, address }, at = 0
+  while at < options.size {
+    match options[at..] {
+      ["every", value, ..] => client.interval = read_period(value)
+      ["remember", value, ..] => client.remember = read_time(value)
+      ["deaf", ..] => client.is_deaf = true
+      else => fail problem("expected {usage("client")}")
+    }
+
+    at += if options[at] == "deaf" { 1 } else { 2 }
+  }
+
+  plan.clients.push(client)
+}
+
 fn change_setting(edit settings: Settings, name: Str, value: Str) {
   match name {
     "run" => settings.run = read_period(value)
@@ -90,6 +114,9 @@ fn change_setting(edit settings: Settings, name: Str, value: Str) {
     "latency" => settings.latency = read_period(value)
     "jitter" => settings.jitter = read_time(value)
     "loss" => settings.loss = read_percent(value)
+    "announcements" => settings.announcements = read_count(value)
+    "announcement-gap" => settings.announcement_gap = read_period(value)
+    "announcement-loss" => settings.announcement_loss = read_percent(value)
     else => fail problem("there's no setting named {name}")
   }
 }
@@ -104,6 +131,9 @@ fn read_fault(plan: Scenario, words: [Str]) -> Fault {
     ["heal", name] => :heal(find_host(plan, name))
     ["drain", name] => :drain(find_host(plan, name))
     ["resume", name] => :resume(find_host(plan, name))
+    ["lose", "announcements", "to", name] => :lose_announcements(find_client(plan, name))
+    ["deliver", "announcements", "to", name] => :deliver_announcements(find_client(plan, name))
+    ["lose" | "deliver", ..] => fail problem("expected {words[0]} announcements to CLIENT")
     else => fail problem("expected crash, restart, cut, heal, drain or resume, and then a host")
   }
 }
@@ -113,11 +143,16 @@ fn find_host(plan: Scenario, name: Str) -> HostId {
     else fail problem("no host named {name} is declared above")
 }
 
+fn find_client(plan: Scenario, name: Str) -> ClientId {
+  plan.clients.find_where(client => client.name == name)
+    else fail problem("no client named {name} is declared above")
+}
+
 fn check_node_name(plan: Scenario, name: Str) {
   check_spelling(name)
-  if name == "coordinator" or plan.hosts.any(host => host.name == name) {
-    fail problem("the name {name} is taken")
-  }
+  is_taken =
+    plan.hosts.any(host => host.name == name) or plan.clients.any(client => client.name == name)
+  if is_taken or name == "coordinator" { fail problem("the name {name} is taken") }
 }
 
 // Names go into the report as they are, so this keeps control characters out of it.
@@ -148,6 +183,11 @@ fn read_time(word: Str) -> Duration {
 
 fn read_period(word: Str) -> Period {
   Period.of(read_time(word)) else fail problem("this time has to be at least 1ms")
+}
+
+fn read_count(word: Str) -> Count {
+  if word.to_int() is some(number) and Count.of(number) is some(count) { return count }
+  fail problem("{word} isn't a count, such as 0 or 3")
 }
 
 fn read_percent(word: Str) -> Percent {

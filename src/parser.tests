@@ -6,10 +6,16 @@ const sample = """
   host niño lab
 
   address 203.0.113.10 2001:db8::10
+  client ana 203.0.113.10
+  client ben 2001:db8::10 remember 0s deaf every 250ms
   set hold 1.5s
   set loss 20%
+  set announcements 0
+  set announcement-gap 2s
+  set announcement-loss 5%
   at 1m crash niño
   at 0s restart coordinator
+  at 5s lose announcements to ben
   """
 
 test "a scenario is read, with defaults for what it leaves out" {
@@ -18,10 +24,22 @@ test "a scenario is read, with defaults for what it leaves out" {
     == [Server { name: "web1", subnets: [0, 1] }, Server { name: "niño", subnets: [1] }]
   expect plan.addresses.map(address => "{address.ip} {address.subnet}")
     == ["203.0.113.10 0", "2001:db8::10 1"]
-  expect plan.settings == Settings { hold: 1500ms, loss: 20 }
+  expect plan.clients == [
+    Visitor { name: "ana", address: 0, interval: 1s, remember: 30s, is_deaf: false },
+    Visitor { name: "ben", address: 1, interval: 250ms, remember: 0s, is_deaf: true },
+  ]
+  expect plan.settings == Settings {
+    hold: 1500ms,
+    loss: 20,
+    announcements: 0,
+    announcement_gap: 2s,
+    announcement_loss: 5,
+  }
+
   expect plan.faults == [
     ScheduledFault { at: 60s, fault: :crash(1) },
     ScheduledFault { at: 0s, fault: :restart_coordinator },
+    ScheduledFault { at: 5s, fault: :lose_announcements(1) },
   ]
 }
 
@@ -40,27 +58,34 @@ fn mistake_in(line: Str) -> Text {
 }
 
 test mistake_in {
-  "hots web2 office"              => "expected a line that starts with subnet, host, address, set or at"
-  "host web2"                     => "expected host NAME SUBNET..."
-  "host web1 office"              => "the name web1 is taken"
-  "host coordinator office"       => "the name coordinator is taken"
-  "host web\u{1b}2 office"        => "a name can have only letters, digits, dots, - and _"
-  "host web2 attic"               => "no subnet named attic is declared above"
-  "subnet lab 10.0.0.0/8"         => "the name lab is taken"
-  "subnet attic 10.0.0.1/8"       => "10.0.0.1/8 isn't a network, such as 203.0.113.0/24"
-  "subnet attic 203.0.113.128/25" => "203.0.113.128/25 overlaps the subnet office"
-  "address 203.0.113"             => "203.0.113 isn't an IP address"
-  "address 10.0.0.1"              => "10.0.0.1 isn't in any subnet declared above"
-  "address ::ffff:203.0.113.10"   => "::ffff:203.0.113.10 is declared twice"
-  "set speed 5s"                  => "there's no setting named speed"
-  "set hold 5"                    => "5 isn't a time, such as 250ms, 5s or 2m"
-  "set hold 0s"                   => "this time has to be at least 1ms"
-  "set jitter 0s"                 => "nothing"
-  "set latency 1500us"            => "1500us isn't a whole number of milliseconds"
-  "set loss 101%"                 => "101% isn't a whole percentage from 0% to 100%"
-  "at -1s crash web1"             => "-1s is negative"
-  "at 1s crash web9"              => "no host named web9 is declared above"
-  "at 1s explode web1"            => "expected crash, restart, cut, heal, drain or resume, and then a host"
+  "hots web2 office"                    => "expected a line that starts with subnet, host, address, client, set or at"
+  "host web2"                           => "expected host NAME SUBNET..."
+  "host web1 office"                    => "the name web1 is taken"
+  "host coordinator office"             => "the name coordinator is taken"
+  "host web\u{1b}2 office"              => "a name can have only letters, digits, dots, - and _"
+  "host web2 attic"                     => "no subnet named attic is declared above"
+  "subnet lab 10.0.0.0/8"               => "the name lab is taken"
+  "subnet attic 10.0.0.1/8"             => "10.0.0.1/8 isn't a network, such as 203.0.113.0/24"
+  "subnet attic 203.0.113.128/25"       => "203.0.113.128/25 overlaps the subnet office"
+  "address 203.0.113"                   => "203.0.113 isn't an IP address"
+  "address 10.0.0.1"                    => "10.0.0.1 isn't in any subnet declared above"
+  "address ::ffff:203.0.113.10"         => "::ffff:203.0.113.10 is declared twice"
+  "client web1 203.0.113.10"            => "the name web1 is taken"
+  "host ana office"                     => "the name ana is taken"
+  "client cy 203.0.113.11"              => "no address 203.0.113.11 is declared above"
+  "client cy 203.0.113.10 every"        => "expected client NAME IP [every TIME] [remember TIME] [deaf]"
+  "set announcements -1"                => "-1 isn't a count, such as 0 or 3"
+  "at 1s lose ana"                      => "expected lose announcements to CLIENT"
+  "at 1s deliver announcements to web1" => "no client named web1 is declared above"
+  "set speed 5s"                        => "there's no setting named speed"
+  "set hold 5"                          => "5 isn't a time, such as 250ms, 5s or 2m"
+  "set hold 0s"                         => "this time has to be at least 1ms"
+  "set jitter 0s"                       => "nothing"
+  "set latency 1500us"                  => "1500us isn't a whole number of milliseconds"
+  "set loss 101%"                       => "101% isn't a whole percentage from 0% to 100%"
+  "at -1s crash web1"                   => "-1s is negative"
+  "at 1s crash web9"                    => "no host named web9 is declared above"
+  "at 1s explode web1"                  => "expected crash, restart, cut, heal, drain or resume, and then a host"
 }
 
 test "damaged text is read or refused, without a panic" (position: u16, new_byte: u8?) {

@@ -4,6 +4,7 @@
 pub type HostId = Size
 pub type SubnetId = Size
 pub type AddressId = Size
+pub type ClientId = Size
 
 // The time since the simulation began. All nodes read the same clock.
 pub type Time = Duration

@@ -1,13 +1,22 @@
 // What a student describes: the network, its settings, and what goes wrong when.
 import addr
-import ./protocol { HostId, SubnetId, Time }
+import ./protocol { AddressId, ClientId, HostId, SubnetId, Time }
 
 pub type Period = Duration where it > 0s
+pub type Count = Int where it >= 0
 pub type Percent = Int where 0 <= it <= 100
 
 pub data Subnet { name: Text, network: addr.Net }
 pub data Server { name: Text, subnets: List<SubnetId> }
 pub data Address { ip: addr.Addr, subnet: SubnetId }
+
+pub data Visitor {
+  name: Text,
+  address: AddressId,
+  interval: Period = 1s,  // Between its requests, and before its first.
+  remember: Duration = 30s,
+  is_deaf: Bool = false,
+}
 
 pub data Settings {
   run: Period = 60s,
@@ -15,8 +24,11 @@ pub data Settings {
   timeout: Period = 3s,
   hold: Period = 5s,
   latency: Period = 10ms,
-  jitter: Duration = 0s,  // Each message takes up to this much longer than the latency.
-  loss: Percent = 0,      // Of heartbeats and orders.
+  jitter: Duration = 0s,     // Each message takes up to this much longer than the latency.
+  loss: Percent = 0,         // Of heartbeats and orders.
+  announcements: Count = 3,  // For each claim.
+  announcement_gap: Period = 1s,
+  announcement_loss: Percent = 0,
 }
 
 pub type Fault =
@@ -28,6 +40,8 @@ pub type Fault =
   | resume(HostId)
   | crash_coordinator
   | restart_coordinator
+  | lose_announcements(ClientId)
+  | deliver_announcements(ClientId)
 
 pub data ScheduledFault { at: Time, fault: Fault }
 
@@ -35,6 +49,7 @@ pub data Scenario {
   subnets: List<Subnet> = [],
   hosts: List<Server> = [],
   addresses: List<Address> = [],
+  clients: List<Visitor> = [],
   faults: List<ScheduledFault> = [],
   settings: Settings = Settings {},
 }

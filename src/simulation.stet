@@ -1,12 +1,13 @@
 // Plays a scenario: keeps the time, strikes with its faults, and delays or loses each message.
 // What the nodes do about that is up to their own modules.
 import random
-import ./agenda { Agenda, Task }
+import ./agenda { Agenda, Broadcast, Task }
+import ./client { Client }
 import ./cluster { Cluster, MessageId }
 import ./coordinator { Timing }
-import ./history { Ending, Event, Record }
+import ./history { Ending, Event, Record, Request }
 import ./host { Change }
-import ./protocol { AddressId, HostId, Time }
+import ./protocol { AddressId, Announcement, ClientId, HostId, Time }
 import ./scenario { Fault, Percent, Scenario, Settings }
 
 pub data Outcome {
@@ -16,11 +17,21 @@ pub data Outcome {
   is_cut: List<Bool>,
 }
 
+// A client, and the part of the network that brings it announcements.
+type Station {
+  client: Client,
+  // Each has its own, so that adding a client doesn't change what happens to the other nodes.
+  rng: random.Rng,
+  loses_announcements: Bool = false,
+}
+
 type Simulation {
   plan: Scenario,
   keeps_routine: Bool,
   cluster: Cluster,
   is_cut: List<Bool>,  // By host.
+  claimed_at: Map<AddressId, Time> = Map(),
+  stations: List<Station>,  // By client.
   rng: random.Rng,
   agenda: Agenda,
   next_review: Time? = none,  // A review that's on the agenda for any other time is out of date.
@@ -43,6 +54,15 @@ fn Simulation.new(plan: Scenario, seed: Int, keeps_routine: Bool) -> Simulation 
   for scheduled in plan.faults { agenda.add(scheduled.at, :strike(scheduled.fault)) }
   for host in 0..plan.hosts.size { agenda.add(0s, :beat(host)) }
 
+  var stations = List<Station>()
+  for id, visitor in plan.clients {
+    agenda.add(visitor.interval, :request(id))
+    stations.push(Station {
+      client: Client(visitor.remember, visitor.is_deaf),
+      rng: random.stream(seed, id + 1),
+    })
+  }
+
   timing = Timing { timeout: plan.settings.timeout, hold: plan.settings.hold }
   reach = plan.hosts.map(host => host.subnets)
   Simulation {
@@ -50,7 +70,8 @@ fn Simulation.new(plan: Scenario, seed: Int, keeps_routine: Bool) -> Simulation 
     keeps_routine,
     cluster: Cluster(timing, reach, plan.addresses.map(address => address.subnet)),
     is_cut: List.filled(plan.hosts.size, false),
-    rng: random.new(seed),
+    stations,
+    rng: random.stream(seed, 0),
     agenda,
   }
 }
@@ -71,6 +92,15 @@ fn Simulation.perform(edit self, task: Task) {
       @agenda.add(@now() + @plan.settings.heartbeat, :beat(host))
     }
     :review => if @next_review == @now() { @review() }
+    :announce(broadcast) => @announce(broadcast)
+    :hear(id, announcement) => {
+      response = @stations[id].client.hear(announcement, @now())
+      @record(:heard(id, announcement.host, response))
+    }
+    :request(id) => {
+      @request(id)
+      @agenda.add(@now() + @plan.clients[id].interval, :request(id))
+    }
   }
 }
 
@@ -89,6 +119,8 @@ fn Simulation.strike(edit self, fault: Fault) {
     :heal(host) => @is_cut[host] = false
     :drain(host) => @cluster.set_draining(host, true)
     :resume(host) => @cluster.set_draining(host, false)
+    :lose_announcements(id) => @stations[id].loses_announcements = true
+    :deliver_announcements(id) => @stations[id].loses_announcements = false
     :crash_coordinator => @cluster.crash_coordinator()
     :restart_coordinator => {
       @cluster.restart_coordinator()
@@ -153,11 +185,51 @@ fn Simulation.arrive(edit self, id: MessageId) {
 // What a host does once it has obeyed its orders.
 fn Simulation.follow_up(edit self, host: HostId, change: Change) {
   @record_stops(host, change.released, :released)
-  for address in change.claimed { @record(:claimed(host, address)) }
+  for address in change.claimed {
+    @record(:claimed(host, address))
+    @claimed_at[address] = @now()
+    @agenda.add(@now(), :announce(Broadcast { host, address, claimed: @now(), number: 1 }))
+  }
 
   // The address is unheld until the coordinator hears this, so it doesn't wait for the next beat.
   if not change.released.is_empty() { @send_heartbeat(host) }
 
   until = @cluster.hosts[host].orders.until
   if until > @now() { @agenda.add(until, :expire(host)) }
+}
+
+// A host repeats its announcement, for as long as the claim that it announces still stands.
+fn Simulation.announce(edit self, broadcast: Broadcast) {
+  Broadcast { host, address, claimed, number } = broadcast
+  if number > @plan.settings.announcements { return }
+  if not @cluster.hosts[host].is_active(address, @now()) or @claimed_at[address] != claimed {
+    return
+  }
+
+  @record(:announced(host, address, number))
+  for id in 0..@stations.size {
+    if @plan.clients[id].address == address { @send_announcement(id, host) }
+  }
+
+  next = Broadcast { ..broadcast, number: number + 1 }
+  @agenda.add(@now() + @plan.settings.announcement_gap, :announce(next))
+}
+
+fn Simulation.send_announcement(edit self, id: ClientId, host: HostId) {
+  loss = if @stations[id].loses_announcements { 100 } else { @plan.settings.announcement_loss }
+  delay = transit_time(edit @stations[id].rng, @plan.settings, loss)
+    else return @record(:missed(id, host))
+  @agenda.add(@now() + delay, :hear(id, Announcement { host, sent: @now() }))
+}
+
+// Asking and requesting take no time and are never lost, so every failure is the takeover's doing.
+fn Simulation.request(edit self, id: ClientId) {
+  holder = @cluster.holder(@plan.clients[id].address)
+  remembered = @stations[id].client.destination(@now())
+  did_ask = remembered is none
+  if did_ask { @stations[id].client.learn(holder, @now()) }
+
+  destination = remembered else holder
+  is_served = holder is not none and destination == holder
+  @record(:requested(id, Request { destination, did_ask, is_served }))
 }

@@ -1,9 +1,9 @@
 import ./parser
 
 // Hosts a and b share two addresses, which they claim at 20ms.
-fn play(extra_lines: Str, seed: Int = 1) -> Outcome {
+fn play(extra_lines: Str, seed: Int = 1, keeps_routine: Bool = false) -> Outcome {
   base = "subnet net 10.0.0.0/24\nhost a net\nhost b net\naddress 10.0.0.1 10.0.0.2\nset run 30s"
-  run(parser.parse("{base}\n{extra_lines}"), seed)
+  run(parser.parse("{base}\n{extra_lines}"), seed, keeps_routine)
 }
 
 // Each time that an address started or stopped on a host, after the first second.
@@ -55,4 +55,50 @@ test "the seed decides which messages are lost" (seed: u32) {
   lossy = "set loss 50%\nset jitter 500ms"
   expect play(lossy, seed).timeline == play(lossy, seed).timeline
   expect play(lossy, seed).timeline != play(lossy, Int(seed) + 1).timeline
+}
+
+// A mark for each of a client's requests, from 1s to 30s: the host that served it, or a dash.
+fn served(client_options: Str, extra_lines: Str) -> Text {
+  outcome = play("client ana 10.0.0.1 {client_options}\n{extra_lines}", keeps_routine: true)
+  var marks = ""
+  for record in outcome.timeline {
+    if record.event is :requested(_, request) {
+      marks.add(
+        if not request.is_served { "-" } else if request.destination == 0 { "a" } else { "b" }
+      )
+    }
+  }
+
+  marks
+}
+
+test "a client recovers when an announcement reaches it, or else when it forgets" {
+  crash = "at 10s crash a"
+  lost = "{crash}\nat 0s lose announcements to ana"
+  expect served("", crash) == "aaaaaaaaa-----bbbbbbbbbbbbbbbb"
+  expect served("", "{lost}\nat 16s deliver announcements to ana")
+    == "aaaaaaaaa-------bbbbbbbbbbbbbb"
+  expect served("", "{lost}\nat 17s deliver announcements to ana")
+    == "aaaaaaaaa---------------------"
+  expect served("remember 20s", lost) == "aaaaaaaaa-----------bbbbbbbbbb"
+  expect served("remember 20s deaf", crash) == "aaaaaaaaa-----------bbbbbbbbbb"
+  expect served("remember 20s", "{crash}\nset announcements 0") == "aaaaaaaaa-----------bbbbbbbbbb"
+  expect served("remember 0s deaf", crash) == "aaaaaaaaa-----bbbbbbbbbbbbbbbb"
+}
+
+test "a host stops announcing an address that it has lost, and starts afresh on a new claim" {
+  outcome = play(
+    "set announcement-gap 5s\nat 2s restart a\nat 9s crash a\nat 9s crash b",
+    keeps_routine: true,
+  )
+  times =
+    outcome.timeline.filter(record => record.event is :announced(_, 0, _)).map(record => record.at)
+  expect times == [20ms, 2020ms, 7020ms]
+}
+
+test "clients don't change what the hosts do" (seed: u32) {
+  lossy = "set loss 50%\nset jitter 500ms"
+  watched = play("{lossy}\nclient ana 10.0.0.1\nset announcement-loss 50%", seed).timeline
+  expect watched.filter(record => record.event is :decided(_) | :claimed(_, _) | :stopped(_, _, _))
+    == play(lossy, seed).timeline
 }

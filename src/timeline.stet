@@ -1,9 +1,10 @@
 // The report's timeline: who did what, and when.
 import unicode
+import ./client { Response }
 import ./cluster { Message }
 import ./coordinator { Decision, Load }
-import ./history { Event, Record }
-import ./protocol { AddressId, HostId }
+import ./history { Event, Record, Request }
+import ./protocol { AddressId, ClientId, HostId }
 import ./scenario { Fault, Scenario }
 import ./wording { host_name, indented, ip, ips, seconds, subnet_name }
 
@@ -25,6 +26,10 @@ fn by_host(plan: Scenario, host: HostId, take what: Text) -> Line {
   Line { who: host_name(plan, host), what }
 }
 
+fn by_client(plan: Scenario, client: ClientId, take what: Text) -> Line {
+  Line { who: plan.clients[client].name, what }
+}
+
 fn by_network(take what: Text) -> Line { Line { who: "(network)", what } }
 
 fn describe(plan: Scenario, event: Event) -> Line {
@@ -32,6 +37,16 @@ fn describe(plan: Scenario, event: Event) -> Line {
     :struck(fault) => describe_fault(plan, fault)
     :decided(decision) => by_coordinator(describe_decision(plan, decision))
     :claimed(host, address) => by_host(plan, host, "claims {ip(plan, address)}")
+    :announced(host, address, number) => by_host(
+      plan,
+      host,
+      "announces {ip(plan, address)} ({number} of {plan.settings.announcements})",
+    )
+    :missed(client, host) =>
+      by_network("loses {host_name(plan, host)}'s announcement to {plan.clients[client].name}")
+    :heard(client, host, response) =>
+      by_client(plan, client, describe_response(plan, host, response))
+    :requested(client, request) => by_client(plan, client, describe_request(plan, request))
     :stopped(host, address, ending) => by_host(plan, host, match ending {
       :released => "releases {ip(plan, address)}"
       :expired => "drops {ip(plan, address)}, as its holding time is over"
@@ -57,6 +72,10 @@ fn describe_fault(plan: Scenario, fault: Fault) -> Line {
     :resume(host) => by_host(plan, host, "STOPS DRAINING")
     :crash_coordinator => by_coordinator("CRASHES")
     :restart_coordinator => by_coordinator("RESTARTS")
+    :lose_announcements(client) =>
+      by_network("STARTS LOSING announcements to {plan.clients[client].name}")
+    :deliver_announcements(client) =>
+      by_network("STOPS LOSING announcements to {plan.clients[client].name}")
   }
 }
 
@@ -103,4 +122,21 @@ fn describe_sending(plan: Scenario, message: Message) -> Line {
       by_coordinator("orders {host_name(plan, message.host)} to hold {held}")
     }
   }
+}
+
+fn describe_response(plan: Scenario, announcer: HostId, response: Response) -> Text {
+  announcement = "{host_name(plan, announcer)}'s announcement"
+  match response {
+    :corrected(from) => "hears {announcement}, and forgets {host_name(plan, from)}"
+    :ignored => "ignores {announcement}"
+    :outdated => "discards {announcement}, which is older than what it knows"
+    :no_news => "hears {announcement}, and has nothing to correct"
+  }
+}
+
+fn describe_request(plan: Scenario, request: Request) -> Text {
+  host = request.destination else return "asks who has its address, and nobody answers"
+  name = host_name(plan, host)
+  if request.did_ask { return "asks who has its address, and is served by {name}" }
+  if request.is_served { "is served by {name}" } else { "tries {name}, and fails" }
 }
