@@ -5,6 +5,7 @@ import ./agenda { Agenda, Broadcast, Task }
 import ./client { Client }
 import ./cluster { Cluster, MessageId }
 import ./coordinator { Timing }
+import ./diagnosis { Experience, Observer }
 import ./history { Ending, Event, Record, Request }
 import ./host { Change }
 import ./protocol { AddressId, Announcement, ClientId, HostId, Time }
@@ -12,6 +13,7 @@ import ./scenario { Fault, Percent, Scenario, Settings }
 
 pub data Outcome {
   timeline: List<Record>,
+  clients: List<Experience>,
   // As they were at the end.
   cluster: Cluster,
   is_cut: List<Bool>,
@@ -34,6 +36,7 @@ type Simulation {
   stations: List<Station>,  // By client.
   rng: random.Rng,
   agenda: Agenda,
+  observer: Observer,
   next_review: Time? = none,  // A review that's on the agenda for any other time is out of date.
   timeline: List<Record> = [],
 }
@@ -46,7 +49,12 @@ pub fn run(plan: Scenario, seed: Int, keeps_routine: Bool = false) -> Outcome {
   }
 
   world.cluster.advance(plan.settings.run)
-  Outcome { timeline: world.timeline, cluster: world.cluster, is_cut: world.is_cut }
+  Outcome {
+    timeline: world.timeline,
+    clients: world.observer.clients,
+    cluster: world.cluster,
+    is_cut: world.is_cut,
+  }
 }
 
 fn Simulation.new(plan: Scenario, seed: Int, keeps_routine: Bool) -> Simulation {
@@ -73,12 +81,14 @@ fn Simulation.new(plan: Scenario, seed: Int, keeps_routine: Bool) -> Simulation 
     stations,
     rng: random.stream(seed, 0),
     agenda,
+    observer: Observer(plan),
   }
 }
 
 fn Simulation.now(self) -> Time { @cluster.now }
 
 fn Simulation.record(edit self, take event: Event) {
+  @observer.see(event, @cluster)
   if @keeps_routine or not event.is_routine() { @timeline.push(Record { at: @now(), event }) }
 }
 

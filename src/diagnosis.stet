@@ -1,0 +1,192 @@
+// Watches a run, and works out why each request failed. Unlike the nodes, it can see everything.
+import ./cluster { Cluster }
+import ./history { Ending, Event, Request }
+import ./protocol { AddressId, ClientId, HostId, Time }
+import ./scenario { Scenario }
+
+// The address is active, but the client sends its requests to an earlier holder.
+pub data Stale {
+  remembered: HostId,
+  holder: HostId,
+  claimed: Time,
+  // The holder's announcements since then, and how many of those to this client were lost.
+  announced: Int,
+  lost: Int,
+}
+
+// Why a request failed. In every case but the first, the address is active on no host.
+pub type Cause =
+  | stale(Stale)
+  | holder_down(HostId, until: Time)
+  | release_unconfirmed(HostId)
+  | awaiting_orders(HostId)
+  | coordinator_down
+  | coordinator_listening
+  | no_eligible_host
+
+// Requests that failed one after another for one cause, which is as it stood at the last of them.
+pub data Phase { start: Time, failures: Int, cause: Cause }
+
+pub data Stop { host: HostId, at: Time, ending: Ending }
+
+// How the client came to be served again.
+pub type Cure =
+  | corrected       // By an announcement.
+  | forgot(HostId)  // Its memory of that host expired, and it asked.
+  | asked           // It had been asking all along.
+  | returned        // The host that it remembered has the address again.
+
+pub data Recovery { at: Time, host: HostId, cure: Cure }
+
+// From a failed request to the next that's served.
+pub data Outage {
+  start: Time,
+  trigger: Stop?,  // None if no host had ever held the address.
+  phases: List<Phase> = [],
+  recovery: Recovery? = none,
+}
+
+pub fn Outage.failures(self) -> Int { @phases.sum(phase => phase.failures) }
+
+// What one client went through.
+pub type Experience {
+  pub readonly address: AddressId,
+  pub readonly requests: Int = 0,
+  pub readonly outages: List<Outage> = [],
+  last_destination: HostId? = none,
+  announcements_lost: Int = 0,  // Since the address was last claimed.
+}
+
+type AddressFacts {
+  claimed: Time = 0s,
+  announced: Int = 0,  // Since it was last claimed.
+  last_stop: Stop? = none,
+  last_stop_by_host: Map<HostId, Stop> = Map(),
+}
+
+pub type Observer { pub readonly clients: List<Experience>, addresses: List<AddressFacts> }
+
+pub fn Observer.new(plan: Scenario) -> Observer {
+  Observer {
+    clients: plan.clients.map(client => Experience { address: client.address }),
+    addresses: List.filled(plan.addresses.size, AddressFacts {}),
+  }
+}
+
+// Takes each event as it happens.
+pub fn Observer.see(edit self, event: Event, cluster: Cluster) {
+  match event {
+    :claimed(_, address) => {
+      @addresses[address].claimed = cluster.now
+      @addresses[address].announced = 0
+      for edit client in @clients {
+        if client.address == address { client.announcements_lost = 0 }
+      }
+    }
+    :stopped(host, address, ending) => {
+      stop = Stop { host, at: cluster.now, ending }
+      @addresses[address].last_stop = stop
+      @addresses[address].last_stop_by_host[host] = stop
+    }
+    :announced(_, address, _) => @addresses[address].announced += 1
+    :missed(id, _) => @clients[id].announcements_lost += 1
+    :requested(id, request) => @see_request(id, request, cluster)
+    :struck(_) | :decided(_) | :sent(_) | :lost(_) | :heard(_, _, _) => {}
+  }
+}
+
+fn Observer.see_request(edit self, id: ClientId, request: Request, cluster: Cluster) {
+  facts = @addresses[@clients[id].address]
+  edit client = @clients[id]
+  if request.is_served {
+    client.succeed(request, cluster.now)
+  } else {
+    client.suffer(request, facts, cluster)
+  }
+
+  client.requests += 1
+  client.last_destination = request.destination
+}
+
+fn Experience.is_failing(self) -> Bool {
+  @outages.last() is some(outage) and outage.recovery is none
+}
+
+fn Experience.succeed(edit self, request: Request, now: Time) {
+  if not @is_failing() { return }
+  host = request.destination else panic("a served request went to a host")
+  @outages[@outages.size - 1].recovery = Recovery {
+    at: now,
+    host,
+    cure: cure(@last_destination, request),
+  }
+}
+
+fn cure(failed_destination: HostId?, served: Request) -> Cure {
+  remembered = failed_destination else return :asked
+  if served.did_ask { return :forgot(remembered) }
+  if served.destination == remembered { :returned } else { :corrected }
+}
+
+fn Experience.suffer(edit self, request: Request, facts: AddressFacts, cluster: Cluster) {
+  if not @is_failing() {
+    trigger = if request.destination is some(host) {
+      facts.last_stop_by_host.get(host)
+    } else {
+      facts.last_stop
+    }
+
+    @outages.push(Outage { start: cluster.now, trigger })
+  }
+
+  cause = @cause(request, facts, cluster)
+  edit phases = @outages[@outages.size - 1].phases
+  if edit phases.last() is some(phase) and cause.continues(phase.cause) {
+    phase.failures += 1
+    phase.cause = cause
+  } else {
+    phases.push(Phase { start: cluster.now, failures: 1, cause })
+  }
+}
+
+// Further announcements don't make a new cause of the same stale memory.
+fn Cause.continues(self, earlier: Cause) -> Bool {
+  if self is :stale(now) and earlier is :stale(then) {
+    return now.remembered == then.remembered and now.claimed == then.claimed
+  }
+
+  self == earlier
+}
+
+fn Experience.cause(self, request: Request, facts: AddressFacts, cluster: Cluster) -> Cause {
+  holder = cluster.holder(@address) else return why_unheld(@address, cluster)
+  :stale(Stale {
+    remembered: request.destination else panic("a client that asks finds the holder"),
+    holder,
+    claimed: facts.claimed,
+    announced: facts.announced,
+    lost: @announcements_lost,
+  })
+}
+
+fn why_unheld(address: AddressId, cluster: Cluster) -> Cause {
+  coordinator = cluster.coordinator
+  lease = coordinator.entries[address].lease else {
+    if not coordinator.is_up { return :coordinator_down }
+    return if coordinator.is_listening(cluster.now) {
+      :coordinator_listening
+    } else {
+      :no_eligible_host
+    }
+  }
+
+  // Until the lease ends, even a working coordinator could only wait.
+  host = cluster.hosts[lease.host]
+  if not host.is_up and cluster.now < lease.until { return :holder_down(lease.host, lease.until) }
+  if not coordinator.is_up { return :coordinator_down }
+  if host.orders.issued > lease.granted {
+    :release_unconfirmed(lease.host)
+  } else {
+    :awaiting_orders(lease.host)
+  }
+}

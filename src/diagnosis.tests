@@ -1,0 +1,67 @@
+import ./parser
+import ./simulation
+
+// Hosts a (0) and b (1) can hold the one address, which a claims at 20ms. Ana asks for it at 1s.
+fn outages(extra_lines: Str) -> List<Outage> {
+  base = "subnet net 10.0.0.0/24\nhost a net\nhost b net\naddress 10.0.0.1\nclient ana 10.0.0.1"
+  simulation.run(parser.parse("{base}\n{extra_lines}"), 1).clients[0].outages
+}
+
+fn only_outage(extra_lines: Str) -> Outage {
+  [outage] = outages(extra_lines) else panic("there should be one outage")
+  outage
+}
+
+fn Outage.causes(self) -> List<Cause> { @phases.map(phase => phase.cause) }
+
+test "a client that's always served has no outage" { expect outages("") == [] }
+
+test "a crash with lost announcements is a wait, a handover, and then a stale memory" {
+  stale = Stale { remembered: 0, holder: 1, claimed: 14010ms, announced: 3, lost: 3 }
+  expect only_outage("at 10s crash a\nat 5s lose announcements to ana") == Outage {
+    start: 10s,
+    trigger: Stop { host: 0, at: 10s, ending: :crashed },
+    phases: [
+      Phase { start: 10s, failures: 4, cause: :holder_down(0, 14s) },
+      Phase { start: 14s, failures: 1, cause: :awaiting_orders(1) },
+      Phase { start: 15s, failures: 18, cause: :stale(stale) },
+    ],
+    // The last of a's announcements renewed ana's memory at 2.03s, for 30s.
+    recovery: Recovery { at: 33s, host: 1, cure: :forgot(0) },
+  }
+}
+
+test "a cut host is blamed only once its holding time is over" {
+  outage = only_outage("at 10s cut a")
+  expect outage.trigger == Stop { host: 0, at: 14s, ending: :expired }
+  expect outage.recovery == Recovery { at: 15s, host: 1, cure: :corrected }
+}
+
+test "a release that the coordinator never hears of is waited out" {
+  outage = only_outage("at 10s drain a\nat 10025ms cut a")
+  expect outage.trigger == Stop { host: 0, at: 10020ms, ending: :released }
+  expect outage.causes() == [:release_unconfirmed(0), :awaiting_orders(1)]
+}
+
+test "a coordinator that's down, and then listening, is blamed" {
+  outage = only_outage("at 10s crash coordinator\nat 15s crash b\nat 20s restart coordinator")
+  expect outage.causes() == [:coordinator_down, :coordinator_listening, :awaiting_orders(0)]
+  expect outage.recovery == Recovery { at: 24s, host: 0, cure: :returned }
+}
+
+test "an outage can last to the end" {
+  outage = only_outage("at 10s crash a\nat 10s crash b")
+  expect outage.causes() == [:holder_down(0, 14s), :no_eligible_host]
+  expect outage.recovery is none and outage.failures() == 51
+}
+
+test "an outage can come before any host has held the address" {
+  outage = only_outage("at 0s crash a")
+  expect outage.trigger is none
+  expect outage.recovery == Recovery { at: 4s, host: 1, cure: :asked }
+}
+
+test "separate failures are separate outages" {
+  found = outages("at 10s crash a\nat 20s restart a\nat 30s crash b")
+  expect found.map(outage => (outage.start, outage.trigger?.host)) == [(10s, 0), (30s, 1)]
+}
