@@ -2,6 +2,7 @@
 import cli
 import io
 import system
+import ./outages
 import ./parser
 import ./scenario { Scenario }
 import ./simulation
@@ -19,7 +20,10 @@ Options is cli.Cli { file as "FILE" }
 
 fn report(plan: Scenario, options: Options) -> Text {
   outcome = simulation.run(plan, options.seed, keeps_routine: options.messages)
-  [timeline.section(plan, outcome.timeline), spread.section(plan, outcome)].join("\n")
+  var sections: List<Text> = [timeline.section(plan, outcome.timeline)]
+  if not plan.clients.is_empty() { sections.push(outages.section(plan, outcome.clients)) }
+  sections.push(spread.section(plan, outcome))
+  sections.join("\n")
 }
 
 // Prints the message on standard error, with any control characters escaped, and returns the code.

@@ -53,6 +53,14 @@ test "--messages shows what's sent and lost" with scenarios {
   })
 }
 
+test "a client's outage is in the report" with scenarios {
+  with_tool(() => {
+    shown = run_command("", input: "{crash}\nclient ana 203.0.113.10").stdout
+    expect shown.contains("14.020s  ana          hears web2's announcement, and forgets web1\n")
+    expect shown.contains("\nOutages\n  ana, using 203.0.113.10: 5 of 60 requests failed\n")
+  })
+}
+
 test "a seed repeats its report, and another seed gives another" with scenarios {
   lossy = "{crash}\nset loss 50%\nset jitter 300ms"
   with_tool(() => {

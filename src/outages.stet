@@ -1,0 +1,94 @@
+// The report's account of each client's outages.
+import unicode
+import ./diagnosis { Cause, Experience, Outage, Recovery, Stale, Stop }
+import ./scenario { Scenario, Visitor }
+import ./wording { host_name, indented, ip, seconds, subnet_name }
+
+pub fn section(plan: Scenario, experiences: [Experience]) -> Text {
+  var text = "Outages\n"
+  for id, experience in experiences {
+    client = plan.clients[id]
+    failures = experience.outages.sum(outage => outage.failures())
+    requests = experience.requests.with_noun("request", "requests")
+    text.add("  {client.name}, using {ip(plan, client.address)}: {failures} of {requests} failed\n")
+    for outage in experience.outages { text.add(indented(indented(explain(plan, client, outage)))) }
+  }
+
+  text
+}
+
+fn explain(plan: Scenario, client: Visitor, outage: Outage) -> Text {
+  var rows = List<List<Text>>()
+  for phase in outage.phases {
+    rows.push([
+      seconds(phase.start),
+      "{phase.failures} failed",
+      describe_cause(plan, client, phase.cause),
+    ])
+  }
+
+  var span = "From {seconds(outage.start)} to the end"
+  if outage.recovery is some(recovery) {
+    span = "For {seconds(recovery.at - outage.start)} from {seconds(outage.start)}"
+    rows.push([seconds(recovery.at), "served", describe_recovery(plan, client, recovery)])
+  }
+
+  details = indented(unicode.format_table(rows, [:right, :right]))
+  "{span}, {describe_trigger(plan, outage.trigger)}\n{details}"
+}
+
+fn describe_trigger(plan: Scenario, trigger: Stop?) -> Text {
+  stop = trigger else return "before any host had claimed the address"
+  what = match stop.ending {
+    :released => " released the address"
+    :expired => "'s holding time ran out"
+    :crashed => " crashed"
+    :restarted => " restarted"
+  }
+
+  "after {host_name(plan, stop.host)}{what} at {seconds(stop.at)}"
+}
+
+fn describe_cause(plan: Scenario, client: Visitor, cause: Cause) -> Text {
+  match cause {
+    :stale(stale) => {
+      holding = "{host_name(plan, stale.holder)} has held it since {seconds(stale.claimed)}"
+      memory = "{client.name} remembers {host_name(plan, stale.remembered)}"
+      "{holding}, but {memory}: {why_uncorrected(client, stale)}"
+    }
+    :holder_down(host, until) => "{host_name(plan, host)} is down, but the address can't move until its holding time ends at {seconds(until)}"
+    :release_unconfirmed(host) =>
+      "{host_name(plan, host)} doesn't hold the address, but the coordinator hasn't heard that yet"
+    :awaiting_orders(host) =>
+      "the address is assigned to {host_name(plan, host)}, which is waiting for orders to hold it"
+    :coordinator_down => "the coordinator is down, so it can't renew or move the address"
+    :coordinator_listening =>
+      "the coordinator has just started, and is waiting to hear from every host"
+    :no_eligible_host => "the coordinator knows of no healthy host that can take an address on {subnet_name(plan, client.address)}"
+  }
+}
+
+fn why_uncorrected(client: Visitor, stale: Stale) -> Text {
+  if client.is_deaf { return "it ignores announcements" }
+  if stale.announced == 0 { return "announcements are turned off" }
+
+  // One that had arrived would have corrected the client.
+  on_the_way = stale.announced - stale.lost
+  lost = "{stale.lost.with_noun("announcement was", "announcements were")} lost"
+  if on_the_way == 0 { return lost }
+  if stale.lost == 0 {
+    return "{on_the_way.with_noun("announcement is", "announcements are")} on the way"
+  }
+
+  "{lost}, and {on_the_way.with_noun("is", "are")} on the way"
+}
+
+fn describe_recovery(plan: Scenario, client: Visitor, recovery: Recovery) -> Text {
+  host = host_name(plan, recovery.host)
+  match recovery.cure {
+    :corrected => "an announcement has pointed {client.name} to {host}"
+    :forgot(earlier) => "{client.name}'s memory of {host_name(plan, earlier)} has expired, so it asks, and {host} answers"
+    :asked => "{client.name} asks again who has the address, and {host} answers"
+    :returned => "{host}, which {client.name} still remembers, has the address again"
+  }
+}

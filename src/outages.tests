@@ -1,0 +1,51 @@
+import ./parser
+import ./simulation
+
+fn account(extra_lines: Str) -> Text {
+  base = "subnet net 10.0.0.0/24\nhost a net\nhost b net\naddress 10.0.0.1"
+  plan = parser.parse("{base}\n{extra_lines}")
+  section(plan, simulation.run(plan, 1).clients)
+}
+
+test "one crash gives two clients different outages" {
+  clients = "client ana 10.0.0.1\nclient ben 10.0.0.1"
+  expect account("{clients}\nat 10s crash a\nat 10s lose announcements to ben") == """
+    Outages
+      ana, using 10.0.0.1: 5 of 60 requests failed
+        For 5.000s from 10.000s, after a crashed at 10.000s
+          10.000s  4 failed  a is down, but the address can't move until its holding time ends at 14.000s
+          14.000s  1 failed  the address is assigned to b, which is waiting for orders to hold it
+          15.000s    served  an announcement has pointed ana to b
+      ben, using 10.0.0.1: 23 of 60 requests failed
+        For 23.000s from 10.000s, after a crashed at 10.000s
+          10.000s   4 failed  a is down, but the address can't move until its holding time ends at 14.000s
+          14.000s   1 failed  the address is assigned to b, which is waiting for orders to hold it
+          15.000s  18 failed  b has held it since 14.010s, but ben remembers a: 3 announcements were lost
+          33.000s     served  ben's memory of a has expired, so it asks, and b answers
+
+    """
+}
+
+test "an outage that never ends, of an address that nobody ever held" {
+  expect account("client ana 10.0.0.1\nat 0s crash a\nat 0s drain b") == """
+    Outages
+      ana, using 10.0.0.1: 60 of 60 requests failed
+        From 1.000s to the end, before any host had claimed the address
+          1.000s   2 failed  the coordinator has just started, and is waiting to hear from every host
+          3.000s  58 failed  the coordinator knows of no healthy host that can take an address on net
+
+    """
+}
+
+fn reason(is_deaf: Bool, announced: Int, lost: Int) -> Text {
+  client = Visitor { name: "ana", address: 0, is_deaf }
+  why_uncorrected(client, Stale { remembered: 0, holder: 1, claimed: 1s, announced, lost })
+}
+
+test reason {
+  true, 3, 1  => "it ignores announcements"
+  false, 0, 0 => "announcements are turned off"
+  false, 1, 1 => "1 announcement was lost"
+  false, 1, 0 => "1 announcement is on the way"
+  false, 3, 2 => "2 announcements were lost, and 1 is on the way"
+}
