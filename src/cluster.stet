@@ -1,7 +1,7 @@
 // The coordinator, the hosts and the messages that are on their way between them. The caller plays
 // the world: it chooses when time passes, which nodes fail, and which messages arrive in what
 // order.
-import ./coordinator { Coordinator, Decision, Timing }
+import ./coordinator { Coordinator, Decision, Entry, Timing, covers }
 import ./host { Change, Host }
 import ./protocol { AddressId, Heartbeat, HostId, Orders, SubnetId, Time }
 
@@ -21,6 +21,34 @@ pub type Cluster {
   pub readonly hosts: List<Host>,
   pub readonly in_flight: Map<MessageId, Message>,
   next_id: MessageId,
+}
+  // No address is ever active on two hosts.
+  claim every address: AddressId {
+    every a in 0..@hosts.size {
+      every b in 0..@hosts.size {
+        if @hosts[a].is_active(address, @now) and @hosts[b].is_active(address, @now) { a == b }
+      }
+    }
+  }
+
+  // That follows because an address has one lease, and a host holds only what's leased to it.
+  claim every id, host in @hosts { is_backed(host.orders, id, @coordinator.entries, @now) }
+
+  // And no message could change that, whenever it arrives.
+  claim every _, message in @in_flight { is_harmless(message, @hosts, @coordinator.entries, @now) }
+
+spec fn is_backed(orders: Orders, host: HostId, entries: [Entry], now: Time) -> Bool {
+  orders.issued <= now and (orders.until <= now or covers(entries, host, orders))
+}
+
+// A heartbeat's promise is being kept, and orders are either backed by leases or will be refused.
+spec fn is_harmless(message: Message, hosts: [Host], entries: [Entry], now: Time) -> Bool {
+  if message.host >= hosts.size { return false }
+  obeyed = hosts[message.host].orders.issued
+  match message.payload {
+    :heartbeat(heartbeat) => heartbeat.obeyed <= obeyed
+    :orders(orders) => orders.issued <= obeyed or is_backed(orders, message.host, entries, now)
+  }
 }
 
 // Takes the subnets that each host can reach, and the subnet of each address.
@@ -51,11 +79,15 @@ pub fn Cluster.send_heartbeat(edit self, host: HostId) -> MessageId? {
 }
 
 pub fn Cluster.send_orders(edit self, host: HostId) -> MessageId? {
+  require host < @hosts.size
+
   orders = try @coordinator.issue_orders(host, @now)
   @send(Message { host, payload: :orders(orders) })
 }
 
 fn Cluster.send(edit self, take message: Message) -> MessageId {
+  proved require is_harmless(message, @hosts, @coordinator.entries, @now)
+
   id = @next_id
   @next_id += 1
   @in_flight[id] = message

@@ -46,6 +46,35 @@ pub type Decision =
 
 pub type Recall = draining | uneven(most: Load, fewest: Load)
 
+// Whether the lease is still with its host, and for at least as long, unless it has run out.
+pub spec fn keeps_lease(before: Lease?, after: Lease?, now: Time) -> Bool {
+  if before is some(was) and now < was.until {
+    after is some(kept)
+      and kept.host == was.host
+      and kept.until >= was.until
+      and kept.granted >= min(was.granted, now)
+  } else {
+    true
+  }
+}
+
+pub spec fn keeps_leases(before: [Entry], after: [Entry], now: Time) -> Bool {
+  after.size == before.size and every address in 0..before.size {
+    keeps_lease(before[address].lease, after[address].lease, now)
+  }
+}
+
+// Whether the leases account for all that these orders let the host do.
+pub spec fn covers(entries: [Entry], host: HostId, orders: Orders) -> Bool {
+  every address in orders.addresses {
+    address < entries.size
+      and entries[address].lease is some(lease)
+      and lease.host == host
+      and orders.until <= lease.until
+      and orders.issued <= lease.granted
+  }
+}
+
 // Takes the subnets that each host can reach, and the subnet of each address.
 pub fn Coordinator.new(
   timing: Timing,
@@ -99,6 +128,13 @@ pub fn Lease.is_released_by(self, host: HostId, heartbeat: Heartbeat) -> Bool {
 }
 
 pub fn Coordinator.hear(edit self, host: HostId, heartbeat: Heartbeat) -> List<Decision> {
+  // A heartbeat ends a lease only if its host has obeyed orders newer than any that list it.
+  claim @entries.size == (old @entries).size
+  claim every address, entry in old @entries {
+    @entries[address] == entry
+      or (entry.lease is some(lease) and lease.host == host and lease.granted < heartbeat.obeyed)
+  }
+
   if not @is_up { return [] }
   edit member = @members[host]
   if member.heartbeat is some(last) and heartbeat.sent < last.sent { return [] }
@@ -118,6 +154,9 @@ pub fn Coordinator.hear(edit self, host: HostId, heartbeat: Heartbeat) -> List<D
 
 // Call this after heartbeats arrive and at each deadline, and then send the orders that are owed.
 pub fn Coordinator.review(edit self, now: Time) -> List<Decision> {
+  // No address is taken from a host before its holding time is over.
+  claim keeps_leases(old @entries, @entries, now)
+
   var decisions = List<Decision>()
   if not @is_up { return decisions }
 
@@ -145,6 +184,8 @@ fn Coordinator.review_health(edit self, now: Time, edit decisions: List<Decision
 }
 
 fn Coordinator.end_expired_leases(edit self, now: Time, edit decisions: List<Decision>) {
+  claim keeps_leases(old @entries, @entries, now)
+
   for address in 0..@entries.size {
     if @entries[address].lease is some(lease) and lease.until <= now {
       decisions.push(:saw_expiry(lease.host, address))
@@ -155,6 +196,8 @@ fn Coordinator.end_expired_leases(edit self, now: Time, edit decisions: List<Dec
 
 // Leases the address, if it's free. Of hosts that tie, the first gets it.
 fn Coordinator.place(edit self, address: AddressId, now: Time, edit decisions: List<Decision>) {
+  claim keeps_leases(old @entries, @entries, now)
+
   if @entries[address].lease is not none { return }
   loads = @loads(@entries[address].subnet, now)
   Load { host, .. } = loads.min_by(load => load.count) else return
@@ -166,6 +209,8 @@ fn Coordinator.place(edit self, address: AddressId, now: Time, edit decisions: L
 }
 
 fn Coordinator.recall_from_draining_hosts(edit self, edit decisions: List<Decision>) {
+  claim every now: Time { keeps_leases(old @entries, @entries, now) }
+
   for address in 0..@entries.size {
     lease = @entries[address].lease else continue
     if not lease.is_recalled and @members[lease.host].is_draining() {
@@ -176,6 +221,8 @@ fn Coordinator.recall_from_draining_hosts(edit self, edit decisions: List<Decisi
 
 // Moves one address at a time, so that each choice is made on loads that have settled.
 fn Coordinator.even_out(edit self, subnet: SubnetId, now: Time, edit decisions: List<Decision>) {
+  claim keeps_leases(old @entries, @entries, now)
+
   if @entries.any(entry => entry.subnet == subnet and (entry.lease?.is_recalled else false)) {
     return
   }
@@ -208,6 +255,9 @@ fn Coordinator.recall(
 
 // Returns the orders that the host is owed, if any, and renews the leases that they list.
 pub fn Coordinator.issue_orders(edit self, host: HostId, now: Time) -> Orders? {
+  claim keeps_leases(old @entries, @entries, now)
+  claim if result is some(orders) { orders.issued == now and covers(@entries, host, orders) }
+
   if not @members[host].is_owed_orders { return none }
   @members[host].is_owed_orders = false
   heartbeat = try @members[host].heartbeat
