@@ -15,6 +15,6 @@
 3. An address goes to an eligible host with the fewest addresses on that subnet.
 4. Once the faults stop, every address that some host can take is active, and the eligible hosts of a
    subnet differ by at most one address.
-5. A late announcement never sends a client back to an earlier holder.
+5. A late announcement never makes a client swap what it knows for older news.
 6. Every failed request is part of an outage in the report, and the reason given is true.
 7. The same scenario and seed always give the same report.

@@ -29,6 +29,21 @@ pub fn Client.learn(edit self, answer: HostId?, now: Time) {
 }
 
 pub fn Client.hear(edit self, announcement: Announcement, now: Time) -> Response {
+  // A client never swaps what it knows for older news.
+  claim @memory == old @memory
+    or (old @memory is some(was)
+      and @memory is some(kept)
+      and kept.as_of > was.as_of
+      and kept.as_of == announcement.sent)
+
+  // Newer news corrects every client that listens and remembers a host.
+  claim if not @is_deaf
+      and old @memory is some(was)
+      and now < was.expires
+      and was.as_of < announcement.sent {
+    @memory?.host == announcement.host
+  }
+
   memory = @memory else return :no_news
   if now >= memory.expires { return :no_news }
 

@@ -75,6 +75,22 @@ pub spec fn covers(entries: [Entry], host: HostId, orders: Orders) -> Bool {
   }
 }
 
+// Eligibility and load are stated afresh here, so that the claims don't share the code's slips.
+spec fn Coordinator.may_take(self, host: Int, subnet: SubnetId, now: Time) -> Bool {
+  0 <= host < @members.size
+    and @members[host].subnets.has(subnet)
+    and @members[host].heartbeat is some(last)
+    and not last.is_draining
+    and now < last.sent + @timing.timeout
+    and now < last.sent + @timing.hold
+}
+
+spec fn load_of(entries: [Entry], host: Int, subnet: SubnetId) -> Int {
+  entries.count(
+    entry => entry.subnet == subnet and entry.lease is some(lease) and lease.host == host
+  )
+}
+
 // Takes the subnets that each host can reach, and the subnet of each address.
 pub fn Coordinator.new(
   timing: Timing,
@@ -109,8 +125,21 @@ pub fn Coordinator.is_listening(self, now: Time) -> Bool {
 
 // Returns the load of each host that's eligible on the subnet, in the hosts' order.
 fn Coordinator.loads(self, subnet: SubnetId, now: Time) -> List<Load> {
+  claim every load in result {
+    @may_take(load.host, subnet, now) and load.count == load_of(@entries, load.host, subnet)
+  }
+
+  claim every host in 0..@members.size {
+    if @may_take(host, subnet, now) {
+      any load in result { load.host == host }
+    }
+  }
+
   var counts = List.filled(@members.size, 0)
-  for entry in @entries {
+  for at, entry in @entries {
+    invariant counts.size == @members.size
+    invariant every host, count in counts { count == load_of(@entries[..at], host, subnet) }
+
     if entry.subnet == subnet and entry.lease is some(lease) { counts[lease.host] += 1 }
   }
 
@@ -197,6 +226,23 @@ fn Coordinator.end_expired_leases(edit self, now: Time, edit decisions: List<Dec
 // Leases the address, if it's free. Of hosts that tie, the first gets it.
 fn Coordinator.place(edit self, address: AddressId, now: Time, edit decisions: List<Decision>) {
   claim keeps_leases(old @entries, @entries, now)
+
+  // A free address goes to an eligible host with the fewest on its subnet, if there's any such
+  // host.
+  spec before = old self
+  spec subnet = before.entries[address].subnet
+  claim if before.entries[address].lease is none {
+    every other in 0..before.members.size {
+      if before.may_take(other, subnet, now) {
+        @entries[address].lease is some(lease)
+          and load_of(before.entries, lease.host, subnet) <= load_of(before.entries, other, subnet)
+      }
+    }
+  }
+
+  claim if before.entries[address].lease is none and @entries[address].lease is some(lease) {
+    before.may_take(lease.host, subnet, now)
+  }
 
   if @entries[address].lease is not none { return }
   loads = @loads(@entries[address].subnet, now)
