@@ -2,6 +2,7 @@
 import cli
 import io
 import system
+import ./chart
 import ./outages
 import ./parser
 import ./scenario { Scenario }
@@ -21,7 +22,11 @@ Options is cli.Cli { file as "FILE" }
 fn report(plan: Scenario, options: Options) -> Text {
   outcome = simulation.run(plan, options.seed, keeps_routine: options.messages)
   var sections: List<Text> = [timeline.section(plan, outcome.timeline)]
-  if not plan.clients.is_empty() { sections.push(outages.section(plan, outcome.clients)) }
+  if not plan.clients.is_empty() {
+    sections.push(chart.section(plan, outcome.clients))
+    sections.push(outages.section(plan, outcome.clients))
+  }
+
   sections.push(spread.section(plan, outcome))
   sections.join("\n")
 }
