@@ -2,7 +2,7 @@
 // The ledger calls none of the nodes' rules.
 import random
 import ./coordinator { Decision, Load }
-import ./diagnosis { Cause, Outage, Phase }
+import ./diagnosis { Outage, Phase, Recovery, Stop }
 import ./history { Record, Request }
 import ./parser
 import ./scenario { Fault, Scenario, ScheduledFault }
@@ -62,9 +62,11 @@ data Ledger {
   healthy: Set<Int> = Set(),
   ever_drained: Set<Int> = Set(),
   is_coordinator_up: Bool = true,
-  missed: List<Int>,    // By client, since the last claim of its address.
-  requests: List<Int>,  // By client.
-  failures: List<Int>,  // By client.
+  stops: List<(Int, Stop)> = [],            // With their addresses.
+  corrections: List<(Int, Duration)> = [],  // Of which client, and when.
+  missed: List<Int>,                        // By client, since the last claim of its address.
+  requests: List<Int>,                      // By client.
+  failures: List<Int>,                      // By client.
 }
 
 fn audit(plan: Scenario, outcome: Outcome) -> Ledger {
@@ -101,7 +103,8 @@ fn Ledger.check(edit self, record: Record, outcome: Outcome) {
         if @plan.clients[client].address == id { @missed[client] = 0 }
       }
     }
-    :stopped(host, id, _) => {
+    :stopped(host, id, ending) => {
+      @stops.push((id, Stop { host, at: record.at, ending }))
       expect @addresses[id].active_on == host
       @addresses[id].active_on = none
     }
@@ -118,7 +121,10 @@ fn Ledger.check(edit self, record: Record, outcome: Outcome) {
     :missed(client, _) => @missed[client] += 1
     :requested(client, request) =>
       @check_request(client, request, record.at, outcome.clients[client].outages)
-    :lost(_) | :heard(_, _, _) => {}
+    :heard(client, _, response) => if response is :corrected(_) {
+      @corrections.push((client, record.at))
+    }
+    :lost(_) => {}
   }
 }
 
@@ -198,6 +204,31 @@ fn Ledger.check_request(
     @failures[client] += 1
     phase = found.phases.last_where(each => each.start <= now) else panic("an outage has a phase")
     @check_cause(client, request, now, phase)
+    if found.start == now {
+      stop = @stops.last_where(
+        ((address, stop)) => address == id
+          and (request.destination is none or request.destination == stop.host)
+      )
+      expect found.trigger == stop.map(pair => pair.1)
+    }
+  }
+
+  for ended in outages {
+    if ended.recovery is some(recovery) and recovery.at == now {
+      @check_recovery(client, request, recovery)
+    }
+  }
+}
+
+fn Ledger.check_recovery(self, client: Int, request: Request, recovery: Recovery) {
+  visitor = @plan.clients[client]
+  last_failure = recovery.at - visitor.interval
+  expect request.destination == recovery.host
+  match recovery.cure {
+    :corrected => expect not request.did_ask
+      and @corrections.any(((id, at)) => id == client and at > last_failure)
+    :forgot | :asked => expect request.did_ask
+    :returned => expect not request.did_ask and @addresses[visitor.address].claimed > last_failure
   }
 }
 

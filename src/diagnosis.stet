@@ -31,10 +31,10 @@ pub data Stop { host: HostId, at: Time, ending: Ending }
 
 // How the client came to be served again.
 pub type Cure =
-  | corrected       // By an announcement.
-  | forgot(HostId)  // Its memory of that host expired, and it asked.
-  | asked           // It had been asking all along.
-  | returned        // The host that it remembered has the address again.
+  | corrected  // By an announcement.
+  | forgot     // Its memory expired, and it asked.
+  | asked      // It had been asking all along.
+  | returned   // The host that it remembered has the address again.
 
 pub data Recovery { at: Time, host: HostId, cure: Cure }
 
@@ -124,7 +124,7 @@ fn Experience.succeed(edit self, request: Request, now: Time) {
 
 fn cure(failed_destination: HostId?, served: Request) -> Cure {
   remembered = failed_destination else return :asked
-  if served.did_ask { return :forgot(remembered) }
+  if served.did_ask { return :forgot }
   if served.destination == remembered { :returned } else { :corrected }
 }
 

@@ -27,7 +27,7 @@ test "a crash with lost announcements is a wait, a handover, and then a stale me
       Phase { start: 15s, failures: 18, cause: :stale(stale) },
     ],
     // The last of a's announcements renewed ana's memory at 2.03s, for 30s.
-    recovery: Recovery { at: 33s, host: 1, cure: :forgot(0) },
+    recovery: Recovery { at: 33s, host: 1, cure: :forgot },
   }
 }
 

@@ -87,7 +87,7 @@ fn describe_recovery(plan: Scenario, client: Visitor, recovery: Recovery) -> Tex
   host = host_name(plan, recovery.host)
   match recovery.cure {
     :corrected => "an announcement has pointed {client.name} to {host}"
-    :forgot(earlier) => "{client.name}'s memory of {host_name(plan, earlier)} has expired, so it asks, and {host} answers"
+    :forgot => "{client.name}'s memory has expired, so it asks, and {host} answers"
     :asked => "{client.name} asks again who has the address, and {host} answers"
     :returned => "{host}, which {client.name} still remembers, has the address again"
   }

@@ -21,7 +21,7 @@ test "one crash gives two clients different outages" {
           10.000s   4 failed  a is down, but the address can't move until its holding time ends at 14.000s
           14.000s   1 failed  the address is assigned to b, which is waiting for orders to hold it
           15.000s  18 failed  b has held it since 14.010s, but ben remembers a: 3 announcements were lost
-          33.000s     served  ben's memory of a has expired, so it asks, and b answers
+          33.000s     served  ben's memory has expired, so it asks, and b answers
 
     """
 }
