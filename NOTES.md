@@ -18,3 +18,31 @@
 5. A late announcement never makes a client swap what it knows for older news.
 6. Every failed request is part of an outage in the report, and the reason given is true.
 7. The same scenario and seed always give the same report.
+
+Rule 4 needs a network that delivers heartbeats and orders well within the timeout and holding time.
+
+## Other rules that a user would notice
+- The timeout and the holding time count from when the last heartbeat that arrived was sent. A host
+  is unhealthy once either is over. Settings that can't work, such as a holding time shorter than the
+  heartbeat, are allowed, so that students can see what happens.
+- "Fewest" counts what the coordinator has assigned, including addresses not yet claimed or still being
+  released. In a tie, the host that was declared first wins.
+- Evening out moves one address of a subnet at a time: the busiest host's last declared.
+- When the coordinator starts or restarts, it places nothing until it has heard every host, or until
+  the timeout or the holding time, whichever is shorter, has passed.
+- A draining host gives up its addresses even if no other can take them. Draining and cuts outlast a
+  restart. The coordinator learns of a drain or a restart from the next regular heartbeat.
+- `restart` of a running node reboots it. Any other fault that's already in effect changes nothing,
+  and a fault after the end of the run never happens.
+- A cut loses the messages that are sent, or would arrive, while it lasts. An announcement is lost or
+  not when it's sent.
+- A client's first request comes after one interval. Requests, and asking who has an address, take no
+  time and are never lost.
+- An announcement renews a client's memory, but a served request doesn't. A client that remembers no
+  host takes nothing from an announcement.
+- An outage runs from a failed request to the next that's served, so a gap that falls between two of a
+  client's requests isn't one.
+- Within one millisecond, the order is: holding times end, faults strike, messages arrive, heartbeats
+  go out, the coordinator decides, announcements go out and arrive, and clients send requests.
+- Times are whole milliseconds. Subnets can't overlap, hosts and clients can't share a name, and a
+  scenario needs at least one address. If a setting is set twice, the later line wins.
