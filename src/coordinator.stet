@@ -137,7 +137,6 @@ fn Coordinator.loads(self, subnet: SubnetId, now: Time) -> List<Load> {
 
   var counts = List.filled(@members.size, 0)
   for at, entry in @entries {
-    invariant counts.size == @members.size
     invariant every host, count in counts { count == load_of(@entries[..at], host, subnet) }
 
     if entry.subnet == subnet and entry.lease is some(lease) { counts[lease.host] += 1 }
