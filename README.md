@@ -69,11 +69,11 @@ Declare each thing before you use it. `#` starts a comment, and times look like 
 ## What's proved, and what's tested
 Proved, for any number of hosts and addresses, given that their clocks agree:
 - No address is ever active on two hosts, however nodes crash and messages are lost, delayed or reordered.
-- An address is active only on the host that the coordinator has assigned it to. Neither a heartbeat
-  nor a review ends that assignment early, unless the heartbeat is that host's and confirms a release.
+- An address is active only on the host that the coordinator has assigned it to. The coordinator
+  doesn't end that assignment before its holding time is over, unless that host confirms a release.
 - The coordinator's step that places a free address picks an eligible host with the fewest assigned on
-  that subnet, whenever there's an eligible host. That this step runs for every free address, and that
-  nothing else assigns one, is only tested.
+  that subnet, whenever there's an eligible host, going by the heartbeats that it has heard. That this
+  step runs for every free address, and that nothing else assigns one, is only tested.
 - An announcement never replaces what a client knows with older news, and a newer one corrects any
   client that remembers a host and isn't deaf.
 
