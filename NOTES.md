@@ -42,6 +42,8 @@ Rule 4 needs a network that delivers heartbeats and orders well within the timeo
   host takes nothing from an announcement.
 - An outage runs from a failed request to the next that's served, so a gap that falls between two of a
   client's requests isn't one.
+- A column of the chart shows why the last request that failed in it did. If none failed, it shows how
+  things stood at the column's start, with `-` if the outage lasts only because the client hasn't tried again.
 - Within one millisecond, the order is: holding times end, faults strike, messages arrive, heartbeats
   go out, the coordinator decides, announcements go out and arrive, and clients send requests.
 - Times are whole milliseconds. Subnets can't overlap, hosts and clients can't share a name, and a

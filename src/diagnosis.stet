@@ -1,4 +1,5 @@
 // Watches a run, and works out why each request failed. Unlike the nodes, it can see everything.
+import ./client { Memory }
 import ./cluster { Cluster }
 import ./history { Ending, Event, Request }
 import ./protocol { AddressId, ClientId, HostId, Time }
@@ -48,11 +49,16 @@ pub data Outage {
 
 pub fn Outage.failures(self) -> Int { @phases.sum(phase => phase.failures) }
 
+// How things stand for a client until the next change, whether or not it sends a request.
+pub data Situation { since: Time = 0s, holder: HostId? = none, memory: Memory? = none }
+
 // What one client went through.
 pub type Experience {
   pub readonly address: AddressId,
   pub readonly requests: Int = 0,
   pub readonly outages: List<Outage> = [],
+  pub readonly situations: List<Situation> = [],  // Only those during its outages.
+  situation: Situation = Situation {},
   last_destination: HostId? = none,
   announcements_lost: Int = 0,  // Since the address was last claimed.
 }
@@ -76,23 +82,47 @@ pub fn Observer.new(plan: Scenario) -> Observer {
 // Takes each event as it happens.
 pub fn Observer.see(edit self, event: Event, cluster: Cluster) {
   match event {
-    :claimed(_, address) => {
+    :claimed(host, address) => {
       @addresses[address].claimed = cluster.now
       @addresses[address].announced = 0
       for edit client in @clients {
         if client.address == address { client.announcements_lost = 0 }
       }
+
+      @see_holder(address, host, cluster.now)
     }
     :stopped(host, address, ending) => {
       stop = Stop { host, at: cluster.now, ending }
       @addresses[address].last_stop = stop
       @addresses[address].last_stop_by_host[host] = stop
+      @see_holder(address, none, cluster.now)
     }
     :announced(_, address, _) => @addresses[address].announced += 1
     :missed(id, _) => @clients[id].announcements_lost += 1
     :requested(id, request) => @see_request(id, request, cluster)
     :struck(_) | :decided(_) | :sent(_) | :lost(_) | :heard(_, _, _) => {}
   }
+}
+
+fn Observer.see_holder(edit self, address: AddressId, holder: HostId?, now: Time) {
+  for edit client in @clients {
+    if client.address == address {
+      client.enter(Situation { ..client.situation, since: now, holder })
+    }
+  }
+}
+
+// Call this whenever a client's memory may have changed.
+pub fn Observer.see_memory(edit self, id: ClientId, memory: Memory?, now: Time) {
+  edit client = @clients[id]
+  if memory != client.situation.memory {
+    client.enter(Situation { ..client.situation, since: now, memory })
+  }
+}
+
+fn Experience.enter(edit self, situation: Situation) {
+  @situation = situation
+  if @is_failing() { @situations.push(situation) }
 }
 
 fn Observer.see_request(edit self, id: ClientId, request: Request, cluster: Cluster) {
@@ -137,6 +167,7 @@ fn Experience.suffer(edit self, request: Request, facts: AddressFacts, cluster: 
     }
 
     @outages.push(Outage { start: cluster.now, trigger })
+    @situations.push(@situation)
   }
 
   cause = @cause(request, facts, cluster)

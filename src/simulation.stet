@@ -105,6 +105,7 @@ fn Simulation.perform(edit self, task: Task) {
     :announce(broadcast) => @announce(broadcast)
     :hear(id, announcement) => {
       response = @stations[id].client.hear(announcement, @now())
+      @observer.see_memory(id, @stations[id].client.memory, @now())
       @record(:heard(id, announcement.host, response))
     }
     :request(id) => {
@@ -237,7 +238,10 @@ fn Simulation.request(edit self, id: ClientId) {
   holder = @cluster.holder(@plan.clients[id].address)
   remembered = @stations[id].client.destination(@now())
   did_ask = remembered is none
-  if did_ask { @stations[id].client.learn(holder, @now()) }
+  if did_ask {
+    @stations[id].client.learn(holder, @now())
+    @observer.see_memory(id, @stations[id].client.memory, @now())
+  }
 
   destination = remembered else holder
   is_served = holder is not none and destination == holder
