@@ -211,7 +211,7 @@ fn why_unheld(address: AddressId, cluster: Cluster) -> Cause {
     }
   }
 
-  // Until the lease ends, even a working coordinator could only wait.
+  // Until the lease is released or runs out, even a working coordinator could only wait.
   host = cluster.hosts[lease.host]
   if not host.is_up and cluster.now < lease.until { return :holder_down(lease.host, lease.until) }
   if not coordinator.is_up { return :coordinator_down }

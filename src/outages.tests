@@ -13,12 +13,12 @@ test "one crash gives two clients different outages" {
     Outages
       ana, using 10.0.0.1: 5 of 60 requests failed
         For 5.000s from 10.000s, after a crashed at 10.000s
-          10.000s  4 failed  a is down, but the address can't move until its holding time ends at 14.000s
+          10.000s  4 failed  a is down, so the address can't move until it confirms a release or its holding time ends at 14.000s
           14.000s  1 failed  the address is assigned to b, which is waiting for orders to hold it
           15.000s    served  an announcement has pointed ana to b
       ben, using 10.0.0.1: 23 of 60 requests failed
         For 23.000s from 10.000s, after a crashed at 10.000s
-          10.000s   4 failed  a is down, but the address can't move until its holding time ends at 14.000s
+          10.000s   4 failed  a is down, so the address can't move until it confirms a release or its holding time ends at 14.000s
           14.000s   1 failed  the address is assigned to b, which is waiting for orders to hold it
           15.000s  18 failed  b has held it since 14.010s, but ben remembers a: 3 announcements were lost
           33.000s     served  ben's memory has expired, so it asks, and b answers
@@ -33,6 +33,32 @@ test "an outage that never ends, of an address that nobody ever held" {
         From 1.000s to the end, before any host had claimed the address
           1.000s   2 failed  the coordinator has just started, and is waiting to hear from every host
           3.000s  58 failed  the coordinator knows of no healthy host that can take an address on net
+
+    """
+}
+
+test "a host that restarts can free its address before its holding time ends" {
+  faults = "set hold 30s\nat 10s crash a\nat 15s restart a\nat 15s drain a"
+  expect account("client ana 10.0.0.1\n{faults}") == """
+    Outages
+      ana, using 10.0.0.1: 6 of 60 requests failed
+        For 6.000s from 10.000s, after a crashed at 10.000s
+          10.000s  5 failed  a is down, so the address can't move until it confirms a release or its holding time ends at 39.000s
+          15.000s  1 failed  a doesn't hold the address, but the coordinator hasn't heard that yet
+          16.000s    served  an announcement has pointed ana to b
+
+    """
+}
+
+// It releases the address at 14s, and the heartbeat that says so is on its way when it crashes.
+test "so can a host that stays down" {
+  faults = "set hold 30s\nset timeout 9s\nset latency 2s\nat 10s drain a\nat 15s crash a"
+  expect account("client ana 10.0.0.1 every 5s\n{faults}") == """
+    Outages
+      ana, using 10.0.0.1: 1 of 12 requests failed
+        For 5.000s from 15.000s, after a released the address at 14.000s
+          15.000s  1 failed  a is down, so the address can't move until it confirms a release or its holding time ends at 39.000s
+          20.000s    served  an announcement has pointed ana to b
 
     """
 }
