@@ -63,6 +63,30 @@ test "so can a host that stays down" {
     """
 }
 
+test "a host that gets its address back serves the clients that still remember it" {
+  expect account("client ana 10.0.0.1\nat 10s restart a") == """
+    Outages
+      ana, using 10.0.0.1: 1 of 60 requests failed
+        For 1.000s from 10.000s, after a restarted at 10.000s
+          10.000s  1 failed  a doesn't hold the address, but the coordinator hasn't heard that yet
+          11.000s    served  a, which ana still remembers, has the address again
+
+    """
+}
+
+test "a client that has forgotten its host goes on asking" {
+  faults = "at 10s crash coordinator\nat 20s restart coordinator"
+  expect account("client ana 10.0.0.1 remember 4s\n{faults}") == """
+    Outages
+      ana, using 10.0.0.1: 7 of 60 requests failed
+        For 7.000s from 14.000s, after a's holding time ran out at 14.000s
+          14.000s  6 failed  the coordinator is down, so it can't renew or move the address
+          20.000s  1 failed  the coordinator has just started, and is waiting to hear from every host
+          21.000s    served  ana asks again who has the address, and a answers
+
+    """
+}
+
 fn reason(is_deaf: Bool, announced: Int, lost: Int) -> Text {
   client = Visitor { name: "ana", address: 0, is_deaf }
   why_uncorrected(client, Stale { remembered: 0, holder: 1, claimed: 1s, announced, lost })
