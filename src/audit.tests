@@ -1,9 +1,9 @@
 // Plays random scenarios, and audits each run with the ledger.
 import random
-import ./ledger { audit }
+import ./ledger { Ledger, audit }
 import ./parser
 import ./scenario { Scenario, ScheduledFault }
-import ./simulation { Outcome }
+import ./simulation
 
 fn pick(edit rng: random.Rng, choices: Str) -> Text {
   words = choices.words().list()
@@ -71,9 +71,8 @@ const workable = """
   """
 
 // Whether the scenario leaves the host running, connected and not draining.
-fn ends_eligible(outcome: Outcome, host: Int) -> Bool {
-  state = outcome.cluster.hosts[host]
-  state.is_up and not state.is_draining and not outcome.is_cut[host]
+fn ends_eligible(ledger: Ledger, host: Int) -> Bool {
+  not (ledger.crashed.has(host) or ledger.draining.has(host) or ledger.cut.has(host))
 }
 
 test "once the faults stop, the spread is even and every client that can be is served" (seed: u32) {
@@ -86,13 +85,13 @@ test "once the faults stop, the spread is even and every client that can be is s
   for id, address in ledger.addresses {
     var counts = List<Int>()
     for host in 0..plan.hosts.size {
-      if ends_eligible(outcome, host) and ledger.can_reach(host, id) {
+      if ends_eligible(ledger, host) and ledger.can_reach(host, id) {
         counts.push(ledger.neighbors(id).count(each => each.active_on == host))
       }
     }
 
     expect (address.active_on is none) == counts.is_empty()
-    if address.active_on is some(host) { expect ends_eligible(outcome, host) }
+    if address.active_on is some(host) { expect ends_eligible(ledger, host) }
     expect counts.all(a => counts.all(b => a - b <= 1))
   }
 

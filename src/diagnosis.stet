@@ -100,7 +100,7 @@ pub fn Observer.see(edit self, event: Event, cluster: Cluster) {
     :announced(_, address, _) => @addresses[address].announced += 1
     :missed(id, _) => @clients[id].announcements_lost += 1
     :requested(id, request) => @see_request(id, request, cluster)
-    :struck(_) | :decided(_) | :sent(_) | :lost(_) | :heard(_, _, _) => {}
+    :struck(_) | :decided(_) | :sent(_) | :lost(_) | :arrived(_) | :heard(_, _, _) => {}
   }
 }
 

@@ -18,6 +18,7 @@ pub type Event =
   | stopped(HostId, AddressId, Ending)
   | sent(Message)
   | lost(Message)
+  | arrived(Message)
   | announced(HostId, AddressId, number: Int)
   | missed(ClientId, announcer: HostId)
   | heard(ClientId, announcer: HostId, Response)
@@ -25,7 +26,12 @@ pub type Event =
 
 // There are far more of these than of the rest, so they're only kept on request.
 pub fn Event.is_routine(self) -> Bool {
-  self is :sent(_) | :lost(_) | :announced(_, _, _) | :heard(_, _, :no_news) | :requested(_, _)
+  self is :sent(_)
+    | :lost(_)
+    | :arrived(_)
+    | :announced(_, _, _)
+    | :heard(_, _, :no_news)
+    | :requested(_, _)
 }
 
 pub data Record { at: Time, event: Event }

@@ -1,8 +1,10 @@
 // Checks each event of a run against a plain ledger of the events before it. The ledger calls none
 // of the nodes' rules.
-import ./coordinator { Decision, Load }
+import ./cluster { Message }
+import ./coordinator { Decision, Load, Recall }
 import ./diagnosis { Outage, Phase, Recovery, Stop }
 import ./history { Record, Request }
+import ./protocol { Heartbeat }
 import ./scenario { Fault, Scenario }
 import ./simulation { Outcome }
 
@@ -12,27 +14,39 @@ pub data ModelAddress {
   announced: Int = 0,
   leased_to: Int? = none,
   promised_until: Duration = 0s,
+  is_recalled: Bool = false,
 }
 
 pub data Ledger {
   plan: Scenario,
   addresses: List<ModelAddress>,
+  now: Duration = 0s,
   crashed: Set<Int> = Set(),
-  healthy: Set<Int> = Set(),
-  ever_drained: Set<Int> = Set(),
+  cut: Set<Int> = Set(),
+  draining: Set<Int> = Set(),
+  in_flight: List<(Message, Duration)> = [],  // With the times at which they were sent.
   is_coordinator_up: Bool = true,
-  stops: List<(Int, Stop)> = [],            // With their addresses.
+  coordinator_started: Duration = 0s,
+  heard: Map<Int, Heartbeat> = Map(),  // Each host's newest that has reached the coordinator.
+  called_healthy: Set<Int> = Set(),  // By the timeline. This is checked, and never relied on.
+  stops: List<(Int, Stop)> = [],  // With their addresses.
   corrections: List<(Int, Duration)> = [],  // Of which client, and when.
-  missed: List<Int>,                        // By client, since the last claim of its address.
-  requests: List<Int>,                      // By client.
-  failures: List<Int>,                      // By client.
+  missed: List<Int>,  // By client, since the last claim of its address.
+  requests: List<Int>,  // By client.
+  failures: List<Int>,  // By client.
 }
 
 pub fn audit(plan: Scenario, outcome: Outcome) -> Ledger {
   zeros = List.filled(plan.clients.size, 0)
   addresses = List.filled(plan.addresses.size, ModelAddress {})
   var ledger = Ledger { plan, addresses, missed: zeros, requests: zeros, failures: zeros }
-  for record in outcome.timeline { ledger.check(record, outcome) }
+  for record in outcome.timeline {
+    ledger.advance(record.at)
+    ledger.check(record, outcome)
+  }
+
+  ledger.advance(plan.settings.run)
+  ledger.check_nothing_is_overdue()
 
   for id, client in outcome.clients {
     expect client.requests == ledger.requests[id]
@@ -44,10 +58,34 @@ pub fn audit(plan: Scenario, outcome: Outcome) -> Ledger {
   ledger
 }
 
+// Nothing happens between two events, so it's enough to look at both ends of the gap.
+fn Ledger.advance(edit self, to: Duration) {
+  expect to >= @now
+  if to == @now { return }
+  @check_nothing_is_overdue()
+  @now = to - 1ms
+  @check_nothing_is_overdue()
+  @now = to
+}
+
+fn Ledger.check_nothing_is_overdue(self) {
+  expect @in_flight.all(((_, sent)) => @now < sent + @plan.settings.latency + @plan.settings.jitter)
+  if not @is_coordinator_up { return }
+
+  for host in 0..@plan.hosts.size { expect @called_healthy.has(host) == @is_healthy(host) }
+  for id, address in @addresses {
+    if address.leased_to is none {
+      expect @is_listening() or @candidates(id).is_empty()
+    } else {
+      expect @now < address.promised_until
+    }
+  }
+}
+
 fn Ledger.check(edit self, record: Record, outcome: Outcome) {
   match record.event {
     :struck(fault) => @note_fault(fault)
-    :decided(decision) => @check_decision(decision, record.at)
+    :decided(decision) => @check_decision(decision)
     :claimed(host, id) => {
       expect @addresses[id].active_on is none and @addresses[id].leased_to == host
       expect not @crashed.has(host) and @can_reach(host, id)
@@ -67,12 +105,12 @@ fn Ledger.check(edit self, record: Record, outcome: Outcome) {
       expect @addresses[id].active_on == host
       @addresses[id].active_on = none
     }
-    :sent(message) => if message.payload is :orders(orders) {
-      for id in orders.addresses {
-        expect @addresses[id].leased_to == message.host
-        @addresses[id].promised_until = max(@addresses[id].promised_until, orders.until)
-      }
+    :sent(message) => @check_sending(message)
+    :lost(message) => {
+      transit = @land(message)
+      expect @cut.has(message.host) or (transit == 0s and @plan.settings.loss > 0)
     }
+    :arrived(message) => @check_arrival(message)
     :announced(host, id, _) => {
       expect @addresses[id].active_on == host
       @addresses[id].announced += 1
@@ -83,8 +121,69 @@ fn Ledger.check(edit self, record: Record, outcome: Outcome) {
     :heard(client, _, response) => if response is :corrected(_) {
       @corrections.push((client, record.at))
     }
-    :lost(_) => {}
   }
+}
+
+fn Ledger.check_sending(edit self, message: Message) {
+  @in_flight.push((message, @now))
+  match message.payload {
+    :heartbeat(heartbeat) => {
+      expect not @crashed.has(message.host) and heartbeat.sent == @now
+      expect heartbeat.is_draining == @draining.has(message.host)
+    }
+    :orders(orders) => {
+      heartbeat = @heard.get(message.host) else panic("orders go only to a host that was heard")
+      expect orders.issued == @now and orders.until == heartbeat.sent + @plan.settings.hold
+      for id, edit address in @addresses {
+        is_owed = address.leased_to == message.host and not address.is_recalled
+        expect orders.addresses.any(listed => listed == id) == is_owed
+        if is_owed {
+          address.promised_until = max(address.promised_until, orders.until)
+        }
+      }
+    }
+  }
+}
+
+// Takes the message off the network, and returns how long it was on its way.
+fn Ledger.land(edit self, message: Message) -> Duration {
+  at = @in_flight.find_where(((each, _)) => each == message) else panic("it was never sent")
+  @now - @in_flight.remove(at).1
+}
+
+fn Ledger.check_arrival(edit self, message: Message) {
+  transit = @land(message)
+  expect transit >= @plan.settings.latency and not @cut.has(message.host)
+  if message.payload is :heartbeat(heartbeat) and @is_coordinator_up {
+    is_overtaken = @heard.get(message.host) is some(newest) and newest.sent > heartbeat.sent
+    if not is_overtaken { @heard[message.host] = heartbeat }
+  }
+}
+
+fn Ledger.is_recent(self, time: Duration) -> Bool {
+  @now - time < @plan.settings.timeout and @now - time < @plan.settings.hold
+}
+
+fn Ledger.is_healthy(self, host: Int) -> Bool {
+  @heard.get(host) is some(heartbeat) and @is_recent(heartbeat.sent)
+}
+
+fn Ledger.is_known_to_drain(self, host: Int) -> Bool { @heard.get(host)?.is_draining else false }
+
+fn Ledger.is_listening(self) -> Bool {
+  @heard.size < @plan.hosts.size and @is_recent(@coordinator_started)
+}
+
+// The hosts that are eligible for the address, with how many of its subnet's each is assigned.
+fn Ledger.candidates(self, id: Int) -> List<Load> {
+  var found = List<Load>()
+  for host in 0..@plan.hosts.size {
+    if @is_healthy(host) and not @is_known_to_drain(host) and @can_reach(host, id) {
+      found.push(Load { host, count: @neighbors(id).count(address => address.leased_to == host) })
+    }
+  }
+
+  found
 }
 
 pub fn Ledger.can_reach(self, host: Int, id: Int) -> Bool {
@@ -104,43 +203,58 @@ fn Ledger.note_fault(edit self, fault: Fault) {
   match fault {
     :crash(host) => _ = @crashed.add(host)
     :restart(host) => _ = @crashed.swap_remove(host)
-    :drain(host) => _ = @ever_drained.add(host)
+    :cut(host) => _ = @cut.add(host)
+    :heal(host) => _ = @cut.swap_remove(host)
+    :drain(host) => _ = @draining.add(host)
+    :resume(host) => _ = @draining.swap_remove(host)
     :crash_coordinator | :restart_coordinator => {
       @is_coordinator_up = fault is :restart_coordinator
-      @healthy = Set()
+      @coordinator_started = @now
+      @heard = Map()
+      @called_healthy = Set()
     }
-    else => {}
+    :lose_announcements(_) | :deliver_announcements(_) => {}
   }
 }
 
-fn Ledger.check_decision(edit self, decision: Decision, now: Duration) {
+fn Ledger.check_decision(edit self, decision: Decision) {
   expect @is_coordinator_up
   match decision {
-    :found_healthy(host) => _ = @healthy.add(host)
-    :found_silent(host) => _ = @healthy.swap_remove(host)
-    :recalled(host, id, _) => expect @addresses[id].leased_to == host
+    :found_healthy(host) => _ = @called_healthy.add(host)
+    :found_silent(host) => _ = @called_healthy.swap_remove(host)
+    :recalled(host, id, reason) => {
+      @check_recall(host, id, reason)
+      @addresses[id].is_recalled = true
+    }
     :saw_release(host, id) | :saw_expiry(host, id) => {
       expect @addresses[id].leased_to == host and @addresses[id].active_on is none
-      if decision is :saw_expiry(_, _) { expect now >= @addresses[id].promised_until }
-      @addresses[id] = ModelAddress { ..@addresses[id], leased_to: none, promised_until: 0s }
+      if decision is :saw_expiry(_, _) { expect @now >= @addresses[id].promised_until }
+      @addresses[id] = ModelAddress {
+        ..@addresses[id],
+        leased_to: none,
+        promised_until: 0s,
+        is_recalled: false,
+      }
     }
     :placed(host, id, among) => {
-      @check_placement(host, id, among)
+      expect @addresses[id].leased_to is none and not @is_listening()
+      expect among == @candidates(id)
+      expect among.sorted_by(load => (load.count, load.host)).first()?.host == host
       @addresses[id].leased_to = host
     }
   }
 }
 
-fn Ledger.check_placement(self, chosen: Int, id: Int, among: [Load]) {
-  expect @addresses[id].leased_to is none and among.any(load => load.host == chosen)
-  fewest = @neighbors(id).count(address => address.leased_to == chosen)
-  for host in 0..@plan.hosts.size {
-    is_candidate = @healthy.has(host) and @can_reach(host, id)
-    if among.first_where(load => load.host == host) is some(load) {
-      count = @neighbors(id).count(address => address.leased_to == host)
-      expect is_candidate and load.count == count and count >= fewest
-    } else {
-      expect not is_candidate or @ever_drained.has(host)
+fn Ledger.check_recall(self, host: Int, id: Int, reason: Recall) {
+  expect @addresses[id].leased_to == host and not @addresses[id].is_recalled
+  match reason {
+    :draining => expect @is_known_to_drain(host)
+    :uneven(most, fewest) => {
+      loads = @candidates(id)
+      expect most.host == host and loads.has(most) and loads.has(fewest)
+      expect loads.all(load => fewest.count <= load.count <= most.count)
+      expect most.count - fewest.count >= 2
+      expect @neighbors(id).all(address => not address.is_recalled)
     }
   }
 }
@@ -217,9 +331,11 @@ fn Ledger.check_cause(self, client: Int, request: Request, now: Duration, phase:
     :release_unconfirmed(host) | :awaiting_orders(host) =>
       expect not @crashed.has(host) and address.leased_to == host
     :coordinator_down => expect not @is_coordinator_up
-    :coordinator_listening => expect @is_coordinator_up and address.leased_to is none
-    :no_eligible_host => for host in @healthy {
-      expect not @can_reach(host, visitor.address) or @ever_drained.has(host)
+    :coordinator_listening =>
+      expect @is_coordinator_up and @is_listening() and address.leased_to is none
+    :no_eligible_host => {
+      expect @is_coordinator_up and not @is_listening() and address.leased_to is none
+      expect @candidates(visitor.address).is_empty()
     }
   }
 }

@@ -184,6 +184,7 @@ fn Simulation.lose(edit self, id: MessageId) {
 fn Simulation.arrive(edit self, id: MessageId) {
   host = @cluster.in_flight[id].host
   if @is_cut[host] { return @lose(id) }
+  @record(:arrived(@cluster.in_flight[id]))
   match @cluster.deliver(id) {
     :heard(decisions) => {
       for decision in decisions { @record(:decided(decision)) }

@@ -13,7 +13,7 @@ data Line { who: Text, what: Text }
 pub fn section(plan: Scenario, records: [Record]) -> Text {
   var rows = List<List<Text>>()
   for record in records {
-    line = describe(plan, record.event)
+    line = describe(plan, record.event) else continue
     rows.push([seconds(record.at), line.who, line.what])
   }
 
@@ -32,7 +32,7 @@ fn by_client(plan: Scenario, client: ClientId, take what: Text) -> Line {
 
 fn by_network(take what: Text) -> Line { Line { who: "(network)", what } }
 
-fn describe(plan: Scenario, event: Event) -> Line {
+fn describe(plan: Scenario, event: Event) -> Line? {
   match event {
     :struck(fault) => describe_fault(plan, fault)
     :decided(decision) => by_coordinator(describe_decision(plan, decision))
@@ -53,6 +53,7 @@ fn describe(plan: Scenario, event: Event) -> Line {
       :crashed | :restarted => "no longer answers for {ip(plan, address)}"
     })
     :sent(message) => describe_sending(plan, message)
+    :arrived(_) => none  // What the receiver does about it has its own lines.
     :lost(message) => by_network(match message.payload {
       :heartbeat(heartbeat) =>
         "loses {host_name(plan, message.host)}'s heartbeat of {seconds(heartbeat.sent)}"
