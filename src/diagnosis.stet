@@ -215,7 +215,7 @@ fn why_unheld(address: AddressId, cluster: Cluster) -> Cause {
   host = cluster.hosts[lease.host]
   if not host.is_up and cluster.now < lease.until { return :holder_down(lease.host, lease.until) }
   if not coordinator.is_up { return :coordinator_down }
-  if host.orders.issued > lease.granted {
+  if lease.is_recalled or host.orders.issued > lease.granted {
     :release_unconfirmed(lease.host)
   } else {
     :awaiting_orders(lease.host)

@@ -43,6 +43,14 @@ test "a release that the coordinator never hears of is waited out" {
   expect outage.causes() == [:release_unconfirmed(0), :awaiting_orders(1)]
 }
 
+// The first cut loses a renewal, so a stops a second before its lease ends. The second loses the
+// orders that ask for the address back.
+test "a host that's been asked for its address isn't said to be waiting for it" {
+  outage = only_outage("at 9015ms cut a\nat 10s heal a\nat 10s drain a\nat 10015ms cut a")
+  expect outage.trigger == Stop { host: 0, at: 13s, ending: :expired }
+  expect outage.causes() == [:release_unconfirmed(0), :awaiting_orders(1)]
+}
+
 test "a coordinator that's down, and then listening, is blamed" {
   outage = only_outage("at 10s crash coordinator\nat 15s crash b\nat 20s restart coordinator")
   expect outage.causes() == [:coordinator_down, :coordinator_listening, :awaiting_orders(0)]

@@ -3,8 +3,8 @@
 import ./cluster { Message }
 import ./coordinator { Decision, Load, Recall }
 import ./diagnosis { Outage, Phase, Recovery, Stop }
-import ./history { Record, Request }
-import ./protocol { Heartbeat }
+import ./history { Ending, Record, Request }
+import ./protocol { Heartbeat, Orders }
 import ./scenario { Fault, Scenario }
 import ./simulation { Outcome }
 
@@ -14,12 +14,21 @@ pub data ModelAddress {
   announced: Int = 0,
   leased_to: Int? = none,
   promised_until: Duration = 0s,
+  last_listed: Duration = 0s,  // When the newest orders that list it were sent.
   is_recalled: Bool = false,
+}
+
+pub data ModelHost {
+  refuses_until: Duration = 0s,  // It won't obey orders that were issued by then.
+  orders: Orders? = none,
+  orders_arrived: Duration? = none,
+  restarted: Duration? = none,
 }
 
 pub data Ledger {
   plan: Scenario,
   addresses: List<ModelAddress>,
+  hosts: List<ModelHost>,
   now: Duration = 0s,
   crashed: Set<Int> = Set(),
   cut: Set<Int> = Set(),
@@ -39,7 +48,8 @@ pub data Ledger {
 pub fn audit(plan: Scenario, outcome: Outcome) -> Ledger {
   zeros = List.filled(plan.clients.size, 0)
   addresses = List.filled(plan.addresses.size, ModelAddress {})
-  var ledger = Ledger { plan, addresses, missed: zeros, requests: zeros, failures: zeros }
+  hosts = List.filled(plan.hosts.size, ModelHost {})
+  var ledger = Ledger { plan, addresses, hosts, missed: zeros, requests: zeros, failures: zeros }
   for record in outcome.timeline {
     ledger.advance(record.at)
     ledger.check(record, outcome)
@@ -70,6 +80,10 @@ fn Ledger.advance(edit self, to: Duration) {
 
 fn Ledger.check_nothing_is_overdue(self) {
   expect @in_flight.all(((_, sent)) => @now < sent + @plan.settings.latency + @plan.settings.jitter)
+  for id, address in @addresses {
+    for host in 0..@hosts.size { expect @may_hold(host, id) == (address.active_on == host) }
+  }
+
   if not @is_coordinator_up { return }
 
   for host in 0..@plan.hosts.size { expect @called_healthy.has(host) == @is_healthy(host) }
@@ -88,7 +102,7 @@ fn Ledger.check(edit self, record: Record, outcome: Outcome) {
     :decided(decision) => @check_decision(decision)
     :claimed(host, id) => {
       expect @addresses[id].active_on is none and @addresses[id].leased_to == host
-      expect not @crashed.has(host) and @can_reach(host, id)
+      expect not @crashed.has(host) and @can_reach(host, id) and @may_hold(host, id)
       @addresses[id] = ModelAddress {
         ..@addresses[id],
         active_on: host,
@@ -102,7 +116,8 @@ fn Ledger.check(edit self, record: Record, outcome: Outcome) {
     }
     :stopped(host, id, ending) => {
       @stops.push((id, Stop { host, at: record.at, ending }))
-      expect @addresses[id].active_on == host
+      expect @addresses[id].active_on == host and not @may_hold(host, id)
+      expect @is_true_ending(host, ending)
       @addresses[id].active_on = none
     }
     :sent(message) => @check_sending(message)
@@ -124,12 +139,28 @@ fn Ledger.check(edit self, record: Record, outcome: Outcome) {
   }
 }
 
+fn Ledger.may_hold(self, host: Int, id: Int) -> Bool {
+  @hosts[host].orders is some(orders)
+    and @now < orders.until
+    and orders.addresses.any(listed => listed == id)
+}
+
+fn Ledger.is_true_ending(self, host: Int, ending: Ending) -> Bool {
+  match ending {
+    :released => @hosts[host].orders_arrived == @now
+    :expired => @hosts[host].orders?.until == @now
+    :crashed => @crashed.has(host)
+    :restarted => @hosts[host].restarted == @now and not @crashed.has(host)
+  }
+}
+
 fn Ledger.check_sending(edit self, message: Message) {
   @in_flight.push((message, @now))
   match message.payload {
     :heartbeat(heartbeat) => {
       expect not @crashed.has(message.host) and heartbeat.sent == @now
       expect heartbeat.is_draining == @draining.has(message.host)
+      expect heartbeat.obeyed == @hosts[message.host].refuses_until
     }
     :orders(orders) => {
       heartbeat = @heard.get(message.host) else panic("orders go only to a host that was heard")
@@ -139,6 +170,7 @@ fn Ledger.check_sending(edit self, message: Message) {
         expect orders.addresses.any(listed => listed == id) == is_owed
         if is_owed {
           address.promised_until = max(address.promised_until, orders.until)
+          address.last_listed = @now
         }
       }
     }
@@ -154,9 +186,17 @@ fn Ledger.land(edit self, message: Message) -> Duration {
 fn Ledger.check_arrival(edit self, message: Message) {
   transit = @land(message)
   expect transit >= @plan.settings.latency and not @cut.has(message.host)
-  if message.payload is :heartbeat(heartbeat) and @is_coordinator_up {
-    is_overtaken = @heard.get(message.host) is some(newest) and newest.sent > heartbeat.sent
-    if not is_overtaken { @heard[message.host] = heartbeat }
+  match message.payload {
+    :heartbeat(heartbeat) => {
+      is_overtaken = @heard.get(message.host) is some(newest) and newest.sent > heartbeat.sent
+      if @is_coordinator_up and not is_overtaken { @heard[message.host] = heartbeat }
+    }
+    :orders(orders) => {
+      edit host = @hosts[message.host]
+      if not @crashed.has(message.host) and orders.issued > host.refuses_until {
+        host = ModelHost { ..host, refuses_until: orders.issued, orders, orders_arrived: @now }
+      }
+    }
   }
 }
 
@@ -201,8 +241,14 @@ pub fn Ledger.neighbors(self, id: Int) -> List<ModelAddress> {
 
 fn Ledger.note_fault(edit self, fault: Fault) {
   match fault {
-    :crash(host) => _ = @crashed.add(host)
-    :restart(host) => _ = @crashed.swap_remove(host)
+    :crash(host) => {
+      _ = @crashed.add(host)
+      @hosts[host].orders = none
+    }
+    :restart(host) => {
+      _ = @crashed.swap_remove(host)
+      @hosts[host] = ModelHost { refuses_until: @now, restarted: @now }
+    }
     :cut(host) => _ = @cut.add(host)
     :heal(host) => _ = @cut.swap_remove(host)
     :drain(host) => _ = @draining.add(host)
@@ -228,7 +274,12 @@ fn Ledger.check_decision(edit self, decision: Decision) {
     }
     :saw_release(host, id) | :saw_expiry(host, id) => {
       expect @addresses[id].leased_to == host and @addresses[id].active_on is none
-      if decision is :saw_expiry(_, _) { expect @now >= @addresses[id].promised_until }
+      if decision is :saw_expiry(_, _) {
+        expect @now >= @addresses[id].promised_until
+      } else {
+        expect @heard.get(host) is some(last) and last.obeyed > @addresses[id].last_listed
+      }
+
       @addresses[id] = ModelAddress {
         ..@addresses[id],
         leased_to: none,
@@ -328,8 +379,14 @@ fn Ledger.check_cause(self, client: Int, request: Request, now: Duration, phase:
       and address.leased_to == host
       and now < until
       and until == address.promised_until
-    :release_unconfirmed(host) | :awaiting_orders(host) =>
-      expect not @crashed.has(host) and address.leased_to == host
+    :release_unconfirmed(host) | :awaiting_orders(host) => {
+      expect @is_coordinator_up and not @crashed.has(host) and address.leased_to == host
+
+      // A host only waits for orders if the coordinator still means it to have the address, and
+      // its next heartbeat won't give the address up.
+      is_waiting = not address.is_recalled and @hosts[host].refuses_until <= address.last_listed
+      expect (phase.cause is :awaiting_orders(_)) == is_waiting
+    }
     :coordinator_down => expect not @is_coordinator_up
     :coordinator_listening =>
       expect @is_coordinator_up and @is_listening() and address.leased_to is none
