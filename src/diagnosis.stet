@@ -60,6 +60,7 @@ pub type Experience {
   pub readonly situations: List<Situation> = [],  // Only those during its outages.
   situation: Situation = Situation {},
   last_destination: HostId? = none,
+  was_corrected: Bool = false,  // Since its last request.
   announcements_lost: Int = 0,  // Since the address was last claimed.
 }
 
@@ -99,8 +100,9 @@ pub fn Observer.see(edit self, event: Event, cluster: Cluster) {
     }
     :announced(_, address, _) => @addresses[address].announced += 1
     :missed(id, _) => @clients[id].announcements_lost += 1
+    :heard(id, _, response) => if response is :corrected(_) { @clients[id].was_corrected = true }
     :requested(id, request) => @see_request(id, request, cluster)
-    :struck(_) | :decided(_) | :sent(_) | :lost(_) | :arrived(_) | :heard(_, _, _) => {}
+    :struck(_) | :decided(_) | :sent(_) | :lost(_) | :arrived(_) => {}
   }
 }
 
@@ -136,6 +138,7 @@ fn Observer.see_request(edit self, id: ClientId, request: Request, cluster: Clus
 
   client.requests += 1
   client.last_destination = request.destination
+  client.was_corrected = false
 }
 
 fn Experience.is_failing(self) -> Bool {
@@ -145,17 +148,15 @@ fn Experience.is_failing(self) -> Bool {
 fn Experience.succeed(edit self, request: Request, now: Time) {
   if not @is_failing() { return }
   host = request.destination else panic("a served request went to a host")
-  @outages[@outages.size - 1].recovery = Recovery {
-    at: now,
-    host,
-    cure: cure(@last_destination, request),
-  }
+  @outages[@outages.size - 1].recovery = Recovery { at: now, host, cure: @cure(request) }
 }
 
-fn cure(failed_destination: HostId?, served: Request) -> Cure {
-  remembered = failed_destination else return :asked
+fn Experience.cure(self, served: Request) -> Cure {
+  if @last_destination is none { return :asked }
   if served.did_ask { return :forgot }
-  if served.destination == remembered { :returned } else { :corrected }
+
+  // Announcements can point it to another host and then back to the one that it last tried.
+  if @was_corrected { :corrected } else { :returned }
 }
 
 fn Experience.suffer(edit self, request: Request, facts: AddressFacts, cluster: Cluster) {

@@ -2,7 +2,7 @@
 import ./client { Response }
 import ./cluster { Message }
 import ./coordinator { Decision }
-import ./protocol { AddressId, ClientId, HostId, Time }
+import ./protocol { AddressId, Announcement, ClientId, HostId, Time }
 import ./scenario { Fault }
 
 // How a host stopped holding an address.
@@ -21,7 +21,7 @@ pub type Event =
   | arrived(Message)
   | announced(HostId, AddressId, number: Int)
   | missed(ClientId, announcer: HostId)
-  | heard(ClientId, announcer: HostId, Response)
+  | heard(ClientId, Announcement, Response)
   | requested(ClientId, Request)
 
 // There are far more of these than of the rest, so they're only kept on request.

@@ -1,15 +1,16 @@
 // Checks each event of a run against a plain ledger of the events before it. The ledger calls none
 // of the nodes' rules.
+import ./client { Response }
 import ./cluster { Message }
 import ./coordinator { Decision, Load, Recall }
-import ./diagnosis { Outage, Phase, Recovery, Stop }
+import ./diagnosis { Cure, Outage, Phase, Recovery, Stop }
 import ./history { Ending, Record, Request }
-import ./protocol { Heartbeat, Orders }
+import ./protocol { Announcement, Heartbeat, HostId, Orders }
 import ./scenario { Fault, Scenario }
 import ./simulation { Outcome }
 
 pub data ModelAddress {
-  active_on: Int? = none,
+  active_on: HostId? = none,
   claimed: Duration = 0s,
   announced: Int = 0,
   leased_to: Int? = none,
@@ -25,10 +26,29 @@ pub data ModelHost {
   restarted: Duration? = none,
 }
 
+pub data ModelClient {
+  host: HostId? = none,
+  as_of: Duration = 0s,
+  forgets: Duration = 0s,
+  loses_announcements: Bool = false,
+  is_owed_a_loss: Bool = false,
+  on_the_way: List<Announcement> = [],
+  missed: Int = 0,  // Since the last claim of its address.
+  requests: Int = 0,
+  failures: Int = 0,
+  last_failure: Request? = none,  // Its last request, if that failed.
+  was_corrected: Bool = false,    // Since its last request.
+}
+
+fn ModelClient.remembered(self, now: Duration) -> HostId? {
+  if now < @forgets { @host } else { none }
+}
+
 pub data Ledger {
   plan: Scenario,
   addresses: List<ModelAddress>,
   hosts: List<ModelHost>,
+  clients: List<ModelClient>,
   now: Duration = 0s,
   crashed: Set<Int> = Set(),
   cut: Set<Int> = Set(),
@@ -37,19 +57,18 @@ pub data Ledger {
   is_coordinator_up: Bool = true,
   coordinator_started: Duration = 0s,
   heard: Map<Int, Heartbeat> = Map(),  // Each host's newest that has reached the coordinator.
-  called_healthy: Set<Int> = Set(),  // By the timeline. This is checked, and never relied on.
-  stops: List<(Int, Stop)> = [],  // With their addresses.
-  corrections: List<(Int, Duration)> = [],  // Of which client, and when.
-  missed: List<Int>,  // By client, since the last claim of its address.
-  requests: List<Int>,  // By client.
-  failures: List<Int>,  // By client.
+  called_healthy: Set<Int> = Set(),    // By the timeline. This is checked, and never relied on.
+  stops: List<(Int, Stop)> = [],       // With their addresses.
 }
 
 pub fn audit(plan: Scenario, outcome: Outcome) -> Ledger {
-  zeros = List.filled(plan.clients.size, 0)
-  addresses = List.filled(plan.addresses.size, ModelAddress {})
-  hosts = List.filled(plan.hosts.size, ModelHost {})
-  var ledger = Ledger { plan, addresses, hosts, missed: zeros, requests: zeros, failures: zeros }
+  var ledger = Ledger {
+    plan,
+    addresses: List.filled(plan.addresses.size, ModelAddress {}),
+    hosts: List.filled(plan.hosts.size, ModelHost {}),
+    clients: List.filled(plan.clients.size, ModelClient {}),
+  }
+
   for record in outcome.timeline {
     ledger.advance(record.at)
     ledger.check(record, outcome)
@@ -59,8 +78,8 @@ pub fn audit(plan: Scenario, outcome: Outcome) -> Ledger {
   ledger.check_nothing_is_overdue()
 
   for id, client in outcome.clients {
-    expect client.requests == ledger.requests[id]
-    expect client.outages.sum(outage => outage.failures()) == ledger.failures[id]
+    expect client.requests == ledger.clients[id].requests
+    expect client.outages.sum(outage => outage.failures()) == ledger.clients[id].failures
   }
 
   for id, address in ledger.addresses { expect outcome.cluster.holder(id) == address.active_on }
@@ -79,9 +98,20 @@ fn Ledger.advance(edit self, to: Duration) {
 }
 
 fn Ledger.check_nothing_is_overdue(self) {
-  expect @in_flight.all(((_, sent)) => @now < sent + @plan.settings.latency + @plan.settings.jitter)
+  settings = @plan.settings
+  longest_transit = settings.latency + settings.jitter
+  expect @in_flight.all(((_, sent)) => @now < sent + longest_transit)
+  for id, client in @clients {
+    expect client.on_the_way.all(each => @now < each.sent + longest_transit)
+    expect not client.is_owed_a_loss and @now < @plan.clients[id].interval * (client.requests + 1)
+  }
+
   for id, address in @addresses {
     for host in 0..@hosts.size { expect @may_hold(host, id) == (address.active_on == host) }
+    if address.active_on is not none {
+      due = 1 + (@now - address.claimed).ms() / settings.announcement_gap.ms()
+      expect address.announced == min(due, settings.announcements)
+    }
   }
 
   if not @is_coordinator_up { return }
@@ -110,8 +140,8 @@ fn Ledger.check(edit self, record: Record, outcome: Outcome) {
         announced: 0,
       }
 
-      for client in 0..@missed.size {
-        if @plan.clients[client].address == id { @missed[client] = 0 }
+      for at, edit client in @clients {
+        if @plan.clients[at].address == id { client.missed = 0 }
       }
     }
     :stopped(host, id, ending) => {
@@ -126,16 +156,26 @@ fn Ledger.check(edit self, record: Record, outcome: Outcome) {
       expect @cut.has(message.host) or (transit == 0s and @plan.settings.loss > 0)
     }
     :arrived(message) => @check_arrival(message)
-    :announced(host, id, _) => {
-      expect @addresses[id].active_on == host
+    :announced(host, id, number) => {
       @addresses[id].announced += 1
+      expect @addresses[id].active_on == host and number == @addresses[id].announced
+      for at, edit client in @clients {
+        if @plan.clients[at].address == id {
+          client.on_the_way.push(Announcement { host, sent: @now })
+          client.is_owed_a_loss = client.loses_announcements
+        }
+      }
     }
-    :missed(client, _) => @missed[client] += 1
-    :requested(client, request) =>
-      @check_request(client, request, record.at, outcome.clients[client].outages)
-    :heard(client, _, response) => if response is :corrected(_) {
-      @corrections.push((client, record.at))
+    :missed(id, host) => {
+      edit client = @clients[id]
+      expect client.loses_announcements or @plan.settings.announcement_loss > 0
+      lost = client.on_the_way.pop()
+      expect lost == Announcement { host, sent: @now }
+      client.missed += 1
+      client.is_owed_a_loss = false
     }
+    :heard(id, announcement, response) => @check_hearing(id, announcement, response)
+    :requested(id, request) => @check_request(id, request, outcome.clients[id].outages)
   }
 }
 
@@ -259,7 +299,8 @@ fn Ledger.note_fault(edit self, fault: Fault) {
       @heard = Map()
       @called_healthy = Set()
     }
-    :lose_announcements(_) | :deliver_announcements(_) => {}
+    :lose_announcements(id) => @clients[id].loses_announcements = true
+    :deliver_announcements(id) => @clients[id].loses_announcements = false
   }
 }
 
@@ -310,74 +351,111 @@ fn Ledger.check_recall(self, host: Int, id: Int, reason: Recall) {
   }
 }
 
-fn Ledger.check_request(
-  edit self,
-  client: Int,
-  request: Request,
-  now: Duration,
-  outages: [Outage],
-) {
-  id = @plan.clients[client].address
-  active_on = @addresses[id].active_on
-  outage = outages.last_where(each => each.start <= now and now < (each.recovery?.at else 24h))
-  is_served = active_on is not none and request.destination == active_on
-  expect request.is_served == is_served and (outage is none) == is_served
+// The ledger stamped the announcement when it was sent, so one with any other time isn't found.
+fn Ledger.check_hearing(edit self, id: Int, announcement: Announcement, response: Response) {
+  visitor = @plan.clients[id]
+  edit client = @clients[id]
+  at = client.on_the_way.find(announcement) else panic("no such announcement is on its way")
+  client.on_the_way.remove(at)
+  expect @now >= announcement.sent + @plan.settings.latency
 
-  @requests[client] += 1
+  var expected = Response.no_news
+  if client.remembered(@now) is some(host) {
+    is_newer = announcement.sent > client.as_of
+    if host != announcement.host {
+      expected = if visitor.is_deaf {
+        :ignored
+      } else if is_newer {
+        :corrected(host)
+      } else {
+        :outdated
+      }
+    }
+
+    if is_newer and not visitor.is_deaf {
+      client.host = announcement.host
+      client.as_of = announcement.sent
+      client.forgets = @now + visitor.remember
+      if host != announcement.host { client.was_corrected = true }
+    }
+  }
+
+  expect response == expected
+}
+
+fn Ledger.check_request(edit self, id: Int, request: Request, outages: [Outage]) {
+  visitor = @plan.clients[id]
+  expect @now == visitor.interval * (@clients[id].requests + 1)
+
+  active_on = @addresses[visitor.address].active_on
+  remembered = @clients[id].remembered(@now)
+  destination = remembered else active_on
+  is_served = active_on is not none and destination == active_on
+  expect request == Request { destination, did_ask: remembered is none, is_served }
+
+  outage = outages.last_where(each => each.start <= @now and @now < (each.recovery?.at else 24h))
+  expect (outage is none) == is_served
   if outage is some(found) {
-    @failures[client] += 1
-    phase = found.phases.last_where(each => each.start <= now) else panic("an outage has a phase")
-    @check_cause(client, request, now, phase)
-    if found.start == now {
+    phase = found.phases.last_where(each => each.start <= @now) else panic("an outage has a phase")
+    @check_cause(id, request, phase)
+    expect (found.start == @now) == (@clients[id].last_failure is none)
+    if found.start == @now {
       stop = @stops.last_where(
-        ((address, stop)) => address == id
-          and (request.destination is none or request.destination == stop.host)
+        ((address, stop)) => address == visitor.address
+          and (destination is none or destination == stop.host)
       )
       expect found.trigger == stop.map(pair => pair.1)
     }
   }
 
-  for ended in outages {
-    if ended.recovery is some(recovery) and recovery.at == now {
-      @check_recovery(client, request, recovery)
-    }
+  recovery = outages.first_where(each => each.recovery?.at == @now)?.recovery
+  expect recovery == @recovery(id, request)
+
+  edit client = @clients[id]
+  client.requests += 1
+  if not is_served { client.failures += 1 }
+  client.last_failure = if is_served { none } else { request }
+  client.was_corrected = false
+  if request.did_ask {
+    client.host = active_on
+    client.as_of = @now
+    client.forgets = @now + visitor.remember
   }
 }
 
-fn Ledger.check_recovery(self, client: Int, request: Request, recovery: Recovery) {
-  visitor = @plan.clients[client]
-  last_failure = recovery.at - visitor.interval
-  expect request.destination == recovery.host
-  match recovery.cure {
-    :corrected => expect not request.did_ask
-      and @corrections.any(((id, at)) => id == client and at > last_failure)
-    :forgot | :asked => expect request.did_ask
-    :returned => expect not request.did_ask and @addresses[visitor.address].claimed > last_failure
+// How the request ends an outage, if it does.
+fn Ledger.recovery(self, id: Int, request: Request) -> Recovery? {
+  if not request.is_served { return none }
+  failed = try @clients[id].last_failure
+  cure: Cure = if request.did_ask {
+    if failed.did_ask { :asked } else { :forgot }
+  } else {
+    if @clients[id].was_corrected { :corrected } else { :returned }
   }
+
+  Recovery { at: @now, host: try request.destination, cure }
 }
 
-fn Ledger.check_cause(self, client: Int, request: Request, now: Duration, phase: Phase) {
-  visitor = @plan.clients[client]
+fn Ledger.check_cause(self, id: Int, request: Request, phase: Phase) {
+  visitor = @plan.clients[id]
+  client = @clients[id]
   address = @addresses[visitor.address]
   expect (phase.cause is :stale(_)) == (address.active_on is not none)
   match phase.cause {
     :stale(stale) => {
       expect request.destination == stale.remembered and address.active_on == stale.holder
       expect stale.claimed == address.claimed
-      if now == phase.start + visitor.interval * (phase.failures - 1) {
-        expect stale.announced == address.announced and stale.lost == @missed[client]
+      if @now == phase.start + visitor.interval * (phase.failures - 1) {
+        expect stale.announced == address.announced and stale.lost == client.missed
       }
 
       // The report says that those which weren't lost are still on the way.
-      settings = @plan.settings
-      arrival = settings.announcement_gap * @missed[client] + settings.latency + settings.jitter
-      expect visitor.is_deaf
-        or address.announced == @missed[client]
-        or now < address.claimed + arrival
+      on_the_way = client.on_the_way.count(each => each.sent >= address.claimed)
+      expect visitor.is_deaf or on_the_way == address.announced - client.missed
     }
     :holder_down(host, until) => expect @crashed.has(host)
       and address.leased_to == host
-      and now < until
+      and @now < until
       and until == address.promised_until
     :release_unconfirmed(host) | :awaiting_orders(host) => {
       expect @is_coordinator_up and not @crashed.has(host) and address.leased_to == host

@@ -74,6 +74,12 @@ test "a host that gets its address back serves the clients that still remember i
     """
 }
 
+test "a client that was pointed away and back between two requests doesn't still remember" {
+  faults = "at 39s crash a\nat 45s restart a\nat 50s drain b"
+  expect account("client ana 10.0.0.1 every 20s\n{faults}")
+    .ends_with("60.000s    served  an announcement has pointed ana to a\n")
+}
+
 test "a client that has forgotten its host goes on asking" {
   faults = "at 10s crash coordinator\nat 20s restart coordinator"
   expect account("client ana 10.0.0.1 remember 4s\n{faults}") == """

@@ -106,7 +106,7 @@ fn Simulation.perform(edit self, task: Task) {
     :hear(id, announcement) => {
       response = @stations[id].client.hear(announcement, @now())
       @observer.see_memory(id, @stations[id].client.memory, @now())
-      @record(:heard(id, announcement.host, response))
+      @record(:heard(id, announcement, response))
     }
     :request(id) => {
       @request(id)

@@ -102,3 +102,22 @@ test "clients don't change what the hosts do" (seed: u32) {
   expect watched.filter(record => record.event is :decided(_) | :claimed(_, _) | :stopped(_, _, _))
     == play(lossy, seed).timeline
 }
+
+// With this much jitter, a's last announcements can arrive after b's first.
+test "an announcement that was overtaken doesn't send a client back to the old holder" {
+  network =
+    "set jitter 3s\nset timeout 20s\nset hold 20s\nset announcements 99\nset announcement-gap 100ms"
+  var discarded = 0
+  for seed in 0..50 {
+    outcome = play("client ana 10.0.0.1\n{network}\nat 8s drain a", seed)
+    responses = outcome.timeline.filter_map(record => match record.event {
+      :heard(_, _, response) => response
+      else => none
+    })
+
+    expect not responses.has(:corrected(1))
+    discarded += responses.count(response => response is :outdated)
+  }
+
+  expect discarded > 0
+}

@@ -44,8 +44,8 @@ fn describe(plan: Scenario, event: Event) -> Line? {
     )
     :missed(client, host) =>
       by_network("loses {host_name(plan, host)}'s announcement to {plan.clients[client].name}")
-    :heard(client, host, response) =>
-      by_client(plan, client, describe_response(plan, host, response))
+    :heard(client, announcement, response) =>
+      by_client(plan, client, describe_response(plan, announcement.host, response))
     :requested(client, request) => by_client(plan, client, describe_request(plan, request))
     :stopped(host, address, ending) => by_host(plan, host, match ending {
       :released => "releases {ip(plan, address)}"

@@ -1,5 +1,5 @@
 import ./parser
-import ./protocol { Heartbeat, Orders }
+import ./protocol { Announcement, Heartbeat, Orders }
 
 const network = """
   subnet x 10.0.0.0/24
@@ -57,7 +57,9 @@ test line {
   :missed(0, 1)              => "(network) loses b's announcement to ana"
 }
 
-fn response_line(response: Response) -> Text { line(:heard(0, 1, response)) }
+fn response_line(response: Response) -> Text {
+  line(:heard(0, Announcement { host: 1, sent: 0s }, response))
+}
 
 test response_line {
   :corrected(0) => "ana hears b's announcement, and forgets a"
