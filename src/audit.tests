@@ -1,6 +1,8 @@
 // Plays random scenarios, and audits each run with the ledger.
 import random
 import ./ledger { Ledger, audit }
+import ./model_report { check_report }
+import ./outages
 import ./parser
 import ./scenario { Scenario, ScheduledFault }
 import ./simulation
@@ -53,6 +55,7 @@ const hostile = """
   jitter 0s 0s 100ms 4s
   loss 0% 0% 20% 60%
   announcements 0 1 3 9
+  announcement-gap 100ms 1s
   announcement-loss 0% 50%
   """
 
@@ -61,6 +64,47 @@ test "every event of a hostile run keeps the rules, and every failure is truly e
 ) {
   plan = random_scenario(seed, hostile)
   _ = audit(plan, simulation.run(plan, seed, keeps_routine: true))
+}
+
+test "the report of a hostile run says just what the ledger saw" (seed: u32) {
+  plan = random_scenario(seed, hostile)
+  check_report(plan, simulation.run(plan, seed, keeps_routine: true))
+}
+
+// Without this, the scenarios could stop reaching a sentence and the test above would still pass.
+test "hostile runs reach every sentence of an outage" {
+  var unseen: List<Text> = [
+    "before any host",
+    "released the address",
+    "ran out",
+    "crashed at",
+    "restarted at",
+    "to the end",
+    "confirms a release",
+    "hasn't heard",
+    "waiting for orders",
+    "coordinator is down",
+    "just started",
+    "no healthy host",
+    "it ignores",
+    "turned off",
+    "lost\n",
+    "announcement is on the way",
+    "lost, and",
+    "has pointed",
+    "memory has expired",
+    "asks again",
+    "still remembers",
+  ]
+  for seed in 0..1000 {
+    plan = random_scenario(seed, hostile)
+    outcome = simulation.run(plan, seed, keeps_routine: true)
+    check_report(plan, outcome)
+    shown = outages.section(plan, outcome.clients)
+    unseen.retain(phrase => not shown.contains(phrase))
+  }
+
+  expect unseen == []
 }
 
 const workable = """

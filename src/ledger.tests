@@ -40,7 +40,7 @@ pub data ModelClient {
   was_corrected: Bool = false,    // Since its last request.
 }
 
-fn ModelClient.remembered(self, now: Duration) -> HostId? {
+pub fn ModelClient.remembered(self, now: Duration) -> HostId? {
   if now < @forgets { @host } else { none }
 }
 
@@ -61,14 +61,17 @@ pub data Ledger {
   stops: List<(Int, Stop)> = [],       // With their addresses.
 }
 
-pub fn audit(plan: Scenario, outcome: Outcome) -> Ledger {
-  var ledger = Ledger {
+pub fn Ledger.new(plan: Scenario) -> Ledger {
+  Ledger {
     plan,
     addresses: List.filled(plan.addresses.size, ModelAddress {}),
     hosts: List.filled(plan.hosts.size, ModelHost {}),
     clients: List.filled(plan.clients.size, ModelClient {}),
   }
+}
 
+pub fn audit(plan: Scenario, outcome: Outcome) -> Ledger {
+  var ledger = Ledger(plan)
   for record in outcome.timeline {
     ledger.advance(record.at)
     ledger.check(record, outcome)
@@ -88,7 +91,7 @@ pub fn audit(plan: Scenario, outcome: Outcome) -> Ledger {
 }
 
 // Nothing happens between two events, so it's enough to look at both ends of the gap.
-fn Ledger.advance(edit self, to: Duration) {
+pub fn Ledger.advance(edit self, to: Duration) {
   expect to >= @now
   if to == @now { return }
   @check_nothing_is_overdue()
@@ -126,7 +129,7 @@ fn Ledger.check_nothing_is_overdue(self) {
   }
 }
 
-fn Ledger.check(edit self, record: Record, outcome: Outcome) {
+pub fn Ledger.check(edit self, record: Record, outcome: Outcome) {
   match record.event {
     :struck(fault) => @note_fault(fault)
     :decided(decision) => @check_decision(decision)
@@ -250,7 +253,7 @@ fn Ledger.is_healthy(self, host: Int) -> Bool {
 
 fn Ledger.is_known_to_drain(self, host: Int) -> Bool { @heard.get(host)?.is_draining else false }
 
-fn Ledger.is_listening(self) -> Bool {
+pub fn Ledger.is_listening(self) -> Bool {
   @heard.size < @plan.hosts.size and @is_recent(@coordinator_started)
 }
 
@@ -399,13 +402,7 @@ fn Ledger.check_request(edit self, id: Int, request: Request, outages: [Outage])
     phase = found.phases.last_where(each => each.start <= @now) else panic("an outage has a phase")
     @check_cause(id, request, phase)
     expect (found.start == @now) == (@clients[id].last_failure is none)
-    if found.start == @now {
-      stop = @stops.last_where(
-        ((address, stop)) => address == visitor.address
-          and (destination is none or destination == stop.host)
-      )
-      expect found.trigger == stop.map(pair => pair.1)
-    }
+    if found.start == @now { expect found.trigger == @last_stop(id, request) }
   }
 
   recovery = outages.first_where(each => each.recovery?.at == @now)?.recovery
@@ -423,8 +420,23 @@ fn Ledger.check_request(edit self, id: Int, request: Request, outages: [Outage])
   }
 }
 
+// When the host that the client tried last stopped holding its address, or else when any host did.
+pub fn Ledger.last_stop(self, id: Int, request: Request) -> Stop? {
+  found = @stops.last_where(
+    ((address, stop)) => address == @plan.clients[id].address
+      and (request.destination is none or request.destination == stop.host)
+  )
+  found.map(pair => pair.1)
+}
+
+// A host only waits for orders if the coordinator still means it to have the address, and its next
+// heartbeat won't give the address up.
+pub fn Ledger.is_waiting_for_orders(self, host: Int, id: Int) -> Bool {
+  not @addresses[id].is_recalled and @hosts[host].refuses_until <= @addresses[id].last_listed
+}
+
 // How the request ends an outage, if it does.
-fn Ledger.recovery(self, id: Int, request: Request) -> Recovery? {
+pub fn Ledger.recovery(self, id: Int, request: Request) -> Recovery? {
   if not request.is_served { return none }
   failed = try @clients[id].last_failure
   cure: Cure = if request.did_ask {
@@ -459,11 +471,7 @@ fn Ledger.check_cause(self, id: Int, request: Request, phase: Phase) {
       and until == address.promised_until
     :release_unconfirmed(host) | :awaiting_orders(host) => {
       expect @is_coordinator_up and not @crashed.has(host) and address.leased_to == host
-
-      // A host only waits for orders if the coordinator still means it to have the address, and
-      // its next heartbeat won't give the address up.
-      is_waiting = not address.is_recalled and @hosts[host].refuses_until <= address.last_listed
-      expect (phase.cause is :awaiting_orders(_)) == is_waiting
+      expect (phase.cause is :awaiting_orders(_)) == @is_waiting_for_orders(host, visitor.address)
     }
     :coordinator_down => expect not @is_coordinator_up
     :coordinator_listening =>
