@@ -121,7 +121,17 @@ fn ends_eligible(ledger: Ledger, host: Int) -> Bool {
 
 test "once the faults stop, the spread is even and every client that can be is served" (seed: u32) {
   var plan = random_scenario(seed, workable)
-  plan.faults.push(ScheduledFault { at: 30s, fault: :restart_coordinator })
+
+  // A restart wipes what the coordinator has heard, which could hide that it had got stuck.
+  is_spared = each(true, false)
+  if is_spared {
+    plan.faults.retain(
+      scheduled => scheduled.fault is not :crash_coordinator | :restart_coordinator
+    )
+  } else {
+    plan.faults.push(ScheduledFault { at: 30s, fault: :restart_coordinator })
+  }
+
   outcome = simulation.run(plan, seed, keeps_routine: true)
   ledger = audit(plan, outcome)
   expect outcome.timeline.all(record => record.at < 50s or record.event is not :decided(_))

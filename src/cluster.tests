@@ -33,7 +33,7 @@ test "a crashed host's addresses move when its holding time ends" {
 }
 
 // Does one thing that a hostile world might. Faults are rare enough that addresses still move.
-fn Cluster.misbehave(edit self, edit rng: random.Rng) {
+fn Cluster.misbehave(edit self, edit rng: random.Rng, spares_coordinator: Bool) {
   host = rng.below(3)
   message = rng.choice(@in_flight.keys())
   match rng.below(100) {
@@ -46,8 +46,8 @@ fn Cluster.misbehave(edit self, edit rng: random.Rng) {
     91 => @crash(host)
     92..=93 => @restart(host)
     94..=95 => @set_draining(host, rng.chance(0.4))
-    96 => if rng.chance(0.3) { @crash_coordinator() }
-    97 => @restart_coordinator()
+    96 => if not spares_coordinator and rng.chance(0.3) { @crash_coordinator() }
+    97 => if not spares_coordinator { @restart_coordinator() }
     else => _ = @expire(host)
   }
 }
@@ -55,21 +55,30 @@ fn Cluster.misbehave(edit self, edit rng: random.Rng) {
 test "in any order of events no address is active twice, and calm brings an even spread" (
   seed: u32,
 ) {
+  // A restart wipes what the coordinator has heard, which could hide that it had got stuck.
+  spares_coordinator = each(true, false)
   var cluster = small_cluster(), rng = random.new(seed)
   for _ in 0..1000 {
-    cluster.misbehave(edit rng)
+    cluster.misbehave(edit rng, spares_coordinator)
     for address in 0..5 {
       expect cluster.hosts.count(host => host.is_active(address, cluster.now)) <= 1
     }
   }
 
-  cluster.restart_coordinator()
+  if not spares_coordinator { cluster.restart_coordinator() }
   for host in 0..3 {
     if not cluster.hosts[host].is_up { cluster.restart(host) }
     cluster.set_draining(host, false)
   }
 
-  for _ in 0..10 { cluster.calm_second() }
+  // The messages that were still on their way may turn up during the calm.
+  stragglers = cluster.in_flight.keys()
+  cluster.calm_second()
+  if each(false, true) {
+    for id in stragglers { _ = cluster.deliver(id) }
+  }
+
+  for _ in 0..9 { cluster.calm_second() }
   holders = cluster.holders().map(holder => holder else panic("an address has no holder"))
   expect holders[..3].sorted() == [0, 0, 1] or holders[..3].sorted() == [0, 1, 1]
   expect holders[3..].sorted() == [1, 2]

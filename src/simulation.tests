@@ -51,6 +51,19 @@ test "without the coordinator every address stops, until it's back" {
     == ["14s a expired 0", "14s b expired 1", "20.02s a claimed 0", "20.02s b claimed 1"]
 }
 
+test "a coordinator that has lived through every kind of host fault still evens things out" {
+  faults =
+    "at 2s crash a\nat 3s cut b\nat 9s drain a\nat 10s restart a\nat 12s heal b\nat 20s resume a"
+  expect moves(faults) == [
+    "2s a crashed 0",
+    "7s b expired 1",
+    "12.02s b claimed 0",
+    "12.02s b claimed 1",
+    "20.02s b released 1",
+    "20.04s a claimed 1",
+  ]
+}
+
 test "the seed decides which messages are lost" (seed: u32) {
   lossy = "set loss 50%\nset jitter 500ms"
   expect play(lossy, seed).timeline == play(lossy, seed).timeline
