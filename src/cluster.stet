@@ -1,7 +1,7 @@
 // The coordinator, the hosts and the messages that are on their way between them. The caller plays
 // the world: it chooses when time passes, which nodes fail, and which messages arrive in what
 // order.
-import ./coordinator { Coordinator, Decision, Entry, Timing, covers }
+import ./coordinator { Coordinator, Decision, Entry, Timing, assigns_nothing, covers }
 import ./host { Change, Host }
 import ./protocol { AddressId, Heartbeat, HostId, Orders, SubnetId, Time }
 
@@ -36,6 +36,11 @@ pub type Cluster {
 
   // And no message could change that, whenever it arrives.
   claim every _, message in @in_flight { is_harmless(message, @hosts, @coordinator.entries, @now) }
+
+  // Only a review assigns an address.
+  claim every pub method except [review] {
+    assigns_nothing(old @coordinator.entries, @coordinator.entries)
+  }
 
 spec fn is_backed(orders: Orders, host: HostId, entries: [Entry], now: Time) -> Bool {
   orders.issued <= now and (orders.until <= now or covers(entries, host, orders))
@@ -104,7 +109,11 @@ pub fn Cluster.deliver(edit self, id: MessageId) -> Reaction {
 
 pub fn Cluster.lose(edit self, id: MessageId) { _ = @in_flight.swap_remove(id) }
 
-pub fn Cluster.review(edit self) -> List<Decision> { @coordinator.review(@now) }
+pub fn Cluster.review(edit self) -> List<Decision> {
+  claim (old @coordinator).is_fair_review(@coordinator.entries, @now)
+
+  @coordinator.review(@now)
+}
 
 pub fn Cluster.crash_coordinator(edit self) { @coordinator.crash() }
 

@@ -1,4 +1,6 @@
 // The rules that the coordinator follows.
+part proofs/coordinator
+
 import ./protocol { AddressId, Heartbeat, HostId, Orders, SubnetId, Time }
 
 // Both count from when a host sent the last heartbeat that arrived.
@@ -32,6 +34,8 @@ pub type Coordinator {
   pub readonly is_up: Bool = true,
   pub readonly started: Time = 0s,
 }
+  // Only a review assigns an address.
+  claim every pub method except [review] { assigns_nothing(old @entries, @entries) }
 
 // How many of a subnet's addresses are leased to a host.
 pub data Load { host: HostId, count: Int }
@@ -91,12 +95,94 @@ spec fn load_of(entries: [Entry], host: Int, subnet: SubnetId) -> Int {
   )
 }
 
+// Whether every address that's leased was leased to the same host before.
+pub spec fn assigns_nothing(before: [Entry], after: [Entry]) -> Bool {
+  after.size == before.size and every address, entry in after {
+    entry.subnet == before[address].subnet
+      and (entry.lease is none or entry.lease?.host == before[address].lease?.host)
+  }
+}
+
+spec fn has_same_hosts(before: [Entry], after: [Entry]) -> Bool {
+  after.size == before.size and every address, entry in after {
+    entry.subnet == before[address].subnet and entry.lease?.host == before[address].lease?.host
+  }
+}
+
+// Whether the two have the same timing, and know the same of every host.
+spec fn Coordinator.knows_the_same(self, other: Coordinator) -> Bool {
+  @timing == other.timing
+    and @members.size == other.members.size
+    and every host, member in @members {
+      member.subnets == other.members[host].subnets
+        and member.heartbeat == other.members[host].heartbeat
+    }
+}
+
+spec fn without_expired(entries: [Entry], now: Time) -> [Entry] {
+  entries.map(entry => if entry.lease is some(lease) and now < lease.until {
+    entry
+  } else {
+    Entry { subnet: entry.subnet }
+  })
+}
+
+// It's running, and has either heard from every host or waited long enough.
+spec fn Coordinator.is_ready(self, now: Time) -> Bool {
+  @is_up
+    and (now >= @started + @timing.timeout
+      or now >= @started + @timing.hold
+      or every member in @members { member.heartbeat is not none })
+}
+
+// Addresses are placed in order, so a host's load at an address's turn counts the earlier addresses
+// as they are afterwards, and the rest as they were before.
+spec fn load_at_turn(before: [Entry], after: [Entry], address: Int, host: Int) -> Int {
+  if not (0 <= address < before.size and after.size == before.size) { return 0 }
+  subnet = before[address].subnet
+  load_of(after[..address], host, subnet) + load_of(before[address..], host, subnet)
+}
+
+// A leased address stays with its host. A free one goes to an eligible host with the fewest on its
+// subnet, and stays free only if no host is eligible.
+spec fn Coordinator.is_placed(
+  self,
+  before: [Entry],
+  after: [Entry],
+  address: Int,
+  now: Time,
+) -> Bool {
+  if not (0 <= address < before.size and after.size == before.size) { return false }
+  subnet = before[address].subnet
+  if after[address].subnet != subnet { return false }
+  if before[address].lease is some(was) { return after[address].lease?.host == was.host }
+  lease = after[address].lease
+    else return every host in 0..@members.size { not @may_take(host, subnet, now) }
+
+  @may_take(lease.host, subnet, now) and every other in 0..@members.size {
+    if @may_take(other, subnet, now) {
+      load_at_turn(before, after, address, lease.host)
+        <= load_at_turn(before, after, address, other)
+    }
+  }
+}
+
+// Whether a review at this time may leave these entries.
+pub spec fn Coordinator.is_fair_review(self, after: [Entry], now: Time) -> Bool {
+  if not @is_ready(now) { return assigns_nothing(@entries, after) }
+  after.size == @entries.size and every address in 0..after.size {
+    @is_placed(without_expired(@entries, now), after, address, now)
+  }
+}
+
 // Takes the subnets that each host can reach, and the subnet of each address.
 pub fn Coordinator.new(
   timing: Timing,
   reach: [List<SubnetId>],
   subnets: [SubnetId],
 ) -> Coordinator {
+  claim every entry in result.entries { entry.lease is none }
+
   Coordinator {
     timing,
     entries: subnets.map(subnet => Entry { subnet }),
@@ -185,6 +271,9 @@ pub fn Coordinator.review(edit self, now: Time) -> List<Decision> {
   // No address is taken from a host before its holding time is over.
   claim keeps_leases(old @entries, @entries, now)
 
+  // Every free address goes to an eligible host with the fewest, if there's any eligible host.
+  claim (old self).is_fair_review(@entries, now)
+
   var decisions = List<Decision>()
   if not @is_up { return decisions }
 
@@ -192,16 +281,57 @@ pub fn Coordinator.review(edit self, now: Time) -> List<Decision> {
   @end_expired_leases(now, edit decisions)
   if @is_listening(now) { return decisions }
 
-  for address in 0..@entries.size { @place(address, now, edit decisions) }
+  spec unplaced = self
+  @place_free_addresses(now, edit decisions)
+  spec placed = self
   @recall_from_draining_hosts(edit decisions)
   for subnet in Set.of(@entries.map(entry => entry.subnet)) {
+    invariant has_same_hosts(placed.entries, @entries)
+
     @even_out(subnet, now, edit decisions)
+  }
+
+  prove every address in 0..@entries.size {
+    (old self).is_placed(unplaced.entries, @entries, address, now)
+  } by {
+    stays_placed(unplaced, old self, unplaced.entries, placed.entries, @entries, address, now)
   }
 
   decisions
 }
 
+fn Coordinator.place_free_addresses(edit self, now: Time, edit decisions: List<Decision>) {
+  claim keeps_leases(old @entries, @entries, now)
+  claim @knows_the_same(old self)
+  claim every address in 0..@entries.size {
+    (old self).is_placed(old @entries, @entries, address, now)
+  }
+
+  for address in 0..@entries.size {
+    invariant @knows_the_same(old self) and @entries.size == (old @entries).size
+    invariant keeps_leases(old @entries, @entries, now)
+    invariant @entries[address..] == (old @entries)[address..]
+    invariant every done in 0..address { (old self).is_placed(old @entries, @entries, done, now) }
+
+    spec before = self
+    @place(address, now, edit decisions)
+    prove every done in 0..address { (old self).is_placed(old @entries, @entries, done, now) } by {
+      stays_placed(old self, old self, old @entries, before.entries, @entries, done, now)
+    }
+
+    prove before.entries == @entries[..address] + (old @entries)[address..]
+    prove every host: Int {
+      load_at_turn(old @entries, @entries, address, host)
+        == load_of(before.entries, host, before.entries[address].subnet)
+    }
+
+    prove (old self).is_placed(old @entries, @entries, address, now)
+  }
+}
+
 fn Coordinator.review_health(edit self, now: Time, edit decisions: List<Decision>) {
+  claim @knows_the_same(old self)
+
   for host in 0..@members.size {
     is_healthy = @members[host].is_healthy(@timing, now)
     if is_healthy != @members[host].was_healthy {
@@ -213,6 +343,7 @@ fn Coordinator.review_health(edit self, now: Time, edit decisions: List<Decision
 
 fn Coordinator.end_expired_leases(edit self, now: Time, edit decisions: List<Decision>) {
   claim keeps_leases(old @entries, @entries, now)
+  claim @entries == without_expired(old @entries, now)
 
   for address in 0..@entries.size {
     if @entries[address].lease is some(lease) and lease.until <= now {
@@ -225,6 +356,11 @@ fn Coordinator.end_expired_leases(edit self, now: Time, edit decisions: List<Dec
 // Leases the address, if it's free. Of hosts that tie, the first gets it.
 fn Coordinator.place(edit self, address: AddressId, now: Time, edit decisions: List<Decision>) {
   claim keeps_leases(old @entries, @entries, now)
+  claim @knows_the_same(old self)
+  claim every other, entry in old @entries {
+    @entries[other].subnet == entry.subnet
+      and if other != address or entry.lease is not none { @entries[other] == entry }
+  }
 
   // A free address goes to an eligible host with the fewest on its subnet, if there's any such
   // host.
@@ -255,6 +391,7 @@ fn Coordinator.place(edit self, address: AddressId, now: Time, edit decisions: L
 
 fn Coordinator.recall_from_draining_hosts(edit self, edit decisions: List<Decision>) {
   claim every now: Time { keeps_leases(old @entries, @entries, now) }
+  claim has_same_hosts(old @entries, @entries)
 
   for address in 0..@entries.size {
     lease = @entries[address].lease else continue
@@ -267,6 +404,7 @@ fn Coordinator.recall_from_draining_hosts(edit self, edit decisions: List<Decisi
 // Moves one address at a time, so that each choice is made on loads that have settled.
 fn Coordinator.even_out(edit self, subnet: SubnetId, now: Time, edit decisions: List<Decision>) {
   claim keeps_leases(old @entries, @entries, now)
+  claim has_same_hosts(old @entries, @entries)
 
   if @entries.any(entry => entry.subnet == subnet and (entry.lease?.is_recalled else false)) {
     return

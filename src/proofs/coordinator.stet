@@ -1,0 +1,24 @@
+// Lemmas for the coordinator's claims.
+part of coordinator
+
+proof fn same_loads(a: [Entry], b: [Entry], subnet: SubnetId) {
+  require has_same_hosts(a, b)
+  claim every host: Int { load_of(a, host, subnet) == load_of(b, host, subnet) }
+}
+
+// A placement stays fair as long as no address up to that one changes hosts.
+proof fn stays_placed(
+  first: Coordinator,
+  second: Coordinator,
+  before: [Entry],
+  after: [Entry],
+  later: [Entry],
+  address: Int,
+  now: Time,
+) {
+  require first.knows_the_same(second), first.is_placed(before, after, address, now)
+  require later.size == after.size, has_same_hosts(after[..address + 1], later[..address + 1])
+  claim second.is_placed(before, later, address, now)
+
+  same_loads(after[..address], later[..address], before[address].subnet)
+}
