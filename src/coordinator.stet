@@ -37,6 +37,9 @@ pub type Coordinator {
   // Only a review assigns an address.
   claim every pub method except [review] { assigns_nothing(old @entries, @entries) }
 
+  // What it knows of the hosts changes only when it hears one, or forgets them all.
+  claim every pub method except [hear, crash, restart] { @knows_the_same(old self) }
+
 // How many of a subnet's addresses are leased to a host.
 pub data Load { host: HostId, count: Int }
 
@@ -175,6 +178,32 @@ pub spec fn Coordinator.is_fair_review(self, after: [Entry], now: Time) -> Bool 
   }
 }
 
+spec fn Coordinator.spares_draining_host(self, entry: Entry) -> Bool {
+  lease = entry.lease else return true
+  lease.is_recalled or not (@members.get(lease.host)?.heartbeat is some(last) and last.is_draining)
+}
+
+// Whether the subnet's eligible hosts differ by at most one, or one of its addresses is recalled.
+spec fn Coordinator.is_even_or_moving(self, subnet: SubnetId, now: Time) -> Bool {
+  (any entry in @entries {
+    entry.subnet == subnet and entry.lease is some(lease) and lease.is_recalled
+  })
+    or every a in 0..@members.size {
+      every b in 0..@members.size {
+        if @may_take(a, subnet, now) and @may_take(b, subnet, now) {
+          load_of(@entries, a, subnet) <= load_of(@entries, b, subnet) + 1
+        }
+      }
+    }
+}
+
+// Whether the only change is that more leases are recalled.
+spec fn only_recalls(before: [Entry], after: [Entry]) -> Bool {
+  has_same_hosts(before, after) and every address, entry in before {
+    if entry.lease?.is_recalled == true { after[address].lease?.is_recalled == true }
+  }
+}
+
 // Takes the subnets that each host can reach, and the subnet of each address.
 pub fn Coordinator.new(
   timing: Timing,
@@ -249,6 +278,15 @@ pub fn Coordinator.hear(edit self, host: HostId, heartbeat: Heartbeat) -> List<D
       or (entry.lease is some(lease) and lease.host == host and lease.granted < heartbeat.obeyed)
   }
 
+  // While it's running, it goes by the newest heartbeat that it has heard from each host.
+  claim @timing == old @timing and @members.size == (old @members).size
+  claim every id, was in old @members {
+    is_news =
+      @is_up and id == host and not (was.heartbeat is some(last) and last.sent > heartbeat.sent)
+    @members[id].subnets == was.subnets
+      and @members[id].heartbeat == if is_news { heartbeat } else { was.heartbeat }
+  }
+
   if not @is_up { return [] }
   edit member = @members[host]
   if member.heartbeat is some(last) and heartbeat.sent < last.sent { return [] }
@@ -274,6 +312,13 @@ pub fn Coordinator.review(edit self, now: Time) -> List<Decision> {
   // Every free address goes to an eligible host with the fewest, if there's any eligible host.
   claim (old self).is_fair_review(@entries, now)
 
+  // It never rests while a draining host keeps an address, or while a subnet is uneven.
+  claim if @is_ready(now) {
+    every entry in @entries {
+      @spares_draining_host(entry) and @is_even_or_moving(entry.subnet, now)
+    }
+  }
+
   var decisions = List<Decision>()
   if not @is_up { return decisions }
 
@@ -285,11 +330,7 @@ pub fn Coordinator.review(edit self, now: Time) -> List<Decision> {
   @place_free_addresses(now, edit decisions)
   spec placed = self
   @recall_from_draining_hosts(edit decisions)
-  for subnet in Set.of(@entries.map(entry => entry.subnet)) {
-    invariant has_same_hosts(placed.entries, @entries)
-
-    @even_out(subnet, now, edit decisions)
-  }
+  @even_out_subnets(now, edit decisions)
 
   prove every address in 0..@entries.size {
     (old self).is_placed(unplaced.entries, @entries, address, now)
@@ -391,7 +432,8 @@ fn Coordinator.place(edit self, address: AddressId, now: Time, edit decisions: L
 
 fn Coordinator.recall_from_draining_hosts(edit self, edit decisions: List<Decision>) {
   claim every now: Time { keeps_leases(old @entries, @entries, now) }
-  claim has_same_hosts(old @entries, @entries)
+  claim only_recalls(old @entries, @entries) and @knows_the_same(old self)
+  claim every entry in @entries { @spares_draining_host(entry) }
 
   for address in 0..@entries.size {
     lease = @entries[address].lease else continue
@@ -401,10 +443,32 @@ fn Coordinator.recall_from_draining_hosts(edit self, edit decisions: List<Decisi
   }
 }
 
+fn Coordinator.even_out_subnets(edit self, now: Time, edit decisions: List<Decision>) {
+  claim keeps_leases(old @entries, @entries, now)
+  claim only_recalls(old @entries, @entries) and @knows_the_same(old self)
+  claim every entry in @entries { @is_even_or_moving(entry.subnet, now) }
+
+  subnets = Set.of(@entries.map(entry => entry.subnet))
+  for subnet in subnets {
+    invariant keeps_leases(old @entries, @entries, now)
+    invariant only_recalls(old @entries, @entries) and @knows_the_same(old self)
+    invariant every done in subnets { _rest.has(done) or @is_even_or_moving(done, now) }
+
+    spec before = self
+    @even_out(subnet, now, edit decisions)
+    prove every other: SubnetId {
+      if before.is_even_or_moving(other, now) { @is_even_or_moving(other, now) }
+    } by {
+      stays_even(before, self, other, now)
+    }
+  }
+}
+
 // Moves one address at a time, so that each choice is made on loads that have settled.
 fn Coordinator.even_out(edit self, subnet: SubnetId, now: Time, edit decisions: List<Decision>) {
   claim keeps_leases(old @entries, @entries, now)
-  claim has_same_hosts(old @entries, @entries)
+  claim only_recalls(old @entries, @entries) and @knows_the_same(old self)
+  claim @is_even_or_moving(subnet, now)
 
   if @entries.any(entry => entry.subnet == subnet and (entry.lease?.is_recalled else false)) {
     return

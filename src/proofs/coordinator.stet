@@ -22,3 +22,11 @@ proof fn stays_placed(
 
   same_loads(after[..address], later[..address], before[address].subnet)
 }
+
+proof fn stays_even(before: Coordinator, after: Coordinator, subnet: SubnetId, now: Time) {
+  require after.knows_the_same(before), only_recalls(before.entries, after.entries)
+  require before.is_even_or_moving(subnet, now)
+  claim after.is_even_or_moving(subnet, now)
+
+  same_loads(before.entries, after.entries, subnet)
+}
