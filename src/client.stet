@@ -25,6 +25,10 @@ pub fn Client.destination(self, now: Time) -> HostId? {
 
 // A client with no destination asks who has the address. It doesn't remember that nobody answered.
 pub fn Client.learn(edit self, answer: HostId?, now: Time) {
+  // An answer is news as of now, so no announcement that's already on its way can undo it.
+  claim @memory?.host == answer
+  claim if @memory is some(kept) { kept.as_of == now }
+
   @memory = answer.map(host => Memory { host, as_of: now, expires: now + @remember })
 }
 
@@ -34,7 +38,8 @@ pub fn Client.hear(edit self, announcement: Announcement, now: Time) -> Response
     or (old @memory is some(was)
       and @memory is some(kept)
       and kept.as_of > was.as_of
-      and kept.as_of == announcement.sent)
+      and kept.as_of == announcement.sent
+      and kept.host == announcement.host)
 
   // Newer news corrects every client that listens and remembers a host.
   claim if not @is_deaf

@@ -40,6 +40,16 @@ pub type Coordinator {
   // What it knows of the hosts changes only when it hears one, or forgets them all.
   claim every pub method except [hear, crash, restart] { @knows_the_same(old self) }
 
+  // These three have their own claims on how long a lease lasts. Nothing else touches one.
+  claim every pub method except [hear, review, issue_orders] { @entries == old @entries }
+
+  // The settings, and the subnets that each host can reach, never change.
+  claim every pub method {
+    @timing == old @timing
+      and @members.size == (old @members).size
+      and every host, member in @members { member.subnets == (old @members)[host].subnets }
+  }
+
 // How many of a subnet's addresses are leased to a host.
 pub data Load { host: HostId, count: Int }
 
@@ -178,6 +188,19 @@ pub spec fn Coordinator.is_fair_review(self, after: [Entry], now: Time) -> Bool 
   }
 }
 
+// Whether no host that gained an address is left with two more than a host that could have had it.
+spec fn Coordinator.overloads_nobody(self, before: [Entry], after: [Entry], now: Time) -> Bool {
+  after.size == before.size and every address, entry in after {
+    if entry.lease is some(lease) and before[address].lease?.host != lease.host {
+      every other in 0..@members.size {
+        if @may_take(other, entry.subnet, now) {
+          load_of(after, lease.host, entry.subnet) <= load_of(after, other, entry.subnet) + 1
+        }
+      }
+    }
+  }
+}
+
 spec fn Coordinator.spares_draining_host(self, entry: Entry) -> Bool {
   lease = entry.lease else return true
   lease.is_recalled or not (@members.get(lease.host)?.heartbeat is some(last) and last.is_draining)
@@ -279,12 +302,11 @@ pub fn Coordinator.hear(edit self, host: HostId, heartbeat: Heartbeat) -> List<D
   }
 
   // While it's running, it goes by the newest heartbeat that it has heard from each host.
-  claim @timing == old @timing and @members.size == (old @members).size
+  claim @members.size == (old @members).size
   claim every id, was in old @members {
     is_news =
       @is_up and id == host and not (was.heartbeat is some(last) and last.sent > heartbeat.sent)
-    @members[id].subnets == was.subnets
-      and @members[id].heartbeat == if is_news { heartbeat } else { was.heartbeat }
+    @members[id].heartbeat == if is_news { heartbeat } else { was.heartbeat }
   }
 
   if not @is_up { return [] }
@@ -311,6 +333,7 @@ pub fn Coordinator.review(edit self, now: Time) -> List<Decision> {
 
   // Every free address goes to an eligible host with the fewest, if there's any eligible host.
   claim (old self).is_fair_review(@entries, now)
+  claim (old self).overloads_nobody(old @entries, @entries, now)
 
   // It never rests while a draining host keeps an address, or while a subnet is uneven.
   claim if @is_ready(now) {
@@ -332,6 +355,14 @@ pub fn Coordinator.review(edit self, now: Time) -> List<Decision> {
   @recall_from_draining_hosts(edit decisions)
   @even_out_subnets(now, edit decisions)
 
+  prove every subnet: SubnetId {
+    every host: Int {
+      load_of(placed.entries, host, subnet) == load_of(@entries, host, subnet)
+    }
+  } by {
+    same_loads(placed.entries, @entries, subnet)
+  }
+
   prove every address in 0..@entries.size {
     (old self).is_placed(unplaced.entries, @entries, address, now)
   } by {
@@ -348,14 +379,30 @@ fn Coordinator.place_free_addresses(edit self, now: Time, edit decisions: List<D
     (old self).is_placed(old @entries, @entries, address, now)
   }
 
+  claim (old self).overloads_nobody(old @entries, @entries, now)
+
   for address in 0..@entries.size {
     invariant @knows_the_same(old self) and @entries.size == (old @entries).size
     invariant keeps_leases(old @entries, @entries, now)
+    invariant (old self).overloads_nobody(old @entries, @entries, now)
     invariant @entries[address..] == (old @entries)[address..]
     invariant every done in 0..address { (old self).is_placed(old @entries, @entries, done, now) }
 
     spec before = self
     @place(address, now, edit decisions)
+    prove @entries == before.entries.with_item_at(address, @entries[address])
+    prove every subnet: SubnetId {
+      every host: Int {
+        load_of(@entries, host, subnet)
+          == load_of(before.entries, host, subnet) + Int(
+            before.entries[address].lease is none
+              and @entries[address].subnet == subnet
+              and @entries[address].lease is some(lease)
+              and lease.host == host
+          )
+      }
+    }
+
     prove every done in 0..address { (old self).is_placed(old @entries, @entries, done, now) } by {
       stays_placed(old self, old self, old @entries, before.entries, @entries, done, now)
     }
@@ -534,11 +581,15 @@ pub fn Coordinator.next_deadline(self, now: Time) -> Time? {
 }
 
 pub fn Coordinator.crash(edit self) {
+  claim every member in @members { member.heartbeat is none }
+
   @is_up = false
   @members = @members.map(member => Member { subnets: member.subnets })
 }
 
 pub fn Coordinator.restart(edit self, now: Time) {
+  claim every member in @members { member.heartbeat is none }
+
   @crash()
   @is_up = true
   @started = now
