@@ -107,6 +107,14 @@ test "hostile runs reach every sentence of an outage" {
   expect unseen == []
 }
 
+// The audit needs every event, but a student's run keeps only some.
+test "leaving out the routine events changes nothing else" (seed: u32) {
+  plan = random_scenario(seed, hostile)
+  full = simulation.run(plan, seed, keeps_routine: true)
+  timeline = full.timeline.filter(record => not record.event.is_routine())
+  expect simulation.run(plan, seed) == simulation.Outcome { ..full, timeline }
+}
+
 const workable = """
   run 90s
   latency 1ms 250ms

@@ -19,7 +19,8 @@ data Options {
 
 Options is cli.Cli { file as "FILE" }
 
-fn report(plan: Scenario, options: Options) -> Text {
+// With no clock, file or random source to read, the same scenario and seed give the same report.
+fn report(plan: Scenario, options: Options) -> Text uses nothing {
   outcome = simulation.run(plan, options.seed, keeps_routine: options.messages)
   var sections: List<Text> = [timeline.section(plan, outcome.timeline)]
   if not plan.clients.is_empty() {

@@ -15,7 +15,7 @@ data Problem { message: Text }
 
 fn problem(take message: Text) -> Problem { Problem { message } }
 
-pub fn parse(text: Str) -> Scenario {
+pub fn parse(text: Str) -> Scenario uses nothing {
   var plan = Scenario {}
   for index, line in text.trim_prefix("\u{feff}").lines() {
     (content, _) = line.cut('#')
