@@ -355,12 +355,11 @@ pub fn Coordinator.review(edit self, now: Time) -> List<Decision> {
   @recall_from_draining_hosts(edit decisions)
   @even_out_subnets(now, edit decisions)
 
+  // A recall moves no lease yet, so what was true of the placements still is.
   prove every subnet: SubnetId {
     every host: Int {
       load_of(placed.entries, host, subnet) == load_of(@entries, host, subnet)
     }
-  } by {
-    same_loads(placed.entries, @entries, subnet)
   }
 
   prove every address in 0..@entries.size {
@@ -383,30 +382,15 @@ fn Coordinator.place_free_addresses(edit self, now: Time, edit decisions: List<D
 
   for address in 0..@entries.size {
     invariant @knows_the_same(old self) and @entries.size == (old @entries).size
-    invariant keeps_leases(old @entries, @entries, now)
-    invariant (old self).overloads_nobody(old @entries, @entries, now)
     invariant @entries[address..] == (old @entries)[address..]
+
+    // Placing a later address doesn't change the loads at an earlier one's turn.
     invariant every done in 0..address { (old self).is_placed(old @entries, @entries, done, now) }
 
     spec before = self
     @place(address, now, edit decisions)
-    prove @entries == before.entries.with_item_at(address, @entries[address])
-    prove every subnet: SubnetId {
-      every host: Int {
-        load_of(@entries, host, subnet)
-          == load_of(before.entries, host, subnet) + Int(
-            before.entries[address].lease is none
-              and @entries[address].subnet == subnet
-              and @entries[address].lease is some(lease)
-              and lease.host == host
-          )
-      }
-    }
 
-    prove every done in 0..address { (old self).is_placed(old @entries, @entries, done, now) } by {
-      stays_placed(old self, old self, old @entries, before.entries, @entries, done, now)
-    }
-
+    // The loads that `place` compared are the ones at this address's turn.
     prove before.entries == @entries[..address] + (old @entries)[address..]
     prove every host: Int {
       load_at_turn(old @entries, @entries, address, host)

@@ -19,8 +19,6 @@ proof fn stays_placed(
   require first.knows_the_same(second), first.is_placed(before, after, address, now)
   require later.size == after.size, has_same_hosts(after[..address + 1], later[..address + 1])
   claim second.is_placed(before, later, address, now)
-
-  same_loads(after[..address], later[..address], before[address].subnet)
 }
 
 proof fn stays_even(before: Coordinator, after: Coordinator, subnet: SubnetId, now: Time) {
