@@ -16,7 +16,8 @@
 4. Once the faults stop, every address that some host can take is active, and the eligible hosts of a
    subnet differ by at most one address.
 5. A late announcement never makes a client swap what it knows for older news.
-6. Every failed request is part of an outage in the report, and the reason given is true.
+6. Every failed request is part of an outage in the report, and the reason given is true. So is each mark
+   in the chart.
 7. The same scenario and seed always give the same report.
 
 Rule 4 needs a network that delivers heartbeats and orders well within the timeout and holding time.
@@ -43,7 +44,9 @@ Rule 4 needs a network that delivers heartbeats and orders well within the timeo
 - An outage runs from a failed request to the next that's served, so a gap that falls between two of a
   client's requests isn't one.
 - A column of the chart shows why the last request that failed in it did. If none failed, it shows how
-  things stood at the column's start, with `-` if the outage lasts only because the client hasn't tried again.
+  things stood at the column's start. The key explains `-` only when the chart has one.
+- An outage's row gives the reason as it stood at the last of its failed requests.
+- The final spread notes one condition for a host: crashed, or else cut off, or else draining.
 - Within one millisecond, the order is: holding times end, faults strike, messages arrive, heartbeats
   go out, the coordinator decides, announcements go out and arrive, and clients send requests.
 - Times are whole milliseconds. Subnets can't overlap, hosts and clients can't share a name, and a

@@ -26,6 +26,9 @@ announcements are lost, and carlo ignores his. Here is part of the report:
           15.000s  18 failed  pasig has held it since 14.010s, but ben remembers makati: 3 announcements were lost
           33.000s     served  ben's memory has expired, so it asks, and pasig answers
 
+The chart has one more mark, `-`, for when a request would be served but the client hasn't tried again
+yet. A client that seldom sends a request can spend most of an outage that way.
+
 With no file, it reads standard input. It exits with 0 after a report, 1 for a mistake in the
 scenario, and 2 for a wrong option or a file that it can't read.
 
@@ -71,14 +74,32 @@ Proved, for any number of hosts and addresses, given that their clocks agree:
 - No address is ever active on two hosts, however nodes crash and messages are lost, delayed or reordered.
 - An address is active only on the host that the coordinator has assigned it to. The coordinator
   doesn't end that assignment before its holding time is over, unless that host confirms a release.
-- The coordinator's step that places a free address picks an eligible host with the fewest assigned on
-  that subnet, whenever there's an eligible host, going by the heartbeats that it has heard. That this
-  step runs for every free address, and that nothing else assigns one, is only tested.
+- Each time that the coordinator decides, once it has finished waiting for the hosts, it gives every
+  free address to an eligible host with the fewest assigned on that subnet. An address stays free only
+  if no host is eligible, and nothing else assigns one. Eligibility goes by the newest heartbeat that
+  it has heard from each host since it started.
+- No host is given an address that leaves it with two more than another eligible host.
+- After it has decided, every address of a host that it knows to be draining is marked to be asked
+  back. And on each subnet, either the eligible hosts' assignments differ by at most one, or an address
+  is so marked.
 - An announcement never replaces what a client knows with older news, and a newer one corrects any
-  client that remembers a host and isn't deaf.
+  client that remembers a host and isn't deaf. That goes by the time that the announcement carries.
 
-Only tested, on examples and on random scenarios that are checked event by event:
-- Once faults stop, the spread becomes even, and every client whose address is held is served again.
-- Every failed request is in an outage, with the right cause.
-- The same scenario and seed give the same report.
-- Reading scenarios, the simulated network's timing, and the report's wording.
+The proofs are about the nodes' rules, and stop at the simulation that drives them. They don't rule
+out a panic: indexes, sums and the simulation's own assumptions are checked as it runs.
+
+The compiler checks that reading a scenario and writing its report use no clock, file or random source
+other than the seed.
+
+Only tested, on examples and on random scenarios that src/ledger.tests checks event by event:
+- The simulation gives the nodes the scenario's subnets and settings, has the coordinator decide
+  whenever something is due, and sends its orders.
+- Once faults stop, the spread becomes even, and every client whose address is held is served again,
+  whether or not the coordinator was restarted.
+- An announcement carries the time at which it was sent, and messages are lost and delayed only as the
+  scenario allows.
+- Every failed request is in an outage, with a true reason. Each line of the outages, each column of
+  the chart and the final spread are compared with what the ledger saw.
+
+Only tested on examples: reading scenarios, the timeline's wording, the report's layout, and that a
+seed repeats its report.
