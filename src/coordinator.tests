@@ -86,6 +86,14 @@ test "a crashed coordinator decides nothing, and still knows its leases when it 
   expect coordinator.holders() == [1, 1]
 }
 
+test "a late heartbeat doesn't make a restarted coordinator cut a holding time short" {
+  var coordinator = pair()
+  coordinator.hear_all([0], 3s)
+  coordinator.restart(3500ms)
+  _ = coordinator.hear(0, Heartbeat { sent: 2s, obeyed: 1s, is_draining: false })
+  expect coordinator.issue_orders(0, 4s) == Orders { issued: 4s, until: 8s, addresses: [0] }
+}
+
 // Host 0 was given all four addresses at 3s, until 8s, and host 1 has just turned up, at 4s.
 fn lopsided() -> Coordinator {
   var coordinator = Coordinator(timing, [[0], [0]], [0, 0, 0, 0])

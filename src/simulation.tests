@@ -134,3 +134,10 @@ test "an announcement that was overtaken doesn't send a client back to the old h
 
   expect discarded > 0
 }
+
+// With this seed, the first heartbeat that arrives after the restart had been overtaken before it.
+test "a host that nobody asked for its address doesn't release it" {
+  network = "subnet net 10.0.0.0/24\nhost a net\naddress 10.0.0.1\nset jitter 4s"
+  outcome = run(parser.parse("{network}\nat 10s restart coordinator"), 3)
+  expect outcome.timeline.filter(record => record.event is :stopped(_, _, :released)) == []
+}
