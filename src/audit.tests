@@ -71,7 +71,36 @@ test "the report of a hostile run says just what the ledger saw" (seed: u32) {
   check_report(plan, simulation.run(plan, seed, keeps_routine: true))
 }
 
-// Without this, the scenarios could stop reaching a sentence and the test above would still pass.
+const crowded = """
+  run 180ms
+  heartbeat 1ms 2ms 7ms
+  timeout 1ms 4ms 30ms
+  hold 2ms 5ms 20ms
+  latency 1ms 2ms
+  jitter 0s 3ms 8ms
+  loss 0% 0% 20%
+  announcements 0 3 9
+  announcement-gap 1ms 3ms
+  announcement-loss 0% 50%
+  """
+
+// With a quarter second squeezed into a millisecond, messages often arrive together or out of turn.
+test "so does that of a crowded run, whose coordinator keeps restarting" (seed: u32) {
+  var plan = random_scenario(seed, crowded)
+  for edit scheduled in plan.faults { scheduled.at = scheduled.at / 250 }
+  for edit client in plan.clients {
+    client.interval = client.interval / 250
+    client.remember = client.remember / 250
+  }
+
+  for number in 1..10 {
+    plan.faults.push(ScheduledFault { at: 17ms * number, fault: :restart_coordinator })
+  }
+
+  check_report(plan, simulation.run(plan, seed, keeps_routine: true))
+}
+
+// Without this, the scenarios could stop reaching a sentence and the tests above would still pass.
 test "hostile runs reach every sentence of an outage" {
   var unseen: List<Text> = [
     "before any host",

@@ -536,6 +536,22 @@ pub fn Coordinator.issue_orders(edit self, host: HostId, now: Time) -> Orders? {
   claim keeps_leases(old @entries, @entries, now)
   claim if result is some(orders) { orders.issued == now and covers(@entries, host, orders) }
 
+  // Orders never take back time that was promised.
+  claim if result is some(orders) {
+    every address in orders.addresses {
+      (old @entries)[address].lease is some(lease) and lease.until <= orders.until
+    }
+  }
+
+  // They give the holding time from the newest heartbeat, and more only if that was promised.
+  claim if result is some(orders) {
+    @members[host].heartbeat is some(last)
+      and orders.until >= last.sent + @timing.hold
+      and (orders.until == last.sent + @timing.hold or any entry in old @entries {
+        entry.lease is some(lease) and lease.host == host and lease.until == orders.until
+      })
+  }
+
   if not @members[host].is_owed_orders { return none }
   @members[host].is_owed_orders = false
   heartbeat = try @members[host].heartbeat

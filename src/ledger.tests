@@ -150,7 +150,7 @@ pub fn Ledger.check(edit self, record: Record, outcome: Outcome) {
     :stopped(host, id, ending) => {
       @stops.push((id, Stop { host, at: record.at, ending }))
       expect @addresses[id].active_on == host and not @may_hold(host, id)
-      expect @is_true_ending(host, ending)
+      expect @is_true_ending(host, id, ending)
       @addresses[id].active_on = none
     }
     :sent(message) => @check_sending(message)
@@ -182,15 +182,18 @@ pub fn Ledger.check(edit self, record: Record, outcome: Outcome) {
   }
 }
 
-fn Ledger.may_hold(self, host: Int, id: Int) -> Bool {
-  @hosts[host].orders is some(orders)
-    and @now < orders.until
-    and orders.addresses.any(listed => listed == id)
+// Whether the host's newest orders list the address.
+fn Ledger.lists(self, host: Int, id: Int) -> Bool {
+  @hosts[host].orders is some(orders) and orders.addresses.any(listed => listed == id)
 }
 
-fn Ledger.is_true_ending(self, host: Int, ending: Ending) -> Bool {
+fn Ledger.may_hold(self, host: Int, id: Int) -> Bool {
+  @hosts[host].orders is some(orders) and @now < orders.until and @lists(host, id)
+}
+
+fn Ledger.is_true_ending(self, host: Int, id: Int, ending: Ending) -> Bool {
   match ending {
-    :released => @hosts[host].orders_arrived == @now
+    :released => @hosts[host].orders_arrived == @now and not @lists(host, id)
     :expired => @hosts[host].orders?.until == @now
     :crashed => @crashed.has(host)
     :restarted => @hosts[host].restarted == @now and not @crashed.has(host)
@@ -237,6 +240,10 @@ fn Ledger.check_arrival(edit self, message: Message) {
     :orders(orders) => {
       edit host = @hosts[message.host]
       if not @crashed.has(message.host) and orders.issued > host.refuses_until {
+        // A renewal never leaves a host with less time than it had.
+        is_renewal = orders.addresses.any(id => @addresses[id].active_on == message.host)
+        if is_renewal and host.orders is some(earlier) { expect orders.until >= earlier.until }
+
         host = ModelHost { ..host, refuses_until: orders.issued, orders, orders_arrived: @now }
       }
     }
