@@ -26,6 +26,7 @@ Rule 4 needs a network that delivers heartbeats and orders well within the timeo
 - The timeout and the holding time count from when the last heartbeat that arrived was sent. A host
   is unhealthy once either is over. Settings that can't work, such as a holding time shorter than the
   heartbeat, are allowed, so that students can see what happens.
+- A renewal never shortens a holding time, even if a restarted coordinator first hears an old heartbeat.
 - "Fewest" counts what the coordinator has assigned, including addresses not yet claimed or still being
   released. In a tie, the host that was declared first wins.
 - Evening out moves one address of a subnet at a time: the busiest host's last declared.

@@ -556,11 +556,16 @@ pub fn Coordinator.issue_orders(edit self, host: HostId, now: Time) -> Orders? {
   @members[host].is_owed_orders = false
   heartbeat = try @members[host].heartbeat
 
-  until = heartbeat.sent + @timing.hold
+  // After a restart, it may go by an older heartbeat than the one that last renewed a lease.
+  var until = heartbeat.sent + @timing.hold
+  for entry in @entries {
+    if entry.lease is some(lease) and lease.host == host { until = max(until, lease.until) }
+  }
+
   var addresses = List<AddressId>()
   for address in 0..@entries.size {
     if @entries[address].lease is some(lease) and lease.host == host and not lease.is_recalled {
-      @entries[address].lease = Lease { ..lease, granted: now, until: max(lease.until, until) }
+      @entries[address].lease = Lease { ..lease, granted: now, until }
       addresses.push(address)
     }
   }

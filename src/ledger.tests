@@ -210,7 +210,11 @@ fn Ledger.check_sending(edit self, message: Message) {
     }
     :orders(orders) => {
       heartbeat = @heard.get(message.host) else panic("orders go only to a host that was heard")
-      expect orders.issued == @now and orders.until == heartbeat.sent + @plan.settings.hold
+      var times = @addresses
+        .filter(address => address.leased_to == message.host)
+        .map(address => address.promised_until)
+      times.push(heartbeat.sent + @plan.settings.hold)
+      expect orders.issued == @now and orders.until == times.max()
       for id, edit address in @addresses {
         is_owed = address.leased_to == message.host and not address.is_recalled
         expect orders.addresses.any(listed => listed == id) == is_owed
