@@ -93,6 +93,16 @@ test "a client that has forgotten its host goes on asking" {
     """
 }
 
+// It sends b its orders at 17s, so its crash makes no difference to this outage.
+test "a coordinator that crashes after it has moved the address isn't blamed" {
+  faults = "set latency 2s\nset hold 10s\nat 8s crash a\nat 17500ms crash coordinator\nset run 21s"
+  expect account("client ana 10.0.0.1 every 3s\n{faults}").ends_with("""
+          18.000s  1 failed  the address is assigned to b, which is waiting for orders to hold it
+          21.000s    served  an announcement has pointed ana to b
+
+    """)
+}
+
 fn reason(is_deaf: Bool, announced: Int, lost: Int) -> Text {
   client = Visitor { name: "ana", address: 0, is_deaf }
   why_uncorrected(client, Stale { remembered: 0, holder: 1, claimed: 1s, announced, lost })
