@@ -17,6 +17,7 @@ pub data ModelAddress {
   promised_until: Duration = 0s,
   last_listed: Duration = 0s,  // When the newest orders that list it were sent.
   is_recalled: Bool = false,
+  needs_coordinator: Bool = false,  // The report has blamed it, and it hasn't restarted since.
 }
 
 pub data ModelHost {
@@ -136,6 +137,7 @@ pub fn Ledger.check(edit self, record: Record, outcome: Outcome) {
     :claimed(host, id) => {
       expect @addresses[id].active_on is none and @addresses[id].leased_to == host
       expect not @crashed.has(host) and @can_reach(host, id) and @may_hold(host, id)
+      expect not @addresses[id].needs_coordinator
       @addresses[id] = ModelAddress {
         ..@addresses[id],
         active_on: host,
@@ -312,6 +314,9 @@ fn Ledger.note_fault(edit self, fault: Fault) {
       @coordinator_started = @now
       @heard = Map()
       @called_healthy = Set()
+      if @is_coordinator_up {
+        for edit address in @addresses { address.needs_coordinator = false }
+      }
     }
     :lose_announcements(id) => @clients[id].loses_announcements = true
     :deliver_announcements(id) => @clients[id].loses_announcements = false
@@ -412,6 +417,7 @@ fn Ledger.check_request(edit self, id: Int, request: Request, outages: [Outage])
   if outage is some(found) {
     phase = found.phases.last_where(each => each.start <= @now) else panic("an outage has a phase")
     @check_cause(id, request, phase)
+    if phase.cause is :coordinator_down { @addresses[visitor.address].needs_coordinator = true }
     expect (found.start == @now) == (@clients[id].last_failure is none)
     if found.start == @now { expect found.trigger == @last_stop(id, request) }
   }
