@@ -47,6 +47,7 @@ Rule 4 needs a network that delivers heartbeats and orders well within the timeo
 - A column of the chart shows why the last request that failed in it did. If none failed, it shows how
   things stood at the column's start. The key explains `-` only when the chart has one.
 - An outage's row gives the reason as it stood at the last of its failed requests.
+- A coordinator that's down isn't blamed while orders that would give the host the address are on their way.
 - The final spread notes one condition for a host: crashed, or else cut off, or else draining.
 - Within one millisecond, the order is: holding times end, faults strike, messages arrive, heartbeats
   go out, the coordinator decides, announcements go out and arrive, and clients send requests.

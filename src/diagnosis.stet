@@ -215,10 +215,25 @@ fn why_unheld(address: AddressId, cluster: Cluster) -> Cause {
   // Until the lease is released or runs out, even a working coordinator could only wait.
   host = cluster.hosts[lease.host]
   if not host.is_up and cluster.now < lease.until { return :holder_down(lease.host, lease.until) }
-  if not coordinator.is_up { return :coordinator_down }
+  if not coordinator.is_up {
+    is_ordered = has_orders_coming(lease.host, address, cluster)
+    return if is_ordered { :awaiting_orders(lease.host) } else { :coordinator_down }
+  }
+
   if lease.is_recalled or host.orders.issued > lease.granted {
     :release_unconfirmed(lease.host)
   } else {
     :awaiting_orders(lease.host)
   }
+}
+
+// Whether orders are on their way that the host would claim the address on, if they arrived now.
+fn has_orders_coming(host: HostId, address: AddressId, cluster: Cluster) -> Bool {
+  cluster.in_flight.any(
+    (_, message) => message.host == host
+      and message.payload is :orders(orders)
+      and orders.addresses.has(address)
+      and orders.issued > cluster.hosts[host].orders.issued
+      and cluster.now < orders.until
+  )
 }

@@ -447,8 +447,18 @@ pub fn Ledger.last_stop(self, id: Int, request: Request) -> Stop? {
 }
 
 // A host only waits for orders if the coordinator still means it to have the address, and its next
-// heartbeat won't give the address up.
+// heartbeat won't give the address up. While the coordinator is down, they must be on their way.
 pub fn Ledger.is_waiting_for_orders(self, host: Int, id: Int) -> Bool {
+  if not @is_coordinator_up {
+    return @in_flight.any(
+      ((message, sent)) => message.host == host
+        and sent > @hosts[host].refuses_until
+        and message.payload is :orders(orders)
+        and @now < orders.until
+        and orders.addresses.any(listed => listed == id)
+    )
+  }
+
   not @addresses[id].is_recalled and @hosts[host].refuses_until <= @addresses[id].last_listed
 }
 
@@ -487,7 +497,8 @@ fn Ledger.check_cause(self, id: Int, request: Request, phase: Phase) {
       and @now < until
       and until == address.promised_until
     :release_unconfirmed(host) | :awaiting_orders(host) => {
-      expect @is_coordinator_up and not @crashed.has(host) and address.leased_to == host
+      expect not @crashed.has(host) and address.leased_to == host
+      expect @is_coordinator_up or phase.cause is :awaiting_orders(_)
       expect (phase.cause is :awaiting_orders(_)) == @is_waiting_for_orders(host, visitor.address)
     }
     :coordinator_down => expect not @is_coordinator_up

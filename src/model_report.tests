@@ -160,17 +160,16 @@ fn why_unheld(ledger: Ledger, id: Int) -> Text {
     return "{name(ledger, host)} is down, so the address can't move until {wait}"
   }
 
+  if address.leased_to is some(host) and ledger.is_waiting_for_orders(host, id) {
+    return "the address is assigned to {name(ledger, host)}, which is waiting for orders to hold it"
+  }
+
   if not ledger.is_coordinator_up {
     return "the coordinator is down, so it can't renew or move the address"
   }
 
   if address.leased_to is some(host) {
-    who = name(ledger, host)
-    if ledger.is_waiting_for_orders(host, id) {
-      return "the address is assigned to {who}, which is waiting for orders to hold it"
-    }
-
-    return "{who} doesn't hold the address, but the coordinator hasn't heard that yet"
+    return "{name(ledger, host)} doesn't hold the address, but the coordinator hasn't heard that yet"
   }
 
   if ledger.is_listening() {
