@@ -67,6 +67,7 @@ test mistake_in {
   "subnet lab 10.0.0.0/8"               => "the name lab is taken"
   "subnet attic 10.0.0.1/8"             => "10.0.0.1/8 isn't a network, such as 203.0.113.0/24"
   "subnet attic 203.0.113.128/25"       => "203.0.113.128/25 overlaps the subnet office"
+  "subnet attic ::ffff:203.0.113.0/120" => "::ffff:203.0.113.0/120 overlaps the subnet office"
   "address 203.0.113"                   => "203.0.113 isn't an IP address"
   "address 10.0.0.1"                    => "10.0.0.1 isn't in any subnet declared above"
   "address ::ffff:203.0.113.10"         => "::ffff:203.0.113.10 is declared twice"
