@@ -89,6 +89,29 @@ test mistake_in {
   "at 1s explode web1"                  => "expected crash, restart, cut, heal, drain or resume, and then a host"
 }
 
+// The network of 2^bits addresses that has 10.0.0.member in it.
+data Block { member: u8, bits: Int where 0 <= it <= 8, is_spelled_as_ipv6: Bool }
+
+fn Block.has(self, member: Int) -> Bool { (member >> @bits) == (Int(@member) >> @bits) }
+
+fn Block.spelling(self) -> Text {
+  first = "10.0.0.{(Int(@member) >> @bits) << @bits}"
+  if @is_spelled_as_ipv6 { "::ffff:{first}/{128 - @bits}" } else { "{first}/{32 - @bits}" }
+}
+
+test "two subnets are refused just if they share an address, however they're spelled" (
+  a: Block,
+  b: Block,
+) {
+  text = "subnet a {a.spelling()}\nsubnet b {b.spelling()}"
+  if a.has(b.member) or b.has(a.member) {
+    expect parse(text) fails Mistake { line_number: 2, .. }
+  } else {
+    plan = parse("{text}\naddress 10.0.0.{a.member} ::ffff:10.0.0.{b.member}")
+    expect plan.addresses.map(address => address.subnet) == [0, 1]
+  }
+}
+
 test "damaged text is read or refused, without a panic" (position: u16, new_byte: u8?) {
   var damaged = copy sample.bytes
   index = Int(position) % damaged.size
