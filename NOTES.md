@@ -53,3 +53,4 @@ Rule 4 needs a network that delivers heartbeats and orders well within the timeo
   go out, the coordinator decides, announcements go out and arrive, and clients send requests.
 - Times are whole milliseconds. Subnets can't overlap, hosts and clients can't share a name, and a
   scenario needs at least one address. If a setting is set twice, the later line wins.
+- An IPv4 address or network that's spelled as IPv6, such as `::ffff:10.0.0.1`, is read and shown as IPv4.

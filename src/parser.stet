@@ -56,7 +56,7 @@ table usage(keyword: Str) -> Str {
 fn add_subnet(edit plan: Scenario, name: Str, word: Str) {
   check_spelling(name)
   if plan.subnets.any(subnet => subnet.name == name) { fail problem("the name {name} is taken") }
-  network = addr.parse_net(word) else fail problem("{word} isn't a network, such as 203.0.113.0/24")
+  network = read_network(word)
   if plan.subnets.first_where(subnet => subnet.network.overlaps(network)) is some(other) {
     fail problem("{word} overlaps the subnet {other.name}")
   }
@@ -168,6 +168,14 @@ fn check_spelling(name: Str) {
 fn read_ip(word: Str) -> addr.Addr {
   ip = addr.parse(word) else fail problem("{word} isn't an IP address")
   ip.unmapped()
+}
+
+// So is an IPv4 network, whose prefix is then 96 bits longer.
+fn read_network(word: Str) -> addr.Net {
+  network = addr.parse_net(word) else fail problem("{word} isn't a network, such as 203.0.113.0/24")
+  first = network.first.unmapped()
+  if first == network.first { return network }
+  addr.Net(first, network.prefix_length - 96) else panic("a mapped network's prefix covers ::ffff")
 }
 
 fn read_time(word: Str) -> Duration {
