@@ -380,7 +380,13 @@ fn Coordinator.place_free_addresses(edit self, now: Time, edit decisions: List<D
 
   claim (old self).overloads_nobody(old @entries, @entries, now)
 
+  // The subnets that turn out to have no eligible host, so that each is only searched once.
+  var hostless = Set<SubnetId>()
   for address in 0..@entries.size {
+    invariant every subnet in hostless {
+      every host in 0..@members.size { not (old self).may_take(host, subnet, now) }
+    }
+
     invariant @knows_the_same(old self) and @entries.size == (old @entries).size
     invariant @entries[address..] == (old @entries)[address..]
 
@@ -388,7 +394,10 @@ fn Coordinator.place_free_addresses(edit self, now: Time, edit decisions: List<D
     invariant every done in 0..address { (old self).is_placed(old @entries, @entries, done, now) }
 
     spec before = self
-    @place(address, now, edit decisions)
+    if @entries[address].lease is none and not hostless.has(@entries[address].subnet) {
+      @place(address, now, edit decisions)
+      if @entries[address].lease is none { _ = hostless.add(@entries[address].subnet) }
+    }
 
     // The loads that `place` compared are the ones at this address's turn.
     prove before.entries == @entries[..address] + (old @entries)[address..]
