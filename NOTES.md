@@ -7,6 +7,13 @@
   though each move interrupts the address's clients for a moment.
 - **Can the coordinator crash?** We let it, and it keeps its record of who holds what, as if on disk.
   No other node takes its place.
+- **Should an outage say why orders don't come?** It says only that the host "is waiting for orders",
+  whether they're on their way, lost or too late. With `set latency 2500ms`, all orders arrive after their
+  holding time, and that one reason lasts the whole run. It could name the cut, the loss or the delay.
+- **Should the only hosts left be allowed to drain?** We let them, and their clients fail until one
+  resumes. A host could instead keep an address until another can take it.
+- **Should a name be able to have combining marks?** It can have only letters, digits, dots, `-` and `_`.
+  So `niño` is refused if its tilde is a separate character, and so are most names in Baybayin.
 
 ## Rules that must always hold
 1. No address is ever active on two hosts.
@@ -47,7 +54,8 @@ Rule 4 needs a network that delivers heartbeats and orders well within the timeo
 - A column of the chart shows why the last request that failed in it did. If none failed, it shows how
   things stood at the column's start. The key explains `-` only when the chart has one.
 - An outage's row gives the reason as it stood at the last of its failed requests.
-- A coordinator that's down isn't blamed while orders that would give the host the address are on their way.
+- An outage doesn't blame a coordinator that's down while orders that would let the host claim the
+  address are on their way.
 - The final spread notes one condition for a host: crashed, or else cut off, or else draining.
 - Within one millisecond, the order is: holding times end, faults strike, messages arrive, heartbeats
   go out, the coordinator decides, announcements go out and arrive, and clients send requests.

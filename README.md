@@ -30,7 +30,7 @@ The chart has one more mark, `-`, for when a request would be served but the cli
 yet. A client that seldom sends a request can spend most of an outage that way.
 
 With no file, it reads standard input. It exits with 0 after a report, 1 for a mistake in the
-scenario, and 2 for a wrong option or a file that it can't read.
+scenario, 2 for a wrong option or a file that it can't read, and 3 if it can't write the whole report.
 
 ## Writing a scenario
 Declare each thing before you use it. `#` starts a comment, and times look like `250ms`, `5s` or `2m`.
@@ -74,12 +74,14 @@ Proved, for any number of hosts and addresses, given that their clocks agree:
 - No address is ever active on two hosts, however nodes crash and messages are lost, delayed or reordered.
 - An address is active only on the host that the coordinator has assigned it to. The coordinator
   doesn't end that assignment before its holding time is over, unless that host confirms a release.
+- A host's orders last for the holding time, counted from its newest heartbeat that the coordinator has
+  heard. They last longer only if it was already promised longer, so a renewal never takes time back.
 - Each time that the coordinator decides, once it has finished waiting for the hosts, it gives every
   free address to an eligible host with the fewest assigned on that subnet. An address stays free only
   if no host is eligible, and nothing else assigns one. Eligibility goes by the newest heartbeat that
   it has heard from each host since it started.
-- No host is given an address that leaves it with two more than another eligible host.
-- After it has decided, every address of a host that it knows to be draining is marked to be asked
+  So no host is given an address that leaves it with two more on that subnet than another eligible host.
+- After each such decision, every address of a host that it knows to be draining is marked to be asked
   back. And on each subnet, either the eligible hosts' assignments differ by at most one, or an address
   is so marked.
 - An announcement never replaces what a client knows with older news, and a newer one corrects any
@@ -92,6 +94,10 @@ The compiler checks that reading a scenario and writing its report use no clock,
 other than the seed.
 
 Only tested, on examples and on random scenarios that src/ledger.tests checks event by event:
+- The coordinator waits for the hosts no longer than it should, marks an address only for draining or
+  an uneven subnet, and leaves just the marked ones out of a host's orders.
+- A host does claim what its orders list, and holds it until their time is up. A client sends its
+  requests to the host that it remembers, and forgets it on time.
 - The simulation gives the nodes the scenario's subnets and settings, has the coordinator decide
   whenever something is due, and sends its orders.
 - Once faults stop, the spread becomes even, and every client whose address is held is served again,
