@@ -1,19 +1,9 @@
 # Notes
 
 ## Open questions about the spec
-- **Do the nodes' clocks agree?** We take it that they do. A real system would have to leave a
-  margin for drift before it reuses an address.
-- **Does a host that comes back get addresses again?** We take "spreading" to mean that it does, even
-  though each move interrupts the address's clients for a moment.
-- **Can the coordinator crash?** We let it, and it keeps its record of who holds what, as if on disk.
-  No other node takes its place.
-- **Should an outage say why orders don't come?** It says only that the host "is waiting for orders",
-  whether they're on their way, lost or too late. With `set latency 2500ms`, all orders arrive after their
-  holding time, and that one reason lasts the whole run. It could name the cut, the loss or the delay.
-- **Should the only hosts left be allowed to drain?** We let them, and their clients fail until one
-  resumes. A host could instead keep an address until another can take it.
-- **Should a name be able to have combining marks?** It can have only letters, digits, dots, `-` and `_`.
-  So `niño` is refused if its tilde is a separate character, and so are most names in Baybayin.
+- **Should a host that has just resumed have a phrase of its own?** Until its next heartbeat arrives, the
+  coordinator takes it to be draining. It no longer is, so an outage says that it "hasn't been heard from
+  in time". That's true of its news, though the timeline counts it as healthy all along.
 
 ## Rules that must always hold
 1. No address is ever active on two hosts.
@@ -23,11 +13,12 @@
 4. Once the faults stop, every address that some host can take is active, and the eligible hosts of a
    subnet differ by at most one address.
 5. A late announcement never makes a client swap what it knows for older news.
-6. Every failed request is part of an outage in the report, and the reason given is true. So is each mark
-   in the chart.
+6. Every failed request is part of an outage in the report. Every reason, count and host's condition
+   given there is true, and agrees with what `--messages` shows. Each mark in the chart is true too.
 7. The same scenario and seed always give the same report.
 
-Rule 4 needs a network that delivers heartbeats and orders well within the timeout and holding time.
+The nodes' clocks agree, and rules 1 and 2 depend on that. Rule 4 needs a network that delivers heartbeats
+and orders well within the timeout and holding time.
 
 ## Other rules that a user would notice
 - The timeout and the holding time count from when the last heartbeat that arrived was sent. A host
@@ -37,10 +28,12 @@ Rule 4 needs a network that delivers heartbeats and orders well within the timeo
 - "Fewest" counts what the coordinator has assigned, including addresses not yet claimed or still being
   released. In a tie, the host that was declared first wins.
 - Evening out moves one address of a subnet at a time: the busiest host's last declared.
+- A host that comes back gets its share again, though each move interrupts the address's clients.
+- The coordinator can crash, and has no standby. It keeps its record of who holds what, as if on disk.
 - When the coordinator starts or restarts, it places nothing until it has heard every host, or until
   the timeout or the holding time, whichever is shorter, has passed.
-- A draining host gives up its addresses even if no other can take them. Draining and cuts outlast a
-  restart. The coordinator learns of a drain or a restart from the next regular heartbeat.
+- The last hosts may drain: they give up their addresses even if no other can take them. Draining and
+  cuts outlast a restart. The coordinator learns of a drain or a restart from the next regular heartbeat.
 - `restart` of a running node reboots it. Any other fault that's already in effect changes nothing,
   and a fault after the end of the run never happens.
 - A cut loses the messages that are sent, or would arrive, while it lasts. An announcement is lost or
@@ -53,7 +46,20 @@ Rule 4 needs a network that delivers heartbeats and orders well within the timeo
   client's requests isn't one.
 - A column of the chart shows why the last request that failed in it did. If none failed, it shows how
   things stood at the column's start. The key explains `-` only when the chart has one.
-- An outage's row gives the reason as it stood at the last of its failed requests.
+- An outage's row gives the reason as it stood at the last of its failed requests. A change in its
+  counts starts no new row.
+- If a host that's waiting for orders is cut off at a request, the outage says that instead, in a row of
+  its own. Otherwise it counts the host's lost heartbeats, and then those of its orders that list the
+  address and were lost, or came too late. It leaves out a count of zero.
+- Those counts are of what was lost or arrived since the address was assigned to the host, or since the
+  host last claimed it or had it renewed, if that's later. A renewal is any set of orders that lists the
+  address and that its holder obeys in time, even if it adds no time.
+- A message lost to a cut counts as lost, but one that reaches a crashed node doesn't. Orders come too
+  late if they arrive at or after the end of their holding time, whether or not the host would obey them.
+- When the coordinator finds no host, the outage lists every host that reaches the subnet, in the order
+  declared, or says that none does. Each gets the first that's true of it at that request: it's down, cut
+  off or draining, or else it hasn't been heard from in time. When the list changes, a new row starts.
+- While an address's holder is down, the outage names it as the one that has to confirm a release.
 - An outage doesn't blame a coordinator that's down while orders that would let the host claim the
   address are on their way.
 - The final spread notes one condition for a host: crashed, or else cut off, or else draining.
@@ -61,4 +67,8 @@ Rule 4 needs a network that delivers heartbeats and orders well within the timeo
   go out, the coordinator decides, announcements go out and arrive, and clients send requests.
 - Times are whole milliseconds. Subnets can't overlap, hosts and clients can't share a name, and a
   scenario needs at least one address. If a setting is set twice, the later line wins.
+- `set run` has no upper limit.
+- A name can have only letters, digits, dots, `-` and `_`, and no combining marks. So `niño` is refused
+  if its tilde is a separate character, and so are most names in Baybayin.
+- Every count in the report is in plain digits, as in `6000`.
 - An IPv4 address or network that's spelled as IPv6, such as `::ffff:10.0.0.1`, is read and shown as IPv4.
