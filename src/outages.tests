@@ -103,6 +103,11 @@ test "a coordinator that crashes after it has moved the address isn't blamed" {
     """)
 }
 
+test "thousands of requests are counted in plain digits" {
+  expect account("client ana 10.0.0.1\nset run 100m\nat 0s crash a\nat 0s crash b")
+    .contains("ana, using 10.0.0.1: 6000 of 6000 requests failed\n")
+}
+
 fn reason(is_deaf: Bool, announced: Int, lost: Int) -> Text {
   client = Visitor { name: "ana", address: 0, is_deaf }
   why_uncorrected(client, Stale { remembered: 0, holder: 1, claimed: 1s, announced, lost })
