@@ -100,6 +100,34 @@ test "so does that of a crowded run, whose coordinator keeps restarting" (seed: 
   check_report(plan, simulation.run(plan, seed, keeps_routine: true))
 }
 
+// Random scenarios are too short for a thousand of anything. Between them, these runs take each
+// count in the outages that far.
+test "so does that of a run whose counts reach the thousands" {
+  base = """
+    subnet x 10.0.0.0/24
+    host a x
+    host b x
+    address 10.0.0.1
+    client c 10.0.0.1 every 5ms
+    set run 12600ms
+    set timeout 9s
+    """
+  slow_handover = """
+    set hold 9s
+    set latency 2300ms
+    set announcements 2500
+    set announcement-gap 1ms
+    at 1s drain a
+    """
+  trouble = each(
+    slow_handover,
+    "{slow_handover}\nset announcement-loss 50%",
+    "{slow_handover}\nset announcement-loss 100%",
+  )
+  plan = parser.parse("{base}\n{trouble}")
+  check_report(plan, simulation.run(plan, 1, keeps_routine: true))
+}
+
 // Without this, the scenarios could stop reaching a sentence and the tests above would still pass.
 test "hostile runs reach every sentence of an outage" {
   var unseen: List<Text> = [
