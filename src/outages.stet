@@ -2,14 +2,14 @@
 import unicode
 import ./diagnosis { Cause, Experience, Outage, Recovery, Stale, Stop }
 import ./scenario { Scenario, Visitor }
-import ./wording { host_name, indented, ip, seconds, subnet_name }
+import ./wording { counted, host_name, indented, ip, seconds, subnet_name }
 
 pub fn section(plan: Scenario, experiences: [Experience]) -> Text {
   var text = "Outages\n"
   for id, experience in experiences {
     client = plan.clients[id]
     failures = experience.outages.sum(outage => outage.failures())
-    requests = experience.requests.with_noun("request", "requests")
+    requests = counted(experience.requests, "request", "requests")
     text.add("  {client.name}, using {ip(plan, client.address)}: {failures} of {requests} failed\n")
     for outage in experience.outages { text.add(indented(indented(explain(plan, client, outage)))) }
   }
@@ -74,13 +74,13 @@ fn why_uncorrected(client: Visitor, stale: Stale) -> Text {
 
   // One that had arrived would have corrected the client.
   on_the_way = stale.announced - stale.lost
-  lost = "{stale.lost.with_noun("announcement was", "announcements were")} lost"
+  lost = "{counted(stale.lost, "announcement was", "announcements were")} lost"
   if on_the_way == 0 { return lost }
   if stale.lost == 0 {
-    return "{on_the_way.with_noun("announcement is", "announcements are")} on the way"
+    return "{counted(on_the_way, "announcement is", "announcements are")} on the way"
   }
 
-  "{lost}, and {on_the_way.with_noun("is", "are")} on the way"
+  "{lost}, and {counted(on_the_way, "is", "are")} on the way"
 }
 
 fn describe_recovery(plan: Scenario, client: Visitor, recovery: Recovery) -> Text {

@@ -1,9 +1,14 @@
-// How the report writes times, names and lists.
+// How the report writes times, counts, names and lists.
 import ./protocol { AddressId, HostId, Time }
 import ./scenario { Scenario }
 
 // Always with three places, so that a column of times lines up.
 pub fn seconds(time: Time) -> Text { "{time.ms() / 1000}.{(time.ms() % 1000).zero_pad(3)}s" }
+
+// In plain digits, like the report's other counts. `Int.with_noun` would put commas in.
+pub fn counted(count: Int, singular: Str, plural: Str) -> Text {
+  "{count} {if count == 1 { singular } else { plural }}"
+}
 
 pub fn host_name(plan: Scenario, host: HostId) -> Text { plan.hosts[host].name }
 
