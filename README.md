@@ -21,7 +21,7 @@ announcements are lost, and carlo ignores his. Here is part of the report:
 
       ben, using 203.0.113.10: 23 of 60 requests failed
         For 23.000s from 10.000s, after makati crashed at 10.000s
-          10.000s   4 failed  makati is down, so the address can't move until it confirms a release or its holding time ends at 14.000s
+          10.000s   4 failed  makati is down, so the address can't move until makati confirms a release or its holding time ends at 14.000s
           14.000s   1 failed  the address is assigned to pasig, which is waiting for orders to hold it
           15.000s  18 failed  pasig has held it since 14.010s, but ben remembers makati: 3 announcements were lost
           33.000s     served  ben's memory has expired, so it asks, and pasig answers

@@ -156,8 +156,9 @@ fn why_unheld(ledger: Ledger, id: Int) -> Text {
   if address.leased_to is some(host)
       and ledger.crashed.has(host)
       and ledger.now < address.promised_until {
-    wait = "it confirms a release or its holding time ends at {time(address.promised_until)}"
-    return "{name(ledger, host)} is down, so the address can't move until {wait}"
+    holder = name(ledger, host)
+    wait = "{holder} confirms a release or its holding time ends at {time(address.promised_until)}"
+    return "{holder} is down, so the address can't move until {wait}"
   }
 
   if address.leased_to is some(host) and ledger.is_waiting_for_orders(host, id) {

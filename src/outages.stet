@@ -56,7 +56,11 @@ fn describe_cause(plan: Scenario, client: Visitor, cause: Cause) -> Text {
       memory = "{client.name} remembers {host_name(plan, stale.remembered)}"
       "{holding}, but {memory}: {why_uncorrected(client, stale)}"
     }
-    :holder_down(host, until) => "{host_name(plan, host)} is down, so the address can't move until it confirms a release or its holding time ends at {seconds(until)}"
+    :holder_down(host, until) => {
+      name = host_name(plan, host)
+      wait = "{name} confirms a release or its holding time ends at {seconds(until)}"
+      "{name} is down, so the address can't move until {wait}"
+    }
     :release_unconfirmed(host) =>
       "{host_name(plan, host)} doesn't hold the address, but the coordinator hasn't heard that yet"
     :awaiting_orders(host) =>

@@ -13,12 +13,12 @@ test "one crash gives two clients different outages" {
     Outages
       ana, using 10.0.0.1: 5 of 60 requests failed
         For 5.000s from 10.000s, after a crashed at 10.000s
-          10.000s  4 failed  a is down, so the address can't move until it confirms a release or its holding time ends at 14.000s
+          10.000s  4 failed  a is down, so the address can't move until a confirms a release or its holding time ends at 14.000s
           14.000s  1 failed  the address is assigned to b, which is waiting for orders to hold it
           15.000s    served  an announcement has pointed ana to b
       ben, using 10.0.0.1: 23 of 60 requests failed
         For 23.000s from 10.000s, after a crashed at 10.000s
-          10.000s   4 failed  a is down, so the address can't move until it confirms a release or its holding time ends at 14.000s
+          10.000s   4 failed  a is down, so the address can't move until a confirms a release or its holding time ends at 14.000s
           14.000s   1 failed  the address is assigned to b, which is waiting for orders to hold it
           15.000s  18 failed  b has held it since 14.010s, but ben remembers a: 3 announcements were lost
           33.000s     served  ben's memory has expired, so it asks, and b answers
@@ -43,7 +43,7 @@ test "a host that restarts can free its address before its holding time ends" {
     Outages
       ana, using 10.0.0.1: 6 of 60 requests failed
         For 6.000s from 10.000s, after a crashed at 10.000s
-          10.000s  5 failed  a is down, so the address can't move until it confirms a release or its holding time ends at 39.000s
+          10.000s  5 failed  a is down, so the address can't move until a confirms a release or its holding time ends at 39.000s
           15.000s  1 failed  a doesn't hold the address, but the coordinator hasn't heard that yet
           16.000s    served  an announcement has pointed ana to b
 
@@ -57,7 +57,7 @@ test "so can a host that stays down" {
     Outages
       ana, using 10.0.0.1: 1 of 12 requests failed
         For 5.000s from 15.000s, after a released the address at 14.000s
-          15.000s  1 failed  a is down, so the address can't move until it confirms a release or its holding time ends at 39.000s
+          15.000s  1 failed  a is down, so the address can't move until a confirms a release or its holding time ends at 39.000s
           20.000s    served  an announcement has pointed ana to b
 
     """
