@@ -142,7 +142,11 @@ test "hostile runs reach every sentence of an outage" {
     "waiting for orders",
     "coordinator is down",
     "just started",
-    "no healthy host",
+    "is down\n",
+    "is cut off\n",
+    "is draining\n",
+    "heard from in time\n",
+    "none reaches it",
     "it ignores",
     "turned off",
     "lost\n",

@@ -2,7 +2,7 @@
 import ./client { Memory }
 import ./cluster { Cluster }
 import ./history { Ending, Event, Request }
-import ./protocol { AddressId, ClientId, HostId, Time }
+import ./protocol { AddressId, ClientId, HostId, SubnetId, Time }
 import ./scenario { Scenario }
 
 // The address is active, but the client sends its requests to an earlier holder.
@@ -15,6 +15,11 @@ pub data Stale {
   lost: Int,
 }
 
+// Why the coordinator can't use a host. It's the first of these that's true.
+pub type Condition = down | cut_off | draining | unheard
+
+pub data Unavailable { host: HostId, condition: Condition }
+
 // Why a request failed. In every case but the first, the address is active on no host.
 pub type Cause =
   | stale(Stale)
@@ -23,7 +28,7 @@ pub type Cause =
   | awaiting_orders(HostId)
   | coordinator_down
   | coordinator_listening
-  | no_eligible_host
+  | no_eligible_host(List<Unavailable>)  // Every host that reaches the subnet.
 
 // Requests that failed one after another for one cause, which is as it stood at the last of them.
 pub data Phase { start: Time, failures: Int, cause: Cause }
@@ -80,8 +85,8 @@ pub fn Observer.new(plan: Scenario) -> Observer {
   }
 }
 
-// Takes each event as it happens.
-pub fn Observer.see(edit self, event: Event, cluster: Cluster) {
+// Takes each event as it happens, and whether each host is cut off.
+pub fn Observer.see(edit self, event: Event, cluster: Cluster, is_cut: [Bool]) {
   match event {
     :claimed(host, address) => {
       @addresses[address].claimed = cluster.now
@@ -101,7 +106,7 @@ pub fn Observer.see(edit self, event: Event, cluster: Cluster) {
     :announced(_, address, _) => @addresses[address].announced += 1
     :missed(id, _) => @clients[id].announcements_lost += 1
     :heard(id, _, response) => if response is :corrected(_) { @clients[id].was_corrected = true }
-    :requested(id, request) => @see_request(id, request, cluster)
+    :requested(id, request) => @see_request(id, request, cluster, is_cut)
     :struck(_) | :decided(_) | :sent(_) | :lost(_) | :arrived(_) => {}
   }
 }
@@ -127,15 +132,21 @@ fn Experience.enter(edit self, situation: Situation) {
   if @is_failing() { @situations.push(situation) }
 }
 
-fn Observer.see_request(edit self, id: ClientId, request: Request, cluster: Cluster) {
-  facts = @addresses[@clients[id].address]
-  edit client = @clients[id]
+fn Observer.see_request(
+  edit self,
+  id: ClientId,
+  request: Request,
+  cluster: Cluster,
+  is_cut: [Bool],
+) {
   if request.is_served {
-    client.succeed(request, cluster.now)
+    @clients[id].succeed(request, cluster.now)
   } else {
-    client.suffer(request, facts, cluster)
+    cause = @cause(@clients[id], request, cluster, is_cut)
+    @clients[id].suffer(request, cause, @addresses[@clients[id].address], cluster.now)
   }
 
+  edit client = @clients[id]
   client.requests += 1
   client.last_destination = request.destination
   client.was_corrected = false
@@ -159,7 +170,13 @@ fn Experience.cure(self, served: Request) -> Cure {
   if @was_corrected { :corrected } else { :returned }
 }
 
-fn Experience.suffer(edit self, request: Request, facts: AddressFacts, cluster: Cluster) {
+fn Experience.suffer(
+  edit self,
+  request: Request,
+  take cause: Cause,
+  facts: AddressFacts,
+  now: Time,
+) {
   if not @is_failing() {
     trigger = if request.destination is some(host) {
       facts.last_stop_by_host.get(host)
@@ -167,17 +184,16 @@ fn Experience.suffer(edit self, request: Request, facts: AddressFacts, cluster: 
       facts.last_stop
     }
 
-    @outages.push(Outage { start: cluster.now, trigger })
+    @outages.push(Outage { start: now, trigger })
     @situations.push(@situation)
   }
 
-  cause = @cause(request, facts, cluster)
   edit phases = @outages[@outages.size - 1].phases
   if edit phases.last() is some(phase) and cause.continues(phase.cause) {
     phase.failures += 1
     phase.cause = cause
   } else {
-    phases.push(Phase { start: cluster.now, failures: 1, cause })
+    phases.push(Phase { start: now, failures: 1, cause })
   }
 }
 
@@ -190,26 +206,32 @@ fn Cause.continues(self, earlier: Cause) -> Bool {
   self == earlier
 }
 
-fn Experience.cause(self, request: Request, facts: AddressFacts, cluster: Cluster) -> Cause {
-  holder = cluster.holder(@address) else return why_unheld(@address, cluster)
+fn Observer.cause(
+  self,
+  client: Experience,
+  request: Request,
+  cluster: Cluster,
+  is_cut: [Bool],
+) -> Cause {
+  holder = cluster.holder(client.address) else return why_unheld(client.address, cluster, is_cut)
+  facts = @addresses[client.address]
   :stale(Stale {
     remembered: request.destination else panic("a client that asks finds the holder"),
     holder,
     claimed: facts.claimed,
     announced: facts.announced,
-    lost: @announcements_lost,
+    lost: client.announcements_lost,
   })
 }
 
-fn why_unheld(address: AddressId, cluster: Cluster) -> Cause {
+fn why_unheld(address: AddressId, cluster: Cluster, is_cut: [Bool]) -> Cause {
   coordinator = cluster.coordinator
   lease = coordinator.entries[address].lease else {
     if not coordinator.is_up { return :coordinator_down }
-    return if coordinator.is_listening(cluster.now) {
-      :coordinator_listening
-    } else {
-      :no_eligible_host
-    }
+    if coordinator.is_listening(cluster.now) { return :coordinator_listening }
+    return :no_eligible_host(
+      unavailable_hosts(coordinator.entries[address].subnet, cluster, is_cut)
+    )
   }
 
   // Until the lease is released or runs out, even a working coordinator could only wait.
@@ -225,6 +247,29 @@ fn why_unheld(address: AddressId, cluster: Cluster) -> Cause {
   } else {
     :awaiting_orders(lease.host)
   }
+}
+
+// Takes a subnet on which the coordinator finds no host. It goes by how each host really is, since
+// the coordinator can't tell a crash from a cut, and hears late of a drain.
+fn unavailable_hosts(subnet: SubnetId, cluster: Cluster, is_cut: [Bool]) -> List<Unavailable> {
+  var found = List<Unavailable>()
+  for id, host in cluster.hosts {
+    if cluster.coordinator.members[id].subnets.has(subnet) {
+      found.push(Unavailable {
+        host: id,
+        condition: condition(host.is_up, is_cut[id], host.is_draining),
+      })
+    }
+  }
+
+  found
+}
+
+table condition(is_up: Bool, is_cut: Bool, is_draining: Bool) -> Condition {
+  false | _     | _     => :down
+  true  | true  | _     => :cut_off
+  true  | false | true  => :draining
+  true  | false | false => :unheard
 }
 
 // Whether orders are on their way that the host would claim the address on, if they arrived now.

@@ -59,7 +59,8 @@ test "a coordinator that's down, and then listening, is blamed" {
 
 test "an outage can last to the end" {
   outage = only_outage("at 10s crash a\nat 10s crash b")
-  expect outage.causes() == [:holder_down(0, 14s), :no_eligible_host]
+  hosts = [Unavailable { host: 0, condition: :down }, Unavailable { host: 1, condition: :down }]
+  expect outage.causes() == [:holder_down(0, 14s), :no_eligible_host(hosts)]
   expect outage.recovery is none and outage.failures() == 51
 }
 

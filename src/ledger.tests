@@ -3,7 +3,7 @@
 import ./client { Response }
 import ./cluster { Message }
 import ./coordinator { Decision, Load, Recall }
-import ./diagnosis { Cure, Outage, Phase, Recovery, Stop }
+import ./diagnosis { Cure, Outage, Phase, Recovery, Stop, Unavailable }
 import ./history { Ending, Record, Request }
 import ./protocol { Announcement, Heartbeat, HostId, Orders }
 import ./scenario { Fault, Scenario }
@@ -504,9 +504,16 @@ fn Ledger.check_cause(self, id: Int, request: Request, phase: Phase) {
     :coordinator_down => expect not @is_coordinator_up
     :coordinator_listening =>
       expect @is_coordinator_up and @is_listening() and address.leased_to is none
-    :no_eligible_host => {
+    :no_eligible_host(hosts) => {
       expect @is_coordinator_up and not @is_listening() and address.leased_to is none
       expect @candidates(visitor.address).is_empty()
+
+      // A host isn't called unheard if the coordinator has a recent heartbeat that's still right.
+      for Unavailable { host, condition } in hosts {
+        if condition is :unheard {
+          expect not @is_healthy(host) or @is_known_to_drain(host) != @draining.has(host)
+        }
+      }
     }
   }
 }

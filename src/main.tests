@@ -146,3 +146,180 @@ test "maintenance.txt" with scenarios {
     "pasig   1  198.51.100.21\n",
   ])
 }
+
+fn expect_whole_report(scenario: Str, report: Str) {
+  with_tool(() => {
+    expect run_command("", input: scenario) == CommandResult { stdout: report }
+  })
+}
+
+test "with nothing lost, a host is only waiting for orders" with scenarios {
+  scenario = """
+    subnet campus 203.0.113.0/24
+    host makati campus
+    host pasig campus
+    address 203.0.113.10
+    client ana 203.0.113.10
+    set run 16s
+    at 10s crash makati
+    """
+  expect_whole_report(scenario, """
+    Timeline
+       0.010s  coordinator  hears from makati, and counts it as healthy
+       0.010s  coordinator  hears from pasig, and counts it as healthy
+       0.010s  coordinator  gives 203.0.113.10 to makati (on campus, makati has 0, pasig has 0)
+       0.020s  makati       claims 203.0.113.10
+      10.000s  makati       CRASHES
+      10.000s  makati       no longer answers for 203.0.113.10
+      12.000s  coordinator  misses makati's heartbeats, and counts it as unhealthy
+      14.000s  coordinator  frees 203.0.113.10: makati's holding time is over
+      14.000s  coordinator  gives 203.0.113.10 to pasig (on campus, pasig has 0)
+      14.010s  pasig        claims 203.0.113.10
+      14.020s  ana          hears pasig's announcement, and forgets makati
+
+    Clients at a glance
+           0s                                                   16.000s
+      ana  .....................................xxxxxxxxxxxxxxxx----...
+      (. no outage   x no host has the address   ! the client remembers the wrong host)
+      (- a request would be served, but the client hasn't tried again yet)
+
+    Outages
+      ana, using 203.0.113.10: 5 of 16 requests failed
+        For 5.000s from 10.000s, after makati crashed at 10.000s
+          10.000s  4 failed  makati is down, so the address can't move until makati confirms a release or its holding time ends at 14.000s
+          14.000s  1 failed  the address is assigned to pasig, which is waiting for orders to hold it
+          15.000s    served  an announcement has pointed ana to pasig
+
+    Final spread at 16.000s
+      campus 203.0.113.0/24
+        makati (crashed)  0
+        pasig             1  203.0.113.10
+
+    """)
+}
+
+test "healthy hosts that are draining are listed as that" with scenarios {
+  scenario = """
+    subnet campus 203.0.113.0/24
+    host makati campus
+    host pasig campus
+    address 203.0.113.10
+    client ana 203.0.113.10
+    set run 15s
+    at 5s drain makati
+    at 5s drain pasig
+    at 9s crash makati
+    at 12s cut pasig
+    """
+  expect_whole_report(scenario, """
+    Timeline
+       0.010s  coordinator  hears from makati, and counts it as healthy
+       0.010s  coordinator  hears from pasig, and counts it as healthy
+       0.010s  coordinator  gives 203.0.113.10 to makati (on campus, makati has 0, pasig has 0)
+       0.020s  makati       claims 203.0.113.10
+       5.000s  makati       STARTS DRAINING
+       5.000s  pasig        STARTS DRAINING
+       5.010s  coordinator  asks makati to release 203.0.113.10 (it's draining)
+       5.020s  makati       releases 203.0.113.10
+       5.030s  coordinator  frees 203.0.113.10: makati confirms that it doesn't hold it
+       9.000s  makati       CRASHES
+      11.000s  coordinator  misses makati's heartbeats, and counts it as unhealthy
+      12.000s  pasig        IS CUT OFF from the coordinator
+      14.000s  coordinator  misses pasig's heartbeats, and counts it as unhealthy
+
+    Clients at a glance
+           0s                                                   15.000s
+      ana  ........................xxxxxxxxxxxxxxxxxxxxxxxxxxxxxxxxxxxx
+      (. no outage   x no host has the address   ! the client remembers the wrong host)
+
+    Outages
+      ana, using 203.0.113.10: 10 of 15 requests failed
+        From 6.000s to the end, after makati released the address at 5.020s
+           6.000s  3 failed  the coordinator finds no host for campus: makati is draining, pasig is draining
+           9.000s  3 failed  the coordinator finds no host for campus: makati is down, pasig is draining
+          12.000s  4 failed  the coordinator finds no host for campus: makati is down, pasig is cut off
+
+    Final spread at 15.000s
+      campus 203.0.113.0/24
+        makati (crashed)  0
+        pasig (cut off)   0
+        (no host)         1  203.0.113.10
+
+    """)
+}
+
+test "a host that's too slow, and a subnet that no host reaches" with scenarios {
+  scenario = """
+    subnet campus 203.0.113.0/24
+    subnet library 198.51.100.0/24
+    host makati campus
+    address 203.0.113.10 198.51.100.20
+    client ana 203.0.113.10
+    client ben 198.51.100.20
+    set latency 3s
+    set run 10s
+    """
+  expect_whole_report(scenario, """
+    Timeline
+
+    Clients at a glance
+           0s                                                   10.000s
+      ana  ......xxxxxxxxxxxxxxxxxxxxxxxxxxxxxxxxxxxxxxxxxxxxxxxxxxxxxx
+      ben  ......xxxxxxxxxxxxxxxxxxxxxxxxxxxxxxxxxxxxxxxxxxxxxxxxxxxxxx
+      (. no outage   x no host has the address   ! the client remembers the wrong host)
+
+    Outages
+      ana, using 203.0.113.10: 10 of 10 requests failed
+        From 1.000s to the end, before any host had claimed the address
+          1.000s  2 failed  the coordinator has just started, and is waiting to hear from every host
+          3.000s  8 failed  the coordinator finds no host for campus: makati hasn't been heard from in time
+      ben, using 198.51.100.20: 10 of 10 requests failed
+        From 1.000s to the end, before any host had claimed the address
+          1.000s  2 failed  the coordinator has just started, and is waiting to hear from every host
+          3.000s  8 failed  the coordinator finds no host for library: none reaches it
+
+    Final spread at 10.000s
+      campus 203.0.113.0/24
+        makati     0
+        (no host)  1  203.0.113.10
+      library 198.51.100.0/24
+        (no host)  1  198.51.100.20
+
+    """)
+}
+
+test "a long run's counts are in plain digits" with scenarios {
+  scenario = """
+    subnet campus 203.0.113.0/24
+    host makati campus
+    host pasig campus
+    address 203.0.113.10
+    client ana 203.0.113.10
+    set run 100m
+    at 0s crash makati
+    at 0s crash pasig
+    """
+  expect_whole_report(scenario, """
+    Timeline
+      0.000s  makati  CRASHES
+      0.000s  pasig   CRASHES
+
+    Clients at a glance
+           0s                                                 6000.000s
+      ana  xxxxxxxxxxxxxxxxxxxxxxxxxxxxxxxxxxxxxxxxxxxxxxxxxxxxxxxxxxxx
+      (. no outage   x no host has the address   ! the client remembers the wrong host)
+
+    Outages
+      ana, using 203.0.113.10: 6000 of 6000 requests failed
+        From 1.000s to the end, before any host had claimed the address
+          1.000s     2 failed  the coordinator has just started, and is waiting to hear from every host
+          3.000s  5998 failed  the coordinator finds no host for campus: makati is down, pasig is down
+
+    Final spread at 6000.000s
+      campus 203.0.113.0/24
+        makati (crashed)  0
+        pasig (crashed)   0
+        (no host)         1  203.0.113.10
+
+    """)
+}

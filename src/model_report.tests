@@ -178,7 +178,21 @@ fn why_unheld(ledger: Ledger, id: Int) -> Text {
   }
 
   subnet = ledger.plan.subnets[ledger.plan.addresses[id].subnet]
-  "the coordinator knows of no healthy host that can take an address on {subnet.name}"
+  var hosts = List<Text>()
+  for host in 0..ledger.plan.hosts.size {
+    if ledger.can_reach(host, id) {
+      hosts.push("{name(ledger, host)} {why_unused(ledger, host)}")
+    }
+  }
+
+  list = if hosts.is_empty() { "none reaches it" } else { hosts.join(", ") }
+  "the coordinator finds no host for {subnet.name}: {list}"
+}
+
+fn why_unused(ledger: Ledger, host: Int) -> Text {
+  if ledger.crashed.has(host) { return "is down" }
+  if ledger.cut.has(host) { return "is cut off" }
+  if ledger.draining.has(host) { "is draining" } else { "hasn't been heard from in time" }
 }
 
 fn recovery(ledger: Ledger, id: Int, request: Request) -> Text {

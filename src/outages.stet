@@ -1,6 +1,6 @@
 // The report's account of each client's outages.
 import unicode
-import ./diagnosis { Cause, Experience, Outage, Recovery, Stale, Stop }
+import ./diagnosis { Cause, Condition, Experience, Outage, Recovery, Stale, Stop, Unavailable }
 import ./scenario { Scenario, Visitor }
 import ./wording { counted, host_name, indented, ip, seconds, subnet_name }
 
@@ -68,8 +68,20 @@ fn describe_cause(plan: Scenario, client: Visitor, cause: Cause) -> Text {
     :coordinator_down => "the coordinator is down, so it can't renew or move the address"
     :coordinator_listening =>
       "the coordinator has just started, and is waiting to hear from every host"
-    :no_eligible_host => "the coordinator knows of no healthy host that can take an address on {subnet_name(plan, client.address)}"
+    :no_eligible_host(hosts) => "the coordinator finds no host for {subnet_name(plan, client.address)}: {why_no_host(plan, hosts)}"
   }
+}
+
+fn why_no_host(plan: Scenario, hosts: [Unavailable]) -> Text {
+  if hosts.is_empty() { return "none reaches it" }
+  hosts.map(each => "{host_name(plan, each.host)} {describe_condition(each.condition)}").join(", ")
+}
+
+table describe_condition(condition: Condition) -> Str {
+  :down     => "is down"
+  :cut_off  => "is cut off"
+  :draining => "is draining"
+  :unheard  => "hasn't been heard from in time"
 }
 
 fn why_uncorrected(client: Visitor, stale: Stale) -> Text {

@@ -32,7 +32,32 @@ test "an outage that never ends, of an address that nobody ever held" {
       ana, using 10.0.0.1: 60 of 60 requests failed
         From 1.000s to the end, before any host had claimed the address
           1.000s   2 failed  the coordinator has just started, and is waiting to hear from every host
-          3.000s  58 failed  the coordinator knows of no healthy host that can take an address on net
+          3.000s  58 failed  the coordinator finds no host for net: a is down, b is draining
+
+    """
+}
+
+// The heartbeat that says that b has resumed arrives at 14.010s.
+test "each host is listed as it really is, and a change starts a new row" {
+  hosts = "subnet other 10.0.1.0/24\nhost c other"
+  faults = """
+    at 5s drain a
+    at 5s drain b
+    at 8s cut a
+    at 10s crash a
+    at 11s crash c
+    at 12s heal a
+    at 13500ms resume b
+    """
+  expect account("{hosts}\nclient ana 10.0.0.1\n{faults}") == """
+    Outages
+      ana, using 10.0.0.1: 9 of 60 requests failed
+        For 9.000s from 6.000s, after a released the address at 5.020s
+           6.000s  2 failed  the coordinator finds no host for net: a is draining, b is draining
+           8.000s  2 failed  the coordinator finds no host for net: a is cut off, b is draining
+          10.000s  4 failed  the coordinator finds no host for net: a is down, b is draining
+          14.000s  1 failed  the coordinator finds no host for net: a is down, b hasn't been heard from in time
+          15.000s    served  an announcement has pointed ana to b
 
     """
 }

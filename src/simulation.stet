@@ -88,7 +88,7 @@ fn Simulation.new(plan: Scenario, seed: Int, keeps_routine: Bool) -> Simulation 
 fn Simulation.now(self) -> Time { @cluster.now }
 
 fn Simulation.record(edit self, take event: Event) {
-  @observer.see(event, @cluster)
+  @observer.see(event, @cluster, @is_cut)
   if @keeps_routine or not event.is_routine() { @timeline.push(Record { at: @now(), event }) }
 }
 
