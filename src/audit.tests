@@ -140,6 +140,7 @@ test "hostile runs reach every sentence of an outage" {
     "confirms a release",
     "hasn't heard",
     "waiting for orders",
+    "cut off from the coordinator",
     "coordinator is down",
     "just started",
     "is down\n",

@@ -26,6 +26,7 @@ pub type Cause =
   | holder_down(HostId, until: Time)
   | release_unconfirmed(HostId)
   | awaiting_orders(HostId)
+  | assignee_cut_off(HostId)  // It would be waiting for orders, if any could reach it.
   | coordinator_down
   | coordinator_listening
   | no_eligible_host(List<Unavailable>)  // Every host that reaches the subnet.
@@ -238,15 +239,12 @@ fn why_unheld(address: AddressId, cluster: Cluster, is_cut: [Bool]) -> Cause {
   host = cluster.hosts[lease.host]
   if not host.is_up and cluster.now < lease.until { return :holder_down(lease.host, lease.until) }
   if not coordinator.is_up {
-    is_ordered = has_orders_coming(lease.host, address, cluster)
-    return if is_ordered { :awaiting_orders(lease.host) } else { :coordinator_down }
+    if not has_orders_coming(lease.host, address, cluster) { return :coordinator_down }
+  } else if lease.is_recalled or host.orders.issued > lease.granted {
+    return :release_unconfirmed(lease.host)
   }
 
-  if lease.is_recalled or host.orders.issued > lease.granted {
-    :release_unconfirmed(lease.host)
-  } else {
-    :awaiting_orders(lease.host)
-  }
+  if is_cut[lease.host] { :assignee_cut_off(lease.host) } else { :awaiting_orders(lease.host) }
 }
 
 // Takes a subnet on which the coordinator finds no host. It goes by how each host really is, since

@@ -496,10 +496,14 @@ fn Ledger.check_cause(self, id: Int, request: Request, phase: Phase) {
       and address.leased_to == host
       and @now < until
       and until == address.promised_until
-    :release_unconfirmed(host) | :awaiting_orders(host) => {
+    :release_unconfirmed(host) => {
       expect not @crashed.has(host) and address.leased_to == host
-      expect @is_coordinator_up or phase.cause is :awaiting_orders(_)
-      expect (phase.cause is :awaiting_orders(_)) == @is_waiting_for_orders(host, visitor.address)
+      expect @is_coordinator_up and not @is_waiting_for_orders(host, visitor.address)
+    }
+    :awaiting_orders(host) | :assignee_cut_off(host) => {
+      expect not @crashed.has(host) and address.leased_to == host
+      expect @is_waiting_for_orders(host, visitor.address)
+      expect (phase.cause is :assignee_cut_off(_)) == @cut.has(host)
     }
     :coordinator_down => expect not @is_coordinator_up
     :coordinator_listening =>

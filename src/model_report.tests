@@ -162,7 +162,9 @@ fn why_unheld(ledger: Ledger, id: Int) -> Text {
   }
 
   if address.leased_to is some(host) and ledger.is_waiting_for_orders(host, id) {
-    return "the address is assigned to {name(ledger, host)}, which is waiting for orders to hold it"
+    assigned = "the address is assigned to {name(ledger, host)}"
+    if ledger.cut.has(host) { return "{assigned}, which is cut off from the coordinator" }
+    return "{assigned}, which is waiting for orders to hold it"
   }
 
   if not ledger.is_coordinator_up {

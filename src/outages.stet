@@ -65,6 +65,8 @@ fn describe_cause(plan: Scenario, client: Visitor, cause: Cause) -> Text {
       "{host_name(plan, host)} doesn't hold the address, but the coordinator hasn't heard that yet"
     :awaiting_orders(host) =>
       "the address is assigned to {host_name(plan, host)}, which is waiting for orders to hold it"
+    :assignee_cut_off(host) =>
+      "the address is assigned to {host_name(plan, host)}, which is cut off from the coordinator"
     :coordinator_down => "the coordinator is down, so it can't renew or move the address"
     :coordinator_listening =>
       "the coordinator has just started, and is waiting to hear from every host"

@@ -128,6 +128,17 @@ test "a coordinator that crashes after it has moved the address isn't blamed" {
     """)
 }
 
+// It sends b its orders at 17s, and the cut heals before they arrive at 19s.
+test "a host is said to be cut off just while it is, even with the coordinator down" {
+  network = "set latency 2s\nset hold 10s\nset run 19s"
+  faults = "at 8s crash a\nat 17200ms crash coordinator\nat 17500ms cut b\nat 18500ms heal b"
+  expect account("client ana 10.0.0.1 every 500ms\n{network}\n{faults}").contains("""
+          17.000s   1 failed  the address is assigned to b, which is waiting for orders to hold it
+          17.500s   2 failed  the address is assigned to b, which is cut off from the coordinator
+          18.500s   1 failed  the address is assigned to b, which is waiting for orders to hold it
+    """)
+}
+
 test "thousands of requests are counted in plain digits" {
   expect account("client ana 10.0.0.1\nset run 100m\nat 0s crash a\nat 0s crash b")
     .contains("ana, using 10.0.0.1: 6000 of 6000 requests failed\n")
