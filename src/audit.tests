@@ -123,6 +123,7 @@ test "so does that of a run whose counts reach the thousands" {
     slow_handover,
     "{slow_handover}\nset announcement-loss 50%",
     "{slow_handover}\nset announcement-loss 100%",
+    "set heartbeat 1ms\nset hold 20ms\nset loss 15%",  // All orders are lost or come too late.
   )
   plan = parser.parse("{base}\n{trouble}")
   check_report(plan, simulation.run(plan, 1, keeps_routine: true))
@@ -139,7 +140,13 @@ test "hostile runs reach every sentence of an outage" {
     "to the end",
     "confirms a release",
     "hasn't heard",
-    "waiting for orders",
+    "waiting for orders to hold it\n",
+    "heartbeat was lost",
+    "heartbeats were lost",
+    "orders was lost",
+    "orders were lost",
+    "set of orders came too late",
+    "sets of orders came too late",
     "cut off from the coordinator",
     "coordinator is down",
     "just started",
@@ -150,7 +157,7 @@ test "hostile runs reach every sentence of an outage" {
     "none reaches it",
     "it ignores",
     "turned off",
-    "lost\n",
+    "announcements were lost\n",
     "announcement is on the way",
     "lost, and",
     "has pointed",

@@ -1,6 +1,6 @@
 // Watches a run, and works out why each request failed. Unlike the nodes, it can see everything.
 import ./client { Memory }
-import ./cluster { Cluster }
+import ./cluster { Cluster, Message }
 import ./history { Ending, Event, Request }
 import ./protocol { AddressId, ClientId, HostId, SubnetId, Time }
 import ./scenario { Scenario }
@@ -15,6 +15,10 @@ pub data Stale {
   lost: Int,
 }
 
+// What went missing between the coordinator and the host that an address is assigned to, since it
+// was assigned, claimed or renewed. Orders count only if they list the address.
+pub data Missing { heartbeats_lost: Int = 0, orders_lost: Int = 0, orders_late: Int = 0 }
+
 // Why the coordinator can't use a host. It's the first of these that's true.
 pub type Condition = down | cut_off | draining | unheard
 
@@ -25,7 +29,7 @@ pub type Cause =
   | stale(Stale)
   | holder_down(HostId, until: Time)
   | release_unconfirmed(HostId)
-  | awaiting_orders(HostId)
+  | awaiting_orders(HostId, Missing)
   | assignee_cut_off(HostId)  // It would be waiting for orders, if any could reach it.
   | coordinator_down
   | coordinator_listening
@@ -70,19 +74,29 @@ pub type Experience {
   announcements_lost: Int = 0,  // Since the address was last claimed.
 }
 
+// Counts what goes missing for an address. A heartbeat is for all of a host's addresses, so those
+// are counted by host, and this keeps the host's count from when the tally began.
+type Tally { heartbeats_lost_before: Int = 0, orders_lost: Int = 0, orders_late: Int = 0 }
+
 type AddressFacts {
   claimed: Time = 0s,
   announced: Int = 0,  // Since it was last claimed.
   last_stop: Stop? = none,
   last_stop_by_host: Map<HostId, Stop> = Map(),
+  tally: Tally = Tally {},
 }
 
-pub type Observer { pub readonly clients: List<Experience>, addresses: List<AddressFacts> }
+pub type Observer {
+  pub readonly clients: List<Experience>,
+  addresses: List<AddressFacts>,
+  heartbeats_lost: List<Int>,  // By host, in the whole run.
+}
 
 pub fn Observer.new(plan: Scenario) -> Observer {
   Observer {
     clients: plan.clients.map(client => Experience { address: client.address }),
     addresses: List.filled(plan.addresses.size, AddressFacts {}),
+    heartbeats_lost: List.filled(plan.hosts.size, 0),
   }
 }
 
@@ -108,8 +122,42 @@ pub fn Observer.see(edit self, event: Event, cluster: Cluster, is_cut: [Bool]) {
     :missed(id, _) => @clients[id].announcements_lost += 1
     :heard(id, _, response) => if response is :corrected(_) { @clients[id].was_corrected = true }
     :requested(id, request) => @see_request(id, request, cluster, is_cut)
-    :struck(_) | :decided(_) | :sent(_) | :lost(_) | :arrived(_) => {}
+    :decided(decision) => if decision is :placed(host, address, _) { @restart_tally(address, host) }
+    :lost(message) => @see_loss(message, cluster)
+    :arrived(message) => @see_arrival(message, cluster)
+    :struck(_) | :sent(_) => {}
   }
+}
+
+fn Observer.restart_tally(edit self, address: AddressId, host: HostId) {
+  @addresses[address].tally = Tally { heartbeats_lost_before: @heartbeats_lost[host] }
+}
+
+fn Observer.see_loss(edit self, message: Message, cluster: Cluster) {
+  match message.payload {
+    :heartbeat(_) => @heartbeats_lost[message.host] += 1
+    :orders(orders) => for address in orders.addresses {
+      if is_assigned(address, message.host, cluster) { @addresses[address].tally.orders_lost += 1 }
+    }
+  }
+}
+
+// Takes a message that its receiver has yet to act on.
+fn Observer.see_arrival(edit self, message: Message, cluster: Cluster) {
+  :orders(orders) = message.payload else return
+  for address in orders.addresses {
+    if not is_assigned(address, message.host, cluster) { continue }
+    if cluster.now >= orders.until {
+      @addresses[address].tally.orders_late += 1
+    } else if cluster.hosts[message.host].would_obey(orders) {
+      @restart_tally(address, message.host)  // The host claims the address, or has it renewed.
+    }
+  }
+}
+
+// An address can move on while orders that list it are still on their way to its last host.
+fn is_assigned(address: AddressId, host: HostId, cluster: Cluster) -> Bool {
+  cluster.coordinator.entries[address].lease?.host == host
 }
 
 fn Observer.see_holder(edit self, address: AddressId, holder: HostId?, now: Time) {
@@ -198,10 +246,14 @@ fn Experience.suffer(
   }
 }
 
-// Further announcements don't make a new cause of the same stale memory.
+// A change in the counts doesn't make a new cause of the same stale memory, or of the same wait.
 fn Cause.continues(self, earlier: Cause) -> Bool {
   if self is :stale(now) and earlier is :stale(then) {
     return now.remembered == then.remembered and now.claimed == then.claimed
+  }
+
+  if self is :awaiting_orders(host, _) and earlier is :awaiting_orders(earlier_host, _) {
+    return host == earlier_host
   }
 
   self == earlier
@@ -214,7 +266,7 @@ fn Observer.cause(
   cluster: Cluster,
   is_cut: [Bool],
 ) -> Cause {
-  holder = cluster.holder(client.address) else return why_unheld(client.address, cluster, is_cut)
+  holder = cluster.holder(client.address) else return @why_unheld(client.address, cluster, is_cut)
   facts = @addresses[client.address]
   :stale(Stale {
     remembered: request.destination else panic("a client that asks finds the holder"),
@@ -225,7 +277,7 @@ fn Observer.cause(
   })
 }
 
-fn why_unheld(address: AddressId, cluster: Cluster, is_cut: [Bool]) -> Cause {
+fn Observer.why_unheld(self, address: AddressId, cluster: Cluster, is_cut: [Bool]) -> Cause {
   coordinator = cluster.coordinator
   lease = coordinator.entries[address].lease else {
     if not coordinator.is_up { return :coordinator_down }
@@ -244,7 +296,14 @@ fn why_unheld(address: AddressId, cluster: Cluster, is_cut: [Bool]) -> Cause {
     return :release_unconfirmed(lease.host)
   }
 
-  if is_cut[lease.host] { :assignee_cut_off(lease.host) } else { :awaiting_orders(lease.host) }
+  if is_cut[lease.host] { return :assignee_cut_off(lease.host) }
+
+  tally = @addresses[address].tally
+  :awaiting_orders(lease.host, Missing {
+    heartbeats_lost: @heartbeats_lost[lease.host] - tally.heartbeats_lost_before,
+    orders_lost: tally.orders_lost,
+    orders_late: tally.orders_late,
+  })
 }
 
 // Takes a subnet on which the coordinator finds no host. It goes by how each host really is, since
@@ -276,7 +335,7 @@ fn has_orders_coming(host: HostId, address: AddressId, cluster: Cluster) -> Bool
     (_, message) => message.host == host
       and message.payload is :orders(orders)
       and orders.addresses.has(address)
-      and orders.issued > cluster.hosts[host].orders.issued
+      and cluster.hosts[host].would_obey(orders)
       and cluster.now < orders.until
   )
 }

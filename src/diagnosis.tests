@@ -23,7 +23,7 @@ test "a crash with lost announcements is a wait, a handover, and then a stale me
     trigger: Stop { host: 0, at: 10s, ending: :crashed },
     phases: [
       Phase { start: 10s, failures: 4, cause: :holder_down(0, 14s) },
-      Phase { start: 14s, failures: 1, cause: :awaiting_orders(1) },
+      Phase { start: 14s, failures: 1, cause: :awaiting_orders(1, Missing {}) },
       Phase { start: 15s, failures: 18, cause: :stale(stale) },
     ],
     // The last of a's announcements renewed ana's memory at 2.03s, for 30s.
@@ -40,7 +40,7 @@ test "a cut host is blamed only once its holding time is over" {
 test "a release that the coordinator never hears of is waited out" {
   outage = only_outage("at 10s drain a\nat 10025ms cut a")
   expect outage.trigger == Stop { host: 0, at: 10020ms, ending: :released }
-  expect outage.causes() == [:release_unconfirmed(0), :awaiting_orders(1)]
+  expect outage.causes() == [:release_unconfirmed(0), :awaiting_orders(1, Missing {})]
 }
 
 // The first cut loses a renewal, so a stops a second before its lease ends. The second loses the
@@ -48,12 +48,13 @@ test "a release that the coordinator never hears of is waited out" {
 test "a host that's been asked for its address isn't said to be waiting for it" {
   outage = only_outage("at 9015ms cut a\nat 10s heal a\nat 10s drain a\nat 10015ms cut a")
   expect outage.trigger == Stop { host: 0, at: 13s, ending: :expired }
-  expect outage.causes() == [:release_unconfirmed(0), :awaiting_orders(1)]
+  expect outage.causes() == [:release_unconfirmed(0), :awaiting_orders(1, Missing {})]
 }
 
 test "a coordinator that's down, and then listening, is blamed" {
   outage = only_outage("at 10s crash coordinator\nat 15s crash b\nat 20s restart coordinator")
-  expect outage.causes() == [:coordinator_down, :coordinator_listening, :awaiting_orders(0)]
+  expect outage.causes()
+    == [:coordinator_down, :coordinator_listening, :awaiting_orders(0, Missing {})]
   expect outage.recovery == Recovery { at: 24s, host: 0, cure: :returned }
 }
 

@@ -33,9 +33,11 @@ pub fn Host.heartbeat(self, now: Time) -> Heartbeat? {
   Heartbeat { sent: now, obeyed: @orders.issued, is_draining: @is_draining }
 }
 
+// Orders that were overtaken on the way could bring back an address that has been released.
+pub fn Host.would_obey(self, orders: Orders) -> Bool { @is_up and orders.issued > @orders.issued }
+
 pub fn Host.obey(edit self, orders: Orders, now: Time) -> Change {
-  // Orders that were overtaken on the way could bring back an address that has been released.
-  if not @is_up or orders.issued <= @orders.issued { return Change {} }
+  if not @would_obey(orders) { return Change {} }
 
   before = @active_addresses(now)
   @orders = if now < orders.until { orders } else { no_orders(orders.issued) }

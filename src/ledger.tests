@@ -3,7 +3,7 @@
 import ./client { Response }
 import ./cluster { Message }
 import ./coordinator { Decision, Load, Recall }
-import ./diagnosis { Cure, Outage, Phase, Recovery, Stop, Unavailable }
+import ./diagnosis { Cure, Missing, Outage, Phase, Recovery, Stop, Unavailable }
 import ./history { Ending, Record, Request }
 import ./protocol { Announcement, Heartbeat, HostId, Orders }
 import ./scenario { Fault, Scenario }
@@ -18,7 +18,12 @@ pub data ModelAddress {
   last_listed: Duration = 0s,  // When the newest orders that list it were sent.
   is_recalled: Bool = false,
   needs_coordinator: Bool = false,  // The report has blamed it, and it hasn't restarted since.
+  // How many mishaps there had been when it was last assigned, claimed or renewed.
+  earlier_mishaps: Int = 0,
 }
+
+// A message that was lost, or else orders that came too late.
+pub data Mishap { message: Message, is_lost: Bool }
 
 pub data ModelHost {
   refuses_until: Duration = 0s,  // It won't obey orders that were issued by then.
@@ -60,6 +65,7 @@ pub data Ledger {
   heard: Map<Int, Heartbeat> = Map(),  // Each host's newest that has reached the coordinator.
   called_healthy: Set<Int> = Set(),    // By the timeline. This is checked, and never relied on.
   stops: List<(Int, Stop)> = [],       // With their addresses.
+  mishaps: List<Mishap> = [],
 }
 
 pub fn Ledger.new(plan: Scenario) -> Ledger {
@@ -143,6 +149,7 @@ pub fn Ledger.check(edit self, record: Record, outcome: Outcome) {
         active_on: host,
         claimed: record.at,
         announced: 0,
+        earlier_mishaps: @mishaps.size,
       }
 
       for at, edit client in @clients {
@@ -159,6 +166,7 @@ pub fn Ledger.check(edit self, record: Record, outcome: Outcome) {
     :lost(message) => {
       transit = @land(message)
       expect @cut.has(message.host) or (transit == 0s and @plan.settings.loss > 0)
+      @mishaps.push(Mishap { message, is_lost: true })
     }
     :arrived(message) => @check_arrival(message)
     :announced(host, id, number) => {
@@ -244,11 +252,17 @@ fn Ledger.check_arrival(edit self, message: Message) {
       if @is_coordinator_up and not is_overtaken { @heard[message.host] = heartbeat }
     }
     :orders(orders) => {
+      if @now >= orders.until { @mishaps.push(Mishap { message, is_lost: false }) }
+
       edit host = @hosts[message.host]
       if not @crashed.has(message.host) and orders.issued > host.refuses_until {
         // A renewal never leaves a host with less time than it had.
-        is_renewal = orders.addresses.any(id => @addresses[id].active_on == message.host)
-        if is_renewal and host.orders is some(earlier) { expect orders.until >= earlier.until }
+        renewed = orders.addresses.filter(id => @addresses[id].active_on == message.host)
+        if not renewed.is_empty() and host.orders is some(earlier) {
+          expect orders.until >= earlier.until
+        }
+
+        for id in renewed { @addresses[id].earlier_mishaps = @mishaps.size }
 
         host = ModelHost { ..host, refuses_until: orders.issued, orders, orders_arrived: @now }
       }
@@ -352,6 +366,7 @@ fn Ledger.check_decision(edit self, decision: Decision) {
       expect among == @candidates(id)
       expect among.sorted_by(load => (load.count, load.host)).first()?.host == host
       @addresses[id].leased_to = host
+      @addresses[id].earlier_mishaps = @mishaps.size
     }
   }
 }
@@ -462,6 +477,21 @@ pub fn Ledger.is_waiting_for_orders(self, host: Int, id: Int) -> Bool {
   not @addresses[id].is_recalled and @hosts[host].refuses_until <= @addresses[id].last_listed
 }
 
+pub fn Ledger.missing(self, host: Int, id: Int) -> Missing {
+  var found = Missing {}
+  for Mishap { message, is_lost } in @mishaps[@addresses[id].earlier_mishaps..] {
+    if message.host != host { continue }
+    match message.payload {
+      :heartbeat(_) => found.heartbeats_lost += 1
+      :orders(orders) => if orders.addresses.any(listed => listed == id) {
+        if is_lost { found.orders_lost += 1 } else { found.orders_late += 1 }
+      }
+    }
+  }
+
+  found
+}
+
 // How the request ends an outage, if it does.
 pub fn Ledger.recovery(self, id: Int, request: Request) -> Recovery? {
   if not request.is_served { return none }
@@ -479,12 +509,13 @@ fn Ledger.check_cause(self, id: Int, request: Request, phase: Phase) {
   visitor = @plan.clients[id]
   client = @clients[id]
   address = @addresses[visitor.address]
+  is_last_of_phase = @now == phase.start + visitor.interval * (phase.failures - 1)
   expect (phase.cause is :stale(_)) == (address.active_on is not none)
   match phase.cause {
     :stale(stale) => {
       expect request.destination == stale.remembered and address.active_on == stale.holder
       expect stale.claimed == address.claimed
-      if @now == phase.start + visitor.interval * (phase.failures - 1) {
+      if is_last_of_phase {
         expect stale.announced == address.announced and stale.lost == client.missed
       }
 
@@ -500,10 +531,13 @@ fn Ledger.check_cause(self, id: Int, request: Request, phase: Phase) {
       expect not @crashed.has(host) and address.leased_to == host
       expect @is_coordinator_up and not @is_waiting_for_orders(host, visitor.address)
     }
-    :awaiting_orders(host) | :assignee_cut_off(host) => {
+    :awaiting_orders(host, _) | :assignee_cut_off(host) => {
       expect not @crashed.has(host) and address.leased_to == host
       expect @is_waiting_for_orders(host, visitor.address)
       expect (phase.cause is :assignee_cut_off(_)) == @cut.has(host)
+      if is_last_of_phase and phase.cause is :awaiting_orders(_, missing) {
+        expect missing == @missing(host, visitor.address)
+      }
     }
     :coordinator_down => expect not @is_coordinator_up
     :coordinator_listening =>

@@ -128,6 +128,9 @@ fn failure(ledger: Ledger, id: Int, request: Request) -> Row {
     row.detail = why_uncorrected(ledger, id)
   } else {
     row.reason = why_unheld(ledger, visitor.address)
+    if address.leased_to is some(host) and row.reason.ends_with("waiting for orders to hold it") {
+      row.detail = what_went_missing(ledger, host, visitor.address)
+    }
   }
 
   row
@@ -189,6 +192,21 @@ fn why_unheld(ledger: Ledger, id: Int) -> Text {
 
   list = if hosts.is_empty() { "none reaches it" } else { hosts.join(", ") }
   "the coordinator finds no host for {subnet.name}: {list}"
+}
+
+fn what_went_missing(ledger: Ledger, host: Int, id: Int) -> Text {
+  missing = ledger.missing(host, id)
+  var text = ""
+  if missing.heartbeats_lost == 1 { text.add(", 1 heartbeat was lost") }
+  if missing.heartbeats_lost > 1 { text.add(", {missing.heartbeats_lost} heartbeats were lost") }
+  if missing.orders_lost == 1 { text.add(", 1 set of orders was lost") }
+  if missing.orders_lost > 1 { text.add(", {missing.orders_lost} sets of orders were lost") }
+  if missing.orders_late == 1 { text.add(", 1 set of orders came too late") }
+  if missing.orders_late > 1 {
+    text.add(", {missing.orders_late} sets of orders came too late")
+  }
+
+  if text.is_empty() { "" } else { ":{text[1..]}" }
 }
 
 fn why_unused(ledger: Ledger, host: Int) -> Text {

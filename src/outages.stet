@@ -1,6 +1,8 @@
 // The report's account of each client's outages.
 import unicode
-import ./diagnosis { Cause, Condition, Experience, Outage, Recovery, Stale, Stop, Unavailable }
+import ./diagnosis {
+  Cause, Condition, Experience, Missing, Outage, Recovery, Stale, Stop, Unavailable,
+}
 import ./scenario { Scenario, Visitor }
 import ./wording { counted, host_name, indented, ip, seconds, subnet_name }
 
@@ -63,8 +65,10 @@ fn describe_cause(plan: Scenario, client: Visitor, cause: Cause) -> Text {
     }
     :release_unconfirmed(host) =>
       "{host_name(plan, host)} doesn't hold the address, but the coordinator hasn't heard that yet"
-    :awaiting_orders(host) =>
-      "the address is assigned to {host_name(plan, host)}, which is waiting for orders to hold it"
+    :awaiting_orders(host, missing) => {
+      wait = "which is waiting for orders to hold it{why_no_orders(missing)}"
+      "the address is assigned to {host_name(plan, host)}, {wait}"
+    }
     :assignee_cut_off(host) =>
       "the address is assigned to {host_name(plan, host)}, which is cut off from the coordinator"
     :coordinator_down => "the coordinator is down, so it can't renew or move the address"
@@ -72,6 +76,21 @@ fn describe_cause(plan: Scenario, client: Visitor, cause: Cause) -> Text {
       "the coordinator has just started, and is waiting to hear from every host"
     :no_eligible_host(hosts) => "the coordinator finds no host for {subnet_name(plan, client.address)}: {why_no_host(plan, hosts)}"
   }
+}
+
+// Returns what to add to the sentence, which is nothing if no message went missing.
+fn why_no_orders(missing: Missing) -> Text {
+  counts: List<(Int, Str, Str)> = [
+    (missing.heartbeats_lost, "heartbeat was lost", "heartbeats were lost"),
+    (missing.orders_lost, "set of orders was lost", "sets of orders were lost"),
+    (missing.orders_late, "set of orders came too late", "sets of orders came too late"),
+  ]
+  var parts = List<Text>()
+  for (count, singular, plural) in counts {
+    if count > 0 { parts.push(counted(count, singular, plural)) }
+  }
+
+  if parts.is_empty() { "" } else { ": {parts.join(", ")}" }
 }
 
 fn why_no_host(plan: Scenario, hosts: [Unavailable]) -> Text {
