@@ -58,6 +58,33 @@ test "a coordinator that's down, and then listening, is blamed" {
   expect outage.recovery == Recovery { at: 24s, host: 0, cure: :returned }
 }
 
+// Why the run's last failed request failed.
+fn last_cause(extra_lines: Str) -> Cause? {
+  outage = try outages(extra_lines).last()
+  outage.causes().last()
+}
+
+// Each cut loses a set of orders and then heartbeats. Between them, a is renewed until 9s.
+test "a renewal starts the counts afresh" {
+  before = "at 2015ms cut a\nat 3500ms heal a"
+  after = "at 5015ms cut a\nat 9s heal a"
+  expect last_cause("{before}\n{after}")
+    == :awaiting_orders(0, Missing { heartbeats_lost: 3, orders_lost: 1 })
+}
+
+// Both are sent at 14s, and the heartbeat goes out before the coordinator decides.
+test "a heartbeat lost as the address is assigned isn't counted, but the orders are" {
+  expect last_cause("at 10s crash a\nat 14s cut b\nat 15s heal b")
+    == :awaiting_orders(1, Missing { orders_lost: 1 })
+}
+
+// The first orders arrive after twice the latency, and are good until 5s.
+test "orders come too late from the very end of their holding time" {
+  expect last_cause("set latency 2499ms\nset run 5s") == :awaiting_orders(0, Missing {})
+  expect last_cause("set latency 2500ms\nset run 5s")
+    == :awaiting_orders(0, Missing { orders_late: 1 })
+}
+
 test "an outage can last to the end" {
   outage = only_outage("at 10s crash a\nat 10s crash b")
   hosts = [Unavailable { host: 0, condition: :down }, Unavailable { host: 1, condition: :down }]
