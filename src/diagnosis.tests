@@ -72,6 +72,15 @@ test "a renewal starts the counts afresh" {
     == :awaiting_orders(0, Missing { heartbeats_lost: 3, orders_lost: 1 })
 }
 
+// The cut loses one message each way. Orders reach a at 11s, while it's down, and then come some
+// that it refuses as older than its restart. Its heartbeats from before the crash keep the lease.
+test "orders that a host doesn't obey are neither lost nor a renewal" {
+  network = "set heartbeat 500ms\nset latency 2s\nset hold 10s\nset run 12s"
+  faults = "at 10100ms crash a\nat 10400ms cut a\nat 10600ms heal a\nat 11200ms restart a"
+  expect last_cause("{network}\n{faults}")
+    == :awaiting_orders(0, Missing { heartbeats_lost: 1, orders_lost: 1 })
+}
+
 // Both are sent at 14s, and the heartbeat goes out before the coordinator decides.
 test "a heartbeat lost as the address is assigned isn't counted, but the orders are" {
   expect last_cause("at 10s crash a\nat 14s cut b\nat 15s heal b")
