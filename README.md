@@ -29,6 +29,16 @@ announcements are lost, and carlo ignores his. Here is part of the report:
 The chart has one more mark, `-`, for when a request would be served but the client hasn't tried again
 yet. A client that seldom sends a request can spend most of an outage that way.
 
+When messages go missing, or no host can take the address, an outage says so:
+
+    the address is assigned to makati, which is waiting for orders to hold it: 4 heartbeats were lost, 2 sets of orders were lost
+    the address is assigned to pasig, which is cut off from the coordinator
+    the coordinator finds no host for campus: makati is down, pasig is draining
+
+The counts run from when the address was assigned to that host, or from when the host last claimed it or
+had it renewed. `--messages` shows each loss. It has no line for orders that come too late, only for
+their sending.
+
 With no file, it reads standard input. It exits with 0 after a report, 1 for a mistake in the
 scenario, 2 for a wrong option or a file that it can't read, and 3 if it can't write the whole report.
 
@@ -104,8 +114,9 @@ Only tested, on examples and on random scenarios that src/ledger.tests checks ev
   whether or not the coordinator was restarted.
 - An announcement carries the time at which it was sent, and messages are lost and delayed only as the
   scenario allows.
-- Every failed request is in an outage, with a true reason. Each line of the outages, each column of
-  the chart and the final spread are compared with what the ledger saw.
+- Every failed request is in an outage, with a true reason, true counts and each host's true condition.
+  Each line of the outages, each column of the chart and the final spread are compared with what the
+  ledger saw.
 
 Only tested on examples: reading scenarios, the timeline's wording, the report's layout, and that a
 seed repeats its report.
