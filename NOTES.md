@@ -1,12 +1,13 @@
 # Notes
 
 ## Open questions about the spec
-- **Should a host that has just resumed have a phrase of its own?** Until its next heartbeat arrives, the
-  coordinator takes it to be draining. It no longer is, so an outage says that it "hasn't been heard from
-  in time". That's true of its news, though the timeline counts it as healthy all along.
+- **Should a coordinator that has just restarted ask an unplugged host for its addresses at once?** It
+  treats that host as draining, so it asks only when it has finished waiting to hear from every host.
+  Until then it assigns nothing, but its orders still list what the host was assigned before, and the
+  host may claim an address on them.
 
 ## Rules that must always hold
-1. No address is ever active on two hosts.
+1. No address is ever active on two hosts, and an unplugged holder counts as one.
 2. A host claims an address only after the previous holder has released it, or that holder's holding
    time has run out.
 3. An address goes to an eligible host with the fewest addresses on that subnet.
@@ -16,6 +17,10 @@
 6. Every failed request is part of an outage in the report. Every reason, count and host's condition
    given there is true, and agrees with what `--messages` shows. Each mark in the chart is true too.
 7. The same scenario and seed always give the same report.
+8. The coordinator never gives an address to a host that it knows to be unplugged from that address's
+   subnet.
+9. A host that's unplugged from one subnet stays eligible on its others, and isn't asked for their
+   addresses on that account.
 
 The nodes' clocks agree, and rules 1 and 2 depend on that. Rule 4 needs a network that delivers heartbeats
 and orders well within the timeout and holding time.
@@ -32,12 +37,20 @@ and orders well within the timeout and holding time.
 - The coordinator can crash, and has no standby. It keeps its record of who holds what, as if on disk.
 - When the coordinator starts or restarts, it places nothing until it has heard every host, or until
   the timeout or the holding time, whichever is shorter, has passed.
-- The last hosts may drain: they give up their addresses even if no other can take them. Draining and
-  cuts outlast a restart. The coordinator learns of a drain or a restart from the next regular heartbeat.
+- The last hosts may drain: they give up their addresses even if no other can take them. Draining, cuts
+  and unplugging outlast a restart. The coordinator learns of a drain or a restart from the next regular
+  heartbeat.
+- A host notices a cable's change once it has lasted for the detection time, if it's running then and
+  doesn't already know. Unplugging it again doesn't start that time afresh, but plugging it in and out
+  does, even within a millisecond. A restarted host knows its cables at once, with no line in the timeline.
+- Noticing sends no heartbeat and no announcement. A heartbeat lists the subnets that the host knows
+  itself to be unplugged from, in the order that the subnets were declared.
+- The coordinator asks for the addresses of a subnet that a host says it's unplugged from, even if no
+  other host can take them. If the host is draining too, it gives that as the reason.
 - `restart` of a running node reboots it. Any other fault that's already in effect changes nothing,
   and a fault after the end of the run never happens.
 - A cut loses the messages that are sent, or would arrive, while it lasts. An announcement is lost or
-  not when it's sent.
+  not when it's sent, so one that's on its way when its host is unplugged still arrives.
 - A client's first request comes after one interval. Requests, and asking who has an address, take no
   time and are never lost.
 - An announcement renews a client's memory, but a served request doesn't. A client that remembers no
@@ -45,7 +58,16 @@ and orders well within the timeout and holding time.
 - An outage runs from a failed request to the next that's served, so a gap that falls between two of a
   client's requests isn't one.
 - A column of the chart shows why the last request that failed in it did. If none failed, it shows how
-  things stood at the column's start. The key explains `-` only when the chart has one.
+  things stood at the column's start. During an outage, the mark is `u` whenever the holder is unplugged.
+  The key explains `-` and `u` only when the chart has one.
+- An outage's heading is about the host that the client tried or, if nobody answered, the latest holder.
+  It blames the cable if that host holds the address while unplugged, or was unplugged when it stopped,
+  and gives the time at which that unplugging began.
+- While the holder is unplugged, that's the reason, whichever host the client remembers. It adds the
+  first that's true: the coordinator has asked for a release, for any reason; the host hasn't noticed; or
+  it has, but the coordinator hasn't acted. A change starts a new row.
+- An outage ends with "is plugged in again" in place of "has the address again" if the host has held the
+  address ever since the last failed request.
 - An outage's row gives the reason as it stood at the last of its failed requests. A change in its
   counts starts no new row.
 - If a host that's waiting for orders is cut off at a request, the outage says that instead, in a row of
@@ -58,13 +80,16 @@ and orders well within the timeout and holding time.
   late if they arrive at or after the end of their holding time, whether or not the host would obey them.
 - When the coordinator finds no host, the outage lists every host that reaches the subnet, in the order
   declared, or says that none does. Each gets the first that's true of it at that request: it's down, cut
-  off or draining, or else it hasn't been heard from in time. When the list changes, a new row starts.
+  off, draining or unplugged from that subnet; it's back but the coordinator, which counts it as healthy,
+  doesn't know yet; or else it hasn't been heard from in time. When the list changes, a new row starts.
 - While an address's holder is down, the outage names it as the one that has to confirm a release.
 - An outage doesn't blame a coordinator that's down while orders that would let the host claim the
   address are on their way.
-- The final spread notes one condition for a host: crashed, or else cut off, or else draining.
-- Within one millisecond, the order is: holding times end, faults strike, messages arrive, heartbeats
-  go out, the coordinator decides, announcements go out and arrive, and clients send requests.
+- The final spread notes one condition for a host: crashed, or else cut off, or else draining, or else
+  unplugged from the subnet that it's listed under. That goes by the cable, noticed or not.
+- Within one millisecond, the order is: holding times end, faults strike, hosts notice their cables,
+  messages arrive, heartbeats go out, the coordinator decides, announcements go out and arrive, and
+  clients send requests.
 - Times are whole milliseconds. Subnets can't overlap, hosts and clients can't share a name, and a
   scenario needs at least one address. If a setting is set twice, the later line wins.
 - `set run` has no upper limit.
