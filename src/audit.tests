@@ -153,6 +153,7 @@ test "hostile runs reach every sentence of an outage" {
     "is down\n",
     "is cut off\n",
     "is draining\n",
+    "doesn't know yet\n",
     "heard from in time\n",
     "none reaches it",
     "it ignores",

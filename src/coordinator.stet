@@ -245,7 +245,7 @@ pub fn Coordinator.new(
 // A host isn't healthy once its holding time is over, since a lease would be of no use to it.
 fn Timing.patience(self) -> Duration { min(@timeout, @hold) }
 
-fn Member.is_healthy(self, timing: Timing, now: Time) -> Bool {
+pub fn Member.is_healthy(self, timing: Timing, now: Time) -> Bool {
   @heartbeat is some(last) and now < last.sent + timing.patience()
 }
 

@@ -20,7 +20,12 @@ pub data Stale {
 pub data Missing { heartbeats_lost: Int = 0, orders_lost: Int = 0, orders_late: Int = 0 }
 
 // Why the coordinator can't use a host. It's the first of these that's true.
-pub type Condition = down | cut_off | draining | unheard
+pub type Condition =
+  | down
+  | cut_off
+  | draining
+  | back  // It counts as healthy, but its newest heartbeat is out of date.
+  | unheard
 
 pub data Unavailable { host: HostId, condition: Condition }
 
@@ -311,10 +316,12 @@ fn Observer.why_unheld(self, address: AddressId, cluster: Cluster, is_cut: [Bool
 fn unavailable_hosts(subnet: SubnetId, cluster: Cluster, is_cut: [Bool]) -> List<Unavailable> {
   var found = List<Unavailable>()
   for id, host in cluster.hosts {
-    if cluster.coordinator.members[id].subnets.has(subnet) {
+    member = cluster.coordinator.members[id]
+    if member.subnets.has(subnet) {
+      is_healthy = member.is_healthy(cluster.coordinator.timing, cluster.now)
       found.push(Unavailable {
         host: id,
-        condition: condition(host.is_up, is_cut[id], host.is_draining),
+        condition: condition(host.is_up, is_cut[id], host.is_draining, is_healthy),
       })
     }
   }
@@ -322,11 +329,12 @@ fn unavailable_hosts(subnet: SubnetId, cluster: Cluster, is_cut: [Bool]) -> List
   found
 }
 
-table condition(is_up: Bool, is_cut: Bool, is_draining: Bool) -> Condition {
-  false | _     | _     => :down
-  true  | true  | _     => :cut_off
-  true  | false | true  => :draining
-  true  | false | false => :unheard
+table condition(is_up: Bool, is_cut: Bool, is_draining: Bool, is_healthy: Bool) -> Condition {
+  false | _     | _     | _     => :down
+  true  | true  | _     | _     => :cut_off
+  true  | false | true  | _     => :draining
+  true  | false | false | true  => :back
+  true  | false | false | false => :unheard
 }
 
 // Whether orders are on their way that the host would claim the address on, if they arrived now.

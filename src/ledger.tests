@@ -274,7 +274,7 @@ fn Ledger.is_recent(self, time: Duration) -> Bool {
   @now - time < @plan.settings.timeout and @now - time < @plan.settings.hold
 }
 
-fn Ledger.is_healthy(self, host: Int) -> Bool {
+pub fn Ledger.is_healthy(self, host: Int) -> Bool {
   @heard.get(host) is some(heartbeat) and @is_recent(heartbeat.sent)
 }
 
@@ -546,10 +546,11 @@ fn Ledger.check_cause(self, id: Int, request: Request, phase: Phase) {
       expect @is_coordinator_up and not @is_listening() and address.leased_to is none
       expect @candidates(visitor.address).is_empty()
 
-      // A host isn't called unheard if the coordinator has a recent heartbeat that's still right.
+      // A host is only said to be back if the coordinator has a recent heartbeat that's now wrong.
       for Unavailable { host, condition } in hosts {
-        if condition is :unheard {
-          expect not @is_healthy(host) or @is_known_to_drain(host) != @draining.has(host)
+        if condition is :unheard { expect not @is_healthy(host) }
+        if condition is :back {
+          expect @is_healthy(host) and @is_known_to_drain(host) and not @draining.has(host)
         }
       }
     }

@@ -212,7 +212,9 @@ fn what_went_missing(ledger: Ledger, host: Int, id: Int) -> Text {
 fn why_unused(ledger: Ledger, host: Int) -> Text {
   if ledger.crashed.has(host) { return "is down" }
   if ledger.cut.has(host) { return "is cut off" }
-  if ledger.draining.has(host) { "is draining" } else { "hasn't been heard from in time" }
+  if ledger.draining.has(host) { return "is draining" }
+  if ledger.is_healthy(host) { return "is back but the coordinator doesn't know yet" }
+  "hasn't been heard from in time"
 }
 
 fn recovery(ledger: Ledger, id: Int, request: Request) -> Text {

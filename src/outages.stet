@@ -102,6 +102,7 @@ table describe_condition(condition: Condition) -> Str {
   :down     => "is down"
   :cut_off  => "is cut off"
   :draining => "is draining"
+  :back     => "is back but the coordinator doesn't know yet"
   :unheard  => "hasn't been heard from in time"
 }
 

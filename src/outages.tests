@@ -56,7 +56,7 @@ test "each host is listed as it really is, and a change starts a new row" {
            6.000s  2 failed  the coordinator finds no host for net: a is draining, b is draining
            8.000s  2 failed  the coordinator finds no host for net: a is cut off, b is draining
           10.000s  4 failed  the coordinator finds no host for net: a is down, b is draining
-          14.000s  1 failed  the coordinator finds no host for net: a is down, b hasn't been heard from in time
+          14.000s  1 failed  the coordinator finds no host for net: a is down, b is back but the coordinator doesn't know yet
           15.000s    served  an announcement has pointed ana to b
 
     """
