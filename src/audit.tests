@@ -43,7 +43,32 @@ fn random_scenario(seed: Int, settings: Str) -> Scenario {
     text.add("set {name} {pick(edit rng, choices)}\n")
   }
 
-  parser.parse(text)
+  var plan = parser.parse(text)
+  if rng.chance(0.7) { pull_cables(edit plan, edit rng) }
+  plan
+}
+
+// Most cables are plugged in again, and some so soon that the host never notices.
+fn pull_cables(edit plan: Scenario, edit rng: random.Rng) {
+  for _ in 0..rng.between(1, 8) {
+    host = rng.below(4)
+    subnet = rng.choice(plan.hosts[host].subnets) else panic("a host has a subnet")
+    start = rng.below(120)
+    end = min(start + rng.below(if rng.chance(0.5) { 10 } else { 60 }), 119)
+    schedule(edit plan, edit rng, ScheduledFault {
+      at: 250ms * start,
+      fault: :unplug(host, subnet),
+    })
+
+    if rng.chance(0.8) {
+      schedule(edit plan, edit rng, ScheduledFault { at: 250ms * end, fault: :plug(host, subnet) })
+    }
+  }
+}
+
+// The fault may come before or after any other of the same millisecond.
+fn schedule(edit plan: Scenario, edit rng: random.Rng, scheduled: ScheduledFault) {
+  plan.faults.insert(rng.below(plan.faults.size + 1), scheduled)
 }
 
 const hostile = """

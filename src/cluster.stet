@@ -128,3 +128,7 @@ pub fn Cluster.restart(edit self, host: HostId) { @hosts[host].restart(@now) }
 pub fn Cluster.set_draining(edit self, host: HostId, is_draining: Bool) {
   @hosts[host].set_draining(is_draining)
 }
+
+pub fn Cluster.set_unplugged(edit self, host: HostId, subnet: SubnetId, is_unplugged: Bool) {
+  @hosts[host].set_unplugged(subnet, is_unplugged, @now)
+}

@@ -1,5 +1,8 @@
 // The rules that a host follows.
-import ./protocol { AddressId, Heartbeat, Orders, Time }
+import ./protocol { AddressId, Heartbeat, Orders, SubnetId, Time }
+
+// A host's link to one subnet, as it really is.
+type Cable { is_unplugged: Bool, since: Time }
 
 pub type Host {
   // The newest orders that it has obeyed, less any addresses that it has since lost.
@@ -7,6 +10,7 @@ pub type Host {
   pub readonly is_up: Bool,
   // An operator has asked it to hand its addresses over. This setting outlasts a restart.
   pub readonly is_draining: Bool,
+  cables: Map<SubnetId, Cable> = Map(),  // Only those that have ever been unplugged.
 }
 
 // What a host did on receiving orders.
@@ -67,3 +71,15 @@ pub fn Host.restart(edit self, now: Time) {
 }
 
 pub fn Host.set_draining(edit self, is_draining: Bool) { @is_draining = is_draining }
+
+// When it was unplugged from the subnet, if it still is.
+pub fn Host.unplugged_since(self, subnet: SubnetId) -> Time? {
+  if @cables.get(subnet) is some(cable) and cable.is_unplugged { cable.since } else { none }
+}
+
+pub fn Host.is_unplugged(self, subnet: SubnetId) -> Bool { @unplugged_since(subnet) is not none }
+
+// It goes on holding its addresses, though the subnet's clients can't reach it.
+pub fn Host.set_unplugged(edit self, subnet: SubnetId, is_unplugged: Bool, now: Time) {
+  if is_unplugged != @is_unplugged(subnet) { @cables[subnet] = Cable { is_unplugged, since: now } }
+}

@@ -49,3 +49,16 @@ test "a restarted host refuses orders from before its restart, and goes on drain
   expect host.obey(Orders { issued: 2s, until: 7s, addresses: [0] }, 4s) == Change {}
   expect host.heartbeat(4s) == Heartbeat { sent: 4s, obeyed: 3s, is_draining: true }
 }
+
+test "an unplugged host holds and claims as ordered, and a restart doesn't plug it in" {
+  var host = holder()
+  host.set_unplugged(0, true, 2s)
+  change = host.obey(Orders { issued: 3s, until: 8s, addresses: [0, 1, 2] }, 3s)
+  expect change == Change { claimed: [2] } and host.active_addresses(3s) == [0, 1, 2]
+
+  host.set_unplugged(0, true, 4s)
+  host.restart(5s)
+  expect host.unplugged_since(0) == 2s and not host.is_unplugged(1)
+  host.set_unplugged(0, false, 6s)
+  expect not host.is_unplugged(0)
+}

@@ -32,6 +32,8 @@ pub data ModelHost {
   restarted: Duration? = none,
 }
 
+pub data ModelCable { is_unplugged: Bool = false, changed: Duration = 0s }
+
 pub data ModelClient {
   host: HostId? = none,
   as_of: Duration = 0s,
@@ -59,7 +61,8 @@ pub data Ledger {
   crashed: Set<Int> = Set(),
   cut: Set<Int> = Set(),
   draining: Set<Int> = Set(),
-  in_flight: List<(Message, Duration)> = [],  // With the times at which they were sent.
+  cables: Map<(Int, Int), ModelCable> = Map(),  // By host and subnet.
+  in_flight: List<(Message, Duration)> = [],    // With the times at which they were sent.
   is_coordinator_up: Bool = true,
   coordinator_started: Duration = 0s,
   heard: Map<Int, Heartbeat> = Map(),  // Each host's newest that has reached the coordinator.
@@ -300,6 +303,10 @@ pub fn Ledger.can_reach(self, host: Int, id: Int) -> Bool {
   @plan.hosts[host].subnets.any(subnet => subnet == @plan.addresses[id].subnet)
 }
 
+pub fn Ledger.cable(self, host: Int, subnet: Int) -> ModelCable {
+  @cables.get((host, subnet)) else ModelCable {}
+}
+
 pub fn Ledger.neighbors(self, id: Int) -> List<ModelAddress> {
   var found = List<ModelAddress>()
   for other, address in @addresses {
@@ -323,6 +330,13 @@ fn Ledger.note_fault(edit self, fault: Fault) {
     :heal(host) => _ = @cut.swap_remove(host)
     :drain(host) => _ = @draining.add(host)
     :resume(host) => _ = @draining.swap_remove(host)
+    :unplug(host, subnet) | :plug(host, subnet) => {
+      edit cable = @cables.get_or_insert((host, subnet), ModelCable {})
+      if cable.is_unplugged != (fault is :unplug(_, _)) {
+        cable.is_unplugged = not cable.is_unplugged
+        cable.changed = @now
+      }
+    }
     :crash_coordinator | :restart_coordinator => {
       @is_coordinator_up = fault is :restart_coordinator
       @coordinator_started = @now

@@ -236,7 +236,7 @@ fn final_spread(ledger: Ledger) -> List<Text> {
     lines.push("{subnet.name} {subnet.network}")
     for host, server in plan.hosts {
       if server.subnets.has(id) {
-        lines.push("{server.name}{condition(ledger, host)} {holdings(ledger, id, host)}")
+        lines.push("{server.name}{condition(ledger, host, id)} {holdings(ledger, id, host)}")
       }
     }
 
@@ -247,10 +247,11 @@ fn final_spread(ledger: Ledger) -> List<Text> {
   lines
 }
 
-fn condition(ledger: Ledger, host: Int) -> Text {
+fn condition(ledger: Ledger, host: Int, subnet: Int) -> Text {
   if ledger.crashed.has(host) { return " (crashed)" }
   if ledger.cut.has(host) { return " (cut off)" }
-  if ledger.draining.has(host) { " (draining)" } else { "" }
+  if ledger.draining.has(host) { return " (draining)" }
+  if ledger.cable(host, subnet).is_unplugged { " (unplugged)" } else { "" }
 }
 
 fn holdings(ledger: Ledger, subnet: Int, holder: Size?) -> Text {

@@ -67,11 +67,7 @@ fn add_subnet(edit plan: Scenario, name: Str, word: Str) {
 fn add_host(edit plan: Scenario, name: Str, subnet_names: [Str]) {
   check_node_name(plan, name)
   var subnets = List<SubnetId>()
-  for subnet_name in subnet_names {
-    subnet = plan.subnets.find_where(each => each.name == subnet_name)
-      else fail problem("no subnet named {subnet_name} is declared above")
-    subnets.push_unique(subnet)
-  }
+  for subnet_name in subnet_names { subnets.push_unique(find_subnet(plan, subnet_name)) }
 
   plan.hosts.push(Server { name, subnets })
 }
@@ -131,11 +127,26 @@ fn read_fault(plan: Scenario, words: [Str]) -> Fault {
     ["heal", name] => :heal(find_host(plan, name))
     ["drain", name] => :drain(find_host(plan, name))
     ["resume", name] => :resume(find_host(plan, name))
+    ["unplug" | "plug", name, subnet_name] => {
+      host = find_host(plan, name)
+      subnet = find_subnet(plan, subnet_name)
+      if not plan.hosts[host].subnets.has(subnet) {
+        fail problem("{name} wasn't declared with the subnet {subnet_name}")
+      }
+
+      if words[0] == "unplug" { :unplug(host, subnet) } else { :plug(host, subnet) }
+    }
+    ["unplug" | "plug", ..] => fail problem("expected {words[0]} HOST SUBNET")
     ["lose", "announcements", "to", name] => :lose_announcements(find_client(plan, name))
     ["deliver", "announcements", "to", name] => :deliver_announcements(find_client(plan, name))
     ["lose" | "deliver", ..] => fail problem("expected {words[0]} announcements to CLIENT")
     else => fail problem("expected crash, restart, cut, heal, drain or resume, and then a host")
   }
+}
+
+fn find_subnet(plan: Scenario, name: Str) -> SubnetId {
+  plan.subnets.find_where(subnet => subnet.name == name)
+    else fail problem("no subnet named {name} is declared above")
 }
 
 fn find_host(plan: Scenario, name: Str) -> HostId {

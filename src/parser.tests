@@ -16,6 +16,8 @@ const sample = """
   at 1m crash niño
   at 0s restart coordinator
   at 5s lose announcements to ben
+  at 6s unplug web1 lab
+  at 7s plug niño lab
   """
 
 test "a scenario is read, with defaults for what it leaves out" {
@@ -40,6 +42,8 @@ test "a scenario is read, with defaults for what it leaves out" {
     ScheduledFault { at: 60s, fault: :crash(1) },
     ScheduledFault { at: 0s, fault: :restart_coordinator },
     ScheduledFault { at: 5s, fault: :lose_announcements(1) },
+    ScheduledFault { at: 6s, fault: :unplug(0, 1) },
+    ScheduledFault { at: 7s, fault: :plug(1, 1) },
   ]
 }
 
@@ -86,6 +90,12 @@ test mistake_in {
   "set loss 101%"                       => "101% isn't a whole percentage from 0% to 100%"
   "at -1s crash web1"                   => "-1s is negative"
   "at 1s crash web9"                    => "no host named web9 is declared above"
+  "at 1s unplug niño office"            => "niño wasn't declared with the subnet office"
+  "at 1s plug niño office"              => "niño wasn't declared with the subnet office"
+  "at 1s unplug web1 attic"             => "no subnet named attic is declared above"
+  "at 1s unplug coordinator lab"        => "no host named coordinator is declared above"
+  "at 1s plug web1"                     => "expected plug HOST SUBNET"
+  "at 1s unplug web1 office lab"        => "expected unplug HOST SUBNET"
   "at 1s explode web1"                  => "expected crash, restart, cut, heal, drain or resume, and then a host"
 }
 

@@ -38,6 +38,8 @@ pub type Fault =
   | heal(HostId)
   | drain(HostId)
   | resume(HostId)
+  | unplug(HostId, SubnetId)  // Its link to the coordinator still works.
+  | plug(HostId, SubnetId)
   | crash_coordinator
   | restart_coordinator
   | lose_announcements(ClientId)

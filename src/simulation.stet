@@ -130,6 +130,8 @@ fn Simulation.strike(edit self, fault: Fault) {
     :heal(host) => @is_cut[host] = false
     :drain(host) => @cluster.set_draining(host, true)
     :resume(host) => @cluster.set_draining(host, false)
+    :unplug(host, subnet) => @cluster.set_unplugged(host, subnet, true)
+    :plug(host, subnet) => @cluster.set_unplugged(host, subnet, false)
     :lose_announcements(id) => @stations[id].loses_announcements = true
     :deliver_announcements(id) => @stations[id].loses_announcements = false
     :crash_coordinator => @cluster.crash_coordinator()

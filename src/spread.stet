@@ -13,7 +13,11 @@ pub fn section(plan: Scenario, outcome: Outcome) -> Text {
     for host, server in plan.hosts {
       if not server.subnets.has(subnet_id) { continue }
       held = addresses_held_by(host, subnet_id, plan, holders)
-      rows.push(["{server.name}{condition(outcome, host)}", "{held.size}", ips(plan, held)])
+      rows.push([
+        "{server.name}{condition(outcome, host, subnet_id)}",
+        "{held.size}",
+        ips(plan, held),
+      ])
     }
 
     unheld = addresses_held_by(none, subnet_id, plan, holders)
@@ -40,8 +44,9 @@ fn addresses_held_by(
   held
 }
 
-fn condition(outcome: Outcome, host: HostId) -> Str {
+fn condition(outcome: Outcome, host: HostId, subnet: SubnetId) -> Str {
   if not outcome.cluster.hosts[host].is_up { return " (crashed)" }
   if outcome.is_cut[host] { return " (cut off)" }
-  if outcome.cluster.hosts[host].is_draining { " (draining)" } else { "" }
+  if outcome.cluster.hosts[host].is_draining { return " (draining)" }
+  if outcome.cluster.hosts[host].is_unplugged(subnet) { " (unplugged)" } else { "" }
 }

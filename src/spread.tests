@@ -35,6 +35,18 @@ test "each host is listed on the subnets that it reaches, with its condition and
     """
 }
 
+test "a host is noted as unplugged under that subnet alone, with what it still holds" {
+  network = "subnet x 10.0.0.0/24\nsubnet y 10.0.1.0/24\nhost a x y\naddress 10.0.0.1 10.0.1.1"
+  expect final_spread("{network}\nat 59s unplug a y") == """
+    Final spread at 60.000s
+      x 10.0.0.0/24
+        a  1  10.0.0.1
+      y 10.0.1.0/24
+        a (unplugged)  1  10.0.1.1
+
+    """
+}
+
 // The row of the only host, with single spaces.
 fn row(faults: Str) -> Text {
   shown = final_spread("subnet x 10.0.0.0/24\nhost a x\naddress 10.0.0.1\n{faults}")
@@ -47,6 +59,10 @@ test row {
   "at 1s crash a\nat 9s restart a"            => "a 1 10.0.0.1"
   "at 1s drain a\nat 2s cut a"                => "a (cut off) 0"
   "at 1s drain a\nat 2s cut a\nat 3s crash a" => "a (crashed) 0"
+  "at 1s unplug a x\nat 9s plug a x"          => "a 1 10.0.0.1"
+  "at 1s unplug a x\nat 2s drain a"           => "a (draining) 0"
+  "at 1s unplug a x\nat 2s cut a"             => "a (cut off) 0"
+  "at 1s unplug a x\nat 2s crash a"           => "a (crashed) 0"
 
   // The run ends after the address is assigned, and before it's claimed.
   "set run 15ms"                              => "a 0"

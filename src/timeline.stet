@@ -71,6 +71,8 @@ fn describe_fault(plan: Scenario, fault: Fault) -> Line {
     :heal(host) => by_host(plan, host, "IS RECONNECTED to the coordinator")
     :drain(host) => by_host(plan, host, "STARTS DRAINING")
     :resume(host) => by_host(plan, host, "STOPS DRAINING")
+    :unplug(host, subnet) => by_host(plan, host, "IS UNPLUGGED from {plan.subnets[subnet].name}")
+    :plug(host, subnet) => by_host(plan, host, "IS PLUGGED INTO {plan.subnets[subnet].name}")
     :crash_coordinator => by_coordinator("CRASHES")
     :restart_coordinator => by_coordinator("RESTARTS")
     :lose_announcements(client) =>

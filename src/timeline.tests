@@ -26,6 +26,8 @@ test fault_line {
   :heal(1)                  => "b IS RECONNECTED to the coordinator"
   :drain(1)                 => "b STARTS DRAINING"
   :resume(1)                => "b STOPS DRAINING"
+  :unplug(1, 0)             => "b IS UNPLUGGED from x"
+  :plug(0, 1)               => "a IS PLUGGED INTO y"
   :crash_coordinator        => "coordinator CRASHES"
   :restart_coordinator      => "coordinator RESTARTS"
   :lose_announcements(1)    => "(network) STARTS LOSING announcements to ben"
