@@ -1,6 +1,6 @@
 // What the simulation has yet to do, in the order in which it will happen.
 import ./cluster { MessageId }
-import ./protocol { AddressId, Announcement, ClientId, HostId, Time }
+import ./protocol { AddressId, Announcement, ClientId, HostId, SubnetId, Time }
 import ./scenario { Fault }
 
 // A host's announcement of the claim that it made at `claimed`. The first has the number 1.
@@ -9,6 +9,7 @@ pub data Broadcast { host: HostId, address: AddressId, claimed: Time, number: In
 pub type Task =
   | expire(HostId)
   | strike(Fault)
+  | notice(HostId, SubnetId)
   | arrive(MessageId)
   | beat(HostId)
   | review
@@ -22,12 +23,13 @@ fn Task.rank(self) -> Int {
   match self {
     :expire(_) => 0
     :strike(_) => 1
-    :arrive(_) => 2
-    :beat(_) => 3
-    :review => 4
-    :announce(_) => 5
-    :hear(_, _) => 6
-    :request(_) => 7
+    :notice(_, _) => 2
+    :arrive(_) => 3
+    :beat(_) => 4
+    :review => 5
+    :announce(_) => 6
+    :hear(_, _) => 7
+    :request(_) => 8
   }
 }
 

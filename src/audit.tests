@@ -76,6 +76,7 @@ const hostile = """
   heartbeat 250ms 1s 2s
   timeout 500ms 3s 8s
   hold 750ms 5s 5s
+  detection 0s 250ms 2s 9s
   latency 1ms 250ms 1s
   jitter 0s 0s 100ms 4s
   loss 0% 0% 20% 60%
@@ -101,6 +102,7 @@ const crowded = """
   heartbeat 1ms 2ms 7ms
   timeout 1ms 4ms 30ms
   hold 2ms 5ms 20ms
+  detection 0s 1ms 8ms
   latency 1ms 2ms
   jitter 0s 3ms 8ms
   loss 0% 0% 20%

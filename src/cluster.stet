@@ -132,3 +132,7 @@ pub fn Cluster.set_draining(edit self, host: HostId, is_draining: Bool) {
 pub fn Cluster.set_unplugged(edit self, host: HostId, subnet: SubnetId, is_unplugged: Bool) {
   @hosts[host].set_unplugged(subnet, is_unplugged, @now)
 }
+
+pub fn Cluster.notice(edit self, host: HostId, subnet: SubnetId, detection: Duration) -> Bool {
+  @hosts[host].notice(subnet, detection, @now)
+}

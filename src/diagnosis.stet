@@ -130,7 +130,7 @@ pub fn Observer.see(edit self, event: Event, cluster: Cluster, is_cut: [Bool]) {
     :decided(decision) => if decision is :placed(host, address, _) { @restart_tally(address, host) }
     :lost(message) => @see_loss(message, cluster)
     :arrived(message) => @see_arrival(message, cluster)
-    :struck(_) | :sent(_) => {}
+    :struck(_) | :noticed(_, _, _) | :sent(_) => {}
   }
 }
 

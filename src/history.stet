@@ -2,7 +2,7 @@
 import ./client { Response }
 import ./cluster { Message }
 import ./coordinator { Decision }
-import ./protocol { AddressId, Announcement, ClientId, HostId, Time }
+import ./protocol { AddressId, Announcement, ClientId, HostId, SubnetId, Time }
 import ./scenario { Fault }
 
 // How a host stopped holding an address.
@@ -13,6 +13,7 @@ pub data Request { destination: HostId?, did_ask: Bool, is_served: Bool }
 
 pub type Event =
   | struck(Fault)
+  | noticed(HostId, SubnetId, is_unplugged: Bool)
   | decided(Decision)
   | claimed(HostId, AddressId)
   | stopped(HostId, AddressId, Ending)

@@ -11,6 +11,8 @@ pub type Host {
   // An operator has asked it to hand its addresses over. This setting outlasts a restart.
   pub readonly is_draining: Bool,
   cables: Map<SubnetId, Cable> = Map(),  // Only those that have ever been unplugged.
+  // The subnets that it takes itself to be unplugged from, in order. This lags behind the cables.
+  pub readonly known_unplugged: List<SubnetId> = [],
 }
 
 // What a host did on receiving orders.
@@ -34,7 +36,12 @@ pub fn Host.active_addresses(self, now: Time) -> List<AddressId> {
 
 pub fn Host.heartbeat(self, now: Time) -> Heartbeat? {
   if not @is_up { return none }
-  Heartbeat { sent: now, obeyed: @orders.issued, is_draining: @is_draining }
+  Heartbeat {
+    sent: now,
+    obeyed: @orders.issued,
+    is_draining: @is_draining,
+    unplugged: @known_unplugged,
+  }
 }
 
 // Orders that were overtaken on the way could bring back an address that has been released.
@@ -65,9 +72,11 @@ pub fn Host.crash(edit self) {
 }
 
 // It has forgotten which orders it obeyed, so it refuses all that were issued before it started.
+// It looks at its cables as it starts.
 pub fn Host.restart(edit self, now: Time) {
   @is_up = true
   @orders = no_orders(now)
+  @known_unplugged = @cables.keys().filter(subnet => @is_unplugged(subnet)).sorted()
 }
 
 pub fn Host.set_draining(edit self, is_draining: Bool) { @is_draining = is_draining }
@@ -82,4 +91,19 @@ pub fn Host.is_unplugged(self, subnet: SubnetId) -> Bool { @unplugged_since(subn
 // It goes on holding its addresses, though the subnet's clients can't reach it.
 pub fn Host.set_unplugged(edit self, subnet: SubnetId, is_unplugged: Bool, now: Time) {
   if is_unplugged != @is_unplugged(subnet) { @cables[subnet] = Cable { is_unplugged, since: now } }
+}
+
+// Returns whether it has only now noticed that the cable is out, or that it's back.
+pub fn Host.notice(edit self, subnet: SubnetId, detection: Duration, now: Time) -> Bool {
+  cable = @cables.get(subnet) else return false
+  is_news = cable.is_unplugged != @known_unplugged.has(subnet)
+  if not (@is_up and is_news and now - cable.since >= detection) { return false }
+
+  if cable.is_unplugged {
+    @known_unplugged.insert(@known_unplugged.partition_point(each => each < subnet), subnet)
+  } else {
+    @known_unplugged.retain(each => each != subnet)
+  }
+
+  true
 }

@@ -62,3 +62,14 @@ test "an unplugged host holds and claims as ordered, and a restart doesn't plug 
   host.set_unplugged(0, false, 6s)
   expect not host.is_unplugged(0)
 }
+
+test "a heartbeat has only the cables that the host has noticed, or found out when it started" {
+  var host = holder()
+  for subnet in [2, 0, 1] { host.set_unplugged(subnet, true, 2s) }
+  expect host.notice(2, 2s, 4s) and host.notice(0, 2s, 4s)
+  expect host.heartbeat(4s)?.unplugged == [0, 2]
+
+  host.set_unplugged(0, false, 5s)
+  host.restart(5s)
+  expect host.heartbeat(5s)?.unplugged == [1, 2]
+}

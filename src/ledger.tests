@@ -32,7 +32,11 @@ pub data ModelHost {
   restarted: Duration? = none,
 }
 
-pub data ModelCable { is_unplugged: Bool = false, changed: Duration = 0s }
+pub data ModelCable {
+  is_unplugged: Bool = false,
+  changed: Duration = 0s,
+  seems_unplugged: Bool = false,
+}
 
 pub data ModelClient {
   host: HostId? = none,
@@ -62,7 +66,8 @@ pub data Ledger {
   cut: Set<Int> = Set(),
   draining: Set<Int> = Set(),
   cables: Map<(Int, Int), ModelCable> = Map(),  // By host and subnet.
-  in_flight: List<(Message, Duration)> = [],    // With the times at which they were sent.
+  last_notice: Duration? = none,
+  in_flight: List<(Message, Duration)> = [],  // With the times at which they were sent.
   is_coordinator_up: Bool = true,
   coordinator_started: Duration = 0s,
   heard: Map<Int, Heartbeat> = Map(),  // Each host's newest that has reached the coordinator.
@@ -111,6 +116,7 @@ pub fn Ledger.advance(edit self, to: Duration) {
 }
 
 fn Ledger.check_nothing_is_overdue(self) {
+  @check_cables_are_noticed()
   settings = @plan.settings
   longest_transit = settings.latency + settings.jitter
   expect @in_flight.all(((_, sent)) => @now < sent + longest_transit)
@@ -139,9 +145,24 @@ fn Ledger.check_nothing_is_overdue(self) {
   }
 }
 
+fn Ledger.check_cables_are_noticed(self) {
+  for (host, _), cable in @cables {
+    if not @crashed.has(host) and @now - cable.changed >= @plan.settings.detection {
+      expect cable.seems_unplugged == cable.is_unplugged
+    }
+  }
+}
+
 pub fn Ledger.check(edit self, record: Record, outcome: Outcome) {
   match record.event {
     :struck(fault) => @note_fault(fault)
+    :noticed(host, subnet, is_unplugged) => {
+      edit cable = @cables[(host, subnet)]
+      expect not @crashed.has(host) and @now == cable.changed + @plan.settings.detection
+      expect is_unplugged == cable.is_unplugged and is_unplugged != cable.seems_unplugged
+      cable.seems_unplugged = is_unplugged
+      @last_notice = @now
+    }
     :decided(decision) => @check_decision(decision)
     :claimed(host, id) => {
       expect @addresses[id].active_on is none and @addresses[id].leased_to == host
@@ -214,11 +235,16 @@ fn Ledger.is_true_ending(self, host: Int, id: Int, ending: Ending) -> Bool {
 }
 
 fn Ledger.check_sending(edit self, message: Message) {
+  @check_cables_are_noticed()
   @in_flight.push((message, @now))
   match message.payload {
     :heartbeat(heartbeat) => {
       expect not @crashed.has(message.host) and heartbeat.sent == @now
       expect heartbeat.is_draining == @draining.has(message.host)
+      expect heartbeat.unplugged
+        == @plan.hosts[message.host].subnets
+          .filter(subnet => @cable(message.host, subnet).seems_unplugged)
+          .sorted()
       expect heartbeat.obeyed == @hosts[message.host].refuses_until
     }
     :orders(orders) => {
@@ -247,6 +273,7 @@ fn Ledger.land(edit self, message: Message) -> Duration {
 }
 
 fn Ledger.check_arrival(edit self, message: Message) {
+  @check_cables_are_noticed()
   transit = @land(message)
   expect transit >= @plan.settings.latency and not @cut.has(message.host)
   match message.payload {
@@ -317,6 +344,7 @@ pub fn Ledger.neighbors(self, id: Int) -> List<ModelAddress> {
 }
 
 fn Ledger.note_fault(edit self, fault: Fault) {
+  expect @last_notice != @now
   match fault {
     :crash(host) => {
       _ = @crashed.add(host)
@@ -325,6 +353,9 @@ fn Ledger.note_fault(edit self, fault: Fault) {
     :restart(host) => {
       _ = @crashed.swap_remove(host)
       @hosts[host] = ModelHost { refuses_until: @now, restarted: @now }
+      for (owner, _), edit cable in @cables {
+        if owner == host { cable.seems_unplugged = cable.is_unplugged }
+      }
     }
     :cut(host) => _ = @cut.add(host)
     :heal(host) => _ = @cut.swap_remove(host)

@@ -107,6 +107,7 @@ fn change_setting(edit settings: Settings, name: Str, value: Str) {
     "heartbeat" => settings.heartbeat = read_period(value)
     "timeout" => settings.timeout = read_period(value)
     "hold" => settings.hold = read_period(value)
+    "detection" => settings.detection = read_time(value)
     "latency" => settings.latency = read_period(value)
     "jitter" => settings.jitter = read_time(value)
     "loss" => settings.loss = read_percent(value)

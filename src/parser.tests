@@ -9,6 +9,7 @@ const sample = """
   client ana 203.0.113.10
   client ben 2001:db8::10 remember 0s deaf every 250ms
   set hold 1.5s
+  set detection 0s
   set loss 20%
   set announcements 0
   set announcement-gap 2s
@@ -32,6 +33,7 @@ test "a scenario is read, with defaults for what it leaves out" {
   ]
   expect plan.settings == Settings {
     hold: 1500ms,
+    detection: 0s,
     loss: 20,
     announcements: 0,
     announcement_gap: 2s,

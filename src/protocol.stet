@@ -15,7 +15,12 @@ pub data Orders { issued: Time, until: Time, addresses: List<AddressId> }
 
 // From a host to the coordinator: "I'm alive, and will never again act on orders that were issued
 // before `obeyed`". That promise is how a host confirms that it has released an address.
-pub data Heartbeat { sent: Time, obeyed: Time, is_draining: Bool }
+pub data Heartbeat {
+  sent: Time,
+  obeyed: Time,
+  is_draining: Bool,
+  unplugged: List<SubnetId> = [],  // As far as the host knows.
+}
 
 // From a host to the clients of an address, like a gratuitous ARP: "I hold it now".
 pub data Announcement { host: HostId, sent: Time }

@@ -23,6 +23,7 @@ pub data Settings {
   heartbeat: Period = 1s,
   timeout: Period = 3s,
   hold: Period = 5s,
+  detection: Duration = 2s,  // How long a cable has to stay out, or in, for its host to notice.
   latency: Period = 10ms,
   jitter: Duration = 0s,     // Each message takes up to this much longer than the latency.
   loss: Percent = 0,         // Of heartbeats and orders.

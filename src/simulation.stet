@@ -8,7 +8,7 @@ import ./coordinator { Timing }
 import ./diagnosis { Experience, Observer }
 import ./history { Ending, Event, Record, Request }
 import ./host { Change }
-import ./protocol { AddressId, Announcement, ClientId, HostId, Time }
+import ./protocol { AddressId, Announcement, ClientId, HostId, SubnetId, Time }
 import ./scenario { Fault, Percent, Scenario, Settings }
 
 pub data Outcome {
@@ -96,6 +96,9 @@ fn Simulation.perform(edit self, task: Task) {
   match task {
     :expire(host) => @record_stops(host, @cluster.expire(host), :expired)
     :strike(fault) => @strike(fault)
+    :notice(host, subnet) => if @cluster.notice(host, subnet, @plan.settings.detection) {
+      @record(:noticed(host, subnet, @cluster.hosts[host].is_unplugged(subnet)))
+    }
     :arrive(id) => @arrive(id)
     :beat(host) => {
       @send_heartbeat(host)
@@ -130,8 +133,8 @@ fn Simulation.strike(edit self, fault: Fault) {
     :heal(host) => @is_cut[host] = false
     :drain(host) => @cluster.set_draining(host, true)
     :resume(host) => @cluster.set_draining(host, false)
-    :unplug(host, subnet) => @cluster.set_unplugged(host, subnet, true)
-    :plug(host, subnet) => @cluster.set_unplugged(host, subnet, false)
+    :unplug(host, subnet) => @move_cable(host, subnet, is_unplugged: true)
+    :plug(host, subnet) => @move_cable(host, subnet, is_unplugged: false)
     :lose_announcements(id) => @stations[id].loses_announcements = true
     :deliver_announcements(id) => @stations[id].loses_announcements = false
     :crash_coordinator => @cluster.crash_coordinator()
@@ -140,6 +143,11 @@ fn Simulation.strike(edit self, fault: Fault) {
       @plan_review(@now())
     }
   }
+}
+
+fn Simulation.move_cable(edit self, host: HostId, subnet: SubnetId, is_unplugged: Bool) {
+  @cluster.set_unplugged(host, subnet, is_unplugged)
+  @agenda.add(@now() + @plan.settings.detection, :notice(host, subnet))
 }
 
 fn Simulation.record_stops(edit self, host: HostId, addresses: [AddressId], ending: Ending) {

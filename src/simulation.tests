@@ -141,3 +141,34 @@ test "a host that nobody asked for its address doesn't release it" {
   outcome = run(parser.parse("{network}\nat 10s restart coordinator"), 3)
   expect outcome.timeline.filter(record => record.event is :stopped(_, _, :released)) == []
 }
+
+// When a host noticed that its cable was out or in.
+fn notices(faults: Str) -> Text {
+  found = play(faults.replace(", ", "\n")).timeline.filter_map(record => match record.event {
+    :noticed(_, _, is_unplugged) => "{record.at} {if is_unplugged { "out" } else { "in" }}"
+    else => none
+  })
+
+  found.join(", ")
+}
+
+test notices {
+  "at 4s unplug a net, at 9s plug a net"                     => "6s out, 11s in"
+  "at 0s unplug a net"                                       => "2s out"
+  "at 4s plug a net"                                         => ""
+  "at 4s unplug a net, at 5s unplug a net"                   => "6s out"
+
+  // A change has to outlast the faults of the millisecond in which it would be noticed.
+  "at 4s unplug a net, at 6s plug a net"                     => ""
+  "at 4s unplug a net, at 6001ms plug a net"                 => "6s out, 8.001s in"
+  "at 4s unplug a net, at 5s plug a net, at 5s unplug a net" => "7s out"
+  "at 4s unplug a net, at 7s plug a net, at 8s unplug a net" => "6s out"
+  "set detection 0s, at 4s unplug a net"                     => "4s out"
+  "set detection 0s, at 4s unplug a net, at 4s plug a net"   => ""
+  "set detection 2000000h, at 4s unplug a net"               => ""
+
+  // A host that's down notices nothing, and one that has restarted knows already.
+  "at 4s unplug a net, at 6s crash a"                        => ""
+  "at 4s unplug a net, at 4s restart a, at 9s plug a net"    => "11s in"
+  "at 4s restart a, at 4s unplug a net"                      => "6s out"
+}

@@ -35,6 +35,10 @@ fn by_network(take what: Text) -> Line { Line { who: "(network)", what } }
 fn describe(plan: Scenario, event: Event) -> Line? {
   match event {
     :struck(fault) => describe_fault(plan, fault)
+    :noticed(host, subnet, is_unplugged) => {
+      state = if is_unplugged { "unplugged from" } else { "plugged into" }
+      by_host(plan, host, "notices that it's {state} {plan.subnets[subnet].name}")
+    }
     :decided(decision) => by_coordinator(describe_decision(plan, decision))
     :claimed(host, address) => by_host(plan, host, "claims {ip(plan, address)}")
     :announced(host, address, number) => by_host(
@@ -111,9 +115,14 @@ fn loads(plan: Scenario, address: AddressId, compared: [Load]) -> Text {
 fn describe_sending(plan: Scenario, message: Message) -> Line {
   match message.payload {
     :heartbeat(heartbeat) => {
-      draining = if heartbeat.is_draining { ", and is draining" } else { "" }
-      fence = seconds(heartbeat.obeyed)
-      by_host(plan, message.host, "sends a heartbeat: refuses orders from before {fence}{draining}")
+      var news = "refuses orders from before {seconds(heartbeat.obeyed)}"
+      if heartbeat.is_draining { news.add(", and is draining") }
+      if not heartbeat.unplugged.is_empty() {
+        names = heartbeat.unplugged.map(subnet => plan.subnets[subnet].name)
+        news.add(", and is unplugged from {names.join(", ")}")
+      }
+
+      by_host(plan, message.host, "sends a heartbeat: {news}")
     }
     :orders(orders) => {
       held = if orders.addresses.is_empty() {

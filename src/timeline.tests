@@ -50,6 +50,8 @@ test decision_line {
 }
 
 test line {
+  :noticed(0, 1, true)       => "a notices that it's unplugged from y"
+  :noticed(1, 0, false)      => "b notices that it's plugged into x"
   :claimed(0, 1)             => "a claims 10.0.1.1"
   :stopped(0, 1, :released)  => "a releases 10.0.1.1"
   :stopped(0, 1, :expired)   => "a drops 10.0.1.1, as its holding time is over"
@@ -87,6 +89,12 @@ test "a heartbeat is described when it's sent or lost" {
   expect line(:sent(message))
     == "b sends a heartbeat: refuses orders from before 2.000s, and is draining"
   expect line(:lost(message)) == "(network) loses b's heartbeat of 3.000s"
+}
+
+test "a heartbeat names the subnets that its host knows itself to be unplugged from" {
+  heartbeat = Heartbeat { sent: 3s, obeyed: 2s, is_draining: false, unplugged: [0, 1] }
+  expect line(:sent(Message { host: 1, payload: :heartbeat(heartbeat) }))
+    == "b sends a heartbeat: refuses orders from before 2.000s, and is unplugged from x, y"
 }
 
 fn orders_for(addresses: [AddressId]) -> Message {
