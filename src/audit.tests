@@ -180,6 +180,7 @@ test "hostile runs reach every sentence of an outage" {
     "is down\n",
     "is cut off\n",
     "is draining\n",
+    "is unplugged\n",
     "doesn't know yet\n",
     "heard from in time\n",
     "none reaches it",
@@ -219,8 +220,10 @@ const workable = """
   announcement-loss 0% 100%
   """
 
-// Whether the scenario leaves the host running, connected and not draining.
-fn ends_eligible(ledger: Ledger, host: Int) -> Bool {
+// Whether the scenario leaves the host running, connected, not draining, and plugged into the
+// address's subnet.
+fn ends_eligible(ledger: Ledger, host: Int, id: Int) -> Bool {
+  if ledger.is_unplugged(host, id) { return false }
   not (ledger.crashed.has(host) or ledger.draining.has(host) or ledger.cut.has(host))
 }
 
@@ -244,13 +247,13 @@ test "once the faults stop, the spread is even and every client that can be is s
   for id, address in ledger.addresses {
     var counts = List<Int>()
     for host in 0..plan.hosts.size {
-      if ends_eligible(ledger, host) and ledger.can_reach(host, id) {
+      if ends_eligible(ledger, host, id) and ledger.can_reach(host, id) {
         counts.push(ledger.neighbors(id).count(each => each.active_on == host))
       }
     }
 
     expect (address.active_on is none) == counts.is_empty()
-    if address.active_on is some(host) { expect ends_eligible(ledger, host) }
+    if address.active_on is some(host) { expect ends_eligible(ledger, host, id) }
     expect counts.all(a => counts.all(b => a - b <= 1))
   }
 

@@ -32,11 +32,17 @@ test "a crashed host's addresses move when its holding time ends" {
   expect cluster.holders() == [0, 0, 0, 2, 2]
 }
 
+// The host notices at once, if it's running.
+fn Cluster.move_cable(edit self, host: HostId, subnet: SubnetId, is_unplugged: Bool) {
+  @set_unplugged(host, subnet, is_unplugged)
+  _ = @notice(host, subnet, 0s)
+}
+
 // Does one thing that a hostile world might. Faults are rare enough that addresses still move.
 fn Cluster.misbehave(edit self, edit rng: random.Rng, spares_coordinator: Bool) {
   host = rng.below(3)
   message = rng.choice(@in_flight.keys())
-  match rng.below(100) {
+  match rng.below(101) {
     0..=9 => @advance(@now + 500ms * rng.below(3))
     10..=24 => _ = @send_heartbeat(host)
     25..=44 => _ = @send_orders(host)
@@ -48,6 +54,7 @@ fn Cluster.misbehave(edit self, edit rng: random.Rng, spares_coordinator: Bool) 
     94..=95 => @set_draining(host, rng.chance(0.4))
     96 => if not spares_coordinator and rng.chance(0.3) { @crash_coordinator() }
     97 => if not spares_coordinator { @restart_coordinator() }
+    98 => @move_cable(host, rng.below(2), rng.chance(0.4))
     else => _ = @expire(host)
   }
 }
@@ -69,6 +76,7 @@ test "in any order of events no address is active twice, and calm brings an even
   for host in 0..3 {
     if not cluster.hosts[host].is_up { cluster.restart(host) }
     cluster.set_draining(host, false)
+    for subnet in 0..2 { cluster.move_cable(host, subnet, false) }
   }
 
   // The messages that were still on their way may turn up during the calm.

@@ -61,7 +61,7 @@ pub type Decision =
   | placed(HostId, AddressId, among: List<Load>)
   | recalled(HostId, AddressId, Recall)
 
-pub type Recall = draining | uneven(most: Load, fewest: Load)
+pub type Recall = draining | unplugged | uneven(most: Load, fewest: Load)
 
 // Whether the lease is still with its host, and for at least as long, unless it has run out.
 pub spec fn keeps_lease(before: Lease?, after: Lease?, now: Time) -> Bool {
@@ -98,6 +98,7 @@ spec fn Coordinator.may_take(self, host: Int, subnet: SubnetId, now: Time) -> Bo
     and @members[host].subnets.has(subnet)
     and @members[host].heartbeat is some(last)
     and not last.is_draining
+    and not last.unplugged.has(subnet)
     and now < last.sent + @timing.timeout
     and now < last.sent + @timing.hold
 }
@@ -201,9 +202,14 @@ spec fn Coordinator.overloads_nobody(self, before: [Entry], after: [Entry], now:
   }
 }
 
-spec fn Coordinator.spares_draining_host(self, entry: Entry) -> Bool {
+// Whether the host's newest heartbeat says that it's draining, or unplugged from the subnet.
+spec fn Coordinator.is_withdrawn(self, host: Int, subnet: SubnetId) -> Bool {
+  @members.get(host)?.heartbeat is some(last) and (last.is_draining or last.unplugged.has(subnet))
+}
+
+spec fn Coordinator.spares_withdrawn_host(self, entry: Entry) -> Bool {
   lease = entry.lease else return true
-  lease.is_recalled or not (@members.get(lease.host)?.heartbeat is some(last) and last.is_draining)
+  lease.is_recalled or not @is_withdrawn(lease.host, entry.subnet)
 }
 
 // Whether the subnet's eligible hosts differ by at most one, or one of its addresses is recalled.
@@ -249,11 +255,18 @@ pub fn Member.is_healthy(self, timing: Timing, now: Time) -> Bool {
   @heartbeat is some(last) and now < last.sent + timing.patience()
 }
 
-fn Member.is_draining(self) -> Bool { @heartbeat is some(last) and last.is_draining }
+// Why the host should have none of the subnet's addresses, going by its newest heartbeat.
+fn Member.withdrawal(self, subnet: SubnetId) -> Recall? {
+  last = try @heartbeat
+  if last.is_draining { return :draining }
+  if last.unplugged.has(subnet) { :unplugged } else { none }
+}
 
 pub fn Coordinator.is_eligible(self, host: HostId, subnet: SubnetId, now: Time) -> Bool {
   member = @members[host]
-  member.is_healthy(@timing, now) and not member.is_draining() and member.subnets.has(subnet)
+  member.is_healthy(@timing, now)
+    and member.withdrawal(subnet) is none
+    and member.subnets.has(subnet)
 }
 
 // After it starts, it waits to hear from every host, or else the first would get all the addresses.
@@ -335,10 +348,10 @@ pub fn Coordinator.review(edit self, now: Time) -> List<Decision> {
   claim (old self).is_fair_review(@entries, now)
   claim (old self).overloads_nobody(old @entries, @entries, now)
 
-  // It never rests while a draining host keeps an address, or while a subnet is uneven.
+  // It never rests while a draining or unplugged host keeps an address, or a subnet is uneven.
   claim if @is_ready(now) {
     every entry in @entries {
-      @spares_draining_host(entry) and @is_even_or_moving(entry.subnet, now)
+      @spares_withdrawn_host(entry) and @is_even_or_moving(entry.subnet, now)
     }
   }
 
@@ -352,7 +365,7 @@ pub fn Coordinator.review(edit self, now: Time) -> List<Decision> {
   spec unplaced = self
   @place_free_addresses(now, edit decisions)
   spec placed = self
-  @recall_from_draining_hosts(edit decisions)
+  @recall_from_withdrawn_hosts(edit decisions)
   @even_out_subnets(now, edit decisions)
 
   // A recall moves no lease yet, so what was true of the placements still is.
@@ -470,15 +483,16 @@ fn Coordinator.place(edit self, address: AddressId, now: Time, edit decisions: L
   decisions.push(:placed(host, address, loads))
 }
 
-fn Coordinator.recall_from_draining_hosts(edit self, edit decisions: List<Decision>) {
+fn Coordinator.recall_from_withdrawn_hosts(edit self, edit decisions: List<Decision>) {
   claim every now: Time { keeps_leases(old @entries, @entries, now) }
   claim only_recalls(old @entries, @entries) and @knows_the_same(old self)
-  claim every entry in @entries { @spares_draining_host(entry) }
+  claim every entry in @entries { @spares_withdrawn_host(entry) }
 
   for address in 0..@entries.size {
     lease = @entries[address].lease else continue
-    if not lease.is_recalled and @members[lease.host].is_draining() {
-      @recall(address, :draining, edit decisions)
+    if lease.is_recalled { continue }
+    if @members[lease.host].withdrawal(@entries[address].subnet) is some(reason) {
+      @recall(address, reason, edit decisions)
     }
   }
 }

@@ -142,3 +142,37 @@ test "a draining host gives up its addresses, and gets no more" {
   coordinator.act(3s)
   expect coordinator.holders() == [1, 1]
 }
+
+// Host 0 reaches two subnets, and was given the one address of each at 1s. Host 1 reaches the
+// first.
+fn two_subnets() -> Coordinator {
+  var coordinator = Coordinator(timing, [[0, 1], [0]], [0, 1])
+  coordinator.hear_all([0, 1], 1s)
+  expect coordinator.holders() == [0, 0]
+  coordinator
+}
+
+test "an unplugged host gives up that subnet's addresses alone, even if nobody can take them" {
+  var coordinator = two_subnets()
+  _ = coordinator.hear(0, Heartbeat { sent: 2s, obeyed: 1s, is_draining: false, unplugged: [1] })
+  expect coordinator.review(2s) == [:recalled(0, 1, :unplugged)]
+  expect coordinator.issue_orders(0, 2s) == Orders { issued: 2s, until: 7s, addresses: [0] }
+  expect coordinator.is_eligible(0, 0, 2s)
+
+  _ = coordinator.hear(0, Heartbeat { sent: 3s, obeyed: 2s, is_draining: false, unplugged: [1] })
+  coordinator.act(3s)
+  expect coordinator.holders() == [0, none]
+
+  // An overtaken heartbeat doesn't say that the cable is back, but a newer one does.
+  _ = coordinator.hear(0, Heartbeat { sent: 1500ms, obeyed: 1s, is_draining: false })
+  coordinator.act(3200ms)
+  expect coordinator.holders() == [0, none]
+  coordinator.hear_all([0], 3500ms)
+  expect coordinator.holders() == [0, 0]
+}
+
+test "a host that's both draining and unplugged is asked for its addresses as draining" {
+  var coordinator = two_subnets()
+  _ = coordinator.hear(0, Heartbeat { sent: 2s, obeyed: 1s, is_draining: true, unplugged: [1] })
+  expect coordinator.review(2s) == [:recalled(0, 0, :draining), :recalled(0, 1, :draining)]
+}

@@ -24,6 +24,7 @@ pub type Condition =
   | down
   | cut_off
   | draining
+  | unplugged
   | back  // It counts as healthy, but its newest heartbeat is out of date.
   | unheard
 
@@ -312,29 +313,27 @@ fn Observer.why_unheld(self, address: AddressId, cluster: Cluster, is_cut: [Bool
 }
 
 // Takes a subnet on which the coordinator finds no host. It goes by how each host really is, since
-// the coordinator can't tell a crash from a cut, and hears late of a drain.
+// the coordinator can't tell a crash from a cut, and hears late of a drain or a cable.
 fn unavailable_hosts(subnet: SubnetId, cluster: Cluster, is_cut: [Bool]) -> List<Unavailable> {
   var found = List<Unavailable>()
-  for id, host in cluster.hosts {
-    member = cluster.coordinator.members[id]
+  for id, member in cluster.coordinator.members {
     if member.subnets.has(subnet) {
-      is_healthy = member.is_healthy(cluster.coordinator.timing, cluster.now)
-      found.push(Unavailable {
-        host: id,
-        condition: condition(host.is_up, is_cut[id], host.is_draining, is_healthy),
-      })
+      found.push(Unavailable { host: id, condition: condition(id, subnet, cluster, is_cut) })
     }
   }
 
   found
 }
 
-table condition(is_up: Bool, is_cut: Bool, is_draining: Bool, is_healthy: Bool) -> Condition {
-  false | _     | _     | _     => :down
-  true  | true  | _     | _     => :cut_off
-  true  | false | true  | _     => :draining
-  true  | false | false | true  => :back
-  true  | false | false | false => :unheard
+fn condition(id: HostId, subnet: SubnetId, cluster: Cluster, is_cut: [Bool]) -> Condition {
+  host = cluster.hosts[id]
+  if not host.is_up { return :down }
+  if is_cut[id] { return :cut_off }
+  if host.is_draining { return :draining }
+  if host.is_unplugged(subnet) { return :unplugged }
+
+  coordinator = cluster.coordinator
+  if coordinator.members[id].is_healthy(coordinator.timing, cluster.now) { :back } else { :unheard }
 }
 
 // Whether orders are on their way that the host would claim the address on, if they arrived now.

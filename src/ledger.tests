@@ -137,10 +137,11 @@ fn Ledger.check_nothing_is_overdue(self) {
 
   for host in 0..@plan.hosts.size { expect @called_healthy.has(host) == @is_healthy(host) }
   for id, address in @addresses {
-    if address.leased_to is none {
-      expect @is_listening() or @candidates(id).is_empty()
-    } else {
+    if address.leased_to is some(host) {
       expect @now < address.promised_until
+      expect @is_listening() or address.is_recalled or not @is_shunned(host, id)
+    } else {
+      expect @is_listening() or @candidates(id).is_empty()
     }
   }
 }
@@ -310,6 +311,15 @@ pub fn Ledger.is_healthy(self, host: Int) -> Bool {
 
 fn Ledger.is_known_to_drain(self, host: Int) -> Bool { @heard.get(host)?.is_draining else false }
 
+fn Ledger.is_known_unplugged(self, host: Int, id: Int) -> Bool {
+  @heard.get(host) is some(heartbeat) and heartbeat.unplugged.has(@plan.addresses[id].subnet)
+}
+
+// Whether the coordinator treats the host as draining on the address's subnet.
+fn Ledger.is_shunned(self, host: Int, id: Int) -> Bool {
+  @is_known_to_drain(host) or @is_known_unplugged(host, id)
+}
+
 pub fn Ledger.is_listening(self) -> Bool {
   @heard.size < @plan.hosts.size and @is_recent(@coordinator_started)
 }
@@ -318,7 +328,7 @@ pub fn Ledger.is_listening(self) -> Bool {
 fn Ledger.candidates(self, id: Int) -> List<Load> {
   var found = List<Load>()
   for host in 0..@plan.hosts.size {
-    if @is_healthy(host) and not @is_known_to_drain(host) and @can_reach(host, id) {
+    if @is_healthy(host) and not @is_shunned(host, id) and @can_reach(host, id) {
       found.push(Load { host, count: @neighbors(id).count(address => address.leased_to == host) })
     }
   }
@@ -332,6 +342,11 @@ pub fn Ledger.can_reach(self, host: Int, id: Int) -> Bool {
 
 pub fn Ledger.cable(self, host: Int, subnet: Int) -> ModelCable {
   @cables.get((host, subnet)) else ModelCable {}
+}
+
+// From the address's subnet.
+pub fn Ledger.is_unplugged(self, host: Int, id: Int) -> Bool {
+  @cable(host, @plan.addresses[id].subnet).is_unplugged
 }
 
 pub fn Ledger.neighbors(self, id: Int) -> List<ModelAddress> {
@@ -420,6 +435,7 @@ fn Ledger.check_recall(self, host: Int, id: Int, reason: Recall) {
   expect @addresses[id].leased_to == host and not @addresses[id].is_recalled
   match reason {
     :draining => expect @is_known_to_drain(host)
+    :unplugged => expect @is_known_unplugged(host, id) and not @is_known_to_drain(host)
     :uneven(most, fewest) => {
       loads = @candidates(id)
       expect most.host == host and loads.has(most) and loads.has(fewest)
@@ -595,7 +611,8 @@ fn Ledger.check_cause(self, id: Int, request: Request, phase: Phase) {
       for Unavailable { host, condition } in hosts {
         if condition is :unheard { expect not @is_healthy(host) }
         if condition is :back {
-          expect @is_healthy(host) and @is_known_to_drain(host) and not @draining.has(host)
+          expect @is_healthy(host) and @is_shunned(host, visitor.address)
+          expect not @draining.has(host) and not @is_unplugged(host, visitor.address)
         }
       }
     }

@@ -186,7 +186,7 @@ fn why_unheld(ledger: Ledger, id: Int) -> Text {
   var hosts = List<Text>()
   for host in 0..ledger.plan.hosts.size {
     if ledger.can_reach(host, id) {
-      hosts.push("{name(ledger, host)} {why_unused(ledger, host)}")
+      hosts.push("{name(ledger, host)} {why_unused(ledger, host, id)}")
     }
   }
 
@@ -209,10 +209,11 @@ fn what_went_missing(ledger: Ledger, host: Int, id: Int) -> Text {
   if text.is_empty() { "" } else { ":{text[1..]}" }
 }
 
-fn why_unused(ledger: Ledger, host: Int) -> Text {
+fn why_unused(ledger: Ledger, host: Int, id: Int) -> Text {
   if ledger.crashed.has(host) { return "is down" }
   if ledger.cut.has(host) { return "is cut off" }
   if ledger.draining.has(host) { return "is draining" }
+  if ledger.is_unplugged(host, id) { return "is unplugged" }
   if ledger.is_healthy(host) { return "is back but the coordinator doesn't know yet" }
   "hasn't been heard from in time"
 }

@@ -99,11 +99,12 @@ fn why_no_host(plan: Scenario, hosts: [Unavailable]) -> Text {
 }
 
 table describe_condition(condition: Condition) -> Str {
-  :down     => "is down"
-  :cut_off  => "is cut off"
-  :draining => "is draining"
-  :back     => "is back but the coordinator doesn't know yet"
-  :unheard  => "hasn't been heard from in time"
+  :down      => "is down"
+  :cut_off   => "is cut off"
+  :draining  => "is draining"
+  :unplugged => "is unplugged"
+  :back      => "is back but the coordinator doesn't know yet"
+  :unheard   => "hasn't been heard from in time"
 }
 
 fn why_uncorrected(client: Visitor, stale: Stale) -> Text {

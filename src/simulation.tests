@@ -42,6 +42,16 @@ test "a drained host hands over in two messages" {
     == ["10.02s a released 0", "10.04s b claimed 0", "20.02s b released 1", "20.04s a claimed 1"]
 }
 
+test "an unplugged host hands over once it has noticed, and later gets its share back" {
+  expect moves("at 10s unplug a net\nat 20s plug a net")
+    == ["12.02s a released 0", "12.04s b claimed 0", "22.02s b released 1", "22.04s a claimed 1"]
+}
+
+test "a restarted coordinator asks an unplugged host only once it has finished listening" {
+  faults = "at 9s crash b\nat 9s unplug a net\nat 10s restart coordinator"
+  expect moves(faults) == ["9s b crashed 1", "13.01s a released 0"]
+}
+
 test "a host that restarts at once gets its address back without waiting" {
   expect moves("at 10s restart a") == ["10s a restarted 0", "10.02s a claimed 0"]
 }

@@ -99,6 +99,7 @@ fn describe_decision(plan: Scenario, decision: Decision) -> Text {
     :recalled(host, address, reason) => {
       why = match reason {
         :draining => "(it's draining)"
+        :unplugged => "(it's unplugged from {subnet_name(plan, address)})"
         :uneven(most, fewest) => loads(plan, address, [most, fewest])
       }
 

@@ -46,6 +46,7 @@ test decision_line {
   :saw_expiry(0, 1)                    => "coordinator frees 10.0.1.1: a's holding time is over"
   :placed(1, 0, [busy, idle])          => "coordinator gives 10.0.0.1 to b (on x, a has 3, b has 1)"
   :recalled(0, 1, :draining)           => "coordinator asks a to release 10.0.1.1 (it's draining)"
+  :recalled(0, 1, :unplugged)          => "coordinator asks a to release 10.0.1.1 (it's unplugged from y)"
   :recalled(0, 1, :uneven(busy, idle)) => "coordinator asks a to release 10.0.1.1 (on y, a has 3, b has 1)"
 }
 
