@@ -197,16 +197,17 @@ pub fn Ledger.check(edit self, record: Record, outcome: Outcome) {
     :announced(host, id, number) => {
       @addresses[id].announced += 1
       expect @addresses[id].active_on == host and number == @addresses[id].announced
+      is_unplugged = @is_unplugged(host, id)
       for at, edit client in @clients {
         if @plan.clients[at].address == id {
           client.on_the_way.push(Announcement { host, sent: @now })
-          client.is_owed_a_loss = client.loses_announcements
+          client.is_owed_a_loss = client.loses_announcements or is_unplugged
         }
       }
     }
     :missed(id, host) => {
       edit client = @clients[id]
-      expect client.loses_announcements or @plan.settings.announcement_loss > 0
+      expect client.is_owed_a_loss or @plan.settings.announcement_loss > 0
       lost = client.on_the_way.pop()
       expect lost == Announcement { host, sent: @now }
       client.missed += 1

@@ -238,7 +238,9 @@ fn Simulation.announce(edit self, broadcast: Broadcast) {
 }
 
 fn Simulation.send_announcement(edit self, id: ClientId, host: HostId) {
-  loss = if @stations[id].loses_announcements { 100 } else { @plan.settings.announcement_loss }
+  subnet = @plan.addresses[@plan.clients[id].address].subnet
+  is_blocked = @stations[id].loses_announcements or @cluster.hosts[host].is_unplugged(subnet)
+  loss = if is_blocked { 100 } else { @plan.settings.announcement_loss }
   delay = transit_time(edit @stations[id].rng, @plan.settings, loss)
     else return @record(:missed(id, host))
   @agenda.add(@now() + delay, :hear(id, Announcement { host, sent: @now() }))

@@ -119,6 +119,18 @@ test "a host stops announcing an address that it has lost, and starts afresh on 
   expect times == [20ms, 2020ms, 7020ms]
 }
 
+// They're sent at 20ms, 1.02s and 2.02s, and the first is on its way when the cable is pulled.
+test "an unplugged host's announcements are lost as they're sent" {
+  outcome = play("client ana 10.0.0.1\nat 25ms unplug a net\nat 2s plug a net", keeps_routine: true)
+  fates = outcome.timeline.filter_map(record => match record.event {
+    :heard(_, _, _) => "{record.at} heard"
+    :missed(_, _) => "{record.at} lost"
+    else => none
+  })
+
+  expect fates == ["30ms heard", "1.02s lost", "2.03s heard"]
+}
+
 test "clients don't change what the hosts do" (seed: u32) {
   lossy = "set loss 50%\nset jitter 500ms"
   watched = play("{lossy}\nclient ana 10.0.0.1\nset announcement-loss 50%", seed).timeline
