@@ -164,6 +164,7 @@ test "hostile runs reach every sentence of an outage" {
     "ran out",
     "crashed at",
     "restarted at",
+    "was unplugged from",
     "to the end",
     "confirms a release",
     "hasn't heard",

@@ -46,6 +46,9 @@ pub data Phase { start: Time, failures: Int, cause: Cause }
 
 pub data Stop { host: HostId, at: Time, ending: Ending }
 
+// What an outage is put down to. If a host was unplugged when it stopped, that's the cable.
+pub type Trigger = stopped(Stop) | unplugged(HostId, at: Time)
+
 // How the client came to be served again.
 pub type Cure =
   | corrected  // By an announcement.
@@ -58,7 +61,7 @@ pub data Recovery { at: Time, host: HostId, cure: Cure }
 // From a failed request to the next that's served.
 pub data Outage {
   start: Time,
-  trigger: Stop?,  // None if no host had ever held the address.
+  trigger: Trigger?,  // None if no host had ever held the address.
   phases: List<Phase> = [],
   recovery: Recovery? = none,
 }
@@ -85,10 +88,11 @@ pub type Experience {
 type Tally { heartbeats_lost_before: Int = 0, orders_lost: Int = 0, orders_late: Int = 0 }
 
 type AddressFacts {
+  subnet: SubnetId,
   claimed: Time = 0s,
   announced: Int = 0,  // Since it was last claimed.
-  last_stop: Stop? = none,
-  last_stop_by_host: Map<HostId, Stop> = Map(),
+  last_stop: Trigger? = none,
+  last_stop_by_host: Map<HostId, Trigger> = Map(),
   tally: Tally = Tally {},
 }
 
@@ -101,7 +105,7 @@ pub type Observer {
 pub fn Observer.new(plan: Scenario) -> Observer {
   Observer {
     clients: plan.clients.map(client => Experience { address: client.address }),
-    addresses: List.filled(plan.addresses.size, AddressFacts {}),
+    addresses: plan.addresses.map(address => AddressFacts { subnet: address.subnet }),
     heartbeats_lost: List.filled(plan.hosts.size, 0),
   }
 }
@@ -119,7 +123,8 @@ pub fn Observer.see(edit self, event: Event, cluster: Cluster, is_cut: [Bool]) {
       @see_holder(address, host, cluster.now)
     }
     :stopped(host, address, ending) => {
-      stop = Stop { host, at: cluster.now, ending }
+      stop = @cable_fault(host, address, cluster)
+        else Trigger.stopped(Stop { host, at: cluster.now, ending })
       @addresses[address].last_stop = stop
       @addresses[address].last_stop_by_host[host] = stop
       @see_holder(address, none, cluster.now)
@@ -133,6 +138,11 @@ pub fn Observer.see(edit self, event: Event, cluster: Cluster, is_cut: [Bool]) {
     :arrived(message) => @see_arrival(message, cluster)
     :struck(_) | :noticed(_, _, _) | :sent(_) => {}
   }
+}
+
+// Returns none unless the host is unplugged from the address's subnet.
+fn Observer.cable_fault(self, host: HostId, address: AddressId, cluster: Cluster) -> Trigger? {
+  :unplugged(host, try cluster.hosts[host].unplugged_since(@addresses[address].subnet))
 }
 
 fn Observer.restart_tally(edit self, address: AddressId, host: HostId) {

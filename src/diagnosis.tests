@@ -20,7 +20,7 @@ test "a crash with lost announcements is a wait, a handover, and then a stale me
   stale = Stale { remembered: 0, holder: 1, claimed: 14010ms, announced: 3, lost: 3 }
   expect only_outage("at 10s crash a\nat 5s lose announcements to ana") == Outage {
     start: 10s,
-    trigger: Stop { host: 0, at: 10s, ending: :crashed },
+    trigger: :stopped(Stop { host: 0, at: 10s, ending: :crashed }),
     phases: [
       Phase { start: 10s, failures: 4, cause: :holder_down(0, 14s) },
       Phase { start: 14s, failures: 1, cause: :awaiting_orders(1, Missing {}) },
@@ -33,13 +33,13 @@ test "a crash with lost announcements is a wait, a handover, and then a stale me
 
 test "a cut host is blamed only once its holding time is over" {
   outage = only_outage("at 10s cut a")
-  expect outage.trigger == Stop { host: 0, at: 14s, ending: :expired }
+  expect outage.trigger == :stopped(Stop { host: 0, at: 14s, ending: :expired })
   expect outage.recovery == Recovery { at: 15s, host: 1, cure: :corrected }
 }
 
 test "a release that the coordinator never hears of is waited out" {
   outage = only_outage("at 10s drain a\nat 10025ms cut a")
-  expect outage.trigger == Stop { host: 0, at: 10020ms, ending: :released }
+  expect outage.trigger == :stopped(Stop { host: 0, at: 10020ms, ending: :released })
   expect outage.causes() == [:release_unconfirmed(0), :awaiting_orders(1, Missing {})]
 }
 
@@ -47,7 +47,7 @@ test "a release that the coordinator never hears of is waited out" {
 // orders that ask for the address back.
 test "a host that's been asked for its address isn't said to be waiting for it" {
   outage = only_outage("at 9015ms cut a\nat 10s heal a\nat 10s drain a\nat 10015ms cut a")
-  expect outage.trigger == Stop { host: 0, at: 13s, ending: :expired }
+  expect outage.trigger == :stopped(Stop { host: 0, at: 13s, ending: :expired })
   expect outage.causes() == [:release_unconfirmed(0), :awaiting_orders(1, Missing {})]
 }
 
@@ -109,5 +109,8 @@ test "an outage can come before any host has held the address" {
 
 test "separate failures are separate outages" {
   found = outages("at 10s crash a\nat 20s restart a\nat 30s crash b")
-  expect found.map(outage => (outage.start, outage.trigger?.host)) == [(10s, 0), (30s, 1)]
+  expect found.map(outage => (outage.start, outage.trigger)) == [
+    (10s, :stopped(Stop { host: 0, at: 10s, ending: :crashed })),
+    (30s, :stopped(Stop { host: 1, at: 30s, ending: :crashed })),
+  ]
 }

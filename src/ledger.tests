@@ -3,7 +3,7 @@
 import ./client { Response }
 import ./cluster { Message }
 import ./coordinator { Decision, Load, Recall }
-import ./diagnosis { Cure, Missing, Outage, Phase, Recovery, Stop, Unavailable }
+import ./diagnosis { Cure, Missing, Outage, Phase, Recovery, Stop, Trigger, Unavailable }
 import ./history { Ending, Record, Request }
 import ./protocol { Announcement, Heartbeat, HostId, Orders }
 import ./scenario { Fault, Scenario }
@@ -37,6 +37,9 @@ pub data ModelCable {
   changed: Duration = 0s,
   seems_unplugged: Bool = false,
 }
+
+// The cable is the host's to the address's subnet, as it was then.
+pub data ModelStop { address: Int, stop: Stop, cable: ModelCable }
 
 pub data ModelClient {
   host: HostId? = none,
@@ -72,7 +75,7 @@ pub data Ledger {
   coordinator_started: Duration = 0s,
   heard: Map<Int, Heartbeat> = Map(),  // Each host's newest that has reached the coordinator.
   called_healthy: Set<Int> = Set(),    // By the timeline. This is checked, and never relied on.
-  stops: List<(Int, Stop)> = [],       // With their addresses.
+  stops: List<ModelStop> = [],
   mishaps: List<Mishap> = [],
 }
 
@@ -182,7 +185,8 @@ pub fn Ledger.check(edit self, record: Record, outcome: Outcome) {
       }
     }
     :stopped(host, id, ending) => {
-      @stops.push((id, Stop { host, at: record.at, ending }))
+      cable = @cable(host, @plan.addresses[id].subnet)
+      @stops.push(ModelStop { address: id, stop: Stop { host, at: record.at, ending }, cable })
       expect @addresses[id].active_on == host and not @may_hold(host, id)
       expect @is_true_ending(host, id, ending)
       @addresses[id].active_on = none
@@ -496,7 +500,7 @@ fn Ledger.check_request(edit self, id: Int, request: Request, outages: [Outage])
     @check_cause(id, request, phase)
     if phase.cause is :coordinator_down { @addresses[visitor.address].needs_coordinator = true }
     expect (found.start == @now) == (@clients[id].last_failure is none)
-    if found.start == @now { expect found.trigger == @last_stop(id, request) }
+    if found.start == @now { expect found.trigger == @trigger(id, request) }
   }
 
   recovery = outages.first_where(each => each.recovery?.at == @now)?.recovery
@@ -514,13 +518,18 @@ fn Ledger.check_request(edit self, id: Int, request: Request, outages: [Outage])
   }
 }
 
-// When the host that the client tried last stopped holding its address, or else when any host did.
-pub fn Ledger.last_stop(self, id: Int, request: Request) -> Stop? {
-  found = @stops.last_where(
-    ((address, stop)) => address == @plan.clients[id].address
-      and (request.destination is none or request.destination == stop.host)
+// It's about the host that the client tried, or else the latest holder.
+pub fn Ledger.trigger(self, id: Int, request: Request) -> Trigger? {
+  address = @plan.clients[id].address
+  last = try @stops.last_where(
+    each => each.address == address
+      and (request.destination is none or request.destination == each.stop.host)
   )
-  found.map(pair => pair.1)
+  if last.cable.is_unplugged {
+    :unplugged(last.stop.host, last.cable.changed)
+  } else {
+    :stopped(last.stop)
+  }
 }
 
 // A host only waits for orders if the coordinator still means it to have the address, and its next

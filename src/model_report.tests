@@ -59,6 +59,10 @@ fn time(at: Duration) -> Text { "{at.float_seconds().to_fixed(3)}s" }
 
 fn name(ledger: Ledger, host: Int) -> Text { ledger.plan.hosts[host].name }
 
+fn subnet_of(ledger: Ledger, address: Int) -> Text {
+  ledger.plan.subnets[ledger.plan.addresses[address].subnet].name
+}
+
 // Adds the chart's columns that start before the time.
 fn begin_columns(edit ledger: Ledger, edit accounts: [Account], before: Duration) {
   while accounts.first() is some(first) {
@@ -108,13 +112,21 @@ fn Account.end_outage(edit self, span: Str) {
 }
 
 fn trigger(ledger: Ledger, id: Int, request: Request) -> Text {
-  stop = ledger.last_stop(id, request) else return "before any host had claimed the address"
-  host = name(ledger, stop.host)
-  match stop.ending {
-    :released => "after {host} released the address at {time(stop.at)}"
-    :expired => "after {host}'s holding time ran out at {time(stop.at)}"
-    :crashed => "after {host} crashed at {time(stop.at)}"
-    :restarted => "after {host} restarted at {time(stop.at)}"
+  found = ledger.trigger(id, request) else return "before any host had claimed the address"
+  match found {
+    :unplugged(host, at) => {
+      subnet = subnet_of(ledger, ledger.plan.clients[id].address)
+      "after {name(ledger, host)} was unplugged from {subnet} at {time(at)}"
+    }
+    :stopped(stop) => {
+      host = name(ledger, stop.host)
+      match stop.ending {
+        :released => "after {host} released the address at {time(stop.at)}"
+        :expired => "after {host}'s holding time ran out at {time(stop.at)}"
+        :crashed => "after {host} crashed at {time(stop.at)}"
+        :restarted => "after {host} restarted at {time(stop.at)}"
+      }
+    }
   }
 }
 
@@ -182,7 +194,6 @@ fn why_unheld(ledger: Ledger, id: Int) -> Text {
     return "the coordinator has just started, and is waiting to hear from every host"
   }
 
-  subnet = ledger.plan.subnets[ledger.plan.addresses[id].subnet]
   var hosts = List<Text>()
   for host in 0..ledger.plan.hosts.size {
     if ledger.can_reach(host, id) {
@@ -191,7 +202,7 @@ fn why_unheld(ledger: Ledger, id: Int) -> Text {
   }
 
   list = if hosts.is_empty() { "none reaches it" } else { hosts.join(", ") }
-  "the coordinator finds no host for {subnet.name}: {list}"
+  "the coordinator finds no host for {subnet_of(ledger, id)}: {list}"
 }
 
 fn what_went_missing(ledger: Ledger, host: Int, id: Int) -> Text {

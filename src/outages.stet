@@ -1,7 +1,7 @@
 // The report's account of each client's outages.
 import unicode
 import ./diagnosis {
-  Cause, Condition, Experience, Missing, Outage, Recovery, Stale, Stop, Unavailable,
+  Cause, Condition, Experience, Missing, Outage, Recovery, Stale, Stop, Trigger, Unavailable,
 }
 import ./scenario { Scenario, Visitor }
 import ./wording { counted, host_name, indented, ip, seconds, subnet_name }
@@ -36,11 +36,21 @@ fn explain(plan: Scenario, client: Visitor, outage: Outage) -> Text {
   }
 
   details = indented(unicode.format_table(rows, [:right, :right]))
-  "{span}, {describe_trigger(plan, outage.trigger)}\n{details}"
+  "{span}, {describe_trigger(plan, client, outage.trigger)}\n{details}"
 }
 
-fn describe_trigger(plan: Scenario, trigger: Stop?) -> Text {
-  stop = trigger else return "before any host had claimed the address"
+fn describe_trigger(plan: Scenario, client: Visitor, trigger: Trigger?) -> Text {
+  match trigger {
+    none => "before any host had claimed the address"
+    some(:stopped(stop)) => describe_stop(plan, stop)
+    some(:unplugged(host, at)) => {
+      subnet = subnet_name(plan, client.address)
+      "after {host_name(plan, host)} was unplugged from {subnet} at {seconds(at)}"
+    }
+  }
+}
+
+fn describe_stop(plan: Scenario, stop: Stop) -> Text {
   what = match stop.ending {
     :released => " released the address"
     :expired => "'s holding time ran out"

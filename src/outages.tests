@@ -156,3 +156,21 @@ test reason {
   false, 1, 0 => "1 announcement is on the way"
   false, 3, 2 => "2 announcements were lost, and 1 is on the way"
 }
+
+// What the one outage of a client that tries at 20s is put down to.
+fn heading(faults: Str) -> Text {
+  shown = account("client ana 10.0.0.1 every 10s deaf\nset run 20s\n{faults.replace(", ", "\n")}")
+  (_, some(trigger)) = shown.lines()[2].cut_text(", ") else panic("the client has an outage")
+  trigger
+}
+
+test heading {
+  "at 11s unplug a net"                                         => "after a was unplugged from net at 11.000s"
+  "at 11s unplug a net, at 12s unplug a net"                    => "after a was unplugged from net at 11.000s"
+  "at 11s unplug a net, at 12s crash a"                         => "after a was unplugged from net at 11.000s"
+  "at 11s crash a, at 11s unplug a net"                         => "after a crashed at 11.000s"
+
+  // It's asked for the address at 13.01s, and releases it at 13.02s.
+  "at 11s unplug a net, at 13020ms plug a net, at 13020ms drain a" => "after a released the address at 13.020s"
+  "at 11s unplug a net, at 14s plug a net, at 15s unplug a net" => "after a was unplugged from net at 11.000s"
+}
