@@ -166,6 +166,9 @@ test "hostile runs reach every sentence of an outage" {
     "restarted at",
     "was unplugged from",
     "to the end",
+    "has asked for a release",
+    "hasn't noticed yet",
+    "hasn't acted yet",
     "confirms a release",
     "hasn't heard",
     "waiting for orders to hold it\n",

@@ -51,4 +51,11 @@ test slow_strip {
 
   // The host that ben remembers gets the address back at 45.04s.
   "deaf", "at 30s crash a\nat 42s restart a\nat 45s drain b" => "!!!!!!--------------"
+
+  // The cable is back before a notices. Or a claims again at 40.02s, and b takes over at 44.04s.
+  "", "at 40s unplug a net\nat 41500ms plug a net"           => "uu------------------"
+  "deaf", "at 42s unplug a net\nat 40s restart a"            => "x-uuu!!!!!----------"
+
+  // The holder is unplugged for a while, and it isn't the host that ben remembers.
+  "deaf", "at 30s crash a\nat 43s unplug b net\nat 45s plug b net" => "!!!uu!!!!!----------"
 }

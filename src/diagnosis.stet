@@ -30,9 +30,13 @@ pub type Condition =
 
 pub data Unavailable { host: HostId, condition: Condition }
 
-// Why a request failed. In every case but the first, the address is active on no host.
+// How far the nodes have got with moving an address off its unplugged holder.
+pub type Progress = unnoticed | noticed | recalled
+
+// Why a request failed. In every case but the first two, the address is active on no host.
 pub type Cause =
   | stale(Stale)
+  | holder_unplugged(HostId, Progress)
   | holder_down(HostId, until: Time)
   | release_unconfirmed(HostId)
   | awaiting_orders(HostId, Missing)
@@ -69,7 +73,12 @@ pub data Outage {
 pub fn Outage.failures(self) -> Int { @phases.sum(phase => phase.failures) }
 
 // How things stand for a client until the next change, whether or not it sends a request.
-pub data Situation { since: Time = 0s, holder: HostId? = none, memory: Memory? = none }
+pub data Situation {
+  since: Time = 0s,
+  holder: HostId? = none,
+  is_holder_unplugged: Bool = false,
+  memory: Memory? = none,
+}
 
 // What one client went through.
 pub type Experience {
@@ -120,14 +129,15 @@ pub fn Observer.see(edit self, event: Event, cluster: Cluster, is_cut: [Bool]) {
         if client.address == address { client.announcements_lost = 0 }
       }
 
-      @see_holder(address, host, cluster.now)
+      is_unplugged = cluster.hosts[host].is_unplugged(@addresses[address].subnet)
+      @see_holder(address, host, is_unplugged, cluster.now)
     }
     :stopped(host, address, ending) => {
       stop = @cable_fault(host, address, cluster)
         else Trigger.stopped(Stop { host, at: cluster.now, ending })
       @addresses[address].last_stop = stop
       @addresses[address].last_stop_by_host[host] = stop
-      @see_holder(address, none, cluster.now)
+      @see_holder(address, none, false, cluster.now)
     }
     :announced(_, address, _) => @addresses[address].announced += 1
     :missed(id, _) => @clients[id].announcements_lost += 1
@@ -136,6 +146,8 @@ pub fn Observer.see(edit self, event: Event, cluster: Cluster, is_cut: [Bool]) {
     :decided(decision) => if decision is :placed(host, address, _) { @restart_tally(address, host) }
     :lost(message) => @see_loss(message, cluster)
     :arrived(message) => @see_arrival(message, cluster)
+    :struck(:unplug(host, subnet)) => @see_cable(host, subnet, true, cluster.now)
+    :struck(:plug(host, subnet)) => @see_cable(host, subnet, false, cluster.now)
     :struck(_) | :noticed(_, _, _) | :sent(_) => {}
   }
 }
@@ -176,10 +188,24 @@ fn is_assigned(address: AddressId, host: HostId, cluster: Cluster) -> Bool {
   cluster.coordinator.entries[address].lease?.host == host
 }
 
-fn Observer.see_holder(edit self, address: AddressId, holder: HostId?, now: Time) {
+fn Observer.see_holder(
+  edit self,
+  address: AddressId,
+  holder: HostId?,
+  is_holder_unplugged: Bool,
+  now: Time,
+) {
   for edit client in @clients {
     if client.address == address {
-      client.enter(Situation { ..client.situation, since: now, holder })
+      client.enter(Situation { ..client.situation, since: now, holder, is_holder_unplugged })
+    }
+  }
+}
+
+fn Observer.see_cable(edit self, host: HostId, subnet: SubnetId, is_unplugged: Bool, now: Time) {
+  for edit client in @clients {
+    if client.situation.holder == host and @addresses[client.address].subnet == subnet {
+      client.enter(Situation { ..client.situation, since: now, is_holder_unplugged: is_unplugged })
     }
   }
 }
@@ -208,7 +234,12 @@ fn Observer.see_request(
     @clients[id].succeed(request, cluster.now)
   } else {
     cause = @cause(@clients[id], request, cluster, is_cut)
-    @clients[id].suffer(request, cause, @addresses[@clients[id].address], cluster.now)
+    if not @clients[id].is_failing() {
+      trigger = @trigger(@clients[id].address, request, cluster)
+      @clients[id].begin_outage(trigger, cluster.now)
+    }
+
+    @clients[id].suffer(cause, cluster.now)
   }
 
   edit client = @clients[id]
@@ -235,24 +266,20 @@ fn Experience.cure(self, served: Request) -> Cure {
   if @was_corrected { :corrected } else { :returned }
 }
 
-fn Experience.suffer(
-  edit self,
-  request: Request,
-  take cause: Cause,
-  facts: AddressFacts,
-  now: Time,
-) {
-  if not @is_failing() {
-    trigger = if request.destination is some(host) {
-      facts.last_stop_by_host.get(host)
-    } else {
-      facts.last_stop
-    }
+// Takes a failed request. It's about the host that the client tried, or else the latest holder.
+fn Observer.trigger(self, address: AddressId, request: Request, cluster: Cluster) -> Trigger? {
+  holder = cluster.holder(address)
+  host = (request.destination else holder) else return @addresses[address].last_stop
+  if host == holder { return @cable_fault(host, address, cluster) }
+  @addresses[address].last_stop_by_host.get(host)
+}
 
-    @outages.push(Outage { start: now, trigger })
-    @situations.push(@situation)
-  }
+fn Experience.begin_outage(edit self, trigger: Trigger?, now: Time) {
+  @outages.push(Outage { start: now, trigger })
+  @situations.push(@situation)
+}
 
+fn Experience.suffer(edit self, take cause: Cause, now: Time) {
   edit phases = @outages[@outages.size - 1].phases
   if edit phases.last() is some(phase) and cause.continues(phase.cause) {
     phase.failures += 1
@@ -284,6 +311,10 @@ fn Observer.cause(
 ) -> Cause {
   holder = cluster.holder(client.address) else return @why_unheld(client.address, cluster, is_cut)
   facts = @addresses[client.address]
+  if cluster.hosts[holder].is_unplugged(facts.subnet) {
+    return :holder_unplugged(holder, progress(holder, client.address, cluster))
+  }
+
   :stale(Stale {
     remembered: request.destination else panic("a client that asks finds the holder"),
     holder,
@@ -291,6 +322,12 @@ fn Observer.cause(
     announced: facts.announced,
     lost: client.announcements_lost,
   })
+}
+
+fn progress(holder: HostId, address: AddressId, cluster: Cluster) -> Progress {
+  entry = cluster.coordinator.entries[address]
+  if entry.lease is some(lease) and lease.is_recalled { return :recalled }
+  if cluster.hosts[holder].known_unplugged.has(entry.subnet) { :noticed } else { :unnoticed }
 }
 
 fn Observer.why_unheld(self, address: AddressId, cluster: Cluster, is_cut: [Bool]) -> Cause {

@@ -354,6 +354,10 @@ pub fn Ledger.is_unplugged(self, host: Int, id: Int) -> Bool {
   @cable(host, @plan.addresses[id].subnet).is_unplugged
 }
 
+pub fn Ledger.unplugged_holder(self, id: Int) -> HostId? {
+  if @addresses[id].active_on is some(host) and @is_unplugged(host, id) { host } else { none }
+}
+
 pub fn Ledger.neighbors(self, id: Int) -> List<ModelAddress> {
   var found = List<ModelAddress>()
   for other, address in @addresses {
@@ -487,10 +491,15 @@ fn Ledger.check_request(edit self, id: Int, request: Request, outages: [Outage])
   visitor = @plan.clients[id]
   expect @now == visitor.interval * (@clients[id].requests + 1)
 
-  active_on = @addresses[visitor.address].active_on
+  answer = if @unplugged_holder(visitor.address) is none {
+    @addresses[visitor.address].active_on
+  } else {
+    none
+  }
+
   remembered = @clients[id].remembered(@now)
-  destination = remembered else active_on
-  is_served = active_on is not none and destination == active_on
+  destination = remembered else answer
+  is_served = answer is not none and destination == answer
   expect request == Request { destination, did_ask: remembered is none, is_served }
 
   outage = outages.last_where(each => each.start <= @now and @now < (each.recovery?.at else 24h))
@@ -512,7 +521,7 @@ fn Ledger.check_request(edit self, id: Int, request: Request, outages: [Outage])
   client.last_failure = if is_served { none } else { request }
   client.was_corrected = false
   if request.did_ask {
-    client.host = active_on
+    client.host = answer
     client.as_of = @now
     client.forgets = @now + visitor.remember
   }
@@ -521,6 +530,11 @@ fn Ledger.check_request(edit self, id: Int, request: Request, outages: [Outage])
 // It's about the host that the client tried, or else the latest holder.
 pub fn Ledger.trigger(self, id: Int, request: Request) -> Trigger? {
   address = @plan.clients[id].address
+  if @unplugged_holder(address) is some(host)
+      and (request.destination is none or request.destination == host) {
+    return :unplugged(host, @cable(host, @plan.addresses[address].subnet).changed)
+  }
+
   last = try @stops.last_where(
     each => each.address == address
       and (request.destination is none or request.destination == each.stop.host)
@@ -581,8 +595,15 @@ fn Ledger.check_cause(self, id: Int, request: Request, phase: Phase) {
   client = @clients[id]
   address = @addresses[visitor.address]
   is_last_of_phase = @now == phase.start + visitor.interval * (phase.failures - 1)
-  expect (phase.cause is :stale(_)) == (address.active_on is not none)
+  unplugged_holder = @unplugged_holder(visitor.address)
+  expect (phase.cause is :stale(_)) == (address.active_on is not none and unplugged_holder is none)
+  expect (phase.cause is :holder_unplugged(_, _)) == (unplugged_holder is not none)
   match phase.cause {
+    :holder_unplugged(host, progress) => {
+      expect unplugged_holder == host and (progress is :recalled) == address.is_recalled
+      cable = @cable(host, @plan.addresses[visitor.address].subnet)
+      expect address.is_recalled or (progress is :noticed) == cable.seems_unplugged
+    }
     :stale(stale) => {
       expect request.destination == stale.remembered and address.active_on == stale.holder
       expect stale.claimed == address.claimed

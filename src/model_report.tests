@@ -48,6 +48,8 @@ pub fn check_report(plan: Scenario, outcome: Outcome) {
     expected.extend(account.lines)
   }
 
+  has_u = accounts.any(account => account.strip.has("u"))
+  expect (strips.last() == "(u the host that has the address is unplugged)") == has_u
   expect lines_of(outages.section(plan, outcome.clients)) == expected
   expect lines_of(spread.section(plan, outcome)) == final_spread(ledger)
 }
@@ -77,6 +79,7 @@ fn begin_columns(edit ledger: Ledger, edit accounts: [Account], before: Duration
 
 fn mark(ledger: Ledger, id: Int) -> Text {
   holder = ledger.addresses[ledger.plan.clients[id].address].active_on else return "x"
+  if ledger.is_unplugged(holder, ledger.plan.clients[id].address) { return "u" }
   if ledger.clients[id].remembered(ledger.now) is some(host) and host != holder { "!" } else { "-" }
 }
 
@@ -134,7 +137,9 @@ fn failure(ledger: Ledger, id: Int, request: Request) -> Row {
   visitor = ledger.plan.clients[id]
   address = ledger.addresses[visitor.address]
   var row = Row { start: ledger.now, failures: 1, reason: "", detail: "" }
-  if address.active_on is some(holder) and request.destination is some(tried) {
+  if ledger.unplugged_holder(visitor.address) is some(holder) {
+    row.reason = why_still_held(ledger, holder, visitor.address)
+  } else if address.active_on is some(holder) and request.destination is some(tried) {
     holding = "{name(ledger, holder)} has held it since {time(address.claimed)}"
     row.reason = "{holding}, but {visitor.name} remembers {name(ledger, tried)}: "
     row.detail = why_uncorrected(ledger, id)
@@ -146,6 +151,17 @@ fn failure(ledger: Ledger, id: Int, request: Request) -> Row {
   }
 
   row
+}
+
+fn why_still_held(ledger: Ledger, host: Int, id: Int) -> Text {
+  holder = name(ledger, host)
+  start = "{holder} holds the address, but is unplugged from {subnet_of(ledger, id)}"
+  if ledger.addresses[id].is_recalled { return "{start}: the coordinator has asked for a release" }
+  if not ledger.cable(host, ledger.plan.addresses[id].subnet).seems_unplugged {
+    return "{start}: {holder} hasn't noticed yet"
+  }
+
+  "{start}: {holder} has noticed, but the coordinator hasn't acted yet"
 }
 
 fn why_uncorrected(ledger: Ledger, id: Int) -> Text {

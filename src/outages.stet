@@ -68,6 +68,16 @@ fn describe_cause(plan: Scenario, client: Visitor, cause: Cause) -> Text {
       memory = "{client.name} remembers {host_name(plan, stale.remembered)}"
       "{holding}, but {memory}: {why_uncorrected(client, stale)}"
     }
+    :holder_unplugged(host, progress) => {
+      name = host_name(plan, host)
+      why = match progress {
+        :recalled => "the coordinator has asked for a release"
+        :unnoticed => "{name} hasn't noticed yet"
+        :noticed => "{name} has noticed, but the coordinator hasn't acted yet"
+      }
+
+      "{name} holds the address, but is unplugged from {subnet_name(plan, client.address)}: {why}"
+    }
     :holder_down(host, until) => {
       name = host_name(plan, host)
       wait = "{name} confirms a release or its holding time ends at {seconds(until)}"

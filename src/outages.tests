@@ -174,3 +174,26 @@ test heading {
   "at 11s unplug a net, at 13020ms plug a net, at 13020ms drain a" => "after a released the address at 13.020s"
   "at 11s unplug a net, at 14s plug a net, at 15s unplug a net" => "after a was unplugged from net at 11.000s"
 }
+
+// It's asked at 11s, because it drains, and the orders take a second to arrive.
+test "a release that was asked for counts whatever its reason, noticed or not" {
+  faults = "set latency 1s\nat 10s drain a\nat 10s unplug a net"
+  expect account("client ana 10.0.0.1 every 500ms\n{faults}").contains("""
+          10.000s  2 failed  a holds the address, but is unplugged from net: a hasn't noticed yet
+          11.000s  2 failed  a holds the address, but is unplugged from net: the coordinator has asked for a release
+    """)
+}
+
+test "the heading is about the host that was tried, and the reason about the holder" {
+  clients = "client ana 10.0.0.1 every 20s deaf\nclient ben 10.0.0.1 every 40s"
+  expect account("{clients}\nset run 40s\nat 30s crash a\nat 39s unplug b net") == """
+    Outages
+      ana, using 10.0.0.1: 1 of 2 requests failed
+        From 40.000s to the end, after a crashed at 30.000s
+          40.000s  1 failed  b holds the address, but is unplugged from net: b hasn't noticed yet
+      ben, using 10.0.0.1: 1 of 1 request failed
+        From 40.000s to the end, after b was unplugged from net at 39.000s
+          40.000s  1 failed  b holds the address, but is unplugged from net: b hasn't noticed yet
+
+    """
+}

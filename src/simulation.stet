@@ -246,17 +246,23 @@ fn Simulation.send_announcement(edit self, id: ClientId, host: HostId) {
   @agenda.add(@now() + delay, :hear(id, Announcement { host, sent: @now() }))
 }
 
+// The address's holder, unless it's unplugged from the clients.
+fn Simulation.answerer(self, address: AddressId) -> HostId? {
+  holder = try @cluster.holder(address)
+  if @cluster.hosts[holder].is_unplugged(@plan.addresses[address].subnet) { none } else { holder }
+}
+
 // Asking and requesting take no time and are never lost, so every failure is the takeover's doing.
 fn Simulation.request(edit self, id: ClientId) {
-  holder = @cluster.holder(@plan.clients[id].address)
+  answerer = @answerer(@plan.clients[id].address)
   remembered = @stations[id].client.destination(@now())
   did_ask = remembered is none
   if did_ask {
-    @stations[id].client.learn(holder, @now())
+    @stations[id].client.learn(answerer, @now())
     @observer.see_memory(id, @stations[id].client.memory, @now())
   }
 
-  destination = remembered else holder
-  is_served = holder is not none and destination == holder
+  destination = remembered else answerer
+  is_served = answerer is not none and destination == answerer
   @record(:requested(id, Request { destination, did_ask, is_served }))
 }
