@@ -196,7 +196,8 @@ test "hostile runs reach every sentence of an outage" {
     "has pointed",
     "memory has expired",
     "asks again",
-    "still remembers",
+    "still remembers, has the address again",
+    "still remembers, is plugged in again",
   ]
   for seed in 0..1000 {
     plan = random_scenario(seed, hostile)

@@ -59,6 +59,7 @@ pub type Cure =
   | forgot     // Its memory expired, and it asked.
   | asked      // It had been asking all along.
   | returned   // The host that it remembered has the address again.
+  | replugged  // That host has had it all along, and is plugged in again.
 
 pub data Recovery { at: Time, host: HostId, cure: Cure }
 
@@ -89,6 +90,7 @@ pub type Experience {
   situation: Situation = Situation {},
   last_destination: HostId? = none,
   was_corrected: Bool = false,  // Since its last request.
+  was_claimed: Bool = false,    // Its address, since its last request.
   announcements_lost: Int = 0,  // Since the address was last claimed.
 }
 
@@ -126,7 +128,10 @@ pub fn Observer.see(edit self, event: Event, cluster: Cluster, is_cut: [Bool]) {
       @addresses[address].claimed = cluster.now
       @addresses[address].announced = 0
       for edit client in @clients {
-        if client.address == address { client.announcements_lost = 0 }
+        if client.address == address {
+          client.announcements_lost = 0
+          client.was_claimed = true
+        }
       }
 
       is_unplugged = cluster.hosts[host].is_unplugged(@addresses[address].subnet)
@@ -246,6 +251,7 @@ fn Observer.see_request(
   client.requests += 1
   client.last_destination = request.destination
   client.was_corrected = false
+  client.was_claimed = false
 }
 
 fn Experience.is_failing(self) -> Bool {
@@ -263,7 +269,8 @@ fn Experience.cure(self, served: Request) -> Cure {
   if served.did_ask { return :forgot }
 
   // Announcements can point it to another host and then back to the one that it last tried.
-  if @was_corrected { :corrected } else { :returned }
+  if @was_corrected { return :corrected }
+  if @was_claimed { :returned } else { :replugged }
 }
 
 // Takes a failed request. It's about the host that the client tried, or else the latest holder.

@@ -581,10 +581,14 @@ pub fn Ledger.missing(self, host: Int, id: Int) -> Missing {
 pub fn Ledger.recovery(self, id: Int, request: Request) -> Recovery? {
   if not request.is_served { return none }
   failed = try @clients[id].last_failure
+  visitor = @plan.clients[id]
+  has_held_it_since = @addresses[visitor.address].claimed <= @now - visitor.interval
   cure: Cure = if request.did_ask {
     if failed.did_ask { :asked } else { :forgot }
+  } else if @clients[id].was_corrected {
+    :corrected
   } else {
-    if @clients[id].was_corrected { :corrected } else { :returned }
+    if has_held_it_since { :replugged } else { :returned }
   }
 
   Recovery { at: @now, host: try request.destination, cure }

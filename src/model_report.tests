@@ -254,6 +254,7 @@ fn recovery(ledger: Ledger, id: Int, request: Request) -> Text {
     :forgot => "{client}'s memory has expired, so it asks, and {host} answers"
     :asked => "{client} asks again who has the address, and {host} answers"
     :returned => "{host}, which {client} still remembers, has the address again"
+    :replugged => "{host}, which {client} still remembers, is plugged in again"
   }
 }
 

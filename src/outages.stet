@@ -149,5 +149,6 @@ fn describe_recovery(plan: Scenario, client: Visitor, recovery: Recovery) -> Tex
     :forgot => "{client.name}'s memory has expired, so it asks, and {host} answers"
     :asked => "{client.name} asks again who has the address, and {host} answers"
     :returned => "{host}, which {client.name} still remembers, has the address again"
+    :replugged => "{host}, which {client.name} still remembers, is plugged in again"
   }
 }

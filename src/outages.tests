@@ -197,3 +197,18 @@ test "the heading is about the host that was tried, and the reason about the hol
 
     """
 }
+
+// How the outage ends for a client that fails at 10s, and is served at 15s.
+fn ending(faults: Str) -> Text {
+  shown = account("client ana 10.0.0.1 every 5s\nset run 20s\n{faults.replace(", ", "\n")}")
+  (_, some(cure)) = shown.cut_text("served  ") else panic("the outage ends")
+  cure.trim_end()
+}
+
+test ending {
+  "at 10s unplug a net, at 11s plug a net"                   => "a, which ana still remembers, is plugged in again"
+  "at 10s unplug a net, at 11s plug a net, at 12s restart a" => "a, which ana still remembers, has the address again"
+
+  // It claims the address again in the very millisecond of the failed request.
+  "set heartbeat 20ms, at 9980ms restart a, at 10s unplug a net, at 11s plug a net" => "a, which ana still remembers, is plugged in again"
+}
