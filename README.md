@@ -26,7 +26,7 @@ announcements are lost, and carlo ignores his. Here is part of the report:
           15.000s  18 failed  pasig has held it since 14.010s, but ben remembers makati: 3 announcements were lost
           33.000s     served  ben's memory has expired, so it asks, and pasig answers
 
-The chart has one more mark, `-`, for when a request would be served but the client hasn't tried again
+The chart has another mark, `-`, for when a request would be served but the client hasn't tried again
 yet. A client that seldom sends a request can spend most of an outage that way.
 
 When messages go missing, or no host can take the address, an outage says so:
@@ -38,6 +38,30 @@ When messages go missing, or no host can take the address, an outage says so:
 The counts run from when the address was assigned to that host, or from when the host last claimed it or
 had it renewed. `--messages` shows each loss. It has no line for orders that come too late, only for
 their sending.
+
+In examples/cable.txt, makati is unplugged from campus twice. Its heartbeats go on, so it looks healthy,
+and it goes on holding ana's address. But on campus it answers nobody, and its announcements are lost:
+
+    Clients at a glance
+           0s                                                   60.000s
+      ana  ..........uuu............uuuuu..............................
+      ben  ............................................................
+      (. no outage   x no host has the address   ! the client remembers the wrong host)
+      (u the host that has the address is unplugged)
+
+      ana, using 203.0.113.10: 8 of 60 requests failed
+        For 3.000s from 10.000s, after makati was unplugged from campus at 10.000s
+          10.000s  3 failed  makati holds the address, but is unplugged from campus: makati hasn't noticed yet
+          13.000s    served  makati, which ana still remembers, is plugged in again
+        For 5.000s from 25.000s, after makati was unplugged from campus at 25.000s
+          25.000s  4 failed  makati holds the address, but is unplugged from campus: makati hasn't noticed yet
+          29.000s  1 failed  makati holds the address, but is unplugged from campus: makati has noticed, but the coordinator hasn't acted yet
+          30.000s    served  an announcement has pointed ana to pasig
+
+The first time is shorter than the scenario's detection time of 4s, so nothing moves. The second time,
+makati notices and says so in its next heartbeat, which `--messages` shows. The coordinator asks for the
+campus address back, and leaves the library's alone, so ben never fails. Once makati has noticed that
+the cable is back, it gets its share of campus again.
 
 With no file, it reads standard input. It exits with 0 after a report, 1 for a mistake in the
 scenario, 2 for a wrong option or a file that it can't read, and 3 if it can't write the whole report.
@@ -54,6 +78,7 @@ Declare each thing before you use it. `#` starts a comment, and times look like 
 | `at TIME crash HOST`, `at TIME restart HOST` | The host stops, or starts afresh. Both work on `coordinator` too |
 | `at TIME cut HOST`, `at TIME heal HOST` | The host loses or regains its link to the coordinator. Clients still reach it |
 | `at TIME drain HOST`, `at TIME resume HOST` | The host hands its addresses over, or takes addresses again |
+| `at TIME unplug HOST SUBNET`, `at TIME plug HOST SUBNET` | The host loses or regains its cable to one of its subnets. The coordinator still hears it |
 | `at TIME lose announcements to CLIENT`, `at TIME deliver announcements to CLIENT` | The network starts or stops losing all that are sent to the client |
 | `set SETTING VALUE` | One of the settings below |
 
@@ -63,6 +88,7 @@ Declare each thing before you use it. `#` starts a comment, and times look like 
 | `heartbeat` | 1s | How often a host reports to the coordinator |
 | `timeout` | 3s | After this much silence, a host is unhealthy and gets no more addresses |
 | `hold` | 5s | The holding time: after this much silence, a host loses its addresses |
+| `detection` | 2s | How long a cable has to stay out, or in, before its host notices. It can be 0s |
 | `latency`, `jitter` | 10ms, 0s | A message takes the latency, plus up to the jitter |
 | `loss` | 0% | The chance of losing each heartbeat and each set of orders |
 | `announcements`, `announcement-gap` | 3, 1s | How many times a host announces a claim, and how far apart |
@@ -72,10 +98,12 @@ Declare each thing before you use it. `#` starts a comment, and times look like 
 - **The coordinator** (src/coordinator.stet) answers each heartbeat with orders: "hold these addresses
   until this time". It frees an address when its holder confirms a release or its holding time ends,
   and gives it to an eligible host with the fewest on that subnet. A host is eligible if it's healthy,
-  reaches the subnet and isn't draining. When one eligible host has two more than another, it asks for
-  an address back.
+  reaches the subnet, and hasn't said that it's draining or unplugged from that subnet. If it has, the
+  coordinator asks for those addresses back. It also asks for one when an eligible host has two more
+  than another.
 - **A host** (src/host.stet) holds just what its newest orders list, and stops by itself when their time
-  is up. It announces each address that it claims.
+  is up. It announces each address that it claims, and its heartbeats say which cables it has noticed
+  to be out.
 - **A client** (src/client.stet) asks who has its address, and then keeps using that host, even while
   requests fail, until an announcement corrects it or its memory expires.
 

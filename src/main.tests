@@ -97,6 +97,7 @@ test "a reader that goes away ends the tool with 141" with scenarios {
 const crash_example: [u8] = embed "../examples/crash.txt"
 const partition_example: [u8] = embed "../examples/partition.txt"
 const maintenance_example: [u8] = embed "../examples/maintenance.txt"
+const cable_example: [u8] = embed "../examples/cable.txt"
 
 // Expects each of the passages in the report, in this order.
 fn expect_report(scenario: [u8], passages: [Str]) {
@@ -144,6 +145,18 @@ test "maintenance.txt" with scenarios {
     "For 0.100s from 10.100s, after pasig released the address at 10.056s\n",
     "makati  2  203.0.113.10, 203.0.113.11\n",
     "pasig   1  198.51.100.21\n",
+  ])
+}
+
+test "cable.txt" with scenarios {
+  expect_report(cable_example, [
+    "13.000s  makati       IS PLUGGED INTO campus\n  25.000s  makati       IS UNPLUGGED from campus\n",
+    "29.010s  coordinator  asks makati to release 203.0.113.10 (it's unplugged from campus)\n",
+    "49.040s  makati       claims 203.0.113.11\n",
+    "ana  ..........uuu............uuuuu..............................\n",
+    "13.000s    served  makati, which ana still remembers, is plugged in again\n",
+    "ben, using 198.51.100.20: 0 of 60 requests failed\n",
+    "makati  1  198.51.100.20\n",
   ])
 }
 
