@@ -110,6 +110,7 @@ Declare each thing before you use it. `#` starts a comment, and times look like 
 ## What's proved, and what's tested
 Proved, for any number of hosts and addresses, given that their clocks agree:
 - No address is ever active on two hosts, however nodes crash and messages are lost, delayed or reordered.
+  An unplugged holder counts as one.
 - An address is active only on the host that the coordinator has assigned it to. The coordinator
   doesn't end that assignment before its holding time is over, unless that host confirms a release.
 - A host's orders last for the holding time, counted from its newest heartbeat that the coordinator has
@@ -119,9 +120,14 @@ Proved, for any number of hosts and addresses, given that their clocks agree:
   if no host is eligible, and nothing else assigns one. Eligibility goes by the newest heartbeat that
   it has heard from each host since it started.
   So no host is given an address that leaves it with two more on that subnet than another eligible host.
-- After each such decision, every address of a host that it knows to be draining is marked to be asked
-  back. And on each subnet, either the eligible hosts' assignments differ by at most one, or an address
-  is so marked.
+- It never assigns an address to a host whose newest heartbeat says that it's unplugged from that
+  subnet. What a heartbeat says of other subnets doesn't make a host ineligible.
+- After each such decision, every address of a host that it knows to be draining, or unplugged from that
+  address's subnet, is marked to be asked back. And on each subnet, either the eligible hosts'
+  assignments differ by at most one, or an address is so marked.
+- It marks an address only for those two reasons, or because its host has at least two more on that
+  subnet than an eligible host. A host's orders list all of its addresses that aren't marked. So a cable
+  to another subnet is never a reason to ask for one.
 - An announcement never replaces what a client knows with older news, and a newer one corrects any
   client that remembers a host and isn't deaf. That goes by the time that the announcement carries.
 
@@ -132,8 +138,10 @@ The compiler checks that reading a scenario and writing its report use no clock,
 other than the seed.
 
 Only tested, on examples and on random scenarios that src/ledger.tests checks event by event:
-- The coordinator waits for the hosts no longer than it should, marks an address only for draining or
-  an uneven subnet, and leaves just the marked ones out of a host's orders.
+- The coordinator waits for the hosts no longer than it should, gives the true reason when it asks for
+  an address, and leaves the marked ones out of a host's orders.
+- A host notices its cables on time, and its heartbeats say just what it knows. While it's unplugged
+  from a subnet, it answers no client there, and its announcements there are lost.
 - A host does claim what its orders list, and holds it until their time is up. A client sends its
   requests to the host that it remembers, and forgets it on time.
 - The simulation gives the nodes the scenario's subnets and settings, has the coordinator decide

@@ -37,6 +37,9 @@ pub type Coordinator {
   // Only a review assigns an address.
   claim every pub method except [review] { assigns_nothing(old @entries, @entries) }
 
+  // Only a review asks for one back.
+  claim every pub method except [review] { recalls_nothing(old @entries, @entries) }
+
   // What it knows of the hosts changes only when it hears one, or forgets them all.
   claim every pub method except [hear, crash, restart] { @knows_the_same(old self) }
 
@@ -226,6 +229,32 @@ spec fn Coordinator.is_even_or_moving(self, subnet: SubnetId, now: Time) -> Bool
     }
 }
 
+spec fn is_newly_recalled(before: Entry, after: Entry) -> Bool {
+  after.lease?.is_recalled == true and before.lease?.is_recalled != true
+}
+
+spec fn recalls_nothing(before: [Entry], after: [Entry]) -> Bool {
+  after.size == before.size
+    and every address, entry in after { not is_newly_recalled(before[address], entry) }
+}
+
+// Whether the host is draining, is unplugged from this very subnet, or has two more there than an
+// eligible host.
+spec fn Coordinator.may_recall(self, host: Int, subnet: SubnetId, now: Time) -> Bool {
+  @is_withdrawn(host, subnet) or any other in 0..@members.size {
+    @may_take(other, subnet, now)
+      and load_of(@entries, host, subnet) >= load_of(@entries, other, subnet) + 2
+  }
+}
+
+spec fn Coordinator.recalls_for_cause(self, before: [Entry], now: Time) -> Bool {
+  @entries.size == before.size and every address, entry in @entries {
+    if is_newly_recalled(before[address], entry) and entry.lease is some(lease) {
+      @may_recall(lease.host, entry.subnet, now)
+    }
+  }
+}
+
 // Whether the only change is that more leases are recalled.
 spec fn only_recalls(before: [Entry], after: [Entry]) -> Bool {
   has_same_hosts(before, after) and every address, entry in before {
@@ -348,6 +377,20 @@ pub fn Coordinator.review(edit self, now: Time) -> List<Decision> {
   claim (old self).is_fair_review(@entries, now)
   claim (old self).overloads_nobody(old @entries, @entries, now)
 
+  // No address goes to a host that has said that it's unplugged from the address's subnet, even
+  // if its lease on that address has only just run out.
+  claim every address, entry in @entries {
+    was = (old @entries)[address].lease
+    if entry.lease is some(lease)
+        and @members.get(lease.host)?.heartbeat is some(last)
+        and last.unplugged.has(entry.subnet) {
+      was is some(kept) and kept.host == lease.host and (now < kept.until or not @is_up)
+    }
+  }
+
+  // No host is asked for an address on account of its cable to another subnet.
+  claim @recalls_for_cause(old @entries, now)
+
   // It never rests while a draining or unplugged host keeps an address, or a subnet is uneven.
   claim if @is_ready(now) {
     every entry in @entries {
@@ -392,6 +435,7 @@ fn Coordinator.place_free_addresses(edit self, now: Time, edit decisions: List<D
   }
 
   claim (old self).overloads_nobody(old @entries, @entries, now)
+  claim recalls_nothing(old @entries, @entries)
 
   // The subnets that turn out to have no eligible host, so that each is only searched once.
   var hostless = Set<SubnetId>()
@@ -487,6 +531,7 @@ fn Coordinator.recall_from_withdrawn_hosts(edit self, edit decisions: List<Decis
   claim every now: Time { keeps_leases(old @entries, @entries, now) }
   claim only_recalls(old @entries, @entries) and @knows_the_same(old self)
   claim every entry in @entries { @spares_withdrawn_host(entry) }
+  claim every now: Time { @recalls_for_cause(old @entries, now) }
 
   for address in 0..@entries.size {
     lease = @entries[address].lease else continue
@@ -501,6 +546,7 @@ fn Coordinator.even_out_subnets(edit self, now: Time, edit decisions: List<Decis
   claim keeps_leases(old @entries, @entries, now)
   claim only_recalls(old @entries, @entries) and @knows_the_same(old self)
   claim every entry in @entries { @is_even_or_moving(entry.subnet, now) }
+  claim @recalls_for_cause(old @entries, now)
 
   subnets = Set.of(@entries.map(entry => entry.subnet))
   for subnet in subnets {
@@ -523,6 +569,7 @@ fn Coordinator.even_out(edit self, subnet: SubnetId, now: Time, edit decisions: 
   claim keeps_leases(old @entries, @entries, now)
   claim only_recalls(old @entries, @entries) and @knows_the_same(old self)
   claim @is_even_or_moving(subnet, now)
+  claim @recalls_for_cause(old @entries, now)
 
   if @entries.any(entry => entry.subnet == subnet and (entry.lease?.is_recalled else false)) {
     return
@@ -558,6 +605,15 @@ fn Coordinator.recall(
 pub fn Coordinator.issue_orders(edit self, host: HostId, now: Time) -> Orders? {
   claim keeps_leases(old @entries, @entries, now)
   claim if result is some(orders) { orders.issued == now and covers(@entries, host, orders) }
+
+  // They leave out none of the host's addresses but those that a review has asked back.
+  claim if result is some(orders) {
+    every address, entry in old @entries {
+      if entry.lease is some(lease) and lease.host == host and not lease.is_recalled {
+        orders.addresses.has(address)
+      }
+    }
+  }
 
   // Orders never take back time that was promised.
   claim if result is some(orders) {

@@ -90,6 +90,11 @@ pub fn Host.is_unplugged(self, subnet: SubnetId) -> Bool { @unplugged_since(subn
 
 // It goes on holding its addresses, though the subnet's clients can't reach it.
 pub fn Host.set_unplugged(edit self, subnet: SubnetId, is_unplugged: Bool, now: Time) {
+  // So the rule that no address is active on two hosts counts an unplugged holder too.
+  claim every address: AddressId {
+    @is_active(address, now) == (old self).is_active(address, now)
+  }
+
   if is_unplugged != @is_unplugged(subnet) { @cables[subnet] = Cable { is_unplugged, since: now } }
 }
 
