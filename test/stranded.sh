@@ -22,6 +22,7 @@ expect_quick() {
 expect_quick net 'at 10s drain HOST'
 expect_quick net 'at 10s crash HOST'
 expect_quick net 'at 10s cut HOST'
+expect_quick net 'at 10s unplug HOST net'
 expect_quick net 'at 10s crash coordinator'
 expect_quick net 'set latency 4s'
 expect_quick net 'set hold 5ms'
