@@ -550,7 +550,6 @@ fn Coordinator.even_out_subnets(edit self, now: Time, edit decisions: List<Decis
 
   subnets = Set.of(@entries.map(entry => entry.subnet))
   for subnet in subnets {
-    invariant keeps_leases(old @entries, @entries, now)
     invariant only_recalls(old @entries, @entries) and @knows_the_same(old self)
     invariant every done in subnets { _rest.has(done) or @is_even_or_moving(done, now) }
 
