@@ -1,10 +1,11 @@
 # Notes
 
 ## Open questions about the spec
-- **Should a coordinator that has just restarted ask an unplugged host for its addresses at once?** It
-  treats that host as draining, so it asks only when it has finished waiting to hear from every host.
-  Until then it assigns nothing, but its orders still list what the host was assigned before, and the
-  host may claim an address on them.
+- **Is it soon enough that a shorter holding time moves an address only when the time already promised
+  is over?** The host may still be answering until then, so freeing the address at once would break
+  rules 1 and 2. So with `set hold 60s` and `at 10s set hold 2s`, a host that crashes at 20s is unhealthy
+  at 21s, but its addresses move at 69s. They could move sooner if a host that's still in touch were sent
+  shorter orders and confirmed them. That isn't done, since a renewal never shortens a holding time.
 
 ## Rules that must always hold
 1. No address is ever active on two hosts, and an unplugged holder counts as one.
@@ -21,6 +22,11 @@
    subnet.
 9. A host that's unplugged from one subnet stays eligible on its others, and isn't asked for their
    addresses on that account.
+10. A host whose heartbeats and orders all arrive well within both the old holding time and the new
+    loses no address through the change.
+11. A host that the coordinator counts as unhealthy becomes healthy only through a heartbeat.
+12. A scenario with no `at TIME set hold` gives the same report, for every seed, as before that line
+    existed.
 
 The nodes' clocks agree, and rules 1 and 2 depend on that. Rule 4 needs a network that delivers heartbeats
 and orders well within the timeout and holding time.
@@ -29,14 +35,24 @@ and orders well within the timeout and holding time.
 - The timeout and the holding time count from when the last heartbeat that arrived was sent. A host
   is unhealthy once either is over. Settings that can't work, such as a holding time shorter than the
   heartbeat, are allowed, so that students can see what happens.
-- A renewal never shortens a holding time, even if a restarted coordinator first hears an old heartbeat.
+- A renewal never shortens a holding time, even if a shorter one has been set, or a restarted coordinator
+  first hears an old heartbeat. A set of orders has one time for all its addresses, so an address that a
+  host gains meanwhile is promised for as long as its others.
+- The holding time that counts for a host is the shortest that has been in force since the coordinator
+  last heard a new heartbeat from it, even if only within a millisecond. A heartbeat is new unless the
+  coordinator has heard one that was sent later, since it last started. So it may have been sent before
+  the change.
 - "Fewest" counts what the coordinator has assigned, including addresses not yet claimed or still being
   released. In a tie, the host that was declared first wins.
 - Evening out moves one address of a subnet at a time: the busiest host's last declared.
 - A host that comes back gets its share again, though each move interrupts the address's clients.
 - The coordinator can crash, and has no standby. It keeps its record of who holds what, as if on disk.
 - When the coordinator starts or restarts, it places nothing until it has heard every host, or until
-  the timeout or the holding time, whichever is shorter, has passed.
+  the timeout or the shortest holding time since it started, whichever is shorter, has passed. Its first
+  start comes before any fault, so `at 0s set hold` can't lengthen that wait.
+- During that wait it asks for nothing back, even from an unplugged or draining host, since it couldn't
+  place the addresses sooner. Its orders still list what the host was assigned before, and the host may
+  claim an address on them.
 - The last hosts may drain: they give up their addresses even if no other can take them. Draining, cuts
   and unplugging outlast a restart. The coordinator learns of a drain or a restart from the next regular
   heartbeat.
