@@ -119,6 +119,8 @@ pub fn Cluster.crash_coordinator(edit self) { @coordinator.crash() }
 
 pub fn Cluster.restart_coordinator(edit self) { @coordinator.restart(@now) }
 
+pub fn Cluster.set_hold(edit self, hold: Duration) { @coordinator.set_hold(hold) }
+
 pub fn Cluster.expire(edit self, host: HostId) -> List<AddressId> { @hosts[host].expire(@now) }
 
 pub fn Cluster.crash(edit self, host: HostId) { @hosts[host].crash() }

@@ -42,7 +42,7 @@ fn Cluster.move_cable(edit self, host: HostId, subnet: SubnetId, is_unplugged: B
 fn Cluster.misbehave(edit self, edit rng: random.Rng, spares_coordinator: Bool) {
   host = rng.below(3)
   message = rng.choice(@in_flight.keys())
-  match rng.below(101) {
+  match rng.below(103) {
     0..=9 => @advance(@now + 500ms * rng.below(3))
     10..=24 => _ = @send_heartbeat(host)
     25..=44 => _ = @send_orders(host)
@@ -55,6 +55,7 @@ fn Cluster.misbehave(edit self, edit rng: random.Rng, spares_coordinator: Bool) 
     96 => if not spares_coordinator and rng.chance(0.3) { @crash_coordinator() }
     97 => if not spares_coordinator { @restart_coordinator() }
     98 => @move_cable(host, rng.below(2), rng.chance(0.4))
+    99..=100 => @set_hold(500ms * rng.between(1, 10))
     else => _ = @expire(host)
   }
 }

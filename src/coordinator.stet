@@ -23,16 +23,18 @@ pub data Entry { subnet: SubnetId, lease: Lease? = none }
 pub data Member {
   subnets: List<SubnetId>,
   heartbeat: Heartbeat? = none,
+  hold: Duration = 0s,        // The shortest holding time since that heartbeat was heard.
   was_healthy: Bool = false,  // As of the last review.
   is_owed_orders: Bool = false,
 }
 
 pub type Coordinator {
-  pub readonly timing: Timing,
+  pub readonly timing: Timing,         // As it was last set. It outlasts a crash.
   pub readonly entries: List<Entry>,   // By address. They outlast a crash, as if on disk.
   pub readonly members: List<Member>,  // By host.
   pub readonly is_up: Bool = true,
   pub readonly started: Time = 0s,
+  pub readonly wait: Duration,  // How long after that it gives up on hearing from every host.
 }
   // Only a review assigns an address.
   claim every pub method except [review] { assigns_nothing(old @entries, @entries) }
@@ -40,15 +42,24 @@ pub type Coordinator {
   // Only a review asks for one back.
   claim every pub method except [review] { recalls_nothing(old @entries, @entries) }
 
-  // What it knows of the hosts changes only when it hears one, or forgets them all.
-  claim every pub method except [hear, crash, restart] { @knows_the_same(old self) }
+  // What it knows of the hosts changes only when it hears one, forgets them all, or is set to a new
+  // holding time.
+  claim every pub method except [hear, crash, restart, set_hold] { @knows_the_same(old self) }
 
   // These three have their own claims on how long a lease lasts. Nothing else touches one.
   claim every pub method except [hear, review, issue_orders] { @entries == old @entries }
 
-  // The settings, and the subnets that each host can reach, never change.
+  // The holding time changes only when it's set, so it outlasts a restart.
+  claim every pub method except [set_hold] { @timing == old @timing }
+
+  // Nothing else changes the wait for the hosts.
+  claim every pub method except [restart, set_hold] {
+    @started == old @started and @wait == old @wait
+  }
+
+  // The timeout, and the subnets that each host can reach, never change.
   claim every pub method {
-    @timing == old @timing
+    @timing.timeout == old @timing.timeout
       and @members.size == (old @members).size
       and every host, member in @members { member.subnets == (old @members)[host].subnets }
   }
@@ -103,7 +114,7 @@ spec fn Coordinator.may_take(self, host: Int, subnet: SubnetId, now: Time) -> Bo
     and not last.is_draining
     and not last.unplugged.has(subnet)
     and now < last.sent + @timing.timeout
-    and now < last.sent + @timing.hold
+    and now < last.sent + @members[host].hold
 }
 
 spec fn load_of(entries: [Entry], host: Int, subnet: SubnetId) -> Int {
@@ -133,6 +144,7 @@ spec fn Coordinator.knows_the_same(self, other: Coordinator) -> Bool {
     and every host, member in @members {
       member.subnets == other.members[host].subnets
         and member.heartbeat == other.members[host].heartbeat
+        and member.hold == other.members[host].hold
     }
 }
 
@@ -146,10 +158,7 @@ spec fn without_expired(entries: [Entry], now: Time) -> [Entry] {
 
 // It's running, and has either heard from every host or waited long enough.
 spec fn Coordinator.is_ready(self, now: Time) -> Bool {
-  @is_up
-    and (now >= @started + @timing.timeout
-      or now >= @started + @timing.hold
-      or every member in @members { member.heartbeat is not none })
+  @is_up and (now >= @started + @wait or every member in @members { member.heartbeat is not none })
 }
 
 // Addresses are placed in order, so a host's load at an address's turn counts the earlier addresses
@@ -269,19 +278,25 @@ pub fn Coordinator.new(
   subnets: [SubnetId],
 ) -> Coordinator {
   claim every entry in result.entries { entry.lease is none }
+  claim result.started == 0s and result.wait == min(timing.timeout, timing.hold)
 
   Coordinator {
     timing,
     entries: subnets.map(subnet => Entry { subnet }),
     members: reach.map(reached => Member { subnets: reached }),
+    wait: timing.patience(),
   }
 }
 
-// A host isn't healthy once its holding time is over, since a lease would be of no use to it.
 fn Timing.patience(self) -> Duration { min(@timeout, @hold) }
 
+// A host isn't healthy once its holding time is over, since a lease would be of no use to it.
+fn Member.healthy_until(self, timing: Timing) -> Time? {
+  @heartbeat.map(last => last.sent + min(timing.timeout, @hold))
+}
+
 pub fn Member.is_healthy(self, timing: Timing, now: Time) -> Bool {
-  @heartbeat is some(last) and now < last.sent + timing.patience()
+  @healthy_until(timing) is some(until) and now < until
 }
 
 // Why the host should have none of the subnet's addresses, going by its newest heartbeat.
@@ -300,7 +315,7 @@ pub fn Coordinator.is_eligible(self, host: HostId, subnet: SubnetId, now: Time) 
 
 // After it starts, it waits to hear from every host, or else the first would get all the addresses.
 pub fn Coordinator.is_listening(self, now: Time) -> Bool {
-  now < @started + @timing.patience() and @members.any(member => member.heartbeat is none)
+  now < @started + @wait and @members.any(member => member.heartbeat is none)
 }
 
 // Returns the load of each host that's eligible on the subnet, in the hosts' order.
@@ -343,18 +358,21 @@ pub fn Coordinator.hear(edit self, host: HostId, heartbeat: Heartbeat) -> List<D
       or (entry.lease is some(lease) and lease.host == host and lease.granted < heartbeat.obeyed)
   }
 
-  // While it's running, it goes by the newest heartbeat that it has heard from each host.
+  // While it's running, it goes by the newest heartbeat that it has heard from each host. Only such
+  // a heartbeat brings the host the holding time that was last set.
   claim @members.size == (old @members).size
   claim every id, was in old @members {
     is_news =
       @is_up and id == host and not (was.heartbeat is some(last) and last.sent > heartbeat.sent)
     @members[id].heartbeat == if is_news { heartbeat } else { was.heartbeat }
+      and @members[id].hold == if is_news { @timing.hold } else { was.hold }
   }
 
   if not @is_up { return [] }
   edit member = @members[host]
   if member.heartbeat is some(last) and heartbeat.sent < last.sent { return [] }
   member.heartbeat = heartbeat
+  member.hold = @timing.hold
   member.is_owed_orders = true
 
   var decisions = List<Decision>()
@@ -621,11 +639,13 @@ pub fn Coordinator.issue_orders(edit self, host: HostId, now: Time) -> Orders? {
     }
   }
 
-  // They give the holding time from the newest heartbeat, and more only if that was promised.
+  // They give the host's holding time from its newest heartbeat, and more only if that was
+  // promised.
   claim if result is some(orders) {
+    hold = @members[host].hold
     @members[host].heartbeat is some(last)
-      and orders.until >= last.sent + @timing.hold
-      and (orders.until == last.sent + @timing.hold or any entry in old @entries {
+      and orders.until >= last.sent + hold
+      and (orders.until == last.sent + hold or any entry in old @entries {
         entry.lease is some(lease) and lease.host == host and lease.until == orders.until
       })
   }
@@ -634,8 +654,9 @@ pub fn Coordinator.issue_orders(edit self, host: HostId, now: Time) -> Orders? {
   @members[host].is_owed_orders = false
   heartbeat = try @members[host].heartbeat
 
-  // After a restart, it may go by an older heartbeat than the one that last renewed a lease.
-  var until = heartbeat.sent + @timing.hold
+  // A lease may last longer, if it was renewed before the holding time was shortened, or on a newer
+  // heartbeat that a restart has wiped.
+  var until = heartbeat.sent + @members[host].hold
   for entry in @entries {
     if entry.lease is some(lease) and lease.host == host { until = max(until, lease.until) }
   }
@@ -654,13 +675,25 @@ pub fn Coordinator.issue_orders(edit self, host: HostId, now: Time) -> Orders? {
 // The next time at which a review could decide something even though no heartbeat has arrived.
 pub fn Coordinator.next_deadline(self, now: Time) -> Time? {
   if not @is_up { return none }
-  patience = @timing.patience()
   var deadlines = @entries.filter_map(entry => entry.lease?.until)
-  deadlines.append(
-    @members.filter_map(member => member.heartbeat.map(last => last.sent + patience))
-  )
-  deadlines.push(@started + patience)
+  deadlines.append(@members.filter_map(member => member.healthy_until(@timing)))
+  deadlines.push(@started + @wait)
   deadlines.filter(deadline => deadline > now).min()
+}
+
+// A shorter time counts at once, and a longer one from each host's next heartbeat or the next
+// start. The leases stand, since a host that's out of touch goes on answering until its orders run
+// out. Call `review` afterwards.
+pub fn Coordinator.set_hold(edit self, hold: Duration) {
+  claim @timing.hold == hold
+  claim @started == old @started and @wait == min(old @wait, hold)
+  claim every id, was in old @members {
+    @members[id].heartbeat == was.heartbeat and @members[id].hold == min(was.hold, hold)
+  }
+
+  @timing.hold = hold
+  @wait = min(@wait, hold)
+  for edit member in @members { member.hold = min(member.hold, hold) }
 }
 
 pub fn Coordinator.crash(edit self) {
@@ -672,8 +705,10 @@ pub fn Coordinator.crash(edit self) {
 
 pub fn Coordinator.restart(edit self, now: Time) {
   claim every member in @members { member.heartbeat is none }
+  claim @started == now and @wait == min(@timing.timeout, @timing.hold)
 
   @crash()
   @is_up = true
   @started = now
+  @wait = @timing.patience()
 }

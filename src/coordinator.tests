@@ -176,3 +176,62 @@ test "a host that's both draining and unplugged is asked for its addresses as dr
   _ = coordinator.hear(0, Heartbeat { sent: 2s, obeyed: 1s, is_draining: true, unplugged: [1] })
   expect coordinator.review(2s) == [:recalled(0, 0, :draining), :recalled(0, 1, :draining)]
 }
+
+test "a shorter holding time makes a silent host unhealthy at once, but its lease stands" {
+  var coordinator = pair()
+  coordinator.hear_all([1], 2s)
+  coordinator.set_hold(1s)
+  expect coordinator.act(2500ms) == [:found_silent(0)]
+  expect coordinator.next_deadline(2500ms) == 3s
+  coordinator.hear_all([1], 5999ms)
+  expect coordinator.holders() == [0, 1]
+  coordinator.act(6s)
+  expect coordinator.holders() == [1, 1]
+}
+
+test "renewals give a shorter holding time once that takes back nothing" {
+  var coordinator = pair()
+  coordinator.set_hold(2s)
+  _ = coordinator.hear(0, Heartbeat { sent: 3s, obeyed: 1s, is_draining: false })
+  expect coordinator.issue_orders(0, 3s)?.until == 6s
+  _ = coordinator.hear(0, Heartbeat { sent: 5s, obeyed: 3s, is_draining: false })
+  expect coordinator.issue_orders(0, 5s)?.until == 7s
+}
+
+test "orders give a longer holding time only after a new heartbeat" {
+  var coordinator = pair()
+  coordinator.set_hold(20s)
+
+  // Host 0 gains the address that host 1 gives up, having sent only a heartbeat that was overtaken.
+  _ = coordinator.hear(0, Heartbeat { sent: 500ms, obeyed: 0s, is_draining: false })
+  _ = coordinator.hear(1, Heartbeat { sent: 2s, obeyed: 2s, is_draining: true })
+  _ = coordinator.review(2s)
+  expect coordinator.issue_orders(0, 2s) == Orders { issued: 2s, until: 6s, addresses: [0, 1] }
+
+  _ = coordinator.hear(0, Heartbeat { sent: 3s, obeyed: 2s, is_draining: false })
+  expect coordinator.issue_orders(0, 3s)?.until == 23s
+}
+
+test "a longer holding time doesn't make a silent host healthy again, and the timeout still applies" {
+  var coordinator = pair()
+  coordinator.set_hold(1s)
+  expect coordinator.act(2s) == [:found_silent(0), :found_silent(1)]
+  coordinator.set_hold(20s)
+  expect coordinator.hear_all([1], 2500ms) == [:found_healthy(1)]
+  expect coordinator.next_deadline(3s) == 5500ms
+}
+
+test "the wait for the hosts can be shortened, but only a restart lengthens it" {
+  var coordinator = Coordinator(timing, [[0]], [0])
+  coordinator.set_hold(2s)
+  coordinator.set_hold(9s)
+  expect coordinator.next_deadline(1s) == 2s and not coordinator.is_listening(2s)
+
+  coordinator.restart(10s)
+  expect coordinator.next_deadline(10s) == 13s
+
+  coordinator.crash()
+  coordinator.set_hold(1s)
+  coordinator.restart(20s)
+  expect coordinator.next_deadline(20s) == 21s
+}
