@@ -1,5 +1,6 @@
 // Plays random scenarios, and audits each run with the ledger.
 import random
+import time
 import ./ledger { Ledger, audit }
 import ./model_report { check_report }
 import ./outages
@@ -38,14 +39,33 @@ fn random_scenario(seed: Int, settings: Str) -> Scenario {
     text.add("at {rng.below(120) * 250}ms {fault}\n")
   }
 
+  var later_holds = ""
   for line in settings.lines() {
     (name, some(choices)) = line.cut(' ') else panic("a setting needs choices")
-    text.add("set {name} {pick(edit rng, choices)}\n")
+    if name == "later-holds" {
+      later_holds = choices
+    } else {
+      text.add("set {name} {pick(edit rng, choices)}\n")
+    }
   }
 
   var plan = parser.parse(text)
   if rng.chance(0.7) { pull_cables(edit plan, edit rng) }
+  if rng.chance(0.6) { change_holds(edit plan, edit rng, later_holds) }
   plan
+}
+
+// Half of the changes come just after another fault, while it may still be playing out.
+fn change_holds(edit plan: Scenario, edit rng: random.Rng, choices: Str) {
+  for _ in 0..rng.between(1, 8) {
+    var at = 250ms * rng.below(120)
+    if rng.chance(0.5) and rng.choice(plan.faults) is some(other) {
+      at = min(other.at + 250ms * rng.below(6), 29750ms)
+    }
+
+    hold = time.parse_duration(pick(edit rng, choices)) else panic("a choice is a time")
+    schedule(edit plan, edit rng, ScheduledFault { at, fault: :set_hold(hold) })
+  }
 }
 
 // Most cables are plugged in again, and some so soon that the host never notices.
@@ -76,6 +96,7 @@ const hostile = """
   heartbeat 250ms 1s 2s
   timeout 500ms 3s 8s
   hold 750ms 5s 5s
+  later-holds 1ms 750ms 2s 5s 12s
   detection 0s 250ms 2s 9s
   latency 1ms 250ms 1s
   jitter 0s 0s 100ms 4s
@@ -102,6 +123,7 @@ const crowded = """
   heartbeat 1ms 2ms 7ms
   timeout 1ms 4ms 30ms
   hold 2ms 5ms 20ms
+  later-holds 1ms 2ms 5ms 20ms 40ms
   detection 0s 1ms 8ms
   latency 1ms 2ms
   jitter 0s 3ms 8ms
@@ -220,6 +242,7 @@ test "leaving out the routine events changes nothing else" (seed: u32) {
 
 const workable = """
   run 90s
+  later-holds 3s 5s 12s
   latency 1ms 250ms
   jitter 0s 500ms
   announcement-loss 0% 100%

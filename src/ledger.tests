@@ -75,6 +75,10 @@ pub data Ledger {
   coordinator_started: Duration = 0s,
   heard: Map<Int, Heartbeat> = Map(),  // Each host's newest that has reached the coordinator.
   called_healthy: Set<Int> = Set(),    // By the timeline. This is checked, and never relied on.
+  holds: List<Duration>,               // Every holding time so far, in order.
+  // Which of those was in force when the coordinator started, and when it heard each heartbeat.
+  hold_at_start: Int = 0,
+  hold_when_heard: Map<Int, Int> = Map(),
   stops: List<ModelStop> = [],
   mishaps: List<Mishap> = [],
 }
@@ -85,6 +89,7 @@ pub fn Ledger.new(plan: Scenario) -> Ledger {
     addresses: List.filled(plan.addresses.size, ModelAddress {}),
     hosts: List.filled(plan.hosts.size, ModelHost {}),
     clients: List.filled(plan.clients.size, ModelClient {}),
+    holds: [plan.settings.hold],
   }
 }
 
@@ -258,7 +263,7 @@ fn Ledger.check_sending(edit self, message: Message) {
       var times = @addresses
         .filter(address => address.leased_to == message.host)
         .map(address => address.promised_until)
-      times.push(heartbeat.sent + @plan.settings.hold)
+      times.push(heartbeat.sent + @shortest_hold(@hold_when_heard[message.host]))
       expect orders.issued == @now and orders.until == times.max()
       for id, edit address in @addresses {
         is_owed = address.leased_to == message.host and not address.is_recalled
@@ -285,7 +290,10 @@ fn Ledger.check_arrival(edit self, message: Message) {
   match message.payload {
     :heartbeat(heartbeat) => {
       is_overtaken = @heard.get(message.host) is some(newest) and newest.sent > heartbeat.sent
-      if @is_coordinator_up and not is_overtaken { @heard[message.host] = heartbeat }
+      if @is_coordinator_up and not is_overtaken {
+        @heard[message.host] = heartbeat
+        @hold_when_heard[message.host] = @holds.size - 1
+      }
     }
     :orders(orders) => {
       if @now >= orders.until { @mishaps.push(Mishap { message, is_lost: false }) }
@@ -306,12 +314,18 @@ fn Ledger.check_arrival(edit self, message: Message) {
   }
 }
 
-fn Ledger.is_recent(self, time: Duration) -> Bool {
-  @now - time < @plan.settings.timeout and @now - time < @plan.settings.hold
+// Of the holding time at that position and those set since, a shorter one counts and a longer
+// doesn't.
+fn Ledger.shortest_hold(self, first: Int) -> Duration {
+  @holds[first..].min() else panic("some holding time is in force")
+}
+
+fn Ledger.is_recent(self, time: Duration, first_hold: Int) -> Bool {
+  @now - time < @plan.settings.timeout and @now - time < @shortest_hold(first_hold)
 }
 
 pub fn Ledger.is_healthy(self, host: Int) -> Bool {
-  @heard.get(host) is some(heartbeat) and @is_recent(heartbeat.sent)
+  @heard.get(host) is some(heartbeat) and @is_recent(heartbeat.sent, @hold_when_heard[host])
 }
 
 fn Ledger.is_known_to_drain(self, host: Int) -> Bool { @heard.get(host)?.is_draining else false }
@@ -326,7 +340,7 @@ fn Ledger.is_shunned(self, host: Int, id: Int) -> Bool {
 }
 
 pub fn Ledger.is_listening(self) -> Bool {
-  @heard.size < @plan.hosts.size and @is_recent(@coordinator_started)
+  @heard.size < @plan.hosts.size and @is_recent(@coordinator_started, @hold_at_start)
 }
 
 // The hosts that are eligible for the address, with how many of its subnet's each is assigned.
@@ -395,12 +409,14 @@ fn Ledger.note_fault(edit self, fault: Fault) {
     :crash_coordinator | :restart_coordinator => {
       @is_coordinator_up = fault is :restart_coordinator
       @coordinator_started = @now
+      @hold_at_start = @holds.size - 1
       @heard = Map()
       @called_healthy = Set()
       if @is_coordinator_up {
         for edit address in @addresses { address.needs_coordinator = false }
       }
     }
+    :set_hold(hold) => @holds.push(hold)
     :lose_announcements(id) => @clients[id].loses_announcements = true
     :deliver_announcements(id) => @clients[id].loses_announcements = false
   }

@@ -122,6 +122,10 @@ fn read_fault(plan: Scenario, words: [Str]) -> Fault {
   match words {
     ["crash", "coordinator"] => :crash_coordinator
     ["restart", "coordinator"] => :restart_coordinator
+    ["set", "hold", value] => :set_hold(read_period(value))
+    ["set", name, ..] if name != "hold" =>
+      fail problem("only hold can be set during a run, not {name}")
+    ["set", ..] => fail problem("expected set hold TIME")
     ["crash", name] => :crash(find_host(plan, name))
     ["restart", name] => :restart(find_host(plan, name))
     ["cut", name] => :cut(find_host(plan, name))

@@ -19,6 +19,7 @@ const sample = """
   at 5s lose announcements to ben
   at 6s unplug web1 lab
   at 7s plug niño lab
+  at 8s set hold 250ms
   """
 
 test "a scenario is read, with defaults for what it leaves out" {
@@ -46,6 +47,7 @@ test "a scenario is read, with defaults for what it leaves out" {
     ScheduledFault { at: 5s, fault: :lose_announcements(1) },
     ScheduledFault { at: 6s, fault: :unplug(0, 1) },
     ScheduledFault { at: 7s, fault: :plug(1, 1) },
+    ScheduledFault { at: 8s, fault: :set_hold(250ms) },
   ]
 }
 
@@ -98,6 +100,14 @@ test mistake_in {
   "at 1s unplug coordinator lab"        => "no host named coordinator is declared above"
   "at 1s plug web1"                     => "expected plug HOST SUBNET"
   "at 1s unplug web1 office lab"        => "expected unplug HOST SUBNET"
+  "at 1s set hold 0s"                   => "this time has to be at least 1ms"
+  "at 1s set hold 1500us"               => "1500us isn't a whole number of milliseconds"
+  "at 1s set hold"                      => "expected set hold TIME"
+  "at 1s set hold 2s 3s"                => "expected set hold TIME"
+  "at 1s set"                           => "expected set hold TIME"
+  "at 1s set timeout 2s"                => "only hold can be set during a run, not timeout"
+  "at 1s set loss"                      => "only hold can be set during a run, not loss"
+  "at 1s set speed 5s"                  => "only hold can be set during a run, not speed"
   "at 1s explode web1"                  => "expected crash, restart, cut, heal, drain or resume, and then a host"
 }
 

@@ -22,7 +22,7 @@ pub data Settings {
   run: Period = 60s,
   heartbeat: Period = 1s,
   timeout: Period = 3s,
-  hold: Period = 5s,
+  hold: Period = 5s,         // At the start.
   detection: Duration = 2s,  // How long a cable has to stay out, or in, for its host to notice.
   latency: Period = 10ms,
   jitter: Duration = 0s,     // Each message takes up to this much longer than the latency.
@@ -43,6 +43,7 @@ pub type Fault =
   | plug(HostId, SubnetId)
   | crash_coordinator
   | restart_coordinator
+  | set_hold(Period)
   | lose_announcements(ClientId)
   | deliver_announcements(ClientId)
 

@@ -142,6 +142,10 @@ fn Simulation.strike(edit self, fault: Fault) {
       @cluster.restart_coordinator()
       @plan_review(@now())
     }
+    :set_hold(hold) => {
+      @cluster.set_hold(hold)
+      @plan_review(@now())
+    }
   }
 }
 

@@ -79,6 +79,7 @@ fn describe_fault(plan: Scenario, fault: Fault) -> Line {
     :plug(host, subnet) => by_host(plan, host, "IS PLUGGED INTO {plan.subnets[subnet].name}")
     :crash_coordinator => by_coordinator("CRASHES")
     :restart_coordinator => by_coordinator("RESTARTS")
+    :set_hold(hold) => by_coordinator("IS SET to a holding time of {seconds(hold)}")
     :lose_announcements(client) =>
       by_network("STARTS LOSING announcements to {plan.clients[client].name}")
     :deliver_announcements(client) =>

@@ -30,6 +30,7 @@ test fault_line {
   :plug(0, 1)               => "a IS PLUGGED INTO y"
   :crash_coordinator        => "coordinator CRASHES"
   :restart_coordinator      => "coordinator RESTARTS"
+  :set_hold(2s)             => "coordinator IS SET to a holding time of 2.000s"
   :lose_announcements(1)    => "(network) STARTS LOSING announcements to ben"
   :deliver_announcements(1) => "(network) STOPS LOSING announcements to ben"
 }
