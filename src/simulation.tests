@@ -74,6 +74,44 @@ test "a coordinator that has lived through every kind of host fault still evens 
   ]
 }
 
+// Host a answers until 14s whatever the coordinator is set to, since it can't be told.
+test "a shorter holding time moves an address only when the time that was promised is over" {
+  expect moves("at 10s cut a\nat 11s set hold 2s") == ["14s a expired 0", "14.01s b claimed 0"]
+  expect moves("at 10s set hold 2s\nat 12s crash a") == ["12s a crashed 0", "14.01s b claimed 0"]
+  expect moves("at 10s set hold 2s\nat 14s crash a") == ["14s a crashed 0", "15.01s b claimed 0"]
+}
+
+test "a longer holding time counts from a heartbeat that was already on its way" {
+  expect moves("at 9005ms set hold 8s\nat 10s crash a") == ["10s a crashed 0", "17.01s b claimed 0"]
+  expect moves("at 9011ms set hold 8s\nat 10s crash a") == ["10s a crashed 0", "14.01s b claimed 0"]
+}
+
+test "a holding time can be longer than any run, and stays promised" {
+  faults = "at 5s set hold 2000000h\nat 7s set hold 2s\nat 10s crash a\nat 25s restart a"
+  expect moves(faults) == ["10s a crashed 0", "25.02s a claimed 0"]
+}
+
+// Orders come back within 210ms of a heartbeat, so they're never more than 1.21s old.
+test "hosts that are heard in time lose nothing, however the holding time changes" (seed: u32) {
+  var rng = random.new(seed), lines = "set latency 5ms\nset jitter 100ms\nset timeout 9s\n"
+  for _ in 0..rng.between(1, 20) {
+    lines.add("at {rng.below(3000) * 10}ms set hold {rng.between(5, 40) * 250}ms\n")
+  }
+
+  outcome = play(lines, seed)
+  expect outcome.timeline.count(record => record.event is :claimed(_, _)) == 2
+  expect not outcome.timeline.any(
+    record => record.event is :stopped(_, _, _) | :decided(:found_silent(_))
+  )
+}
+
+test "setting the holding time that's already in force changes nothing" (seed: u32, at: u8) {
+  lossy = "set loss 50%\nset jitter 500ms\nat 9s restart coordinator"
+  shown = play("{lossy}\nat {Int(at) * 100}ms set hold 5s", seed, keeps_routine: true).timeline
+  expect shown.filter(record => record.event is not :struck(:set_hold(_)))
+    == play(lossy, seed, keeps_routine: true).timeline
+}
+
 test "the seed decides which messages are lost" (seed: u32) {
   lossy = "set loss 50%\nset jitter 500ms"
   expect play(lossy, seed).timeline == play(lossy, seed).timeline
