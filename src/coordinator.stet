@@ -49,10 +49,30 @@ pub type Coordinator {
   // These three have their own claims on how long a lease lasts. Nothing else touches one.
   claim every pub method except [hear, review, issue_orders] { @entries == old @entries }
 
+  // An unhealthy host becomes healthy only through a heartbeat, however much time passes.
+  claim every pub method except [hear] {
+    every host, member in @members {
+      every now: Time {
+        every later: Time {
+          if later >= now and member.is_healthy(@timing, later) {
+            (old @members)[host].is_healthy(old @timing, now)
+          }
+        }
+      }
+    }
+  }
+
+  // Only a restart lengthens the wait for the hosts, or reopens it.
+  claim every pub method except [crash, restart] {
+    every now: Time {
+      if (old self).is_ready(now) { @is_ready(now) }
+    }
+  }
+
   // The holding time changes only when it's set, so it outlasts a restart.
   claim every pub method except [set_hold] { @timing == old @timing }
 
-  // Nothing else changes the wait for the hosts.
+  // These two have their own claims on how long that wait is.
   claim every pub method except [restart, set_hold] {
     @started == old @started and @wait == old @wait
   }
@@ -409,6 +429,9 @@ pub fn Coordinator.review(edit self, now: Time) -> List<Decision> {
   // No host is asked for an address on account of its cable to another subnet.
   claim @recalls_for_cause(old @entries, now)
 
+  // It asks for nothing back while it's still waiting for the hosts.
+  claim if not (old self).is_ready(now) { recalls_nothing(old @entries, @entries) }
+
   // It never rests while a draining or unplugged host keeps an address, or a subnet is uneven.
   claim if @is_ready(now) {
     every entry in @entries {
@@ -689,6 +712,17 @@ pub fn Coordinator.set_hold(edit self, hold: Duration) {
   claim @started == old @started and @wait == min(old @wait, hold)
   claim every id, was in old @members {
     @members[id].heartbeat == was.heartbeat and @members[id].hold == min(was.hold, hold)
+  }
+
+  // A host that has been heard from within the new time stays eligible.
+  claim every id, member in @members {
+    every subnet: SubnetId {
+      every now: Time {
+        if member.heartbeat is some(last) and now < last.sent + hold {
+          @may_take(id, subnet, now) == (old self).may_take(id, subnet, now)
+        }
+      }
+    }
   }
 
   @timing.hold = hold
