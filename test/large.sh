@@ -33,3 +33,9 @@ awk 'BEGIN {
 expect_recovery
 test "$(grep -c 'notices that' report)" = 100
 grep -q 'holds the address, but is unplugged' report
+
+# Then the holding time changes twice a second as well, between 3s and 9s.
+awk 'BEGIN { for (n = 0; n < 480; n++) print "at", n * 500 "ms set hold", 3 + n % 7 "s" }' >> scenario
+
+expect_recovery
+test "$(grep -c 'IS SET to a holding time' report)" = 480
