@@ -80,6 +80,7 @@ Declare each thing before you use it. `#` starts a comment, and times look like 
 | `at TIME drain HOST`, `at TIME resume HOST` | The host hands its addresses over, or takes addresses again |
 | `at TIME unplug HOST SUBNET`, `at TIME plug HOST SUBNET` | The host loses or regains its cable to one of its subnets. The coordinator still hears it |
 | `at TIME lose announcements to CLIENT`, `at TIME deliver announcements to CLIENT` | The network starts or stops losing all that are sent to the client |
+| `at TIME set hold TIME` | The coordinator is set to a new holding time. No other setting can change during a run |
 | `set SETTING VALUE` | One of the settings below |
 
 | Setting | Default | Meaning |
@@ -87,12 +88,25 @@ Declare each thing before you use it. `#` starts a comment, and times look like 
 | `run` | 60s | How long to simulate |
 | `heartbeat` | 1s | How often a host reports to the coordinator |
 | `timeout` | 3s | After this much silence, a host is unhealthy and gets no more addresses |
-| `hold` | 5s | The holding time: after this much silence, a host loses its addresses |
+| `hold` | 5s | The holding time at the start: after this much silence, a host loses its addresses |
 | `detection` | 2s | How long a cable has to stay out, or in, before its host notices. It can be 0s |
 | `latency`, `jitter` | 10ms, 0s | A message takes the latency, plus up to the jitter |
 | `loss` | 0% | The chance of losing each heartbeat and each set of orders |
 | `announcements`, `announcement-gap` | 3, 1s | How many times a host announces a claim, and how far apart |
 | `announcement-loss` | 0% | The chance of losing each announcement to each client |
+
+To compare two holding times in one report, put a change between two crashes. After
+`at 25s set hold 2s`, the timeline has:
+
+    25.000s  coordinator  IS SET to a holding time of 2.000s
+
+- A shorter time counts at once: a host that has been silent for that long is unhealthy, and a
+  coordinator that has just started waits no longer than that for the hosts. But time that a host was
+  already promised isn't taken back, since it may go on answering until then. So takeovers are only as
+  quick as the new time once the old promises have run out.
+- A longer time counts for a host from the next new heartbeat that the coordinator hears from it. It
+  doesn't lengthen the wait of a coordinator that has already started.
+- Either can be set while the coordinator is down, and outlasts its restart. The timeout still applies.
 
 ## The rules that the nodes follow
 - **The coordinator** (src/coordinator.stet) answers each heartbeat with orders: "hold these addresses
@@ -109,12 +123,19 @@ Declare each thing before you use it. `#` starts a comment, and times look like 
 
 ## What's proved, and what's tested
 Proved, for any number of hosts and addresses, given that their clocks agree:
-- No address is ever active on two hosts, however nodes crash and messages are lost, delayed or reordered.
-  An unplugged holder counts as one.
+- No address is ever active on two hosts, however nodes crash, the holding time changes, and messages are
+  lost, delayed or reordered. An unplugged holder counts as one.
 - An address is active only on the host that the coordinator has assigned it to. The coordinator
   doesn't end that assignment before its holding time is over, unless that host confirms a release.
-- A host's orders last for the holding time, counted from its newest heartbeat that the coordinator has
-  heard. They last longer only if it was already promised longer, so a renewal never takes time back.
+- A host's orders last for the shortest holding time since the coordinator heard its newest heartbeat,
+  counted from when that was sent. They last longer only if it was already promised longer, so a renewal
+  never takes time back.
+- Setting the holding time ends and shortens no assignment, and an eligible host whose newest heartbeat
+  is within the new time stays eligible. The new time outlasts the coordinator's restart.
+- A host that the coordinator counts as unhealthy becomes healthy only through a heartbeat from it.
+- The coordinator's wait for the hosts is over once it has heard them all, or once the timeout or the
+  shortest holding time since it started has passed. Only a restart reopens it. Until then, it assigns
+  nothing and asks for nothing back.
 - Each time that the coordinator decides, once it has finished waiting for the hosts, it gives every
   free address to an eligible host with the fewest assigned on that subnet. An address stays free only
   if no host is eligible, and nothing else assigns one. Eligibility goes by the newest heartbeat that
@@ -138,8 +159,8 @@ The compiler checks that reading a scenario and writing its report use no clock,
 other than the seed.
 
 Only tested, on examples and on random scenarios that src/ledger.tests checks event by event:
-- The coordinator waits for the hosts no longer than it should, gives the true reason when it asks for
-  an address, and leaves the marked ones out of a host's orders.
+- The coordinator acts as soon as its wait is over or a host turns unhealthy, gives the true reason when
+  it asks for an address, and leaves the marked ones out of a host's orders.
 - A host notices its cables on time, and its heartbeats say just what it knows. While it's unplugged
   from a subnet, it answers no client there, and its announcements there are lost.
 - A host does claim what its orders list, and holds it until their time is up. A client sends its
@@ -153,6 +174,9 @@ Only tested, on examples and on random scenarios that src/ledger.tests checks ev
 - Every failed request is in an outage, with a true reason, true counts and each host's true condition.
   Each line of the outages, each column of the chart and the final spread are compared with what the
   ledger saw.
+
+Only tested on random changes of the holding time, in runs with no other fault: hosts whose messages
+arrive well within each time lose no address.
 
 Only tested on examples: reading scenarios, the timeline's wording, the report's layout, and that a
 seed repeats its report.
