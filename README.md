@@ -122,51 +122,64 @@ To compare two holding times in one report, put a change between two crashes. Af
   requests fail, until an announcement corrects it or its memory expires.
 
 ## What's proved, and what's tested
-Proved, for any number of hosts and addresses, given that their clocks agree:
+The proofs are about the nodes' rules, for any number of hosts and addresses, given that their clocks
+agree. They don't cover the simulation that drives the nodes, or the report. Nor do they rule out a panic:
+indexes, sums and the simulation's own assumptions are checked as it runs.
+
+### Proved
+Who holds an address:
 - No address is ever active on two hosts, however nodes crash, the holding time changes, and messages are
   lost, delayed or reordered. An unplugged holder counts as one.
-- An address is active only on the host that the coordinator has assigned it to. The coordinator
-  doesn't end that assignment before its holding time is over, unless that host confirms a release.
-- A host's orders last for the shortest holding time since the coordinator heard its newest heartbeat,
-  counted from when that was sent. They last longer only if it was already promised longer, so a renewal
-  never takes time back.
-- Setting the holding time ends and shortens no assignment, and an eligible host whose newest heartbeat
-  is within the new time stays eligible. The new time outlasts the coordinator's restart.
+- An address is active only on the host that the coordinator has assigned it to. That assignment lasts
+  until its holding time is over, unless the host confirms a release.
+
+The holding time:
+- The time that counts for a host is the shortest since the coordinator heard its newest heartbeat. Its
+  orders last at least that long from when the heartbeat was sent, and a renewal never takes time back.
+  That they last no longer than they should is only tested.
+- Setting a new time ends or shortens no assignment. An eligible host stays eligible if its newest
+  heartbeat is within the new time. The new time outlasts the coordinator's restart.
 - A host that the coordinator counts as unhealthy becomes healthy only through a heartbeat from it.
-- The coordinator's wait for the hosts is over once it has heard them all, or once the timeout or the
-  shortest holding time since it started has passed. Only a restart reopens it. Until then, it assigns
-  nothing and asks for nothing back.
-- Each time that the coordinator decides, once it has finished waiting for the hosts, it gives every
-  free address to an eligible host with the fewest assigned on that subnet. An address stays free only
-  if no host is eligible, and nothing else assigns one. Eligibility goes by the newest heartbeat that
-  it has heard from each host since it started.
-  So no host is given an address that leaves it with two more on that subnet than another eligible host.
-- It never assigns an address to a host whose newest heartbeat says that it's unplugged from that
-  subnet. What a heartbeat says of other subnets doesn't make a host ineligible.
-- After each such decision, every address of a host that it knows to be draining, or unplugged from that
-  address's subnet, is marked to be asked back. And on each subnet, either the eligible hosts'
-  assignments differ by at most one, or an address is so marked.
-- It marks an address only for those two reasons, or because its host has at least two more on that
-  subnet than an eligible host. A host's orders list all of its addresses that aren't marked. So a cable
-  to another subnet is never a reason to ask for one.
+
+The coordinator's wait for the hosts, after it starts:
+- While it waits, it assigns nothing and asks for nothing back.
+- The wait is over once it has heard every host, or once the timeout or the shortest holding time since it
+  started has passed. Only a restart reopens it.
+
+Each time that the coordinator decides after that wait, going by the newest heartbeat that it has heard
+from each host since it started:
+- It gives every free address to an eligible host with the fewest assigned on that subnet. An address
+  stays free only if no host is eligible, and nothing else assigns one.
+- It gives no host an address that leaves it with two more on that subnet than another eligible host.
+- It gives no address to a host that says it's unplugged from that address's subnet. The host's cables
+  to other subnets make no difference.
+- It marks an address for release if its host says it's draining, or unplugged from that subnet.
+- If a subnet's eligible hosts differ by two or more addresses, it leaves at least one address there
+  marked. To even a subnet out, it marks only an address whose host has at least two more than an
+  eligible host.
+- It marks an address for no other reason, and a host's orders list all of its addresses that aren't marked.
+
+Clients:
 - An announcement never replaces what a client knows with older news, and a newer one corrects any
   client that remembers a host and isn't deaf. That goes by the time that the announcement carries.
 
-The proofs are about the nodes' rules, and stop at the simulation that drives them. They don't rule
-out a panic: indexes, sums and the simulation's own assumptions are checked as it runs.
+The compiler also checks that reading a scenario and writing its report use no clock, file or random
+source other than the seed.
 
-The compiler checks that reading a scenario and writing its report use no clock, file or random source
-other than the seed.
-
-Only tested, on examples and on random scenarios that src/ledger.tests checks event by event:
-- The coordinator acts as soon as its wait is over or a host turns unhealthy, gives the true reason when
-  it asks for an address, and leaves the marked ones out of a host's orders.
+### Only tested
+On examples, and on random scenarios that src/ledger.tests checks event by event:
+- The coordinator runs again after a restart, and answers heartbeats with orders. It acts as soon as its
+  wait is over or a host turns unhealthy.
+- Orders last longer than the host's holding time only if earlier orders promised that host more. They
+  leave out the addresses that are marked for release.
+- The timeline says truly when the coordinator counts a host as healthy or unhealthy, and why it asks for
+  an address.
 - A host notices its cables on time, and its heartbeats say just what it knows. While it's unplugged
   from a subnet, it answers no client there, and its announcements there are lost.
 - A host does claim what its orders list, and holds it until their time is up. A client sends its
   requests to the host that it remembers, and forgets it on time.
-- The simulation gives the nodes the scenario's subnets and settings, has the coordinator decide
-  whenever something is due, and sends its orders.
+- The simulation gives the nodes the scenario's subnets, settings, faults and new holding times. It has
+  the coordinator decide whenever something is due, and sends its orders.
 - Once faults stop, the spread becomes even, and every client whose address is held is served again,
   whether or not the coordinator was restarted.
 - An announcement carries the time at which it was sent, and messages are lost and delayed only as the
@@ -175,8 +188,8 @@ Only tested, on examples and on random scenarios that src/ledger.tests checks ev
   Each line of the outages, each column of the chart and the final spread are compared with what the
   ledger saw.
 
-Only tested on random changes of the holding time, in runs with no other fault: hosts whose messages
-arrive well within each time lose no address.
+On random changes of the holding time, in runs with no other fault: hosts whose messages arrive well
+within each time lose no address.
 
-Only tested on examples: reading scenarios, the timeline's wording, the report's layout, and that a
-seed repeats its report.
+On examples alone: that a confirmed release frees the address at once, reading scenarios, the timeline's
+wording, the report's layout, and that a seed repeats its report.
