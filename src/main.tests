@@ -1230,3 +1230,138 @@ test "only the holding time can be set during a run, and to no less than at the 
       == refusal(1, "line 6: this time has to be at least 1ms")
   })
 }
+
+test "a host drops each address at its own end" with scenarios {
+  scenario = """
+    subnet campus 203.0.113.0/24
+    host makati campus
+    host pasig campus
+    address 203.0.113.10 203.0.113.11
+    client ana 203.0.113.10
+    client ben 203.0.113.11
+    set run 30s
+    set hold 20s
+    at 5s set hold 2s
+    at 7s drain pasig
+    at 10s cut makati
+    at 10s resume pasig
+    """
+  expect_whole_report(scenario, """
+    Timeline
+       0.010s  coordinator  hears from makati, and counts it as healthy
+       0.010s  coordinator  hears from pasig, and counts it as healthy
+       0.010s  coordinator  gives 203.0.113.10 to makati (on campus, makati has 0, pasig has 0)
+       0.010s  coordinator  gives 203.0.113.11 to pasig (on campus, makati has 1, pasig has 0)
+       0.020s  makati       claims 203.0.113.10
+       0.020s  pasig        claims 203.0.113.11
+       5.000s  coordinator  IS SET to a holding time of 2.000s
+       7.000s  pasig        STARTS DRAINING
+       7.010s  coordinator  asks pasig to release 203.0.113.11 (it's draining)
+       7.020s  pasig        releases 203.0.113.11
+       7.030s  coordinator  frees 203.0.113.11: pasig confirms that it doesn't hold it
+       7.030s  coordinator  gives 203.0.113.11 to makati (on campus, makati has 1)
+       7.040s  makati       claims 203.0.113.11
+       7.050s  ben          hears makati's announcement, and forgets pasig
+      10.000s  makati       IS CUT OFF from the coordinator
+      10.000s  pasig        STOPS DRAINING
+      10.010s  coordinator  asks makati to release 203.0.113.11 (on campus, makati has 2, pasig has 0)
+      11.000s  makati       drops 203.0.113.11, as its holding time is over
+      11.000s  coordinator  misses makati's heartbeats, and counts it as unhealthy
+      11.000s  coordinator  frees 203.0.113.11: makati's holding time is over
+      11.000s  coordinator  gives 203.0.113.11 to pasig (on campus, pasig has 0)
+      11.010s  pasig        claims 203.0.113.11
+      11.020s  ben          hears pasig's announcement, and forgets makati
+      24.000s  makati       drops 203.0.113.10, as its holding time is over
+      24.000s  coordinator  frees 203.0.113.10: makati's holding time is over
+      24.000s  coordinator  gives 203.0.113.10 to pasig (on campus, pasig has 1)
+      24.010s  pasig        claims 203.0.113.10
+      24.020s  ana          hears pasig's announcement, and forgets makati
+
+    Clients at a glance
+           0s                                                   30.000s
+      ana  ................................................x-..........
+      ben  ......................x-....................................
+      (. no outage   x no host has the address   ! the client remembers the wrong host)
+      (- a request would be served, but the client hasn't tried again yet)
+
+    Outages
+      ana, using 203.0.113.10: 1 of 30 requests failed
+        For 1.000s from 24.000s, after makati's holding time ran out at 24.000s
+          24.000s  1 failed  the address is assigned to pasig, which is waiting for orders to hold it
+          25.000s    served  an announcement has pointed ana to pasig
+      ben, using 203.0.113.11: 1 of 30 requests failed
+        For 1.000s from 11.000s, after makati's holding time ran out at 11.000s
+          11.000s  1 failed  the address is assigned to pasig, which is waiting for orders to hold it
+          12.000s    served  an announcement has pointed ben to pasig
+
+    Final spread at 30.000s
+      campus 203.0.113.0/24
+        makati (cut off)  0
+        pasig             2  203.0.113.10, 203.0.113.11
+
+    """)
+}
+
+test "--messages groups the addresses of a set of orders by their ends" with scenarios {
+  scenario = """
+    subnet campus 203.0.113.0/24
+    host makati campus
+    host pasig campus
+    address 203.0.113.10 203.0.113.11 203.0.113.12
+    set run 2500ms
+    set hold 60s
+    at 500ms set hold 2s
+    at 500ms drain pasig
+    """
+  report = """
+    Timeline
+      0.000s  makati       sends a heartbeat: refuses orders from before 0.000s
+      0.000s  pasig        sends a heartbeat: refuses orders from before 0.000s
+      0.010s  coordinator  hears from makati, and counts it as healthy
+      0.010s  coordinator  hears from pasig, and counts it as healthy
+      0.010s  coordinator  gives 203.0.113.10 to makati (on campus, makati has 0, pasig has 0)
+      0.010s  coordinator  gives 203.0.113.11 to pasig (on campus, makati has 1, pasig has 0)
+      0.010s  coordinator  gives 203.0.113.12 to makati (on campus, makati has 1, pasig has 1)
+      0.010s  coordinator  orders makati to hold 203.0.113.10, 203.0.113.12 until 60.000s
+      0.010s  coordinator  orders pasig to hold 203.0.113.11 until 60.000s
+      0.020s  makati       claims 203.0.113.10
+      0.020s  makati       claims 203.0.113.12
+      0.020s  pasig        claims 203.0.113.11
+      0.020s  makati       announces 203.0.113.10 (1 of 3)
+      0.020s  makati       announces 203.0.113.12 (1 of 3)
+      0.020s  pasig        announces 203.0.113.11 (1 of 3)
+      0.500s  coordinator  IS SET to a holding time of 2.000s
+      0.500s  pasig        STARTS DRAINING
+      1.000s  makati       sends a heartbeat: refuses orders from before 0.010s
+      1.000s  pasig        sends a heartbeat: refuses orders from before 0.010s, and is draining
+      1.010s  coordinator  asks pasig to release 203.0.113.11 (it's draining)
+      1.010s  coordinator  orders makati to hold 203.0.113.10, 203.0.113.12 until 60.000s
+      1.010s  coordinator  orders pasig to hold nothing
+      1.020s  pasig        releases 203.0.113.11
+      1.020s  pasig        sends a heartbeat: refuses orders from before 1.010s, and is draining
+      1.020s  makati       announces 203.0.113.10 (2 of 3)
+      1.020s  makati       announces 203.0.113.12 (2 of 3)
+      1.030s  coordinator  frees 203.0.113.11: pasig confirms that it doesn't hold it
+      1.030s  coordinator  gives 203.0.113.11 to makati (on campus, makati has 2)
+      1.030s  coordinator  orders makati to hold 203.0.113.11 until 3.000s; 203.0.113.10, 203.0.113.12 until 60.000s
+      1.030s  coordinator  orders pasig to hold nothing
+      1.040s  makati       claims 203.0.113.11
+      1.040s  makati       announces 203.0.113.11 (1 of 3)
+      2.000s  makati       sends a heartbeat: refuses orders from before 1.030s
+      2.000s  pasig        sends a heartbeat: refuses orders from before 1.030s, and is draining
+      2.010s  coordinator  orders makati to hold 203.0.113.11 until 4.000s; 203.0.113.10, 203.0.113.12 until 60.000s
+      2.010s  coordinator  orders pasig to hold nothing
+      2.020s  makati       announces 203.0.113.10 (3 of 3)
+      2.020s  makati       announces 203.0.113.12 (3 of 3)
+      2.040s  makati       announces 203.0.113.11 (2 of 3)
+
+    Final spread at 2.500s
+      campus 203.0.113.0/24
+        makati            3  203.0.113.10, 203.0.113.11, 203.0.113.12
+        pasig (draining)  0
+
+    """
+  with_tool(() => {
+    expect run_command("--messages", input: scenario) == CommandResult { stdout: report }
+  })
+}

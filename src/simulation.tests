@@ -81,6 +81,12 @@ test "a shorter holding time moves an address only when the time that was promis
   expect moves("at 10s set hold 2s\nat 14s crash a") == ["14s a crashed 0", "15.01s b claimed 0"]
 }
 
+// At 20.03s, b's address goes to a, whose crash the coordinator has yet to notice.
+test "an address that's assigned after the holding time was shortened gets the new time" {
+  faults = "set hold 60s\nat 10s set hold 2s\nat 20s crash a\nat 20s drain b\nat 25s resume b"
+  expect moves(faults) == ["20s a crashed 0", "20.02s b released 1", "25.02s b claimed 1"]
+}
+
 test "a longer holding time counts from a heartbeat that was already on its way" {
   expect moves("at 9005ms set hold 8s\nat 10s crash a") == ["10s a crashed 0", "17.01s b claimed 0"]
   expect moves("at 9011ms set hold 8s\nat 10s crash a") == ["10s a crashed 0", "14.01s b claimed 0"]
