@@ -49,6 +49,13 @@ pub type Coordinator {
   // These three have their own claims on how long a lease lasts. Nothing else touches one.
   claim every pub method except [hear, review, issue_orders] { @entries == old @entries }
 
+  // No address is promised for longer than the holding time allows, unless that same address
+  // already was.
+  claim every pub method { @promises_no_more(old @entries) }
+
+  // The holding time that counts for a host is never longer than the one that's set.
+  claim every member in @members { member.heartbeat is none or member.hold <= @timing.hold }
+
   // An unhealthy host becomes healthy only through a heartbeat, however much time passes.
   claim every pub method except [hear] {
     every host, member in @members {
@@ -123,6 +130,19 @@ pub spec fn covers(entries: [Entry], host: HostId, orders: Orders) -> Bool {
       and lease.host == host
       and orders.until <= lease.until
       and orders.issued <= lease.granted
+  }
+}
+
+// Whether each lease ends within its host's holding time of the newest heartbeat, or else no later
+// than that host's lease on that address did before.
+spec fn Coordinator.promises_no_more(self, before: [Entry]) -> Bool {
+  @entries.size == before.size and every address, entry in @entries {
+    if entry.lease is some(lease) {
+      (before[address].lease is some(was) and was.host == lease.host and lease.until <= was.until)
+        or (@members.get(lease.host) is some(member)
+          and member.heartbeat is some(last)
+          and lease.until <= last.sent + member.hold)
+    }
   }
 }
 

@@ -260,16 +260,14 @@ fn Ledger.check_sending(edit self, message: Message) {
     }
     :orders(orders) => {
       heartbeat = @heard.get(message.host) else panic("orders go only to a host that was heard")
-      var times = @addresses
-        .filter(address => address.leased_to == message.host)
-        .map(address => address.promised_until)
-      times.push(heartbeat.sent + @shortest_hold(@hold_when_heard[message.host]))
-      expect orders.issued == @now and orders.until == times.max()
+      allowed = heartbeat.sent + @shortest_hold(@hold_when_heard[message.host])
+      expect orders.issued == @now
       for id, edit address in @addresses {
         is_owed = address.leased_to == message.host and not address.is_recalled
         expect orders.addresses.any(listed => listed == id) == is_owed
         if is_owed {
-          address.promised_until = max(address.promised_until, orders.until)
+          address.promised_until = max(address.promised_until, allowed)
+          expect orders.until == address.promised_until
           address.last_listed = @now
         }
       }
