@@ -26,7 +26,8 @@
     loses no address through the change.
 11. A host that the coordinator counts as unhealthy becomes healthy only through a heartbeat.
 12. A scenario with no `at TIME set hold` gives the same report, for every seed, as before that line
-    existed.
+    existed. The one exception is rule 13, when a restarted coordinator first hears an old heartbeat.
+13. No address is promised for longer than the holding time allows, unless that same address already was.
 
 The nodes' clocks agree, and rules 1 and 2 depend on that. Rule 4 needs a network that delivers heartbeats
 and orders well within the timeout and holding time.
@@ -35,9 +36,10 @@ and orders well within the timeout and holding time.
 - The timeout and the holding time count from when the last heartbeat that arrived was sent. A host
   is unhealthy once either is over. Settings that can't work, such as a holding time shorter than the
   heartbeat, are allowed, so that students can see what happens.
-- A renewal never shortens a holding time, even if a shorter one has been set, or a restarted coordinator
-  first hears an old heartbeat. A set of orders has one time for all its addresses, so an address that a
-  host gains meanwhile is promised for as long as its others.
+- A renewal never shortens an address's time, even if a restarted coordinator first hears an old
+  heartbeat. A promise ends with its assignment, even if the address goes straight back to the same host.
+- Hosts that drop addresses in the same millisecond do so in the order in which they first got orders
+  with that time, even orders to hold nothing.
 - The holding time that counts for a host is the shortest that has been in force since the coordinator
   last heard a new heartbeat from it, even if only within a millisecond. A heartbeat is new unless the
   coordinator has heard one that was sent later, since it last started. So it may have been sent before
@@ -93,7 +95,7 @@ and orders well within the timeout and holding time.
   host last claimed it or had it renewed, if that's later. A renewal is any set of orders that lists the
   address and that its holder obeys in time, even if it adds no time.
 - A message lost to a cut counts as lost, but one that reaches a crashed node doesn't. Orders come too
-  late if they arrive at or after the end of their holding time, whether or not the host would obey them.
+  late for an address if they arrive at or after its own end, whether or not the host would obey them.
 - When the coordinator finds no host, the outage lists every host that reaches the subnet, in the order
   declared, or says that none does. Each gets the first that's true of it at that request: it's down, cut
   off, draining or unplugged from that subnet; it's back but the coordinator, which counts it as healthy,

@@ -101,23 +101,27 @@ To compare two holding times in one report, put a change between two crashes. Af
     25.000s  coordinator  IS SET to a holding time of 2.000s
 
 - A shorter time counts at once: a host that has been silent for that long is unhealthy, and a
-  coordinator that has just started waits no longer than that for the hosts. But time that a host was
-  already promised isn't taken back, since it may go on answering until then. So takeovers are only as
-  quick as the new time once the old promises have run out.
+  coordinator that has just started waits no longer than that for the hosts. But time that was already
+  promised for an address isn't taken back, since its host may go on answering until then. So that
+  address's takeover is only as quick as the new time once its old promise has run out.
+- An address that's assigned after the change gets the new time, so a host's addresses can have different
+  ends. `--messages` groups them by end, soonest first, and within a group as declared:
+  `orders makati to hold 203.0.113.11 until 3.000s; 203.0.113.10, 203.0.113.12 until 60.000s`.
 - A longer time counts for a host from the next new heartbeat that the coordinator hears from it. It
   doesn't lengthen the wait of a coordinator that has already started.
 - Either can be set while the coordinator is down, and outlasts its restart. The timeout still applies.
 
 ## The rules that the nodes follow
-- **The coordinator** (src/coordinator.stet) answers each heartbeat with orders: "hold these addresses
-  until this time". It frees an address when its holder confirms a release or its holding time ends,
-  and gives it to an eligible host with the fewest on that subnet. A host is eligible if it's healthy,
-  reaches the subnet, and hasn't said that it's draining or unplugged from that subnet. If it has, the
-  coordinator asks for those addresses back. It also asks for one when an eligible host has two more
-  than another.
-- **A host** (src/host.stet) holds just what its newest orders list, and stops by itself when their time
-  is up. It announces each address that it claims, and its heartbeats say which cables it has noticed
-  to be out.
+- **The coordinator** (src/coordinator.stet) answers each heartbeat with orders: "hold these addresses,
+  each until its end". That end is the host's holding time from its newest heartbeat, or what the address
+  was already promised under this assignment, whichever is later.
+  It frees an address when its holder confirms a release or its holding time ends, and gives it to an
+  eligible host with the fewest on that subnet. A host is eligible if it's healthy, reaches the subnet,
+  and hasn't said that it's draining or unplugged from that subnet. If it has, the coordinator asks for
+  those addresses back. It also asks for one when an eligible host has two more than another.
+- **A host** (src/host.stet) holds just what its newest orders list, and drops each address by itself at
+  that address's end. It announces each address that it claims, and its heartbeats say which cables it
+  has noticed to be out.
 - **A client** (src/client.stet) asks who has its address, and then keeps using that host, even while
   requests fail, until an announcement corrects it or its memory expires.
 
@@ -134,9 +138,11 @@ Who holds an address:
   until its holding time is over, unless the host confirms a release.
 
 The holding time:
-- The time that counts for a host is the shortest since the coordinator heard its newest heartbeat. Its
-  orders last at least that long from when the heartbeat was sent, and a renewal never takes time back.
-  That they last no longer than they should is only tested.
+- The time that counts for a host is the shortest since the coordinator heard its newest heartbeat. Orders
+  give each address that long from when the heartbeat was sent, or what that address was already promised,
+  whichever is later.
+- No address is promised for longer than that holding time allows, unless that same address already was,
+  to the same host.
 - Setting a new time ends or shortens no assignment. An eligible host stays eligible if its newest
   heartbeat is within the new time. The new time outlasts the coordinator's restart.
 - A host that the coordinator counts as unhealthy becomes healthy only through a heartbeat from it.
@@ -170,13 +176,13 @@ source other than the seed.
 On examples, and on random scenarios that src/ledger.tests checks event by event:
 - The coordinator runs again after a restart, and answers heartbeats with orders. It acts as soon as its
   wait is over or a host turns unhealthy.
-- Orders last longer than the host's holding time only if earlier orders promised that host more. They
-  leave out the addresses that are marked for release.
+- Orders leave out the addresses that are marked for release. An address that's assigned afresh to the
+  same host keeps nothing of its earlier promise.
 - The timeline says truly when the coordinator counts a host as healthy or unhealthy, and why it asks for
   an address.
 - A host notices its cables on time, and its heartbeats say just what it knows. While it's unplugged
   from a subnet, it answers no client there, and its announcements there are lost.
-- A host does claim what its orders list, and holds it until their time is up. A client sends its
+- A host does claim what its orders list, and holds each address until its end. A client sends its
   requests to the host that it remembers, and forgets it on time.
 - The simulation gives the nodes the scenario's subnets, settings, faults and new holding times. It has
   the coordinator decide whenever something is due, and sends its orders.

@@ -43,7 +43,9 @@ pub type Cluster {
   }
 
 spec fn is_backed(orders: Orders, host: HostId, entries: [Entry], now: Time) -> Bool {
-  orders.issued <= now and (orders.until <= now or covers(entries, host, orders))
+  orders.issued <= now and every address in orders.addresses {
+    orders.end_of(address) <= now or covers(entries, host, orders, address)
+  }
 }
 
 // A heartbeat's promise is being kept, and orders are either backed by leases or will be refused.

@@ -122,15 +122,13 @@ pub spec fn keeps_leases(before: [Entry], after: [Entry], now: Time) -> Bool {
   }
 }
 
-// Whether the leases account for all that these orders let the host do.
-pub spec fn covers(entries: [Entry], host: HostId, orders: Orders) -> Bool {
-  every address in orders.addresses {
-    address < entries.size
-      and entries[address].lease is some(lease)
-      and lease.host == host
-      and orders.until <= lease.until
-      and orders.issued <= lease.granted
-  }
+// Whether a lease accounts for all that these orders let the host do with the address.
+pub spec fn covers(entries: [Entry], host: HostId, orders: Orders, address: AddressId) -> Bool {
+  address < entries.size
+    and entries[address].lease is some(lease)
+    and lease.host == host
+    and orders.end_of(address) <= lease.until
+    and orders.issued <= lease.granted
 }
 
 // Whether each lease ends within its host's holding time of the newest heartbeat, or else no later
@@ -664,7 +662,10 @@ fn Coordinator.recall(
 // Returns the orders that the host is owed, if any, and renews the leases that they list.
 pub fn Coordinator.issue_orders(edit self, host: HostId, now: Time) -> Orders? {
   claim keeps_leases(old @entries, @entries, now)
-  claim if result is some(orders) { orders.issued == now and covers(@entries, host, orders) }
+  claim if result is some(orders) {
+    orders.issued == now
+      and every address in orders.addresses { covers(@entries, host, orders, address) }
+  }
 
   // They leave out none of the host's addresses but those that a review has asked back.
   claim if result is some(orders) {
@@ -675,44 +676,31 @@ pub fn Coordinator.issue_orders(edit self, host: HostId, now: Time) -> Orders? {
     }
   }
 
-  // Orders never take back time that was promised.
+  // They give each address the host's holding time from its newest heartbeat, or what that address
+  // was already promised, whichever is later.
   claim if result is some(orders) {
-    every address in orders.addresses {
-      (old @entries)[address].lease is some(lease) and lease.until <= orders.until
+    @members[host].heartbeat is some(last) and every address in orders.addresses {
+      (old @entries)[address].lease is some(was)
+        and orders.end_of(address) == max(last.sent + @members[host].hold, was.until)
     }
-  }
-
-  // They give the host's holding time from its newest heartbeat, and more only if that was
-  // promised.
-  claim if result is some(orders) {
-    hold = @members[host].hold
-    @members[host].heartbeat is some(last)
-      and orders.until >= last.sent + hold
-      and (orders.until == last.sent + hold or any entry in old @entries {
-        entry.lease is some(lease) and lease.host == host and lease.until == orders.until
-      })
   }
 
   if not @members[host].is_owed_orders { return none }
   @members[host].is_owed_orders = false
   heartbeat = try @members[host].heartbeat
 
-  // A lease may last longer, if it was renewed before the holding time was shortened, or on a newer
-  // heartbeat that a restart has wiped.
-  var until = heartbeat.sent + @members[host].hold
-  for entry in @entries {
-    if entry.lease is some(lease) and lease.host == host { until = max(until, lease.until) }
-  }
-
-  var addresses = List<AddressId>()
+  var orders = Orders { issued: now, until: heartbeat.sent + @members[host].hold, addresses: [] }
   for address in 0..@entries.size {
     if @entries[address].lease is some(lease) and lease.host == host and not lease.is_recalled {
-      @entries[address].lease = Lease { ..lease, granted: now, until }
-      addresses.push(address)
+      // A lease may last longer, if it was renewed before the holding time was shortened, or on a
+      // newer heartbeat that a restart has wiped.
+      if lease.until > orders.until { orders.later_ends[address] = lease.until }
+      @entries[address].lease = Lease { ..lease, granted: now, until: orders.end_of(address) }
+      orders.addresses.push(address)
     }
   }
 
-  Orders { issued: now, until, addresses }
+  orders
 }
 
 // The next time at which a review could decide something even though no heartbeat has arrived.

@@ -18,6 +18,10 @@ fn Coordinator.act(edit self, now: Time) -> ignorable List<Decision> {
 
 fn Coordinator.holders(self) -> List<HostId?> { @entries.map(entry => entry.lease?.host) }
 
+fn ends(orders: Orders) -> List<(AddressId, Time)> {
+  orders.addresses.map(address => (address, orders.end_of(address)))
+}
+
 // Two hosts on one subnet, which were each given one address at 1s, until 6s.
 fn pair() -> Coordinator {
   var coordinator = Coordinator(timing, [[0], [0]], [0, 0])
@@ -91,7 +95,26 @@ test "a late heartbeat doesn't make a restarted coordinator cut a holding time s
   coordinator.hear_all([0], 3s)
   coordinator.restart(3500ms)
   _ = coordinator.hear(0, Heartbeat { sent: 2s, obeyed: 1s, is_draining: false })
-  expect coordinator.issue_orders(0, 4s) == Orders { issued: 4s, until: 8s, addresses: [0] }
+  expect coordinator.issue_orders(0, 4s).map(ends) == [(0, 8s)]
+}
+
+test "nor does it give the time that one address was promised to another" {
+  var coordinator = pair()
+  coordinator.hear_all([0], 3s)
+  coordinator.restart(3500ms)
+  _ = coordinator.hear(0, Heartbeat { sent: 2s, obeyed: 1s, is_draining: false })
+  _ = coordinator.hear(1, Heartbeat { sent: 3s, obeyed: 3s, is_draining: true })
+  _ = coordinator.review(4s)
+  expect coordinator.issue_orders(0, 4s).map(ends) == [(0, 8s), (1, 7s)]
+}
+
+test "an address that a host is given afresh keeps nothing of its earlier promise" {
+  var coordinator = pair()
+  coordinator.set_hold(2s)
+  expect coordinator.hear(0, Heartbeat { sent: 2s, obeyed: 2s, is_draining: false })
+    == [:saw_release(0, 0)]
+  _ = coordinator.review(2s)
+  expect coordinator.issue_orders(0, 2s).map(ends) == [(0, 4s)]
 }
 
 // Host 0 was given all four addresses at 3s, until 8s, and host 1 has just turned up, at 4s.
@@ -193,9 +216,9 @@ test "renewals give a shorter holding time once that takes back nothing" {
   var coordinator = pair()
   coordinator.set_hold(2s)
   _ = coordinator.hear(0, Heartbeat { sent: 3s, obeyed: 1s, is_draining: false })
-  expect coordinator.issue_orders(0, 3s)?.until == 6s
+  expect coordinator.issue_orders(0, 3s)?.end_of(0) == 6s
   _ = coordinator.hear(0, Heartbeat { sent: 5s, obeyed: 3s, is_draining: false })
-  expect coordinator.issue_orders(0, 5s)?.until == 7s
+  expect coordinator.issue_orders(0, 5s)?.end_of(0) == 7s
 }
 
 test "orders give a longer holding time only after a new heartbeat" {
@@ -209,7 +232,7 @@ test "orders give a longer holding time only after a new heartbeat" {
   expect coordinator.issue_orders(0, 2s) == Orders { issued: 2s, until: 6s, addresses: [0, 1] }
 
   _ = coordinator.hear(0, Heartbeat { sent: 3s, obeyed: 2s, is_draining: false })
-  expect coordinator.issue_orders(0, 3s)?.until == 23s
+  expect coordinator.issue_orders(0, 3s).map(ends) == [(0, 23s), (1, 23s)]
 }
 
 test "a longer holding time doesn't make a silent host healthy again, and the timeout still applies" {

@@ -180,7 +180,7 @@ fn Observer.see_arrival(edit self, message: Message, cluster: Cluster) {
   :orders(orders) = message.payload else return
   for address in orders.addresses {
     if not is_assigned(address, message.host, cluster) { continue }
-    if cluster.now >= orders.until {
+    if cluster.now >= orders.end_of(address) {
       @addresses[address].tally.orders_late += 1
     } else if cluster.hosts[message.host].would_obey(orders) {
       @restart_tally(address, message.host)  // The host claims the address, or has it renewed.
@@ -395,8 +395,7 @@ fn has_orders_coming(host: HostId, address: AddressId, cluster: Cluster) -> Bool
   cluster.in_flight.any(
     (_, message) => message.host == host
       and message.payload is :orders(orders)
-      and orders.addresses.has(address)
+      and orders.allows(address, cluster.now)
       and cluster.hosts[host].would_obey(orders)
-      and cluster.now < orders.until
   )
 }

@@ -2,8 +2,9 @@ import ./parser
 import ./simulation
 
 // Hosts a (0) and b (1) can hold the one address, which a claims at 20ms. Ana asks for it at 1s.
+const base = "subnet net 10.0.0.0/24\nhost a net\nhost b net\naddress 10.0.0.1\nclient ana 10.0.0.1"
+
 fn outages(extra_lines: Str) -> List<Outage> {
-  base = "subnet net 10.0.0.0/24\nhost a net\nhost b net\naddress 10.0.0.1\nclient ana 10.0.0.1"
   simulation.run(parser.parse("{base}\n{extra_lines}"), 1).clients[0].outages
 }
 
@@ -92,6 +93,17 @@ test "orders come too late from the very end of their holding time" {
   expect last_cause("set latency 2499ms\nset run 5s") == :awaiting_orders(0, Missing {})
   expect last_cause("set latency 2500ms\nset run 5s")
     == :awaiting_orders(0, Missing { orders_late: 1 })
+}
+
+// From 13s, a gets four sets of orders a second for ben's address, each 2s after its heartbeat.
+test "the same orders can renew one address and come too late for another" {
+  network = "address 10.0.0.2\nset latency 1s\nset hold 60s\nset heartbeat 250ms\nset run 20s"
+  plan =
+    parser.parse("{base}\n{network}\nclient ben 10.0.0.2\nat 5s set hold 1500ms\nat 9s drain b")
+  outcome = simulation.run(plan, 1)
+  expect outcome.cluster.hosts[0].active_addresses(20s) == [0]
+  [_, outage] = outcome.clients[1].outages else panic("ben fails at the start, and after the drain")
+  expect outage.causes().last() == :awaiting_orders(0, Missing { orders_late: 29 })
 }
 
 test "an outage can last to the end" {

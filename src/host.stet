@@ -26,13 +26,9 @@ fn no_orders(issued: Time) -> Orders { Orders { issued, until: issued, addresses
 
 // Whether it answers requests for the address. It needs no message to stop, so a host that's cut
 // off from the coordinator still stops in time.
-pub fn Host.is_active(self, address: AddressId, now: Time) -> Bool {
-  now < @orders.until and @orders.addresses.has(address)
-}
+pub fn Host.is_active(self, address: AddressId, now: Time) -> Bool { @orders.allows(address, now) }
 
-pub fn Host.active_addresses(self, now: Time) -> List<AddressId> {
-  if now < @orders.until { @orders.addresses } else { [] }
-}
+pub fn Host.active_addresses(self, now: Time) -> List<AddressId> { @orders.allowed(now) }
 
 pub fn Host.heartbeat(self, now: Time) -> Heartbeat? {
   if not @is_up { return none }
@@ -51,8 +47,8 @@ pub fn Host.obey(edit self, orders: Orders, now: Time) -> Change {
   if not @would_obey(orders) { return Change {} }
 
   before = @active_addresses(now)
-  @orders = if now < orders.until { orders } else { no_orders(orders.issued) }
-  after = @active_addresses(now)
+  after = orders.allowed(now)
+  @orders = Orders { ..orders, addresses: after }
   Change { claimed: without(after, before), released: without(before, after) }
 }
 
@@ -63,7 +59,9 @@ fn without(addresses: [AddressId], excluded: [AddressId]) -> List<AddressId> {
 
 // Returns the addresses whose holding time has run out, once.
 pub fn Host.expire(edit self, now: Time) -> List<AddressId> {
-  if now < @orders.until { [] } else { replace(edit @orders.addresses, []) }
+  expired = @orders.addresses.filter(address => now >= @orders.end_of(address))
+  if not expired.is_empty() { @orders.addresses = @orders.allowed(now) }
+  expired
 }
 
 pub fn Host.crash(edit self) {

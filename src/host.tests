@@ -35,6 +35,18 @@ test "orders that arrive after their holding time give nothing" {
   expect host.expire(7s) == []
 }
 
+test "each address stops at its own end, and orders come too late for each by that end" {
+  later_ends: Map<AddressId, Time> = Map.of_pairs([(0, 9s)])
+  orders = Orders { issued: 1s, until: 6s, addresses: [0, 1], later_ends }
+  var prompt = Host.new(), late = Host.new()
+  expect prompt.obey(orders, 5999ms) == Change { claimed: [0, 1] }
+  expect prompt.expire(6s) == [1] and prompt.active_addresses(8999ms) == [0]
+  expect not prompt.is_active(0, 9s) and prompt.expire(9s) == [0]
+
+  expect late.obey(orders, 6s) == Change { claimed: [0] }
+  expect late.expire(6s) == [] and late.expire(9s) == [0]
+}
+
 test "a crashed host holds, says and obeys nothing" {
   var host = holder()
   host.crash()

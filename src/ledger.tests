@@ -22,8 +22,8 @@ pub data ModelAddress {
   earlier_mishaps: Int = 0,
 }
 
-// A message that was lost, or else orders that came too late.
-pub data Mishap { message: Message, is_lost: Bool }
+// A message that was lost, or orders that came too late for one address.
+pub type Mishap = lost(Message) | late(HostId, address: Int)
 
 pub data ModelHost {
   refuses_until: Duration = 0s,  // It won't obey orders that were issued by then.
@@ -200,7 +200,7 @@ pub fn Ledger.check(edit self, record: Record, outcome: Outcome) {
     :lost(message) => {
       transit = @land(message)
       expect @cut.has(message.host) or (transit == 0s and @plan.settings.loss > 0)
-      @mishaps.push(Mishap { message, is_lost: true })
+      @mishaps.push(:lost(message))
     }
     :arrived(message) => @check_arrival(message)
     :announced(host, id, number) => {
@@ -227,19 +227,21 @@ pub fn Ledger.check(edit self, record: Record, outcome: Outcome) {
   }
 }
 
-// Whether the host's newest orders list the address.
-fn Ledger.lists(self, host: Int, id: Int) -> Bool {
-  @hosts[host].orders is some(orders) and orders.addresses.any(listed => listed == id)
+// When the orders say that the address ends, or none if they don't list it.
+fn end_in(orders: Orders, id: Int) -> Duration? {
+  listed = try orders.addresses.first_where(each => each == id)
+  if orders.later_ends.has(listed) { orders.later_ends[listed] } else { orders.until }
 }
 
-fn Ledger.may_hold(self, host: Int, id: Int) -> Bool {
-  @hosts[host].orders is some(orders) and @now < orders.until and @lists(host, id)
-}
+// By the host's newest orders.
+fn Ledger.end(self, host: Int, id: Int) -> Duration? { end_in(try @hosts[host].orders, id) }
+
+fn Ledger.may_hold(self, host: Int, id: Int) -> Bool { @end(host, id) is some(end) and @now < end }
 
 fn Ledger.is_true_ending(self, host: Int, id: Int, ending: Ending) -> Bool {
   match ending {
-    :released => @hosts[host].orders_arrived == @now and not @lists(host, id)
-    :expired => @hosts[host].orders?.until == @now
+    :released => @hosts[host].orders_arrived == @now and @end(host, id) is none
+    :expired => @end(host, id) == @now
     :crashed => @crashed.has(host)
     :restarted => @hosts[host].restarted == @now and not @crashed.has(host)
   }
@@ -267,7 +269,7 @@ fn Ledger.check_sending(edit self, message: Message) {
         expect orders.addresses.any(listed => listed == id) == is_owed
         if is_owed {
           address.promised_until = max(address.promised_until, allowed)
-          expect orders.until == address.promised_until
+          expect end_in(orders, id) == address.promised_until
           address.last_listed = @now
         }
       }
@@ -294,17 +296,22 @@ fn Ledger.check_arrival(edit self, message: Message) {
       }
     }
     :orders(orders) => {
-      if @now >= orders.until { @mishaps.push(Mishap { message, is_lost: false }) }
+      for id in orders.addresses {
+        if end_in(orders, id) is some(end) and @now >= end {
+          @mishaps.push(:late(message.host, id))
+        }
+      }
 
       edit host = @hosts[message.host]
       if not @crashed.has(message.host) and orders.issued > host.refuses_until {
-        // A renewal never leaves a host with less time than it had.
-        renewed = orders.addresses.filter(id => @addresses[id].active_on == message.host)
-        if not renewed.is_empty() and host.orders is some(earlier) {
-          expect orders.until >= earlier.until
-        }
+        for id in orders.addresses {
+          if @addresses[id].active_on != message.host { continue }
 
-        for id in renewed { @addresses[id].earlier_mishaps = @mishaps.size }
+          // A renewal never leaves an address with less time than it had.
+          earlier = host.orders else panic("a holder has orders")
+          expect end_in(orders, id) is some(end) and end_in(earlier, id) is some(was) and end >= was
+          @addresses[id].earlier_mishaps = @mishaps.size
+        }
 
         host = ModelHost { ..host, refuses_until: orders.issued, orders, orders_arrived: @now }
       }
@@ -568,8 +575,8 @@ pub fn Ledger.is_waiting_for_orders(self, host: Int, id: Int) -> Bool {
       ((message, sent)) => message.host == host
         and sent > @hosts[host].refuses_until
         and message.payload is :orders(orders)
-        and @now < orders.until
-        and orders.addresses.any(listed => listed == id)
+        and end_in(orders, id) is some(end)
+        and @now < end
     )
   }
 
@@ -578,12 +585,14 @@ pub fn Ledger.is_waiting_for_orders(self, host: Int, id: Int) -> Bool {
 
 pub fn Ledger.missing(self, host: Int, id: Int) -> Missing {
   var found = Missing {}
-  for Mishap { message, is_lost } in @mishaps[@addresses[id].earlier_mishaps..] {
-    if message.host != host { continue }
-    match message.payload {
-      :heartbeat(_) => found.heartbeats_lost += 1
-      :orders(orders) => if orders.addresses.any(listed => listed == id) {
-        if is_lost { found.orders_lost += 1 } else { found.orders_late += 1 }
+  for mishap in @mishaps[@addresses[id].earlier_mishaps..] {
+    match mishap {
+      :late(receiver, address) => if receiver == host and address == id { found.orders_late += 1 }
+      :lost(message) => if message.host == host {
+        match message.payload {
+          :heartbeat(_) => found.heartbeats_lost += 1
+          :orders(orders) => if end_in(orders, id) is not none { found.orders_lost += 1 }
+        }
       }
     }
   }

@@ -220,8 +220,12 @@ fn Simulation.follow_up(edit self, host: HostId, change: Change) {
   // The address is unheld until the coordinator hears this, so it doesn't wait for the next beat.
   if not change.released.is_empty() { @send_heartbeat(host) }
 
-  until = @cluster.hosts[host].orders.until
-  if until > @now() { @agenda.add(until, :expire(host)) }
+  // `until` counts even if no address ends then yet. So of hosts that drop addresses in the same
+  // millisecond, the first is the one that was given that time first.
+  orders = @cluster.hosts[host].orders
+  for end in Set.of([orders.until] + orders.later_ends.values()) {
+    if end > @now() { @agenda.add(end, :expire(host)) }
+  }
 }
 
 // A host repeats its announcement, for as long as the claim that it announces still stands.

@@ -87,6 +87,16 @@ test "an address that's assigned after the holding time was shortened gets the n
   expect moves(faults) == ["20s a crashed 0", "20.02s b released 1", "25.02s b claimed 1"]
 }
 
+// At 10.02s, a is told to hold nothing until 15s, just before b is renewed. It then gains c's
+// address.
+test "hosts whose times end together drop their addresses in the order that they got that time" {
+  network = "subnet net 10.0.0.0/24\nhost a net\nhost b net\nhost c net\naddress 10.0.0.1 10.0.0.2"
+  faults = "at 0s drain a\nat 10s resume a\nat 10s drain c\nat 10500ms crash coordinator"
+  outcome = run(parser.parse("{network}\n{faults}"), 1)
+  expect outcome.timeline.filter(record => record.at == 15s).map(record => record.event)
+    == [:stopped(0, 1, :expired), :stopped(1, 0, :expired)]
+}
+
 test "a longer holding time counts from a heartbeat that was already on its way" {
   expect moves("at 9005ms set hold 8s\nat 10s crash a") == ["10s a crashed 0", "17.01s b claimed 0"]
   expect moves("at 9011ms set hold 8s\nat 10s crash a") == ["10s a crashed 0", "14.01s b claimed 0"]

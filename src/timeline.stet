@@ -4,7 +4,7 @@ import ./client { Response }
 import ./cluster { Message }
 import ./coordinator { Decision, Load }
 import ./history { Event, Record, Request }
-import ./protocol { AddressId, ClientId, HostId }
+import ./protocol { AddressId, ClientId, HostId, Orders }
 import ./scenario { Fault, Scenario }
 import ./wording { host_name, indented, ip, ips, seconds, subnet_name }
 
@@ -126,16 +126,16 @@ fn describe_sending(plan: Scenario, message: Message) -> Line {
 
       by_host(plan, message.host, "sends a heartbeat: {news}")
     }
-    :orders(orders) => {
-      held = if orders.addresses.is_empty() {
-        "nothing"
-      } else {
-        "{ips(plan, orders.addresses)} until {seconds(orders.until)}"
-      }
-
-      by_coordinator("orders {host_name(plan, message.host)} to hold {held}")
-    }
+    :orders(orders) =>
+      by_coordinator("orders {host_name(plan, message.host)} to hold {holdings(plan, orders)}")
   }
+}
+
+// Groups the addresses by their ends, soonest first.
+fn holdings(plan: Scenario, orders: Orders) -> Text {
+  if orders.addresses.is_empty() { return "nothing" }
+  groups = orders.addresses.group_by(address => orders.end_of(address))
+  groups.keys().sorted().map(end => "{ips(plan, groups[end])} until {seconds(end)}").join("; ")
 }
 
 fn describe_response(plan: Scenario, announcer: HostId, response: Response) -> Text {

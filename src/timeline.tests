@@ -1,5 +1,5 @@
 import ./parser
-import ./protocol { Announcement, Heartbeat, Orders }
+import ./protocol { Announcement, Heartbeat }
 
 const network = """
   subnet x 10.0.0.0/24
@@ -108,4 +108,11 @@ test "orders are described when they're sent or lost" {
     == "coordinator orders b to hold 10.0.0.1, 10.0.1.1 until 6.000s"
   expect line(:sent(orders_for([]))) == "coordinator orders b to hold nothing"
   expect line(:lost(orders_for([0]))) == "(network) loses b's orders of 2.000s"
+}
+
+test "orders are grouped by end, soonest first, whichever address was declared first" {
+  later_ends: Map<AddressId, Duration> = Map.of_pairs([(0, 10s), (1, 9s)])
+  orders = Orders { issued: 2s, until: 6s, addresses: [0, 1], later_ends }
+  expect line(:sent(Message { host: 1, payload: :orders(orders) }))
+    == "coordinator orders b to hold 10.0.1.1 until 9.000s; 10.0.0.1 until 10.000s"
 }
