@@ -160,9 +160,11 @@ test "cable.txt" with scenarios {
   ])
 }
 
-fn expect_whole_report(scenario: Str, report: Str) {
+fn expect_whole_report(scenario: Str, report: Str) { expect_warned_report(scenario, "", report) }
+
+fn expect_warned_report(scenario: Str, warnings: Str, report: Str) {
   with_tool(() => {
-    expect run_command("", input: scenario) == CommandResult { stdout: report }
+    expect run_command("", input: scenario) == CommandResult { stdout: report, stderr: warnings }
   })
 }
 
@@ -1173,7 +1175,8 @@ test "a holding time that's set while the coordinator is down outlasts its resta
     at 20s crash makati
     at 31s set hold 2s
     """
-  expect_whole_report(scenario, """
+  warning = "takeover: line 12: the run ends at 30.000s, so this never happens\n"
+  expect_warned_report(scenario, warning, """
     Timeline
        0.010s  coordinator  hears from makati, and counts it as healthy
        0.010s  coordinator  hears from pasig, and counts it as healthy
@@ -1364,4 +1367,56 @@ test "--messages groups the addresses of a set of orders by their ends" with sce
   with_tool(() => {
     expect run_command("--messages", input: scenario) == CommandResult { stdout: report }
   })
+}
+
+test "a fault after the end of the run gets a warning, and one at its very end happens"
+    with scenarios {
+  scenario = """
+    subnet campus 203.0.113.0/24
+    host makati campus
+    host pasig campus
+    address 203.0.113.10
+    client ana 203.0.113.10
+    set run 16s
+    at 10s set hold 2s
+    at 12500ms crash makati
+    at 16s drain pasig
+    at 90s restart makati
+    """
+  warning = "takeover: line 10: the run ends at 16.000s, so this never happens\n"
+  expect_warned_report(scenario, warning, """
+    Timeline
+       0.010s  coordinator  hears from makati, and counts it as healthy
+       0.010s  coordinator  hears from pasig, and counts it as healthy
+       0.010s  coordinator  gives 203.0.113.10 to makati (on campus, makati has 0, pasig has 0)
+       0.020s  makati       claims 203.0.113.10
+      10.000s  coordinator  IS SET to a holding time of 2.000s
+      12.500s  makati       CRASHES
+      12.500s  makati       no longer answers for 203.0.113.10
+      14.000s  coordinator  misses makati's heartbeats, and counts it as unhealthy
+      14.000s  coordinator  frees 203.0.113.10: makati's holding time is over
+      14.000s  coordinator  gives 203.0.113.10 to pasig (on campus, pasig has 0)
+      14.010s  pasig        claims 203.0.113.10
+      14.020s  ana          hears pasig's announcement, and forgets makati
+      16.000s  pasig        STARTS DRAINING
+
+    Clients at a glance
+           0s                                                   16.000s
+      ana  ................................................xxxxx----...
+      (. no outage   x no host has the address   ! the client remembers the wrong host)
+      (- a request would be served, but the client hasn't tried again yet)
+
+    Outages
+      ana, using 203.0.113.10: 2 of 16 requests failed
+        For 2.000s from 13.000s, after makati crashed at 12.500s
+          13.000s  1 failed  makati is down, so the address can't move until makati confirms a release or its holding time ends at 14.000s
+          14.000s  1 failed  the address is assigned to pasig, which is waiting for orders to hold it
+          15.000s    served  an announcement has pointed ana to pasig
+
+    Final spread at 16.000s
+      campus 203.0.113.0/24
+        makati (crashed)  0
+        pasig (draining)  1  203.0.113.10
+
+    """)
 }
