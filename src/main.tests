@@ -1420,3 +1420,63 @@ test "a fault after the end of the run gets a warning, and one at its very end h
 
     """)
 }
+
+// Each kind of fault, and how the timeline shows it.
+table Mischief | words: Str                     | shown: Str {
+  crash        | "crash a"                      | "a CRASHES"
+  restart      | "restart a"                    | "a RESTARTS"
+  cut          | "cut a"                        | "a IS CUT OFF from the coordinator"
+  heal         | "heal a"                       | "a IS RECONNECTED to the coordinator"
+  drain        | "drain a"                      | "a STARTS DRAINING"
+  resume       | "resume a"                     | "a STOPS DRAINING"
+  unplug       | "unplug a net"                 | "a IS UNPLUGGED from net"
+  plug         | "plug a net"                   | "a IS PLUGGED INTO net"
+  halt         | "crash coordinator"            | "coordinator CRASHES"
+  reboot       | "restart coordinator"          | "coordinator RESTARTS"
+  set_hold     | "set hold 2s"                  | "coordinator IS SET to a holding time of 2.000s"
+  lose         | "lose announcements to ana"    | "(network) STARTS LOSING announcements to ana"
+  deliver      | "deliver announcements to ana" | "(network) STOPS LOSING announcements to ana"
+}
+
+// Added to 59.995s, so that times fall just before, at and after each other and the default end.
+type Millis = Int where 0 <= it <= 9
+
+type DrawnLine = fault(Millis, Mischief) | set_run(Millis) | comment
+
+fn near_the_end(millis: Millis) -> Text { "{(F64(59_995 + millis) / 1000.0).to_fixed(3)}s" }
+
+test "every fault either happens or gets a warning, and never both" (lines: List<DrawnLine>)
+    with scenarios {
+  var scenario = "subnet net 10.0.0.0/24\nhost a net\naddress 10.0.0.1\nclient ana 10.0.0.1\n"
+  var end: Millis = 5
+  for line in lines {
+    match line {
+      :fault(at, mischief) => scenario.add("at {near_the_end(at)} {mischief.words}\n")
+      :set_run(length) => {
+        scenario.add("set run {near_the_end(length)}\n")
+        end = length
+      }
+      :comment => scenario.add("# at 90s crash a\n")
+    }
+  }
+
+  var happenings = List<Text>(), warnings = ""
+  for index, line in lines {
+    :fault(at, mischief) = line else continue
+    if at <= end {
+      happenings.push("{near_the_end(at)} {mischief.shown}")
+    } else {
+      why = "the run ends at {near_the_end(end)}, so this never happens"
+      warnings.add("takeover: line {index + 5}: {why}\n")
+    }
+  }
+
+  with_tool(() => {
+    result = run_command("", input: scenario)
+    faults_shown = result.stdout.lines()
+      .map(line => line.words().list().join(" "))
+      .filter(line => Mischief.all.any(mischief => line.ends_with(mischief.shown)))
+    expect faults_shown.sorted() == happenings.sorted()
+    expect result.stderr == warnings and result.exit_code == 0
+  })
+}
