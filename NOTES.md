@@ -28,6 +28,7 @@
 12. A scenario with no `at TIME set hold` gives the same report, for every seed, as before that line
     existed. The one exception is rule 13, when a restarted coordinator first hears an old heartbeat.
 13. No address is promised for longer than the holding time allows, unless that same address already was.
+14. Every fault in a scenario either happens or gets a warning.
 
 The nodes' clocks agree, and rules 1 and 2 depend on that. Rule 4 needs a network that delivers heartbeats
 and orders well within the timeout and holding time.
@@ -65,8 +66,8 @@ and orders well within the timeout and holding time.
   itself to be unplugged from, in the order that the subnets were declared.
 - The coordinator asks for the addresses of a subnet that a host says it's unplugged from, even if no
   other host can take them. If the host is draining too, it gives that as the reason.
-- `restart` of a running node reboots it. Any other fault that's already in effect changes nothing,
-  and a fault after the end of the run never happens.
+- `restart` of a running node reboots it. Any other fault that's already in effect changes nothing.
+- The warnings follow a whole report, so there are none if the report can't be written to its end.
 - A cut loses the messages that are sent, or would arrive, while it lasts. An announcement is lost or
   not when it's sent, so one that's on its way when its host is unplugged still arrives.
 - A client's first request comes after one interval. Requests, and asking who has an address, take no

@@ -66,6 +66,11 @@ the cable is back, it gets its share of campus again.
 With no file, it reads standard input. It exits with 0 after a report, 1 for a mistake in the
 scenario, 2 for a wrong option or a file that it can't read, and 3 if it can't write the whole report.
 
+A fault after the end of the run never happens, though one at exactly the end does. After the report, each
+such fault gets a warning on standard error, in the scenario's order, and the exit code is still 0:
+
+    takeover: line 6: the run ends at 60.000s, so this never happens
+
 ## Writing a scenario
 Declare each thing before you use it. `#` starts a comment, and times look like `250ms`, `5s` or `2m`.
 
@@ -196,6 +201,8 @@ On examples, and on random scenarios that src/ledger.tests checks event by event
 
 On random changes of the holding time, in runs with no other fault: hosts whose messages arrive well
 within each time lose no address.
+
+On random faults around the end of the run: each either happens or gets a warning.
 
 On examples alone: that a confirmed release frees the address at once, reading scenarios, the timeline's
 wording, the report's layout, and that a seed repeats its report.

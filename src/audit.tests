@@ -5,7 +5,7 @@ import ./ledger { Ledger, audit }
 import ./model_report { check_report }
 import ./outages
 import ./parser
-import ./scenario { Scenario, ScheduledFault }
+import ./scenario { Fault, Scenario, ScheduledFault }
 import ./simulation
 
 fn pick(edit rng: random.Rng, choices: Str) -> Text {
@@ -64,7 +64,7 @@ fn change_holds(edit plan: Scenario, edit rng: random.Rng, choices: Str) {
     }
 
     hold = time.parse_duration(pick(edit rng, choices)) else panic("a choice is a time")
-    schedule(edit plan, edit rng, ScheduledFault { at, fault: :set_hold(hold) })
+    schedule(edit plan, edit rng, added(at, :set_hold(hold)))
   }
 }
 
@@ -75,15 +75,16 @@ fn pull_cables(edit plan: Scenario, edit rng: random.Rng) {
     subnet = rng.choice(plan.hosts[host].subnets) else panic("a host has a subnet")
     start = rng.below(120)
     end = min(start + rng.below(if rng.chance(0.5) { 10 } else { 60 }), 119)
-    schedule(edit plan, edit rng, ScheduledFault {
-      at: 250ms * start,
-      fault: :unplug(host, subnet),
-    })
-
+    schedule(edit plan, edit rng, added(250ms * start, :unplug(host, subnet)))
     if rng.chance(0.8) {
-      schedule(edit plan, edit rng, ScheduledFault { at: 250ms * end, fault: :plug(host, subnet) })
+      schedule(edit plan, edit rng, added(250ms * end, :plug(host, subnet)))
     }
   }
+}
+
+// A fault that's on no line of the scenario's text.
+fn added(at: Duration, fault: Fault) -> ScheduledFault {
+  ScheduledFault { at, fault, line_number: 0 }
 }
 
 // The fault may come before or after any other of the same millisecond.
@@ -142,9 +143,7 @@ test "so does that of a crowded run, whose coordinator keeps restarting" (seed: 
     client.remember = client.remember / 250
   }
 
-  for number in 1..10 {
-    plan.faults.push(ScheduledFault { at: 17ms * number, fault: :restart_coordinator })
-  }
+  for number in 1..10 { plan.faults.push(added(17ms * number, :restart_coordinator)) }
 
   check_report(plan, simulation.run(plan, seed, keeps_routine: true))
 }
@@ -265,7 +264,7 @@ test "once the faults stop, the spread is even and every client that can be is s
       scheduled => scheduled.fault is not :crash_coordinator | :restart_coordinator
     )
   } else {
-    plan.faults.push(ScheduledFault { at: 30s, fault: :restart_coordinator })
+    plan.faults.push(added(30s, :restart_coordinator))
   }
 
   outcome = simulation.run(plan, seed, keeps_routine: true)

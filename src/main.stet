@@ -9,6 +9,7 @@ import ./scenario { Scenario }
 import ./simulation
 import ./spread
 import ./timeline
+import ./wording { seconds }
 
 // Simulates hosts that share floating addresses, as the scenario in FILE or standard input says.
 data Options {
@@ -37,6 +38,15 @@ fn report_error(exit_code: u8, message: Str) -> u8 {
   io.report(exit_code, "takeover: {system.unquoted_line(message)}")
 }
 
+fn warn_of_late_faults(plan: Scenario) {
+  why = "the run ends at {seconds(plan.settings.run)}, so this never happens"
+  for scheduled in plan.faults {
+    if scheduled.at > plan.settings.run {
+      io.print_error("takeover: line {scheduled.line_number}: {why}")
+    }
+  }
+}
+
 fn main() -> u8 {
   options = cli.read<Options>("takeover") catch e { return cli.report(e) }
   input = io.reader_or_stdin(options.file?.path()).read_all() catch e {
@@ -51,5 +61,6 @@ fn main() -> u8 {
     return report_error(3, "the output is incomplete: {e.text()}")
   }
 
+  warn_of_late_faults(plan)
   0
 }

@@ -19,15 +19,16 @@ pub fn parse(text: Str) -> Scenario uses nothing {
   var plan = Scenario {}
   for index, line in text.trim_prefix("\u{feff}").lines() {
     (content, _) = line.cut('#')
-    read_line(edit plan, content.words().list()) catch e {
-      fail Mistake { line_number: index + 1, message: e.message }
+    line_number = index + 1
+    read_line(edit plan, content.words().list(), line_number) catch e {
+      fail Mistake { line_number, message: e.message }
     }
   }
 
   plan
 }
 
-fn read_line(edit plan: Scenario, words: [Str]) {
+fn read_line(edit plan: Scenario, words: [Str], line_number: Int) {
   match words {
     [] => {}
     ["subnet", name, network] => add_subnet(edit plan, name, network)
@@ -36,7 +37,12 @@ fn read_line(edit plan: Scenario, words: [Str]) {
     ["client", name, address, ..] => add_client(edit plan, name, address, words[3..])
     ["set", name, value] => change_setting(edit plan.settings, name, value)
     ["at", at, _, ..] => {
-      scheduled = ScheduledFault { at: read_time(at), fault: read_fault(plan, words[2..]) }
+      scheduled = ScheduledFault {
+        at: read_time(at),
+        fault: read_fault(plan, words[2..]),
+        line_number,
+      }
+
       plan.faults.push(scheduled)
     }
     [keyword, ..] => fail problem("expected {usage(keyword)}")

@@ -42,12 +42,12 @@ test "a scenario is read, with defaults for what it leaves out" {
   }
 
   expect plan.faults == [
-    ScheduledFault { at: 60s, fault: :crash(1) },
-    ScheduledFault { at: 0s, fault: :restart_coordinator },
-    ScheduledFault { at: 5s, fault: :lose_announcements(1) },
-    ScheduledFault { at: 6s, fault: :unplug(0, 1) },
-    ScheduledFault { at: 7s, fault: :plug(1, 1) },
-    ScheduledFault { at: 8s, fault: :set_hold(250ms) },
+    ScheduledFault { at: 60s, fault: :crash(1), line_number: 16 },
+    ScheduledFault { at: 0s, fault: :restart_coordinator, line_number: 17 },
+    ScheduledFault { at: 5s, fault: :lose_announcements(1), line_number: 18 },
+    ScheduledFault { at: 6s, fault: :unplug(0, 1), line_number: 19 },
+    ScheduledFault { at: 7s, fault: :plug(1, 1), line_number: 20 },
+    ScheduledFault { at: 8s, fault: :set_hold(250ms), line_number: 21 },
   ]
 }
 

@@ -47,7 +47,7 @@ pub type Fault =
   | lose_announcements(ClientId)
   | deliver_announcements(ClientId)
 
-pub data ScheduledFault { at: Time, fault: Fault }
+pub data ScheduledFault { at: Time, fault: Fault, line_number: Int }
 
 pub data Scenario {
   subnets: List<Subnet> = [],

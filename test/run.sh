@@ -28,6 +28,12 @@ END
 expect_exit 0 "$PROGRAM" crash
 expect_text out '14.010s  web2         claims 203.0.113.10'
 
+# A warning follows the report, when both go to one place.
+{ cat crash; echo 'at 90s crash web2'; } > late
+echo 'takeover: line 6: the run ends at 60.000s, so this never happens' >> out
+"$PROGRAM" late > both 2>&1
+cmp out both
+
 echo 'at 10s crash web9' >> crash
 expect_exit 1 "$PROGRAM" crash
 expect_text err 'line 6: no host named web9'
