@@ -191,6 +191,7 @@ test "hostile runs reach every sentence of an outage" {
     "hasn't noticed yet",
     "hasn't acted yet",
     "confirms a release",
+    "holding time was shortened\n",
     "hasn't heard",
     "waiting for orders to hold it\n",
     "heartbeat was lost",

@@ -74,6 +74,7 @@ pub data Ledger {
   is_coordinator_up: Bool = true,
   coordinator_started: Duration = 0s,
   heard: Map<Int, Heartbeat> = Map(),  // Each host's newest that has reached the coordinator.
+  ever_heard: List<(Int, Duration)> = [],  // The host and sending time of all that ever have.
   called_healthy: Set<Int> = Set(),    // By the timeline. This is checked, and never relied on.
   holds: List<Duration>,               // Every holding time so far, in order.
   // Which of those was in force when the coordinator started, and when it heard each heartbeat.
@@ -289,6 +290,7 @@ fn Ledger.check_arrival(edit self, message: Message) {
   expect transit >= @plan.settings.latency and not @cut.has(message.host)
   match message.payload {
     :heartbeat(heartbeat) => {
+      if @is_coordinator_up { @ever_heard.push((message.host, heartbeat.sent)) }
       is_overtaken = @heard.get(message.host) is some(newest) and newest.sent > heartbeat.sent
       if @is_coordinator_up and not is_overtaken {
         @heard[message.host] = heartbeat
@@ -331,6 +333,12 @@ fn Ledger.is_recent(self, time: Duration, first_hold: Int) -> Bool {
 
 pub fn Ledger.is_healthy(self, host: Int) -> Bool {
   @heard.get(host) is some(heartbeat) and @is_recent(heartbeat.sent, @hold_when_heard[host])
+}
+
+// Whether the holding time that's set now accounts for the end, from any heartbeat of the host's.
+pub fn Ledger.hold_explains(self, host: Int, end: Duration) -> Bool {
+  hold = @holds[@holds.size - 1]
+  @ever_heard.any(((sender, sent)) => sender == host and end - sent <= hold)
 }
 
 fn Ledger.is_known_to_drain(self, host: Int) -> Bool { @heard.get(host)?.is_draining else false }

@@ -189,7 +189,12 @@ fn why_unheld(ledger: Ledger, id: Int) -> Text {
       and ledger.now < address.promised_until {
     holder = name(ledger, host)
     wait = "{holder} confirms a release or its holding time ends at {time(address.promised_until)}"
-    return "{holder} is down, so the address can't move until {wait}"
+    reason = "{holder} is down, so the address can't move until {wait}"
+    if ledger.hold_explains(host, address.promised_until) { return reason }
+
+    // A student is never told of a shortening that didn't happen.
+    expect not ledger.holds.is_sorted()
+    return "{reason}, as promised before the holding time was shortened"
   }
 
   if address.leased_to is some(host) and ledger.is_waiting_for_orders(host, id) {
