@@ -101,7 +101,11 @@ and orders well within the timeout and holding time.
   declared, or says that none does. Each gets the first that's true of it at that request: it's down, cut
   off, draining or unplugged from that subnet; it's back but the coordinator, which counts it as healthy,
   doesn't know yet; or else it hasn't been heard from in time. When the list changes, a new row starts.
-- While an address's holder is down, the outage names it as the one that has to confirm a release.
+- While an address's holder is down, the outage names it as the one that has to confirm a release. It
+  adds "as promised before the holding time was shortened" just when the address's end is later than the
+  holding time that's set at that request would give. That counts from the sending of the newest heartbeat
+  that the coordinator has ever heard from the host, even before a restart. Gaining or losing those words
+  starts a new row.
 - An outage doesn't blame a coordinator that's down while orders that would let the host claim the
   address are on their way.
 - The final spread notes one condition for a host: crashed, or else cut off, or else draining, or else

@@ -112,6 +112,8 @@ To compare two holding times in one report, put a change between two crashes. Af
 - An address that's assigned after the change gets the new time, so a host's addresses can have different
   ends. `--messages` groups them by end, soonest first, and within a group as declared:
   `orders makati to hold 203.0.113.11 until 3.000s; 203.0.113.10, 203.0.113.12 until 60.000s`.
+- An outage that waits for an old promise says so: `its holding time ends at 69.000s, as promised before
+  the holding time was shortened`.
 - A longer time counts for a host from the next new heartbeat that the coordinator hears from it. It
   doesn't lengthen the wait of a coordinator that has already started.
 - Either can be set while the coordinator is down, and outlasts its restart. The timeout still applies.

@@ -37,7 +37,7 @@ pub type Progress = unnoticed | noticed | recalled
 pub type Cause =
   | stale(Stale)
   | holder_unplugged(HostId, Progress)
-  | holder_down(HostId, until: Time)
+  | holder_down(HostId, until: Time, is_old_promise: Bool)
   | release_unconfirmed(HostId)
   | awaiting_orders(HostId, Missing)
   | assignee_cut_off(HostId)  // It would be waiting for orders, if any could reach it.
@@ -111,6 +111,9 @@ pub type Observer {
   pub readonly clients: List<Experience>,
   addresses: List<AddressFacts>,
   heartbeats_lost: List<Int>,  // By host, in the whole run.
+  // By host, when the newest heartbeat that the coordinator has ever heard was sent. The
+  // coordinator itself forgets that when it restarts.
+  newest_heard: List<Time>,
 }
 
 pub fn Observer.new(plan: Scenario) -> Observer {
@@ -118,6 +121,7 @@ pub fn Observer.new(plan: Scenario) -> Observer {
     clients: plan.clients.map(client => Experience { address: client.address }),
     addresses: plan.addresses.map(address => AddressFacts { subnet: address.subnet }),
     heartbeats_lost: List.filled(plan.hosts.size, 0),
+    newest_heard: List.filled(plan.hosts.size, 0s),
   }
 }
 
@@ -177,6 +181,10 @@ fn Observer.see_loss(edit self, message: Message, cluster: Cluster) {
 
 // Takes a message that its receiver has yet to act on.
 fn Observer.see_arrival(edit self, message: Message, cluster: Cluster) {
+  if message.payload is :heartbeat(heartbeat) and cluster.coordinator.is_up {
+    @newest_heard[message.host] = max(@newest_heard[message.host], heartbeat.sent)
+  }
+
   :orders(orders) = message.payload else return
   for address in orders.addresses {
     if not is_assigned(address, message.host, cluster) { continue }
@@ -349,7 +357,11 @@ fn Observer.why_unheld(self, address: AddressId, cluster: Cluster, is_cut: [Bool
 
   // Until the lease is released or runs out, even a working coordinator could only wait.
   host = cluster.hosts[lease.host]
-  if not host.is_up and cluster.now < lease.until { return :holder_down(lease.host, lease.until) }
+  if not host.is_up and cluster.now < lease.until {
+    is_old_promise = lease.until > @newest_heard[lease.host] + coordinator.timing.hold
+    return :holder_down(lease.host, lease.until, is_old_promise)
+  }
+
   if not coordinator.is_up {
     if not has_orders_coming(lease.host, address, cluster) { return :coordinator_down }
   } else if lease.is_recalled or host.orders.issued > lease.granted {

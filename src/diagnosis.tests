@@ -23,7 +23,7 @@ test "a crash with lost announcements is a wait, a handover, and then a stale me
     start: 10s,
     trigger: :stopped(Stop { host: 0, at: 10s, ending: :crashed }),
     phases: [
-      Phase { start: 10s, failures: 4, cause: :holder_down(0, 14s) },
+      Phase { start: 10s, failures: 4, cause: :holder_down(0, 14s, false) },
       Phase { start: 14s, failures: 1, cause: :awaiting_orders(1, Missing {}) },
       Phase { start: 15s, failures: 18, cause: :stale(stale) },
     ],
@@ -106,10 +106,17 @@ test "the same orders can renew one address and come too late for another" {
   expect outage.causes().last() == :awaiting_orders(0, Missing { orders_late: 29 })
 }
 
+// Host a was promised until 14s, from its heartbeat of 9s. It sends its last at 12s.
+test "a heartbeat that reaches a crashed coordinator doesn't make an old promise new" {
+  faults = "set run 13s\nat 10s set hold 2s\nat 12500ms crash a"
+  expect last_cause(faults) == :holder_down(0, 14s, false)
+  expect last_cause("{faults}\nat 12s crash coordinator") == :holder_down(0, 14s, true)
+}
+
 test "an outage can last to the end" {
   outage = only_outage("at 10s crash a\nat 10s crash b")
   hosts = [Unavailable { host: 0, condition: :down }, Unavailable { host: 1, condition: :down }]
-  expect outage.causes() == [:holder_down(0, 14s), :no_eligible_host(hosts)]
+  expect outage.causes() == [:holder_down(0, 14s, false), :no_eligible_host(hosts)]
   expect outage.recovery is none and outage.failures() == 51
 }
 

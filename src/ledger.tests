@@ -73,10 +73,10 @@ pub data Ledger {
   in_flight: List<(Message, Duration)> = [],  // With the times at which they were sent.
   is_coordinator_up: Bool = true,
   coordinator_started: Duration = 0s,
-  heard: Map<Int, Heartbeat> = Map(),  // Each host's newest that has reached the coordinator.
+  heard: Map<Int, Heartbeat> = Map(),      // Each host's newest that has reached the coordinator.
   ever_heard: List<(Int, Duration)> = [],  // The host and sending time of all that ever have.
-  called_healthy: Set<Int> = Set(),    // By the timeline. This is checked, and never relied on.
-  holds: List<Duration>,               // Every holding time so far, in order.
+  called_healthy: Set<Int> = Set(),        // By the timeline. This is checked, and never relied on.
+  holds: List<Duration>,                   // Every holding time so far, in order.
   // Which of those was in force when the coordinator started, and when it heard each heartbeat.
   hold_at_start: Int = 0,
   hold_when_heard: Map<Int, Int> = Map(),
@@ -650,7 +650,7 @@ fn Ledger.check_cause(self, id: Int, request: Request, phase: Phase) {
       on_the_way = client.on_the_way.count(each => each.sent >= address.claimed)
       expect visitor.is_deaf or on_the_way == address.announced - client.missed
     }
-    :holder_down(host, until) => expect @crashed.has(host)
+    :holder_down(host, until, _) => expect @crashed.has(host)
       and address.leased_to == host
       and @now < until
       and until == address.promised_until

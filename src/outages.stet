@@ -78,10 +78,11 @@ fn describe_cause(plan: Scenario, client: Visitor, cause: Cause) -> Text {
 
       "{name} holds the address, but is unplugged from {subnet_name(plan, client.address)}: {why}"
     }
-    :holder_down(host, until) => {
+    :holder_down(host, until, is_old_promise) => {
       name = host_name(plan, host)
       wait = "{name} confirms a release or its holding time ends at {seconds(until)}"
-      "{name} is down, so the address can't move until {wait}"
+      why = if is_old_promise { ", as promised before the holding time was shortened" } else { "" }
+      "{name} is down, so the address can't move until {wait}{why}"
     }
     :release_unconfirmed(host) =>
       "{host_name(plan, host)} doesn't hold the address, but the coordinator hasn't heard that yet"
