@@ -1604,3 +1604,47 @@ test "a promise is old just while the holding time is shorter, even after a rest
 
     """)
 }
+
+test "a subnet's network and broadcast addresses can't float" with scenarios {
+  network = "subnet campus 203.0.113.64/26\nhost makati campus"
+  with_tool(() => {
+    expect run_command("", input: "{network}\naddress 203.0.113.126 203.0.113.127")
+      == refusal(1, "line 3: 203.0.113.127 is the broadcast address of campus")
+    expect run_command("", input: "{network}\naddress 203.0.113.64")
+      == refusal(1, "line 3: 203.0.113.64 is the network address of campus")
+  })
+}
+
+test "both addresses of a /31 can float, and so can those that only look reserved" with scenarios {
+  scenario = """
+    subnet link 203.0.113.4/31
+    subnet campus 10.0.0.0/23
+    subnet lab 2001:db8::/64
+    host makati link campus lab
+    address 203.0.113.4 203.0.113.5 10.0.0.255 10.0.1.0 2001:db8::
+    set run 1s
+    """
+  expect_whole_report(scenario, """
+    Timeline
+      0.010s  coordinator  hears from makati, and counts it as healthy
+      0.010s  coordinator  gives 203.0.113.4 to makati (on link, makati has 0)
+      0.010s  coordinator  gives 203.0.113.5 to makati (on link, makati has 1)
+      0.010s  coordinator  gives 10.0.0.255 to makati (on campus, makati has 0)
+      0.010s  coordinator  gives 10.0.1.0 to makati (on campus, makati has 1)
+      0.010s  coordinator  gives 2001:db8:: to makati (on lab, makati has 0)
+      0.020s  makati       claims 203.0.113.4
+      0.020s  makati       claims 203.0.113.5
+      0.020s  makati       claims 10.0.0.255
+      0.020s  makati       claims 10.0.1.0
+      0.020s  makati       claims 2001:db8::
+
+    Final spread at 1.000s
+      link 203.0.113.4/31
+        makati  2  203.0.113.4, 203.0.113.5
+      campus 10.0.0.0/23
+        makati  2  10.0.0.255, 10.0.1.0
+      lab 2001:db8::/64
+        makati  1  2001:db8::
+
+    """)
+}
