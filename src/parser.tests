@@ -134,6 +134,51 @@ test "two subnets are refused just if they share an address, however they're spe
   }
 }
 
+type PrefixLength = Int where 0 <= it <= 32
+
+fn dotted(number: Int) -> Text {
+  [24, 16, 8, 0].map(shift => "{(number >> shift) % 256}").join(".")
+}
+
+// As IPv4, and in two ways as IPv6.
+fn spellings(number: Int) -> List<Text> {
+  hex = "{(number / 65536).hex(4)}:{(number % 65536).hex(4)}"
+  [dotted(number), "::ffff:{dotted(number)}", "0:0:0:0:0:FFFF:{hex}"]
+}
+
+test "an IPv4 address can float just if a host could have it, however it's spelled" (
+  member: u32,
+  prefix: PrefixLength,
+) {
+  size = 1 << (32 - prefix)
+  first = Int(member) / size * size
+  for network in ["{dotted(first)}/{prefix}", "::ffff:{dotted(first)}/{prefix + 96}"] {
+    for offset in [0, 1 % size, Int(member) - first, (size - 2).floor_mod(size), size - 1] {
+      for spelling in spellings(first + offset) {
+        text = "subnet other 2001:db8::/32\nsubnet net {network}\naddress {spelling}"
+        if size <= 2 or 0 < offset < size - 1 {
+          expect parse(text).addresses.map(address => "{address.ip}") == [dotted(first + offset)]
+        } else {
+          role = if offset == 0 { "network" } else { "broadcast" }
+          _ = parse(text) catch e {
+            message = "{dotted(first + offset)} is the {role} address of net"
+            expect e == Mistake { line_number: 3, message }
+            continue
+          }
+
+          panic("{spelling} is accepted in {network}")
+        }
+      }
+    }
+  }
+}
+
+test "the first and last addresses of any IPv6 subnet can float" {
+  network = addr.parse_net("8000::/{each(1..128)}") else panic("it's a network")
+  plan = parse("subnet net {network}\naddress {network.first} {network.last()}")
+  expect plan.addresses.size == 2
+}
+
 test "damaged text is read or refused, without a panic" (position: u16, new_byte: u8?) {
   var damaged = copy sample.bytes
   index = Int(position) % damaged.size
