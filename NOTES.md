@@ -120,3 +120,4 @@ and orders well within the timeout and holding time.
   if its tilde is a separate character, and so are most names in Baybayin.
 - Every count in the report is in plain digits, as in `6000`.
 - An IPv4 address or network that's spelled as IPv6, such as `::ffff:10.0.0.1`, is read and shown as IPv4.
+  So is a network or broadcast address, in the message that refuses it.

@@ -78,7 +78,7 @@ Declare each thing before you use it. `#` starts a comment, and times look like 
 |-|-|
 | `subnet NAME NETWORK` | A subnet, such as `203.0.113.0/24` or `2001:db8::/64` |
 | `host NAME SUBNET...` | A host, and the subnets that it can reach |
-| `address IP...` | Floating addresses. Each belongs to the subnet that contains it |
+| `address IP...` | Floating addresses. Each belongs to the subnet that contains it. In an IPv4 subnet of /30 or larger, the first and last are the network and broadcast addresses, and can't be used |
 | `client NAME IP [every TIME] [remember TIME] [deaf]` | A client. By default it sends a request every 1s, and remembers the holder for 30s. A deaf one ignores announcements |
 | `at TIME crash HOST`, `at TIME restart HOST` | The host stops, or starts afresh. Both work on `coordinator` too |
 | `at TIME cut HOST`, `at TIME heal HOST` | The host loses or regains its link to the coordinator. Clients still reach it |
@@ -205,6 +205,8 @@ On random changes of the holding time, in runs with no other fault: hosts whose 
 within each time lose no address.
 
 On random faults around the end of the run: each either happens or gets a warning.
+
+On random subnets of every size and spelling: which of their addresses can float.
 
 On examples alone: that a confirmed release frees the address at once, reading scenarios, the timeline's
 wording, the report's layout, and that a seed repeats its report.

@@ -21,7 +21,7 @@ fn random_scenario(seed: Int, settings: Str) -> Scenario {
   }
 
   for number in 0..rng.between(3, 9) {
-    ip = "10.0.{rng.below(2)}.{number}"
+    ip = "10.0.{rng.below(2)}.{number + 1}"
     text.add("address {ip}\n")
     if number < 3 {
       habits = "every {pick(edit rng, "250ms 1s 7s")} remember {pick(edit rng, "0s 4s 20s")}"

@@ -83,7 +83,18 @@ fn add_address(edit plan: Scenario, word: Str) {
   if plan.addresses.any(address => address.ip == ip) { fail problem("{word} is declared twice") }
   subnet = plan.subnets.find_where(each => each.network.contains(ip))
     else fail problem("{word} isn't in any subnet declared above")
+  check_not_reserved(ip, plan.subnets[subnet])
   plan.addresses.push(Address { ip, subnet })
+}
+
+// A /31, a /32 and an IPv6 subnet set no address aside.
+fn check_not_reserved(ip: addr.Addr, subnet: Subnet) {
+  network = subnet.network
+  if network.first is :v6(_, _) or network.prefix_length > 30 { return }
+  if ip == network.first { fail problem("{ip} is the network address of {subnet.name}") }
+  if ip == network.last() {
+    fail problem("{ip} is the broadcast address of {subnet.name}")
+  }
 }
 
 fn add_client(edit plan: Scenario, name: Str, word: Str, options: [Str]) {

@@ -116,6 +116,10 @@ data Block { member: u8, bits: Int where 0 <= it <= 8, is_spelled_as_ipv6: Bool 
 
 fn Block.has(self, member: Int) -> Bool { (member >> @bits) == (Int(@member) >> @bits) }
 
+fn Block.is_member_reserved(self) -> Bool {
+  @bits >= 2 and not (@has(Int(@member) - 1) and @has(Int(@member) + 1))
+}
+
 fn Block.spelling(self) -> Text {
   first = "10.0.0.{(Int(@member) >> @bits) << @bits}"
   if @is_spelled_as_ipv6 { "::ffff:{first}/{128 - @bits}" } else { "{first}/{32 - @bits}" }
@@ -129,8 +133,13 @@ test "two subnets are refused just if they share an address, however they're spe
   if a.has(b.member) or b.has(a.member) {
     expect parse(text) fails Mistake { line_number: 2, .. }
   } else {
-    plan = parse("{text}\naddress 10.0.0.{a.member} ::ffff:10.0.0.{b.member}")
-    expect plan.addresses.map(address => address.subnet) == [0, 1]
+    expect parse(text).subnets.size == 2
+    with_addresses = "{text}\naddress 10.0.0.{a.member} ::ffff:10.0.0.{b.member}"
+    if a.is_member_reserved() or b.is_member_reserved() {
+      expect parse(with_addresses) fails Mistake { line_number: 3, .. }
+    } else {
+      expect parse(with_addresses).addresses.map(address => address.subnet) == [0, 1]
+    }
   }
 }
 

@@ -4,7 +4,7 @@
 # Then they do the same, while the other half lose one of their two subnets for a while.
 set -eu
 
-awk 'function ip(n) { return "10." n % 10 ".0." int(n / 10) }
+awk 'function ip(n) { return "10." n % 10 ".0." (1 + int(n / 10)) }
 BEGIN {
   for (s = 0; s < 10; s++) print "subnet s" s, "10." s ".0.0/24"
   for (h = 0; h < 100; h++) print "host h" h, "s" h % 10, "s" (h + 1) % 10

@@ -12,7 +12,7 @@ expect_quick() {
       sub(/HOST/, "h" h, line)
       print "host h" h, reach "\n" line
     }
-    for (n = 0; n < 5000; n++) print "address 10.0." int(n / 250) "." n % 250
+    for (n = 0; n < 5000; n++) print "address 10.0." int(n / 250) "." (1 + n % 250)
   }' > scenario
 
   timeout 30 "$PROGRAM" scenario > report || { echo "$*: failed, or took over 30s"; exit 1; }
