@@ -1648,3 +1648,12 @@ test "both addresses of a /31 can float, and so can those that only look reserve
 
     """)
 }
+
+test "a misspelled fault gets a list of them all" with scenarios {
+  network = "subnet campus 203.0.113.0/24\nhost makati campus\naddress 203.0.113.10"
+  faults = "crash, restart, cut, heal, drain, resume, unplug, plug, lose, deliver or set hold"
+  with_tool(() => {
+    expect run_command("", input: "{network}\nat 5s unplg makati campus")
+      == refusal(1, "line 4: expected {faults}")
+  })
+}

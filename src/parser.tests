@@ -108,7 +108,9 @@ test mistake_in {
   "at 1s set timeout 2s"                => "only hold can be set during a run, not timeout"
   "at 1s set loss"                      => "only hold can be set during a run, not loss"
   "at 1s set speed 5s"                  => "only hold can be set during a run, not speed"
-  "at 1s explode web1"                  => "expected crash, restart, cut, heal, drain or resume, and then a host"
+  "at 1s explode web1"                  => "expected crash, restart, cut, heal, drain, resume, unplug, plug, lose, deliver or set hold"
+  "at 1s crash"                         => "expected crash HOST"
+  "at 1s drain web1 office"             => "expected drain HOST"
 }
 
 // The network of 2^bits addresses that has 10.0.0.member in it.
