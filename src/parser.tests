@@ -113,6 +113,44 @@ test mistake_in {
   "at 1s drain web1 office"             => "expected drain HOST"
 }
 
+// A kind of fault's name and the rest of its form. A new kind won't compile until it's added here.
+fn form_of(fault: Fault) -> (Str, Str) {
+  match fault {
+    :crash(_) | :crash_coordinator => ("crash", "HOST")
+    :restart(_) | :restart_coordinator => ("restart", "HOST")
+    :cut(_) => ("cut", "HOST")
+    :heal(_) => ("heal", "HOST")
+    :drain(_) => ("drain", "HOST")
+    :resume(_) => ("resume", "HOST")
+    :unplug(_, _) => ("unplug", "HOST SUBNET")
+    :plug(_, _) => ("plug", "HOST SUBNET")
+    :lose_announcements(_) => ("lose", "announcements to CLIENT")
+    :deliver_announcements(_) => ("deliver", "announcements to CLIENT")
+    :set_hold(_) => ("set hold", "TIME")
+  }
+}
+
+test "a mistake in any kind of fault gets a message that leads to the right line" (fault: Fault) {
+  (name, rest) = form_of(fault)
+  host = if fault is :crash_coordinator | :restart_coordinator { "coordinator" } else { "web1" }
+  operands = rest
+    .replace("HOST", host)
+    .replace("SUBNET", "lab")
+    .replace("CLIENT", "ana")
+    .replace("TIME", "2s")
+  expect mistake_in("at 1s {name} {operands}") == "nothing"
+
+  choices = mistake_in("at 1s x{name} {operands}").trim_prefix("expected ").replace(" or ", ", ")
+  expect choices.split_text(", ").has(name)
+
+  words = operands.words().list()
+  for count in 0..words.size {
+    expect mistake_in("at 1s {name} {words[..count].join(" ")}") == "expected {name} {rest}"
+  }
+
+  expect mistake_in("at 1s {name} {operands} now") == "expected {name} {rest}"
+}
+
 // The network of 2^bits addresses that has 10.0.0.member in it.
 data Block { member: u8, bits: Int where 0 <= it <= 8, is_spelled_as_ipv6: Bool }
 
