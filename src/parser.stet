@@ -149,6 +149,8 @@ fn read_fault(plan: Scenario, words: [Str]) -> Fault {
     ["heal", name] => :heal(find_host(plan, name))
     ["drain", name] => :drain(find_host(plan, name))
     ["resume", name] => :resume(find_host(plan, name))
+    ["crash" | "restart" | "cut" | "heal" | "drain" | "resume", ..] =>
+      fail problem("expected {words[0]} HOST")
     ["unplug" | "plug", name, subnet_name] => {
       host = find_host(plan, name)
       subnet = find_subnet(plan, subnet_name)
@@ -162,7 +164,9 @@ fn read_fault(plan: Scenario, words: [Str]) -> Fault {
     ["lose", "announcements", "to", name] => :lose_announcements(find_client(plan, name))
     ["deliver", "announcements", "to", name] => :deliver_announcements(find_client(plan, name))
     ["lose" | "deliver", ..] => fail problem("expected {words[0]} announcements to CLIENT")
-    else => fail problem("expected crash, restart, cut, heal, drain or resume, and then a host")
+    else => fail problem(
+      "expected crash, restart, cut, heal, drain, resume, unplug, plug, lose, deliver or set hold"
+    )
   }
 }
 
