@@ -1,11 +1,7 @@
 # Notes
 
 ## Open questions about the spec
-- **Is it soon enough that a shorter holding time moves an address only when the time already promised
-  is over?** The host may still be answering until then, so freeing the address at once would break
-  rules 1 and 2. So with `set hold 60s` and `at 10s set hold 2s`, a host that crashes at 20s is unhealthy
-  at 21s, but its addresses move at 69s. They could move sooner if a host that's still in touch were sent
-  shorter orders and confirmed them. That isn't done, since a renewal never shortens a holding time.
+None.
 
 ## Rules that must always hold
 1. No address is ever active on two hosts, and an unplugged holder counts as one.
@@ -23,7 +19,7 @@
 9. A host that's unplugged from one subnet stays eligible on its others, and isn't asked for their
    addresses on that account.
 10. A host whose heartbeats and orders all arrive well within both the old holding time and the new
-    loses no address through the change.
+    loses no address through the change. Evening out may still take one from it, whatever set that off.
 11. A host that the coordinator counts as unhealthy becomes healthy only through a heartbeat.
 12. A scenario with no `at TIME set hold` gives the same report, for every seed, as before that line
     existed. The one exception is rule 13, when a restarted coordinator first hears an old heartbeat.
@@ -37,8 +33,9 @@ and orders well within the timeout and holding time.
 - The timeout and the holding time count from when the last heartbeat that arrived was sent. A host
   is unhealthy once either is over. Settings that can't work, such as a holding time shorter than the
   heartbeat, are allowed, so that students can see what happens.
-- A renewal never shortens an address's time, even if a restarted coordinator first hears an old
-  heartbeat. A promise ends with its assignment, even if the address goes straight back to the same host.
+- A shorter holding time takes back no time already promised for an address, even from a host that's in
+  touch. Nor does a restarted coordinator that first hears an old heartbeat. A promise ends with its
+  assignment, even if the address goes straight back to the same host.
 - Hosts that drop addresses in the same millisecond do so in the order in which they first got orders
   with that time, even orders to hold nothing.
 - The holding time that counts for a host is the shortest that has been in force since the coordinator
@@ -47,7 +44,8 @@ and orders well within the timeout and holding time.
   the change.
 - "Fewest" counts what the coordinator has assigned, including addresses not yet claimed or still being
   released. In a tie, the host that was declared first wins.
-- Evening out moves one address of a subnet at a time: the busiest host's last declared.
+- Evening out moves one address of a subnet at a time: the busiest host's last declared. It waits for
+  the address that it asked for, even from a crashed host.
 - A host that comes back gets its share again, though each move interrupts the address's clients.
 - The coordinator can crash, and has no standby. It keeps its record of who holds what, as if on disk.
 - When the coordinator starts or restarts, it places nothing until it has heard every host, or until
@@ -57,8 +55,8 @@ and orders well within the timeout and holding time.
   place the addresses sooner. Its orders still list what the host was assigned before, and the host may
   claim an address on them.
 - The last hosts may drain: they give up their addresses even if no other can take them. Draining, cuts
-  and unplugging outlast a restart. The coordinator learns of a drain or a restart from the next regular
-  heartbeat.
+  and unplugging outlast a restart. The coordinator learns of a drain or a restart from any heartbeat,
+  including one that confirms a release. Neither sends a heartbeat of its own.
 - A host notices a cable's change once it has lasted for the detection time, if it's running then and
   doesn't already know. Unplugging it again doesn't start that time afresh, but plugging it in and out
   does, even within a millisecond. A restarted host knows its cables at once, with no line in the timeline.
