@@ -121,11 +121,11 @@ To compare two holding times in one report, put a change between two crashes. Af
 ## The rules that the nodes follow
 - **The coordinator** (src/coordinator.stet) answers each heartbeat with orders: "hold these addresses,
   each until its end". That end is the host's holding time from its newest heartbeat, or what the address
-  was already promised under this assignment, whichever is later.
-  It frees an address when its holder confirms a release or its holding time ends, and gives it to an
-  eligible host with the fewest on that subnet. A host is eligible if it's healthy, reaches the subnet,
-  and hasn't said that it's draining or unplugged from that subnet. If it has, the coordinator asks for
-  those addresses back. It also asks for one when an eligible host has two more than another.
+  was already promised under this assignment, whichever is later. It frees an address when its holder
+  confirms a release or its holding time ends, and gives it to an eligible host with the fewest on that
+  subnet. A host is eligible if it's healthy, reaches the subnet, and hasn't said that it's draining or
+  unplugged from that subnet. If it has, the coordinator asks for those addresses back. It also asks for
+  one when an eligible host has two more than another.
 - **A host** (src/host.stet) holds just what its newest orders list, and drops each address by itself at
   that address's end. It announces each address that it claims, and its heartbeats say which cables it
   has noticed to be out.
@@ -147,7 +147,7 @@ Who holds an address:
 The holding time:
 - The time that counts for a host is the shortest since the coordinator heard its newest heartbeat. Orders
   give each address that long from when the heartbeat was sent, or what that address was already promised,
-  whichever is later.
+  whichever is later. So a renewal never takes time back.
 - No address is promised for longer than that holding time allows, unless that same address already was,
   to the same host.
 - Setting a new time ends or shortens no assignment. An eligible host stays eligible if its newest
