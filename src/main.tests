@@ -10,7 +10,7 @@ const crash = """
   at 10s crash web1
   """
 
-fn with_tool(scene: fn()) {
+pub fn with_tool(scene: fn()) {
   scenarios.run(main, autostart: false, files: [("crash", crash)], scene)
 }
 
@@ -166,313 +166,6 @@ fn expect_warned_report(scenario: Str, warnings: Str, report: Str) {
   with_tool(() => {
     expect run_command("", input: scenario) == CommandResult { stdout: report, stderr: warnings }
   })
-}
-
-test "with nothing lost, a host is only waiting for orders" with scenarios {
-  scenario = """
-    subnet campus 203.0.113.0/24
-    host makati campus
-    host pasig campus
-    address 203.0.113.10
-    client ana 203.0.113.10
-    set run 16s
-    at 10s crash makati
-    """
-  expect_whole_report(scenario, """
-    Timeline
-       0.010s  coordinator  hears from makati, and counts it as healthy
-       0.010s  coordinator  hears from pasig, and counts it as healthy
-       0.010s  coordinator  gives 203.0.113.10 to makati (on campus, makati has 0, pasig has 0)
-       0.020s  makati       claims 203.0.113.10
-      10.000s  makati       CRASHES
-      10.000s  makati       no longer answers for 203.0.113.10
-      12.000s  coordinator  misses makati's heartbeats, and counts it as unhealthy
-      14.000s  coordinator  frees 203.0.113.10: makati's holding time is over
-      14.000s  coordinator  gives 203.0.113.10 to pasig (on campus, pasig has 0)
-      14.010s  pasig        claims 203.0.113.10
-      14.020s  ana          hears pasig's announcement, and forgets makati
-
-    Clients at a glance
-           0s                                                   16.000s
-      ana  .....................................xxxxxxxxxxxxxxxx----...
-      (. no outage   x no host has the address   ! the client remembers the wrong host)
-      (- a request would be served, but the client hasn't tried again yet)
-
-    Outages
-      ana, using 203.0.113.10: 5 of 16 requests failed
-        For 5.000s from 10.000s, after makati crashed at 10.000s
-          10.000s  4 failed  makati is down, so the address can't move until makati confirms a release or its holding time ends at 14.000s
-          14.000s  1 failed  the address is assigned to pasig, which is waiting for orders to hold it
-          15.000s    served  an announcement has pointed ana to pasig
-
-    Final spread at 16.000s
-      campus 203.0.113.0/24
-        makati (crashed)  0
-        pasig             1  203.0.113.10
-
-    """)
-}
-
-test "healthy hosts that are draining are listed as that" with scenarios {
-  scenario = """
-    subnet campus 203.0.113.0/24
-    host makati campus
-    host pasig campus
-    address 203.0.113.10
-    client ana 203.0.113.10
-    set run 15s
-    at 5s drain makati
-    at 5s drain pasig
-    at 9s crash makati
-    at 12s cut pasig
-    """
-  expect_whole_report(scenario, """
-    Timeline
-       0.010s  coordinator  hears from makati, and counts it as healthy
-       0.010s  coordinator  hears from pasig, and counts it as healthy
-       0.010s  coordinator  gives 203.0.113.10 to makati (on campus, makati has 0, pasig has 0)
-       0.020s  makati       claims 203.0.113.10
-       5.000s  makati       STARTS DRAINING
-       5.000s  pasig        STARTS DRAINING
-       5.010s  coordinator  asks makati to release 203.0.113.10 (it's draining)
-       5.020s  makati       releases 203.0.113.10
-       5.030s  coordinator  frees 203.0.113.10: makati confirms that it doesn't hold it
-       9.000s  makati       CRASHES
-      11.000s  coordinator  misses makati's heartbeats, and counts it as unhealthy
-      12.000s  pasig        IS CUT OFF from the coordinator
-      14.000s  coordinator  misses pasig's heartbeats, and counts it as unhealthy
-
-    Clients at a glance
-           0s                                                   15.000s
-      ana  ........................xxxxxxxxxxxxxxxxxxxxxxxxxxxxxxxxxxxx
-      (. no outage   x no host has the address   ! the client remembers the wrong host)
-
-    Outages
-      ana, using 203.0.113.10: 10 of 15 requests failed
-        From 6.000s to the end, after makati released the address at 5.020s
-           6.000s  3 failed  the coordinator finds no host for campus: makati is draining, pasig is draining
-           9.000s  3 failed  the coordinator finds no host for campus: makati is down, pasig is draining
-          12.000s  4 failed  the coordinator finds no host for campus: makati is down, pasig is cut off
-
-    Final spread at 15.000s
-      campus 203.0.113.0/24
-        makati (crashed)  0
-        pasig (cut off)   0
-        (no host)         1  203.0.113.10
-
-    """)
-}
-
-test "a host that's too slow, and a subnet that no host reaches" with scenarios {
-  scenario = """
-    subnet campus 203.0.113.0/24
-    subnet library 198.51.100.0/24
-    host makati campus
-    address 203.0.113.10 198.51.100.20
-    client ana 203.0.113.10
-    client ben 198.51.100.20
-    set latency 3s
-    set run 10s
-    """
-  expect_whole_report(scenario, """
-    Timeline
-
-    Clients at a glance
-           0s                                                   10.000s
-      ana  ......xxxxxxxxxxxxxxxxxxxxxxxxxxxxxxxxxxxxxxxxxxxxxxxxxxxxxx
-      ben  ......xxxxxxxxxxxxxxxxxxxxxxxxxxxxxxxxxxxxxxxxxxxxxxxxxxxxxx
-      (. no outage   x no host has the address   ! the client remembers the wrong host)
-
-    Outages
-      ana, using 203.0.113.10: 10 of 10 requests failed
-        From 1.000s to the end, before any host had claimed the address
-          1.000s  2 failed  the coordinator has just started, and is waiting to hear from every host
-          3.000s  8 failed  the coordinator finds no host for campus: makati hasn't been heard from in time
-      ben, using 198.51.100.20: 10 of 10 requests failed
-        From 1.000s to the end, before any host had claimed the address
-          1.000s  2 failed  the coordinator has just started, and is waiting to hear from every host
-          3.000s  8 failed  the coordinator finds no host for library: none reaches it
-
-    Final spread at 10.000s
-      campus 203.0.113.0/24
-        makati     0
-        (no host)  1  203.0.113.10
-      library 198.51.100.0/24
-        (no host)  1  198.51.100.20
-
-    """)
-}
-
-test "a long run's counts are in plain digits" with scenarios {
-  scenario = """
-    subnet campus 203.0.113.0/24
-    host makati campus
-    host pasig campus
-    address 203.0.113.10
-    client ana 203.0.113.10
-    set run 100m
-    at 0s crash makati
-    at 0s crash pasig
-    """
-  expect_whole_report(scenario, """
-    Timeline
-      0.000s  makati  CRASHES
-      0.000s  pasig   CRASHES
-
-    Clients at a glance
-           0s                                                 6000.000s
-      ana  xxxxxxxxxxxxxxxxxxxxxxxxxxxxxxxxxxxxxxxxxxxxxxxxxxxxxxxxxxxx
-      (. no outage   x no host has the address   ! the client remembers the wrong host)
-
-    Outages
-      ana, using 203.0.113.10: 6000 of 6000 requests failed
-        From 1.000s to the end, before any host had claimed the address
-          1.000s     2 failed  the coordinator has just started, and is waiting to hear from every host
-          3.000s  5998 failed  the coordinator finds no host for campus: makati is down, pasig is down
-
-    Final spread at 6000.000s
-      campus 203.0.113.0/24
-        makati (crashed)  0
-        pasig (crashed)   0
-        (no host)         1  203.0.113.10
-
-    """)
-}
-
-test "lost heartbeats and orders are counted" with scenarios {
-  scenario = """
-    subnet campus 203.0.113.0/24
-    host makati campus
-    host pasig campus
-    address 203.0.113.10
-    client ana 203.0.113.10
-    set loss 50%
-    set run 8s
-    """
-  expect_whole_report(scenario, """
-    Timeline
-      0.010s  coordinator  hears from makati, and counts it as healthy
-      0.010s  coordinator  hears from pasig, and counts it as healthy
-      0.010s  coordinator  gives 203.0.113.10 to makati (on campus, makati has 0, pasig has 0)
-      0.020s  makati       claims 203.0.113.10
-      5.000s  makati       drops 203.0.113.10, as its holding time is over
-      5.000s  coordinator  misses makati's heartbeats, and counts it as unhealthy
-      5.000s  coordinator  misses pasig's heartbeats, and counts it as unhealthy
-      5.010s  coordinator  hears from makati, and counts it as healthy
-      6.010s  coordinator  hears from pasig, and counts it as healthy
-      7.020s  makati       claims 203.0.113.10
-
-    Clients at a glance
-           0s                                                    8.000s
-      ana  .....................................xxxxxxxxxxxxxxxx-------
-      (. no outage   x no host has the address   ! the client remembers the wrong host)
-      (- a request would be served, but the client hasn't tried again yet)
-
-    Outages
-      ana, using 203.0.113.10: 3 of 8 requests failed
-        For 3.000s from 5.000s, after makati's holding time ran out at 5.000s
-          5.000s  3 failed  the address is assigned to makati, which is waiting for orders to hold it: 4 heartbeats were lost, 2 sets of orders were lost
-          8.000s    served  makati, which ana still remembers, has the address again
-
-    Final spread at 8.000s
-      campus 203.0.113.0/24
-        makati  1  203.0.113.10
-        pasig   0
-
-    """)
-}
-
-test "orders that come too late are counted" with scenarios {
-  scenario = """
-    subnet campus 203.0.113.0/24
-    host makati campus
-    address 203.0.113.10
-    client ana 203.0.113.10
-    set latency 2500ms
-    set run 6s
-    """
-  expect_whole_report(scenario, """
-    Timeline
-      2.500s  coordinator  hears from makati, and counts it as healthy
-      2.500s  coordinator  gives 203.0.113.10 to makati (on campus, makati has 0)
-      3.000s  coordinator  misses makati's heartbeats, and counts it as unhealthy
-      3.500s  coordinator  hears from makati, and counts it as healthy
-      4.000s  coordinator  misses makati's heartbeats, and counts it as unhealthy
-      4.500s  coordinator  hears from makati, and counts it as healthy
-      5.000s  coordinator  misses makati's heartbeats, and counts it as unhealthy
-      5.500s  coordinator  hears from makati, and counts it as healthy
-      6.000s  coordinator  misses makati's heartbeats, and counts it as unhealthy
-
-    Clients at a glance
-           0s                                                    6.000s
-      ana  ..........xxxxxxxxxxxxxxxxxxxxxxxxxxxxxxxxxxxxxxxxxxxxxxxxxx
-      (. no outage   x no host has the address   ! the client remembers the wrong host)
-
-    Outages
-      ana, using 203.0.113.10: 6 of 6 requests failed
-        From 1.000s to the end, before any host had claimed the address
-          1.000s  2 failed  the coordinator has just started, and is waiting to hear from every host
-          3.000s  4 failed  the address is assigned to makati, which is waiting for orders to hold it: 2 sets of orders came too late
-
-    Final spread at 6.000s
-      campus 203.0.113.0/24
-        makati     0
-        (no host)  1  203.0.113.10
-
-    """)
-}
-
-test "a host that's cut off gets a row of its own" with scenarios {
-  scenario = """
-    subnet campus 203.0.113.0/24
-    host makati campus
-    host pasig campus
-    address 203.0.113.10
-    client ana 203.0.113.10
-    set hold 10s
-    set run 25s
-    at 10s crash makati
-    at 18s cut pasig
-    at 22s heal pasig
-    """
-  expect_whole_report(scenario, """
-    Timeline
-       0.010s  coordinator  hears from makati, and counts it as healthy
-       0.010s  coordinator  hears from pasig, and counts it as healthy
-       0.010s  coordinator  gives 203.0.113.10 to makati (on campus, makati has 0, pasig has 0)
-       0.020s  makati       claims 203.0.113.10
-      10.000s  makati       CRASHES
-      10.000s  makati       no longer answers for 203.0.113.10
-      12.000s  coordinator  misses makati's heartbeats, and counts it as unhealthy
-      18.000s  pasig        IS CUT OFF from the coordinator
-      19.000s  coordinator  frees 203.0.113.10: makati's holding time is over
-      19.000s  coordinator  gives 203.0.113.10 to pasig (on campus, pasig has 0)
-      20.000s  coordinator  misses pasig's heartbeats, and counts it as unhealthy
-      22.000s  pasig        IS RECONNECTED to the coordinator
-      22.010s  coordinator  hears from pasig, and counts it as healthy
-      22.020s  pasig        claims 203.0.113.10
-      22.030s  ana          hears pasig's announcement, and forgets makati
-
-    Clients at a glance
-           0s                                                   25.000s
-      ana  ........................xxxxxxxxxxxxxxxxxxxxxxxxxxxxx---....
-      (. no outage   x no host has the address   ! the client remembers the wrong host)
-      (- a request would be served, but the client hasn't tried again yet)
-
-    Outages
-      ana, using 203.0.113.10: 13 of 25 requests failed
-        For 13.000s from 10.000s, after makati crashed at 10.000s
-          10.000s  9 failed  makati is down, so the address can't move until makati confirms a release or its holding time ends at 19.000s
-          19.000s  3 failed  the address is assigned to pasig, which is cut off from the coordinator
-          22.000s  1 failed  the address is assigned to pasig, which is waiting for orders to hold it: 2 heartbeats were lost, 1 set of orders was lost
-          23.000s    served  an announcement has pointed ana to pasig
-
-    Final spread at 25.000s
-      campus 203.0.113.0/24
-        makati (crashed)  0
-        pasig             1  203.0.113.10
-
-    """)
 }
 
 test "an unplugged host loses one subnet's addresses, and later gets its share back"
