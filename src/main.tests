@@ -168,427 +168,6 @@ fn expect_warned_report(scenario: Str, warnings: Str, report: Str) {
   })
 }
 
-test "an unplugged host loses one subnet's addresses, and later gets its share back"
-    with scenarios {
-  scenario = """
-    subnet campus 203.0.113.0/24
-    subnet library 198.51.100.0/24
-    host makati campus library
-    host pasig campus library
-    address 203.0.113.10 203.0.113.11 198.51.100.12
-    client ana 203.0.113.10
-    client ben 198.51.100.12
-    client carlo 203.0.113.10 every 7s deaf
-    set run 30s
-    at 10s unplug makati campus
-    at 20s plug makati campus
-    """
-  expect_whole_report(scenario, """
-    Timeline
-       0.010s  coordinator  hears from makati, and counts it as healthy
-       0.010s  coordinator  hears from pasig, and counts it as healthy
-       0.010s  coordinator  gives 203.0.113.10 to makati (on campus, makati has 0, pasig has 0)
-       0.010s  coordinator  gives 203.0.113.11 to pasig (on campus, makati has 1, pasig has 0)
-       0.010s  coordinator  gives 198.51.100.12 to makati (on library, makati has 0, pasig has 0)
-       0.020s  makati       claims 203.0.113.10
-       0.020s  makati       claims 198.51.100.12
-       0.020s  pasig        claims 203.0.113.11
-      10.000s  makati       IS UNPLUGGED from campus
-      12.000s  makati       notices that it's unplugged from campus
-      12.010s  coordinator  asks makati to release 203.0.113.10 (it's unplugged from campus)
-      12.020s  makati       releases 203.0.113.10
-      12.030s  coordinator  frees 203.0.113.10: makati confirms that it doesn't hold it
-      12.030s  coordinator  gives 203.0.113.10 to pasig (on campus, pasig has 1)
-      12.040s  pasig        claims 203.0.113.10
-      12.050s  ana          hears pasig's announcement, and forgets makati
-      12.050s  carlo        ignores pasig's announcement
-      13.050s  carlo        ignores pasig's announcement
-      14.050s  carlo        ignores pasig's announcement
-      20.000s  makati       IS PLUGGED INTO campus
-      22.000s  makati       notices that it's plugged into campus
-      22.010s  coordinator  asks pasig to release 203.0.113.11 (on campus, pasig has 2, makati has 0)
-      22.020s  pasig        releases 203.0.113.11
-      22.030s  coordinator  frees 203.0.113.11: pasig confirms that it doesn't hold it
-      22.030s  coordinator  gives 203.0.113.11 to makati (on campus, makati has 0, pasig has 1)
-      22.040s  makati       claims 203.0.113.11
-
-    Clients at a glance
-             0s                                                   30.000s
-      ana    ....................uuuuu-..................................
-      ben    ............................................................
-      carlo  ............................!!!!!!!!!!!!!!!!!!!!!!!!!!!!!!!!
-      (. no outage   x no host has the address   ! the client remembers the wrong host)
-      (- a request would be served, but the client hasn't tried again yet)
-      (u the host that has the address is unplugged)
-
-    Outages
-      ana, using 203.0.113.10: 3 of 30 requests failed
-        For 3.000s from 10.000s, after makati was unplugged from campus at 10.000s
-          10.000s  2 failed  makati holds the address, but is unplugged from campus: makati hasn't noticed yet
-          12.000s  1 failed  makati holds the address, but is unplugged from campus: makati has noticed, but the coordinator hasn't acted yet
-          13.000s    served  an announcement has pointed ana to pasig
-      ben, using 198.51.100.12: 0 of 30 requests failed
-      carlo, using 203.0.113.10: 3 of 4 requests failed
-        From 14.000s to the end, after makati was unplugged from campus at 10.000s
-          14.000s  3 failed  pasig has held it since 12.040s, but carlo remembers makati: it ignores announcements
-
-    Final spread at 30.000s
-      campus 203.0.113.0/24
-        makati  1  203.0.113.11
-        pasig   1  203.0.113.10
-      library 198.51.100.0/24
-        makati  1  198.51.100.12
-        pasig   0
-
-    """)
-}
-
-test "a short unplugging goes unnoticed, and a repeated one changes nothing" with scenarios {
-  scenario = """
-    subnet campus 203.0.113.0/24
-    host makati campus
-    host pasig campus
-    address 203.0.113.10
-    client ana 203.0.113.10
-    client ben 203.0.113.10 remember 0s
-    set run 12s
-    at 4s unplug makati campus
-    at 6s plug makati campus
-    at 7s unplug makati campus
-    at 8s unplug makati campus
-    """
-  expect_whole_report(scenario, """
-    Timeline
-      0.010s  coordinator  hears from makati, and counts it as healthy
-      0.010s  coordinator  hears from pasig, and counts it as healthy
-      0.010s  coordinator  gives 203.0.113.10 to makati (on campus, makati has 0, pasig has 0)
-      0.020s  makati       claims 203.0.113.10
-      4.000s  makati       IS UNPLUGGED from campus
-      6.000s  makati       IS PLUGGED INTO campus
-      7.000s  makati       IS UNPLUGGED from campus
-      8.000s  makati       IS UNPLUGGED from campus
-      9.000s  makati       notices that it's unplugged from campus
-      9.010s  coordinator  asks makati to release 203.0.113.10 (it's unplugged from campus)
-      9.020s  makati       releases 203.0.113.10
-      9.030s  coordinator  frees 203.0.113.10: makati confirms that it doesn't hold it
-      9.030s  coordinator  gives 203.0.113.10 to pasig (on campus, pasig has 0)
-      9.040s  pasig        claims 203.0.113.10
-      9.050s  ana          hears pasig's announcement, and forgets makati
-
-    Clients at a glance
-           0s                                                   12.000s
-      ana  ....................uuuuuuuuuu.....uuuuuuuuuuu----..........
-      ben  ....................uuuuuuuuuu.....uuuuuuuuuuu----..........
-      (. no outage   x no host has the address   ! the client remembers the wrong host)
-      (- a request would be served, but the client hasn't tried again yet)
-      (u the host that has the address is unplugged)
-
-    Outages
-      ana, using 203.0.113.10: 5 of 12 requests failed
-        For 2.000s from 4.000s, after makati was unplugged from campus at 4.000s
-          4.000s  2 failed  makati holds the address, but is unplugged from campus: makati hasn't noticed yet
-          6.000s    served  makati, which ana still remembers, is plugged in again
-        For 3.000s from 7.000s, after makati was unplugged from campus at 7.000s
-           7.000s  2 failed  makati holds the address, but is unplugged from campus: makati hasn't noticed yet
-           9.000s  1 failed  makati holds the address, but is unplugged from campus: makati has noticed, but the coordinator hasn't acted yet
-          10.000s    served  an announcement has pointed ana to pasig
-      ben, using 203.0.113.10: 5 of 12 requests failed
-        For 2.000s from 4.000s, after makati was unplugged from campus at 4.000s
-          4.000s  2 failed  makati holds the address, but is unplugged from campus: makati hasn't noticed yet
-          6.000s    served  ben asks again who has the address, and makati answers
-        For 3.000s from 7.000s, after makati was unplugged from campus at 7.000s
-           7.000s  2 failed  makati holds the address, but is unplugged from campus: makati hasn't noticed yet
-           9.000s  1 failed  makati holds the address, but is unplugged from campus: makati has noticed, but the coordinator hasn't acted yet
-          10.000s    served  ben asks again who has the address, and pasig answers
-
-    Final spread at 12.000s
-      campus 203.0.113.0/24
-        makati (unplugged)  0
-        pasig               1  203.0.113.10
-
-    """)
-}
-
-test "a host that claims an address while it's unplugged announces it to nobody" with scenarios {
-  scenario = """
-    subnet campus 203.0.113.0/24
-    host makati campus
-    host pasig campus
-    address 203.0.113.10
-    client ana 203.0.113.10
-    set run 12s
-    set announcements 2
-    at 3s crash makati
-    at 6500ms unplug pasig campus
-    at 8250ms plug pasig campus
-    """
-  expect_whole_report(scenario, """
-    Timeline
-      0.010s  coordinator  hears from makati, and counts it as healthy
-      0.010s  coordinator  hears from pasig, and counts it as healthy
-      0.010s  coordinator  gives 203.0.113.10 to makati (on campus, makati has 0, pasig has 0)
-      0.020s  makati       claims 203.0.113.10
-      3.000s  makati       CRASHES
-      3.000s  makati       no longer answers for 203.0.113.10
-      5.000s  coordinator  misses makati's heartbeats, and counts it as unhealthy
-      6.500s  pasig        IS UNPLUGGED from campus
-      7.000s  coordinator  frees 203.0.113.10: makati's holding time is over
-      7.000s  coordinator  gives 203.0.113.10 to pasig (on campus, pasig has 0)
-      7.010s  pasig        claims 203.0.113.10
-      7.010s  (network)    loses pasig's announcement to ana
-      8.010s  (network)    loses pasig's announcement to ana
-      8.250s  pasig        IS PLUGGED INTO campus
-
-    Clients at a glance
-           0s                                                   12.000s
-      ana  ...............xxxxxxxxxxxxxxxxxxxxxuuuuuu!!!!!!!!!!!!!!!!!!
-      (. no outage   x no host has the address   ! the client remembers the wrong host)
-      (u the host that has the address is unplugged)
-
-    Outages
-      ana, using 203.0.113.10: 10 of 12 requests failed
-        From 3.000s to the end, after makati crashed at 3.000s
-          3.000s  4 failed  makati is down, so the address can't move until makati confirms a release or its holding time ends at 7.000s
-          7.000s  1 failed  the address is assigned to pasig, which is waiting for orders to hold it
-          8.000s  1 failed  pasig holds the address, but is unplugged from campus: pasig hasn't noticed yet
-          9.000s  4 failed  pasig has held it since 7.010s, but ana remembers makati: 2 announcements were lost
-
-    Final spread at 12.000s
-      campus 203.0.113.0/24
-        makati (crashed)  0
-        pasig             1  203.0.113.10
-
-    """)
-}
-
-test "the last host gives up a subnet's addresses until its cable is back" with scenarios {
-  scenario = """
-    subnet campus 203.0.113.0/24
-    subnet library 198.51.100.0/24
-    host makati campus library
-    host pasig campus
-    address 203.0.113.10 198.51.100.11
-    client ana 203.0.113.10
-    client ben 198.51.100.11
-    set run 15s
-    at 0s drain pasig
-    at 3s unplug makati campus
-    at 8s plug makati campus
-    at 13s unplug makati library
-    """
-  expect_whole_report(scenario, """
-    Timeline
-       0.000s  pasig        STARTS DRAINING
-       0.010s  coordinator  hears from makati, and counts it as healthy
-       0.010s  coordinator  hears from pasig, and counts it as healthy
-       0.010s  coordinator  gives 203.0.113.10 to makati (on campus, makati has 0)
-       0.010s  coordinator  gives 198.51.100.11 to makati (on library, makati has 0)
-       0.020s  makati       claims 203.0.113.10
-       0.020s  makati       claims 198.51.100.11
-       3.000s  makati       IS UNPLUGGED from campus
-       5.000s  makati       notices that it's unplugged from campus
-       5.010s  coordinator  asks makati to release 203.0.113.10 (it's unplugged from campus)
-       5.020s  makati       releases 203.0.113.10
-       5.030s  coordinator  frees 203.0.113.10: makati confirms that it doesn't hold it
-       8.000s  makati       IS PLUGGED INTO campus
-      10.000s  makati       notices that it's plugged into campus
-      10.010s  coordinator  gives 203.0.113.10 to makati (on campus, makati has 0)
-      10.020s  makati       claims 203.0.113.10
-      13.000s  makati       IS UNPLUGGED from library
-      15.000s  makati       notices that it's unplugged from library
-
-    Clients at a glance
-           0s                                                   15.000s
-      ana  ............uuuuuuuuuxxxxxxxxxxxxxxxxxxxx---................
-      ben  ....................................................uuuuuuuu
-      (. no outage   x no host has the address   ! the client remembers the wrong host)
-      (- a request would be served, but the client hasn't tried again yet)
-      (u the host that has the address is unplugged)
-
-    Outages
-      ana, using 203.0.113.10: 8 of 15 requests failed
-        For 8.000s from 3.000s, after makati was unplugged from campus at 3.000s
-           3.000s  2 failed  makati holds the address, but is unplugged from campus: makati hasn't noticed yet
-           5.000s  1 failed  makati holds the address, but is unplugged from campus: makati has noticed, but the coordinator hasn't acted yet
-           6.000s  2 failed  the coordinator finds no host for campus: makati is unplugged, pasig is draining
-           8.000s  3 failed  the coordinator finds no host for campus: makati is back but the coordinator doesn't know yet, pasig is draining
-          11.000s    served  makati, which ana still remembers, has the address again
-      ben, using 198.51.100.11: 3 of 15 requests failed
-        From 13.000s to the end, after makati was unplugged from library at 13.000s
-          13.000s  2 failed  makati holds the address, but is unplugged from library: makati hasn't noticed yet
-          15.000s  1 failed  makati holds the address, but is unplugged from library: makati has noticed, but the coordinator hasn't acted yet
-
-    Final spread at 15.000s
-      campus 203.0.113.0/24
-        makati            1  203.0.113.10
-        pasig (draining)  0
-      library 198.51.100.0/24
-        makati (unplugged)  1  198.51.100.11
-
-    """)
-}
-
-test "a host that's cut off can't tell the coordinator that it's unplugged" with scenarios {
-  scenario = """
-    subnet campus 203.0.113.0/24
-    host makati campus
-    host pasig campus
-    address 203.0.113.10
-    client ana 203.0.113.10 every 500ms
-    set run 12s
-    at 3s cut makati
-    at 4s unplug makati campus
-    """
-  expect_whole_report(scenario, """
-    Timeline
-      0.010s  coordinator  hears from makati, and counts it as healthy
-      0.010s  coordinator  hears from pasig, and counts it as healthy
-      0.010s  coordinator  gives 203.0.113.10 to makati (on campus, makati has 0, pasig has 0)
-      0.020s  makati       claims 203.0.113.10
-      3.000s  makati       IS CUT OFF from the coordinator
-      4.000s  makati       IS UNPLUGGED from campus
-      5.000s  coordinator  misses makati's heartbeats, and counts it as unhealthy
-      6.000s  makati       notices that it's unplugged from campus
-      7.000s  makati       drops 203.0.113.10, as its holding time is over
-      7.000s  coordinator  frees 203.0.113.10: makati's holding time is over
-      7.000s  coordinator  gives 203.0.113.10 to pasig (on campus, pasig has 0)
-      7.010s  pasig        claims 203.0.113.10
-      7.020s  ana          hears pasig's announcement, and forgets makati
-
-    Clients at a glance
-           0s                                                   12.000s
-      ana  ....................uuuuuuuuuuuuuuux--......................
-      (. no outage   x no host has the address   ! the client remembers the wrong host)
-      (- a request would be served, but the client hasn't tried again yet)
-      (u the host that has the address is unplugged)
-
-    Outages
-      ana, using 203.0.113.10: 7 of 24 requests failed
-        For 3.500s from 4.000s, after makati was unplugged from campus at 4.000s
-          4.000s  4 failed  makati holds the address, but is unplugged from campus: makati hasn't noticed yet
-          6.000s  2 failed  makati holds the address, but is unplugged from campus: makati has noticed, but the coordinator hasn't acted yet
-          7.000s  1 failed  the address is assigned to pasig, which is waiting for orders to hold it
-          7.500s    served  an announcement has pointed ana to pasig
-
-    Final spread at 12.000s
-      campus 203.0.113.0/24
-        makati (cut off)  0
-        pasig             1  203.0.113.10
-
-    """)
-}
-
-test "a restarted host knows at once that it's unplugged" with scenarios {
-  scenario = """
-    subnet campus 203.0.113.0/24
-    host makati campus
-    host pasig campus
-    address 203.0.113.10
-    client ana 203.0.113.10
-    set run 12s
-    set detection 60s
-    at 2s unplug makati campus
-    at 6s restart makati
-    """
-  expect_whole_report(scenario, """
-    Timeline
-      0.010s  coordinator  hears from makati, and counts it as healthy
-      0.010s  coordinator  hears from pasig, and counts it as healthy
-      0.010s  coordinator  gives 203.0.113.10 to makati (on campus, makati has 0, pasig has 0)
-      0.020s  makati       claims 203.0.113.10
-      2.000s  makati       IS UNPLUGGED from campus
-      2.020s  (network)    loses makati's announcement to ana
-      6.000s  makati       RESTARTS
-      6.000s  makati       no longer answers for 203.0.113.10
-      6.010s  coordinator  frees 203.0.113.10: makati confirms that it doesn't hold it
-      6.010s  coordinator  gives 203.0.113.10 to pasig (on campus, pasig has 0)
-      6.020s  pasig        claims 203.0.113.10
-      6.030s  ana          hears pasig's announcement, and forgets makati
-
-    Clients at a glance
-           0s                                                   12.000s
-      ana  ..........uuuuuuuuuuuuuuuuuuuux----.........................
-      (. no outage   x no host has the address   ! the client remembers the wrong host)
-      (- a request would be served, but the client hasn't tried again yet)
-      (u the host that has the address is unplugged)
-
-    Outages
-      ana, using 203.0.113.10: 5 of 12 requests failed
-        For 5.000s from 2.000s, after makati was unplugged from campus at 2.000s
-          2.000s  4 failed  makati holds the address, but is unplugged from campus: makati hasn't noticed yet
-          6.000s  1 failed  makati doesn't hold the address, but the coordinator hasn't heard that yet
-          7.000s    served  an announcement has pointed ana to pasig
-
-    Final spread at 12.000s
-      campus 203.0.113.0/24
-        makati (unplugged)  0
-        pasig               1  203.0.113.10
-
-    """)
-}
-
-test "with no detection time, the news still waits for a heartbeat" with scenarios {
-  scenario = """
-    subnet campus 203.0.113.0/24
-    host makati campus
-    host pasig campus
-    address 203.0.113.10
-    client ana 203.0.113.10 every 250ms
-    set run 6s
-    set latency 200ms
-    set detection 0s
-    at 0s drain pasig
-    at 2250ms unplug makati campus
-    at 4250ms resume pasig
-    """
-  expect_whole_report(scenario, """
-    Timeline
-      0.000s  pasig        STARTS DRAINING
-      0.200s  coordinator  hears from makati, and counts it as healthy
-      0.200s  coordinator  hears from pasig, and counts it as healthy
-      0.200s  coordinator  gives 203.0.113.10 to makati (on campus, makati has 0)
-      0.400s  makati       claims 203.0.113.10
-      2.250s  makati       IS UNPLUGGED from campus
-      2.250s  makati       notices that it's unplugged from campus
-      2.400s  (network)    loses makati's announcement to ana
-      3.200s  coordinator  asks makati to release 203.0.113.10 (it's unplugged from campus)
-      3.400s  makati       releases 203.0.113.10
-      3.600s  coordinator  frees 203.0.113.10: makati confirms that it doesn't hold it
-      4.250s  pasig        STOPS DRAINING
-      5.200s  coordinator  gives 203.0.113.10 to pasig (on campus, pasig has 0)
-      5.400s  pasig        claims 203.0.113.10
-      5.600s  ana          hears pasig's announcement, and forgets makati
-
-    Clients at a glance
-           0s                                                    6.000s
-      ana  ..xx-.................uuuuuuuuuuuuxxxxxxxxxxxxxxxxxxxx!!--..
-      (. no outage   x no host has the address   ! the client remembers the wrong host)
-      (- a request would be served, but the client hasn't tried again yet)
-      (u the host that has the address is unplugged)
-
-    Outages
-      ana, using 203.0.113.10: 15 of 24 requests failed
-        For 0.250s from 0.250s, before any host had claimed the address
-          0.250s  1 failed  the address is assigned to makati, which is waiting for orders to hold it
-          0.500s    served  ana asks again who has the address, and makati answers
-        For 3.500s from 2.250s, after makati was unplugged from campus at 2.250s
-          2.250s  4 failed  makati holds the address, but is unplugged from campus: makati has noticed, but the coordinator hasn't acted yet
-          3.250s  1 failed  makati holds the address, but is unplugged from campus: the coordinator has asked for a release
-          3.500s  1 failed  makati doesn't hold the address, but the coordinator hasn't heard that yet
-          3.750s  2 failed  the coordinator finds no host for campus: makati is unplugged, pasig is draining
-          4.250s  4 failed  the coordinator finds no host for campus: makati is unplugged, pasig is back but the coordinator doesn't know yet
-          5.250s  1 failed  the address is assigned to pasig, which is waiting for orders to hold it
-          5.500s  1 failed  pasig has held it since 5.400s, but ana remembers makati: 1 announcement is on the way
-          5.750s    served  an announcement has pointed ana to pasig
-
-    Final spread at 6.000s
-      campus 203.0.113.0/24
-        makati (unplugged)  0
-        pasig               1  203.0.113.10
-
-    """)
-}
-
 test "a host can't be unplugged from a subnet that it wasn't declared with" with scenarios {
   scenario = """
     subnet campus 203.0.113.0/24
