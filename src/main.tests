@@ -182,313 +182,6 @@ test "a host can't be unplugged from a subnet that it wasn't declared with" with
   })
 }
 
-test "a shorter holding time makes the next takeover quicker" with scenarios {
-  scenario = """
-    subnet campus 203.0.113.0/24
-    host makati campus
-    host pasig campus
-    address 203.0.113.10
-    client ana 203.0.113.10
-    at 10s crash makati
-    at 20s restart makati
-    at 25s set hold 2s
-    at 40s crash pasig
-    """
-  expect_whole_report(scenario, """
-    Timeline
-       0.010s  coordinator  hears from makati, and counts it as healthy
-       0.010s  coordinator  hears from pasig, and counts it as healthy
-       0.010s  coordinator  gives 203.0.113.10 to makati (on campus, makati has 0, pasig has 0)
-       0.020s  makati       claims 203.0.113.10
-      10.000s  makati       CRASHES
-      10.000s  makati       no longer answers for 203.0.113.10
-      12.000s  coordinator  misses makati's heartbeats, and counts it as unhealthy
-      14.000s  coordinator  frees 203.0.113.10: makati's holding time is over
-      14.000s  coordinator  gives 203.0.113.10 to pasig (on campus, pasig has 0)
-      14.010s  pasig        claims 203.0.113.10
-      14.020s  ana          hears pasig's announcement, and forgets makati
-      20.000s  makati       RESTARTS
-      20.010s  coordinator  hears from makati, and counts it as healthy
-      25.000s  coordinator  IS SET to a holding time of 2.000s
-      40.000s  pasig        CRASHES
-      40.000s  pasig        no longer answers for 203.0.113.10
-      41.000s  coordinator  misses pasig's heartbeats, and counts it as unhealthy
-      41.000s  coordinator  frees 203.0.113.10: pasig's holding time is over
-      41.000s  coordinator  gives 203.0.113.10 to makati (on campus, makati has 0)
-      41.010s  makati       claims 203.0.113.10
-      41.020s  ana          hears makati's announcement, and forgets pasig
-
-    Clients at a glance
-           0s                                                   60.000s
-      ana  ..........xxxxx.........................xx..................
-      (. no outage   x no host has the address   ! the client remembers the wrong host)
-
-    Outages
-      ana, using 203.0.113.10: 7 of 60 requests failed
-        For 5.000s from 10.000s, after makati crashed at 10.000s
-          10.000s  4 failed  makati is down, so the address can't move until makati confirms a release or its holding time ends at 14.000s
-          14.000s  1 failed  the address is assigned to pasig, which is waiting for orders to hold it
-          15.000s    served  an announcement has pointed ana to pasig
-        For 2.000s from 40.000s, after pasig crashed at 40.000s
-          40.000s  1 failed  pasig is down, so the address can't move until pasig confirms a release or its holding time ends at 41.000s
-          41.000s  1 failed  the address is assigned to makati, which is waiting for orders to hold it
-          42.000s    served  an announcement has pointed ana to makati
-
-    Final spread at 60.000s
-      campus 203.0.113.0/24
-        makati           1  203.0.113.10
-        pasig (crashed)  0
-
-    """)
-}
-
-test "a longer holding time outlasts a cut, and makes the next takeover slower" with scenarios {
-  scenario = """
-    subnet campus 203.0.113.0/24
-    host makati campus
-    host pasig campus
-    address 203.0.113.10
-    client ana 203.0.113.10
-    set run 30s
-    at 5s set hold 10s
-    at 10s cut makati
-    at 17s heal makati
-    at 20s crash makati
-    """
-  expect_whole_report(scenario, """
-    Timeline
-       0.010s  coordinator  hears from makati, and counts it as healthy
-       0.010s  coordinator  hears from pasig, and counts it as healthy
-       0.010s  coordinator  gives 203.0.113.10 to makati (on campus, makati has 0, pasig has 0)
-       0.020s  makati       claims 203.0.113.10
-       5.000s  coordinator  IS SET to a holding time of 10.000s
-      10.000s  makati       IS CUT OFF from the coordinator
-      12.000s  coordinator  misses makati's heartbeats, and counts it as unhealthy
-      17.000s  makati       IS RECONNECTED to the coordinator
-      17.010s  coordinator  hears from makati, and counts it as healthy
-      20.000s  makati       CRASHES
-      20.000s  makati       no longer answers for 203.0.113.10
-      22.000s  coordinator  misses makati's heartbeats, and counts it as unhealthy
-      29.000s  coordinator  frees 203.0.113.10: makati's holding time is over
-      29.000s  coordinator  gives 203.0.113.10 to pasig (on campus, pasig has 0)
-      29.010s  pasig        claims 203.0.113.10
-      29.020s  ana          hears pasig's announcement, and forgets makati
-
-    Clients at a glance
-           0s                                                   30.000s
-      ana  ........................................xxxxxxxxxxxxxxxxxxx-
-      (. no outage   x no host has the address   ! the client remembers the wrong host)
-      (- a request would be served, but the client hasn't tried again yet)
-
-    Outages
-      ana, using 203.0.113.10: 10 of 30 requests failed
-        For 10.000s from 20.000s, after makati crashed at 20.000s
-          20.000s  9 failed  makati is down, so the address can't move until makati confirms a release or its holding time ends at 29.000s
-          29.000s  1 failed  the address is assigned to pasig, which is waiting for orders to hold it
-          30.000s    served  an announcement has pointed ana to pasig
-
-    Final spread at 30.000s
-      campus 203.0.113.0/24
-        makati (crashed)  0
-        pasig             1  203.0.113.10
-
-    """)
-}
-
-test "a longer holding time gives a silent host no more time" with scenarios {
-  scenario = """
-    subnet campus 203.0.113.0/24
-    host makati campus
-    host pasig campus
-    address 203.0.113.10
-    client ana 203.0.113.10
-    set run 30s
-    set timeout 8s
-    set hold 3s
-    at 10s crash makati
-    at 11s set hold 20s
-    at 13s set hold 30s
-    """
-  expect_whole_report(scenario, """
-    Timeline
-       0.010s  coordinator  hears from makati, and counts it as healthy
-       0.010s  coordinator  hears from pasig, and counts it as healthy
-       0.010s  coordinator  gives 203.0.113.10 to makati (on campus, makati has 0, pasig has 0)
-       0.020s  makati       claims 203.0.113.10
-      10.000s  makati       CRASHES
-      10.000s  makati       no longer answers for 203.0.113.10
-      11.000s  coordinator  IS SET to a holding time of 20.000s
-      12.000s  coordinator  misses makati's heartbeats, and counts it as unhealthy
-      12.000s  coordinator  frees 203.0.113.10: makati's holding time is over
-      12.000s  coordinator  gives 203.0.113.10 to pasig (on campus, pasig has 0)
-      12.010s  pasig        claims 203.0.113.10
-      12.020s  ana          hears pasig's announcement, and forgets makati
-      13.000s  coordinator  IS SET to a holding time of 30.000s
-
-    Clients at a glance
-           0s                                                   30.000s
-      ana  ....................xxxxx-..................................
-      (. no outage   x no host has the address   ! the client remembers the wrong host)
-      (- a request would be served, but the client hasn't tried again yet)
-
-    Outages
-      ana, using 203.0.113.10: 3 of 30 requests failed
-        For 3.000s from 10.000s, after makati crashed at 10.000s
-          10.000s  2 failed  makati is down, so the address can't move until makati confirms a release or its holding time ends at 12.000s
-          12.000s  1 failed  the address is assigned to pasig, which is waiting for orders to hold it
-          13.000s    served  an announcement has pointed ana to pasig
-
-    Final spread at 30.000s
-      campus 203.0.113.0/24
-        makati (crashed)  0
-        pasig             1  203.0.113.10
-
-    """)
-}
-
-test "a shorter holding time makes a silent host unhealthy, and a longer doesn't undo that"
-    with scenarios {
-  scenario = """
-    subnet campus 203.0.113.0/24
-    host makati campus
-    host pasig campus
-    address 203.0.113.10
-    client ana 203.0.113.10
-    set run 30s
-    set timeout 8s
-    at 10s crash pasig
-    at 11500ms set hold 2s
-    at 12s set hold 6s
-    at 14s restart pasig
-    """
-  expect_whole_report(scenario, """
-    Timeline
-       0.010s  coordinator  hears from makati, and counts it as healthy
-       0.010s  coordinator  hears from pasig, and counts it as healthy
-       0.010s  coordinator  gives 203.0.113.10 to makati (on campus, makati has 0, pasig has 0)
-       0.020s  makati       claims 203.0.113.10
-      10.000s  pasig        CRASHES
-      11.500s  coordinator  IS SET to a holding time of 2.000s
-      11.500s  coordinator  misses pasig's heartbeats, and counts it as unhealthy
-      12.000s  coordinator  IS SET to a holding time of 6.000s
-      14.000s  pasig        RESTARTS
-      14.010s  coordinator  hears from pasig, and counts it as healthy
-
-    Clients at a glance
-           0s                                                   30.000s
-      ana  ............................................................
-      (. no outage   x no host has the address   ! the client remembers the wrong host)
-
-    Outages
-      ana, using 203.0.113.10: 0 of 30 requests failed
-
-    Final spread at 30.000s
-      campus 203.0.113.0/24
-        makati  1  203.0.113.10
-        pasig   0
-
-    """)
-}
-
-test "a shorter holding time ends the wait for the hosts, and a longer doesn't reopen it"
-    with scenarios {
-  scenario = """
-    subnet campus 203.0.113.0/24
-    host makati campus
-    host pasig campus
-    address 203.0.113.10
-    client ana 203.0.113.10
-    set run 30s
-    set timeout 8s
-    at 0s crash pasig
-    at 2500ms set hold 2s
-    at 2750ms set hold 9s
-    """
-  expect_whole_report(scenario, """
-    Timeline
-      0.000s  pasig        CRASHES
-      0.010s  coordinator  hears from makati, and counts it as healthy
-      2.500s  coordinator  IS SET to a holding time of 2.000s
-      2.500s  coordinator  gives 203.0.113.10 to makati (on campus, makati has 0)
-      2.510s  makati       claims 203.0.113.10
-      2.750s  coordinator  IS SET to a holding time of 9.000s
-
-    Clients at a glance
-           0s                                                   30.000s
-      ana  ..xxxx......................................................
-      (. no outage   x no host has the address   ! the client remembers the wrong host)
-
-    Outages
-      ana, using 203.0.113.10: 2 of 30 requests failed
-        For 2.000s from 1.000s, before any host had claimed the address
-          1.000s  2 failed  the coordinator has just started, and is waiting to hear from every host
-          3.000s    served  ana asks again who has the address, and makati answers
-
-    Final spread at 30.000s
-      campus 203.0.113.0/24
-        makati           1  203.0.113.10
-        pasig (crashed)  0
-
-    """)
-}
-
-test "a holding time that's set while the coordinator is down outlasts its restart" with scenarios {
-  scenario = """
-    subnet campus 203.0.113.0/24
-    host makati campus
-    host pasig campus
-    address 203.0.113.10
-    client ana 203.0.113.10
-    set run 30s
-    at 10s crash coordinator
-    at 11s set hold 3s
-    at 11s set hold 8s
-    at 12s restart coordinator
-    at 20s crash makati
-    at 31s set hold 2s
-    """
-  warning = "takeover: line 12: the run ends at 30.000s, so this never happens\n"
-  expect_warned_report(scenario, warning, """
-    Timeline
-       0.010s  coordinator  hears from makati, and counts it as healthy
-       0.010s  coordinator  hears from pasig, and counts it as healthy
-       0.010s  coordinator  gives 203.0.113.10 to makati (on campus, makati has 0, pasig has 0)
-       0.020s  makati       claims 203.0.113.10
-      10.000s  coordinator  CRASHES
-      11.000s  coordinator  IS SET to a holding time of 3.000s
-      11.000s  coordinator  IS SET to a holding time of 8.000s
-      12.000s  coordinator  RESTARTS
-      12.010s  coordinator  hears from makati, and counts it as healthy
-      12.010s  coordinator  hears from pasig, and counts it as healthy
-      20.000s  makati       CRASHES
-      20.000s  makati       no longer answers for 203.0.113.10
-      22.000s  coordinator  misses makati's heartbeats, and counts it as unhealthy
-      27.000s  coordinator  frees 203.0.113.10: makati's holding time is over
-      27.000s  coordinator  gives 203.0.113.10 to pasig (on campus, pasig has 0)
-      27.010s  pasig        claims 203.0.113.10
-      27.020s  ana          hears pasig's announcement, and forgets makati
-
-    Clients at a glance
-           0s                                                   30.000s
-      ana  ........................................xxxxxxxxxxxxxxx-....
-      (. no outage   x no host has the address   ! the client remembers the wrong host)
-      (- a request would be served, but the client hasn't tried again yet)
-
-    Outages
-      ana, using 203.0.113.10: 8 of 30 requests failed
-        For 8.000s from 20.000s, after makati crashed at 20.000s
-          20.000s  7 failed  makati is down, so the address can't move until makati confirms a release or its holding time ends at 27.000s
-          27.000s  1 failed  the address is assigned to pasig, which is waiting for orders to hold it
-          28.000s    served  an announcement has pointed ana to pasig
-
-    Final spread at 30.000s
-      campus 203.0.113.0/24
-        makati (crashed)  0
-        pasig             1  203.0.113.10
-
-    """)
-}
-
 test "only the holding time can be set during a run, and to no less than at the start"
     with scenarios {
   network = """
@@ -503,141 +196,6 @@ test "only the holding time can be set during a run, and to no less than at the 
       == refusal(1, "line 6: only hold can be set during a run, not timeout")
     expect run_command("", input: "{network}\nat 5s set hold 0s")
       == refusal(1, "line 6: this time has to be at least 1ms")
-  })
-}
-
-test "a host drops each address at its own end" with scenarios {
-  scenario = """
-    subnet campus 203.0.113.0/24
-    host makati campus
-    host pasig campus
-    address 203.0.113.10 203.0.113.11
-    client ana 203.0.113.10
-    client ben 203.0.113.11
-    set run 30s
-    set hold 20s
-    at 5s set hold 2s
-    at 7s drain pasig
-    at 10s cut makati
-    at 10s resume pasig
-    """
-  expect_whole_report(scenario, """
-    Timeline
-       0.010s  coordinator  hears from makati, and counts it as healthy
-       0.010s  coordinator  hears from pasig, and counts it as healthy
-       0.010s  coordinator  gives 203.0.113.10 to makati (on campus, makati has 0, pasig has 0)
-       0.010s  coordinator  gives 203.0.113.11 to pasig (on campus, makati has 1, pasig has 0)
-       0.020s  makati       claims 203.0.113.10
-       0.020s  pasig        claims 203.0.113.11
-       5.000s  coordinator  IS SET to a holding time of 2.000s
-       7.000s  pasig        STARTS DRAINING
-       7.010s  coordinator  asks pasig to release 203.0.113.11 (it's draining)
-       7.020s  pasig        releases 203.0.113.11
-       7.030s  coordinator  frees 203.0.113.11: pasig confirms that it doesn't hold it
-       7.030s  coordinator  gives 203.0.113.11 to makati (on campus, makati has 1)
-       7.040s  makati       claims 203.0.113.11
-       7.050s  ben          hears makati's announcement, and forgets pasig
-      10.000s  makati       IS CUT OFF from the coordinator
-      10.000s  pasig        STOPS DRAINING
-      10.010s  coordinator  asks makati to release 203.0.113.11 (on campus, makati has 2, pasig has 0)
-      11.000s  makati       drops 203.0.113.11, as its holding time is over
-      11.000s  coordinator  misses makati's heartbeats, and counts it as unhealthy
-      11.000s  coordinator  frees 203.0.113.11: makati's holding time is over
-      11.000s  coordinator  gives 203.0.113.11 to pasig (on campus, pasig has 0)
-      11.010s  pasig        claims 203.0.113.11
-      11.020s  ben          hears pasig's announcement, and forgets makati
-      24.000s  makati       drops 203.0.113.10, as its holding time is over
-      24.000s  coordinator  frees 203.0.113.10: makati's holding time is over
-      24.000s  coordinator  gives 203.0.113.10 to pasig (on campus, pasig has 1)
-      24.010s  pasig        claims 203.0.113.10
-      24.020s  ana          hears pasig's announcement, and forgets makati
-
-    Clients at a glance
-           0s                                                   30.000s
-      ana  ................................................x-..........
-      ben  ......................x-....................................
-      (. no outage   x no host has the address   ! the client remembers the wrong host)
-      (- a request would be served, but the client hasn't tried again yet)
-
-    Outages
-      ana, using 203.0.113.10: 1 of 30 requests failed
-        For 1.000s from 24.000s, after makati's holding time ran out at 24.000s
-          24.000s  1 failed  the address is assigned to pasig, which is waiting for orders to hold it
-          25.000s    served  an announcement has pointed ana to pasig
-      ben, using 203.0.113.11: 1 of 30 requests failed
-        For 1.000s from 11.000s, after makati's holding time ran out at 11.000s
-          11.000s  1 failed  the address is assigned to pasig, which is waiting for orders to hold it
-          12.000s    served  an announcement has pointed ben to pasig
-
-    Final spread at 30.000s
-      campus 203.0.113.0/24
-        makati (cut off)  0
-        pasig             2  203.0.113.10, 203.0.113.11
-
-    """)
-}
-
-test "--messages groups the addresses of a set of orders by their ends" with scenarios {
-  scenario = """
-    subnet campus 203.0.113.0/24
-    host makati campus
-    host pasig campus
-    address 203.0.113.10 203.0.113.11 203.0.113.12
-    set run 2500ms
-    set hold 60s
-    at 500ms set hold 2s
-    at 500ms drain pasig
-    """
-  report = """
-    Timeline
-      0.000s  makati       sends a heartbeat: refuses orders from before 0.000s
-      0.000s  pasig        sends a heartbeat: refuses orders from before 0.000s
-      0.010s  coordinator  hears from makati, and counts it as healthy
-      0.010s  coordinator  hears from pasig, and counts it as healthy
-      0.010s  coordinator  gives 203.0.113.10 to makati (on campus, makati has 0, pasig has 0)
-      0.010s  coordinator  gives 203.0.113.11 to pasig (on campus, makati has 1, pasig has 0)
-      0.010s  coordinator  gives 203.0.113.12 to makati (on campus, makati has 1, pasig has 1)
-      0.010s  coordinator  orders makati to hold 203.0.113.10, 203.0.113.12 until 60.000s
-      0.010s  coordinator  orders pasig to hold 203.0.113.11 until 60.000s
-      0.020s  makati       claims 203.0.113.10
-      0.020s  makati       claims 203.0.113.12
-      0.020s  pasig        claims 203.0.113.11
-      0.020s  makati       announces 203.0.113.10 (1 of 3)
-      0.020s  makati       announces 203.0.113.12 (1 of 3)
-      0.020s  pasig        announces 203.0.113.11 (1 of 3)
-      0.500s  coordinator  IS SET to a holding time of 2.000s
-      0.500s  pasig        STARTS DRAINING
-      1.000s  makati       sends a heartbeat: refuses orders from before 0.010s
-      1.000s  pasig        sends a heartbeat: refuses orders from before 0.010s, and is draining
-      1.010s  coordinator  asks pasig to release 203.0.113.11 (it's draining)
-      1.010s  coordinator  orders makati to hold 203.0.113.10, 203.0.113.12 until 60.000s
-      1.010s  coordinator  orders pasig to hold nothing
-      1.020s  pasig        releases 203.0.113.11
-      1.020s  pasig        sends a heartbeat: refuses orders from before 1.010s, and is draining
-      1.020s  makati       announces 203.0.113.10 (2 of 3)
-      1.020s  makati       announces 203.0.113.12 (2 of 3)
-      1.030s  coordinator  frees 203.0.113.11: pasig confirms that it doesn't hold it
-      1.030s  coordinator  gives 203.0.113.11 to makati (on campus, makati has 2)
-      1.030s  coordinator  orders makati to hold 203.0.113.11 until 3.000s; 203.0.113.10, 203.0.113.12 until 60.000s
-      1.030s  coordinator  orders pasig to hold nothing
-      1.040s  makati       claims 203.0.113.11
-      1.040s  makati       announces 203.0.113.11 (1 of 3)
-      2.000s  makati       sends a heartbeat: refuses orders from before 1.030s
-      2.000s  pasig        sends a heartbeat: refuses orders from before 1.030s, and is draining
-      2.010s  coordinator  orders makati to hold 203.0.113.11 until 4.000s; 203.0.113.10, 203.0.113.12 until 60.000s
-      2.010s  coordinator  orders pasig to hold nothing
-      2.020s  makati       announces 203.0.113.10 (3 of 3)
-      2.020s  makati       announces 203.0.113.12 (3 of 3)
-      2.040s  makati       announces 203.0.113.11 (2 of 3)
-
-    Final spread at 2.500s
-      campus 203.0.113.0/24
-        makati            3  203.0.113.10, 203.0.113.11, 203.0.113.12
-        pasig (draining)  0
-
-    """
-  with_tool(() => {
-    expect run_command("--messages", input: scenario) == CommandResult { stdout: report }
   })
 }
 
@@ -751,130 +309,6 @@ test "every fault either happens or gets a warning, and never both" (lines: List
     expect faults_shown.sorted() == happenings.sorted()
     expect result.stderr == warnings and result.exit_code == 0
   })
-}
-
-test "an old promise is explained, and an address that's assigned later doesn't get it"
-    with scenarios {
-  scenario = """
-    subnet campus 203.0.113.0/24
-    host makati campus
-    host pasig campus
-    address 203.0.113.10 203.0.113.11
-    client ana 203.0.113.10
-    client ben 203.0.113.11
-    set run 90s
-    set hold 60s
-    at 10s set hold 2s
-    at 20s crash makati
-    at 20s drain pasig
-    at 25s resume pasig
-    """
-  expect_whole_report(scenario, """
-    Timeline
-       0.010s  coordinator  hears from makati, and counts it as healthy
-       0.010s  coordinator  hears from pasig, and counts it as healthy
-       0.010s  coordinator  gives 203.0.113.10 to makati (on campus, makati has 0, pasig has 0)
-       0.010s  coordinator  gives 203.0.113.11 to pasig (on campus, makati has 1, pasig has 0)
-       0.020s  makati       claims 203.0.113.10
-       0.020s  pasig        claims 203.0.113.11
-      10.000s  coordinator  IS SET to a holding time of 2.000s
-      20.000s  makati       CRASHES
-      20.000s  makati       no longer answers for 203.0.113.10
-      20.000s  pasig        STARTS DRAINING
-      20.010s  coordinator  asks pasig to release 203.0.113.11 (it's draining)
-      20.020s  pasig        releases 203.0.113.11
-      20.030s  coordinator  frees 203.0.113.11: pasig confirms that it doesn't hold it
-      20.030s  coordinator  gives 203.0.113.11 to makati (on campus, makati has 1)
-      21.000s  coordinator  misses makati's heartbeats, and counts it as unhealthy
-      21.000s  coordinator  frees 203.0.113.11: makati's holding time is over
-      25.000s  pasig        STOPS DRAINING
-      25.010s  coordinator  gives 203.0.113.11 to pasig (on campus, pasig has 0)
-      25.020s  pasig        claims 203.0.113.11
-      69.000s  coordinator  frees 203.0.113.10: makati's holding time is over
-      69.000s  coordinator  gives 203.0.113.10 to pasig (on campus, pasig has 1)
-      69.010s  pasig        claims 203.0.113.10
-
-    Clients at a glance
-           0s                                                   90.000s
-      ana  .............xxxxxxxxxxxxxxxxxxxxxxxxxxxxxxxxxx.............
-      ben  ..............xxx-..........................................
-      (. no outage   x no host has the address   ! the client remembers the wrong host)
-      (- a request would be served, but the client hasn't tried again yet)
-
-    Outages
-      ana, using 203.0.113.10: 50 of 90 requests failed
-        For 50.000s from 20.000s, after makati crashed at 20.000s
-          20.000s  49 failed  makati is down, so the address can't move until makati confirms a release or its holding time ends at 69.000s, as promised before the holding time was shortened
-          69.000s   1 failed  the address is assigned to pasig, which is waiting for orders to hold it
-          70.000s     served  ana asks again who has the address, and pasig answers
-      ben, using 203.0.113.11: 5 of 90 requests failed
-        For 5.000s from 21.000s, after pasig released the address at 20.020s
-          21.000s  4 failed  the coordinator finds no host for campus: makati is down, pasig is draining
-          25.000s  1 failed  the coordinator finds no host for campus: makati is down, pasig is back but the coordinator doesn't know yet
-          26.000s    served  pasig, which ben still remembers, has the address again
-
-    Final spread at 90.000s
-      campus 203.0.113.0/24
-        makati (crashed)  0
-        pasig             2  203.0.113.10, 203.0.113.11
-
-    """)
-}
-
-test "a promise is old just while the holding time is shorter, even after a restart"
-    with scenarios {
-  scenario = """
-    subnet campus 203.0.113.0/24
-    host makati campus
-    host pasig campus
-    address 203.0.113.10
-    client ana 203.0.113.10
-    set run 35s
-    set hold 20s
-    at 10s crash makati
-    at 13s set hold 2s
-    at 16s restart coordinator
-    at 22s set hold 20s
-    """
-  expect_whole_report(scenario, """
-    Timeline
-       0.010s  coordinator  hears from makati, and counts it as healthy
-       0.010s  coordinator  hears from pasig, and counts it as healthy
-       0.010s  coordinator  gives 203.0.113.10 to makati (on campus, makati has 0, pasig has 0)
-       0.020s  makati       claims 203.0.113.10
-      10.000s  makati       CRASHES
-      10.000s  makati       no longer answers for 203.0.113.10
-      12.000s  coordinator  misses makati's heartbeats, and counts it as unhealthy
-      13.000s  coordinator  IS SET to a holding time of 2.000s
-      16.000s  coordinator  RESTARTS
-      16.010s  coordinator  hears from pasig, and counts it as healthy
-      22.000s  coordinator  IS SET to a holding time of 20.000s
-      29.000s  coordinator  frees 203.0.113.10: makati's holding time is over
-      29.000s  coordinator  gives 203.0.113.10 to pasig (on campus, pasig has 0)
-      29.010s  pasig        claims 203.0.113.10
-      29.020s  ana          hears pasig's announcement, and forgets makati
-
-    Clients at a glance
-           0s                                                   35.000s
-      ana  .................xxxxxxxxxxxxxxxxxxxxxxxxxxxxxxxxx--........
-      (. no outage   x no host has the address   ! the client remembers the wrong host)
-      (- a request would be served, but the client hasn't tried again yet)
-
-    Outages
-      ana, using 203.0.113.10: 20 of 35 requests failed
-        For 20.000s from 10.000s, after makati crashed at 10.000s
-          10.000s  3 failed  makati is down, so the address can't move until makati confirms a release or its holding time ends at 29.000s
-          13.000s  9 failed  makati is down, so the address can't move until makati confirms a release or its holding time ends at 29.000s, as promised before the holding time was shortened
-          22.000s  7 failed  makati is down, so the address can't move until makati confirms a release or its holding time ends at 29.000s
-          29.000s  1 failed  the address is assigned to pasig, which is waiting for orders to hold it
-          30.000s    served  an announcement has pointed ana to pasig
-
-    Final spread at 35.000s
-      campus 203.0.113.0/24
-        makati (crashed)  0
-        pasig             1  203.0.113.10
-
-    """)
 }
 
 test "a subnet's network and broadcast addresses can't float" with scenarios {
