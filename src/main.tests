@@ -1,5 +1,7 @@
-// These tests run the real main on a simulated machine.
+// The command itself: its input, options, exit codes and warnings. These tests run the real main
+// on a simulated machine. Those in cases/ do too, and check what a report says on each subject.
 import server/scenarios { CommandResult, run_command, start_command, write_file }
+import ./cases/harness { expect_whole_report, refusal }
 
 const crash = """
   subnet office 203.0.113.0/24
@@ -69,10 +71,6 @@ test "a seed repeats its report, and another seed gives another" with scenarios 
   })
 }
 
-fn refusal(exit_code: Int, message: Str) -> CommandResult {
-  CommandResult { exit_code, stderr: "takeover: {message}\n" }
-}
-
 test "each way to go wrong has its message and exit code" with scenarios {
   with_tool(() => {
     expect run_command("", input: "\nset hold soon")
@@ -93,112 +91,6 @@ test "a reader that goes away ends the tool with 141" with scenarios {
   })
 }
 
-// Each scenario in examples/ shows what its opening comment says.
-const crash_example: [u8] = embed "../examples/crash.txt"
-const partition_example: [u8] = embed "../examples/partition.txt"
-const maintenance_example: [u8] = embed "../examples/maintenance.txt"
-const cable_example: [u8] = embed "../examples/cable.txt"
-
-// Expects each of the passages in the report, in this order.
-fn expect_report(scenario: [u8], passages: [Str]) {
-  scenarios.run(main, autostart: false, () => {
-    result = run_command("", input: scenario.utf8_lossy())
-    expect result.exit_code == 0
-    var rest = result.stdout
-    for passage in passages {
-      (_, some(after)) = rest.cut_text(passage) else panic("the report lacks: {passage}")
-      rest = copy after
-    }
-  })
-}
-
-test "crash.txt" with scenarios {
-  expect_report(crash_example, [
-    "14.010s  pasig        claims 203.0.113.10\n",
-    "14.010s  (network)    loses pasig's announcement to ben\n",
-    "14.020s  carlo        ignores pasig's announcement\n",
-    "ana    ..........xxxxx.......",
-    "ben    ..........xxxxx!!!!!!!!!!!!!!!!!!.",
-    "ben remembers makati: 3 announcements were lost\n",
-    "carlo remembers makati: it ignores announcements\n",
-    "pasig             2  203.0.113.10, 203.0.113.11\n",
-  ])
-}
-
-test "partition.txt" with scenarios {
-  expect_report(partition_example, [
-    "10.000s  makati       IS CUT OFF from the coordinator\n",
-    "19.000s  makati       drops 203.0.113.10, as its holding time is over\n",
-    "asks pasig to release 203.0.113.11 (on campus, pasig has 2, makati has 0)\n",
-    "For 0.250s from 19.000s, after makati's holding time ran out at 19.000s\n",
-    "49.000s  24 failed  the coordinator is down, so it can't renew or move the address\n",
-    "55.250s     served  ana asks again who has the address, and makati answers\n",
-  ])
-}
-
-test "maintenance.txt" with scenarios {
-  expect_report(maintenance_example, [
-    "asks pasig to release 203.0.113.11 (it's draining)\n",
-    "pasig        releases 203.0.113.11\n",
-    "frees 203.0.113.11: pasig confirms that it doesn't hold it\n",
-    "makati       claims 203.0.113.11\n",
-    "For 0.100s from 10.100s, after pasig released the address at 10.056s\n",
-    "makati  2  203.0.113.10, 203.0.113.11\n",
-    "pasig   1  198.51.100.21\n",
-  ])
-}
-
-test "cable.txt" with scenarios {
-  expect_report(cable_example, [
-    "13.000s  makati       IS PLUGGED INTO campus\n  25.000s  makati       IS UNPLUGGED from campus\n",
-    "29.010s  coordinator  asks makati to release 203.0.113.10 (it's unplugged from campus)\n",
-    "49.040s  makati       claims 203.0.113.11\n",
-    "ana  ..........uuu............uuuuu..............................\n",
-    "13.000s    served  makati, which ana still remembers, is plugged in again\n",
-    "ben, using 198.51.100.20: 0 of 60 requests failed\n",
-    "makati  1  198.51.100.20\n",
-  ])
-}
-
-fn expect_whole_report(scenario: Str, report: Str) { expect_warned_report(scenario, "", report) }
-
-fn expect_warned_report(scenario: Str, warnings: Str, report: Str) {
-  with_tool(() => {
-    expect run_command("", input: scenario) == CommandResult { stdout: report, stderr: warnings }
-  })
-}
-
-test "a host can't be unplugged from a subnet that it wasn't declared with" with scenarios {
-  scenario = """
-    subnet campus 203.0.113.0/24
-    subnet library 198.51.100.0/24
-    host makati campus
-    address 203.0.113.10
-    at 5s unplug makati library
-    """
-  with_tool(() => {
-    expect run_command("", input: scenario)
-      == refusal(1, "line 5: makati wasn't declared with the subnet library")
-  })
-}
-
-test "only the holding time can be set during a run, and to no less than at the start"
-    with scenarios {
-  network = """
-    subnet campus 203.0.113.0/24
-    host makati campus
-    host pasig campus
-    address 203.0.113.10
-    client ana 203.0.113.10
-    """
-  with_tool(() => {
-    expect run_command("", input: "{network}\nat 5s set timeout 2s")
-      == refusal(1, "line 6: only hold can be set during a run, not timeout")
-    expect run_command("", input: "{network}\nat 5s set hold 0s")
-      == refusal(1, "line 6: this time has to be at least 1ms")
-  })
-}
-
 test "a fault after the end of the run gets a warning, and one at its very end happens"
     with scenarios {
   scenario = """
@@ -214,41 +106,7 @@ test "a fault after the end of the run gets a warning, and one at its very end h
     at 90s restart makati
     """
   warning = "takeover: line 10: the run ends at 16.000s, so this never happens\n"
-  expect_warned_report(scenario, warning, """
-    Timeline
-       0.010s  coordinator  hears from makati, and counts it as healthy
-       0.010s  coordinator  hears from pasig, and counts it as healthy
-       0.010s  coordinator  gives 203.0.113.10 to makati (on campus, makati has 0, pasig has 0)
-       0.020s  makati       claims 203.0.113.10
-      10.000s  coordinator  IS SET to a holding time of 2.000s
-      12.500s  makati       CRASHES
-      12.500s  makati       no longer answers for 203.0.113.10
-      14.000s  coordinator  misses makati's heartbeats, and counts it as unhealthy
-      14.000s  coordinator  frees 203.0.113.10: makati's holding time is over
-      14.000s  coordinator  gives 203.0.113.10 to pasig (on campus, pasig has 0)
-      14.010s  pasig        claims 203.0.113.10
-      14.020s  ana          hears pasig's announcement, and forgets makati
-      16.000s  pasig        STARTS DRAINING
-
-    Clients at a glance
-           0s                                                   16.000s
-      ana  ................................................xxxxx----...
-      (. no outage   x no host has the address   ! the client remembers the wrong host)
-      (- a request would be served, but the client hasn't tried again yet)
-
-    Outages
-      ana, using 203.0.113.10: 2 of 16 requests failed
-        For 2.000s from 13.000s, after makati crashed at 12.500s
-          13.000s  1 failed  makati is down, so the address can't move until makati confirms a release or its holding time ends at 14.000s
-          14.000s  1 failed  the address is assigned to pasig, which is waiting for orders to hold it
-          15.000s    served  an announcement has pointed ana to pasig
-
-    Final spread at 16.000s
-      campus 203.0.113.0/24
-        makati (crashed)  0
-        pasig (draining)  1  203.0.113.10
-
-    """)
+  expect_whole_report(scenario, "fault-after-the-end", warnings: warning)
 }
 
 // Each kind of fault, and how the timeline shows it.
@@ -308,58 +166,5 @@ test "every fault either happens or gets a warning, and never both" (lines: List
       .filter(line => Mischief.all.any(mischief => line.ends_with(mischief.shown)))
     expect faults_shown.sorted() == happenings.sorted()
     expect result.stderr == warnings and result.exit_code == 0
-  })
-}
-
-test "a subnet's network and broadcast addresses can't float" with scenarios {
-  network = "subnet campus 203.0.113.64/26\nhost makati campus"
-  with_tool(() => {
-    expect run_command("", input: "{network}\naddress 203.0.113.126 203.0.113.127")
-      == refusal(1, "line 3: 203.0.113.127 is the broadcast address of campus")
-    expect run_command("", input: "{network}\naddress 203.0.113.64")
-      == refusal(1, "line 3: 203.0.113.64 is the network address of campus")
-  })
-}
-
-test "both addresses of a /31 can float, and so can those that only look reserved" with scenarios {
-  scenario = """
-    subnet link 203.0.113.4/31
-    subnet campus 10.0.0.0/23
-    subnet lab 2001:db8::/64
-    host makati link campus lab
-    address 203.0.113.4 203.0.113.5 10.0.0.255 10.0.1.0 2001:db8::
-    set run 1s
-    """
-  expect_whole_report(scenario, """
-    Timeline
-      0.010s  coordinator  hears from makati, and counts it as healthy
-      0.010s  coordinator  gives 203.0.113.4 to makati (on link, makati has 0)
-      0.010s  coordinator  gives 203.0.113.5 to makati (on link, makati has 1)
-      0.010s  coordinator  gives 10.0.0.255 to makati (on campus, makati has 0)
-      0.010s  coordinator  gives 10.0.1.0 to makati (on campus, makati has 1)
-      0.010s  coordinator  gives 2001:db8:: to makati (on lab, makati has 0)
-      0.020s  makati       claims 203.0.113.4
-      0.020s  makati       claims 203.0.113.5
-      0.020s  makati       claims 10.0.0.255
-      0.020s  makati       claims 10.0.1.0
-      0.020s  makati       claims 2001:db8::
-
-    Final spread at 1.000s
-      link 203.0.113.4/31
-        makati  2  203.0.113.4, 203.0.113.5
-      campus 10.0.0.0/23
-        makati  2  10.0.0.255, 10.0.1.0
-      lab 2001:db8::/64
-        makati  1  2001:db8::
-
-    """)
-}
-
-test "a misspelled fault gets a list of them all" with scenarios {
-  network = "subnet campus 203.0.113.0/24\nhost makati campus\naddress 203.0.113.10"
-  faults = "crash, restart, cut, heal, drain, resume, unplug, plug, lose, deliver or set hold"
-  with_tool(() => {
-    expect run_command("", input: "{network}\nat 5s unplg makati campus")
-      == refusal(1, "line 4: expected {faults}")
   })
 }

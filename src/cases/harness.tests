@@ -19,3 +19,7 @@ pub fn expect_whole_report(scenario: Str, name: Str, options: Str = "", warnings
       == CommandResult { stdout: report_named(name), stderr: warnings }
   })
 }
+
+pub fn refusal(exit_code: Int, message: Str) -> CommandResult {
+  CommandResult { exit_code, stderr: "takeover: {message}\n" }
+}
