@@ -78,7 +78,7 @@ test "each way to go wrong has its message and exit code" with scenarios {
     expect run_command("", input: "") == refusal(1, "the scenario declares no address")
     write_file("latin", [u8(0xf1)])
     expect run_command("latin") == refusal(1, "the scenario isn't UTF-8 text")
-    expect run_command("x") == refusal(2, "\"x\": no such file or folder")
+    expect run_command("missing.txt") == refusal(2, "\"missing.txt\": no such file or folder")
     expect run_command("--seed x").exit_code == 2
   })
 }

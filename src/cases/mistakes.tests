@@ -13,6 +13,14 @@ test "a subnet's network and broadcast addresses can't float" with scenarios {
   })
 }
 
+test "nor can a network address that's spelled as IPv6" with scenarios {
+  network = "subnet campus 203.0.113.0/24\nhost makati campus"
+  with_tool(() => {
+    expect run_command("", input: "{network}\naddress ::ffff:203.0.113.0")
+      == refusal(1, "line 3: 203.0.113.0 is the network address of campus")
+  })
+}
+
 test "both addresses of a /31 can float, and so can those that only look reserved" with scenarios {
   scenario = """
     subnet link 203.0.113.4/31
@@ -31,6 +39,16 @@ test "a misspelled fault gets a list of them all" with scenarios {
   with_tool(() => {
     expect run_command("", input: "{network}\nat 5s unplg makati campus")
       == refusal(1, "line 4: expected {faults}")
+  })
+}
+
+test "a fault or a client that's cut short gets the form of its line" with scenarios {
+  network = "subnet campus 203.0.113.0/24\nhost makati campus\naddress 203.0.113.10"
+  with_tool(() => {
+    expect run_command("", input: "{network}\nat 5s crash")
+      == refusal(1, "line 4: expected crash HOST")
+    expect run_command("", input: "{network}\nclient ana 203.0.113.10 deaf every")
+      == refusal(1, "line 4: expected client NAME IP [every TIME] [remember TIME] [deaf]")
   })
 }
 

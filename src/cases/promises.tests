@@ -20,6 +20,24 @@ test "a host drops each address at its own end" with scenarios {
   expect_whole_report(scenario, "own-ends")
 }
 
+// makati is told to hold nothing until 15s before pasig is renewed, and only then gets its address.
+test "hosts drop their addresses in the order in which they first got that time" with scenarios {
+  scenario = """
+    subnet campus 203.0.113.0/24
+    host makati campus
+    host pasig campus
+    host taguig campus
+    address 203.0.113.10 203.0.113.11
+    client ana 203.0.113.11
+    set run 20s
+    at 0s drain makati
+    at 10s resume makati
+    at 10s drain taguig
+    at 10500ms crash coordinator
+    """
+  expect_whole_report(scenario, "drops-in-one-millisecond")
+}
+
 test "--messages groups the addresses of a set of orders by their ends" with scenarios {
   scenario = """
     subnet campus 203.0.113.0/24
