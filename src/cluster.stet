@@ -43,8 +43,8 @@ pub type Cluster {
   }
 
 spec fn is_backed(orders: Orders, host: HostId, entries: [Entry], now: Time) -> Bool {
-  orders.issued <= now and every address in orders.addresses {
-    orders.end_of(address) <= now or covers(entries, host, orders, address)
+  orders.issued <= now and every holding in orders.holdings {
+    holding.until <= now or covers(entries, host, orders.issued, holding)
   }
 }
 

@@ -1,7 +1,7 @@
 // The rules that the coordinator follows.
 part proofs/coordinator
 
-import ./protocol { AddressId, Heartbeat, HostId, Orders, SubnetId, Time }
+import ./protocol { AddressId, Heartbeat, Holding, HostId, Orders, SubnetId, Time }
 
 // Both count from when a host sent the last heartbeat that arrived.
 pub data Timing {
@@ -122,13 +122,13 @@ pub spec fn keeps_leases(before: [Entry], after: [Entry], now: Time) -> Bool {
   }
 }
 
-// Whether a lease accounts for all that these orders let the host do with the address.
-pub spec fn covers(entries: [Entry], host: HostId, orders: Orders, address: AddressId) -> Bool {
-  address < entries.size
-    and entries[address].lease is some(lease)
+// Whether a lease accounts for the holding, in orders that were issued to the host at that time.
+pub spec fn covers(entries: [Entry], host: HostId, issued: Time, holding: Holding) -> Bool {
+  holding.address < entries.size
+    and entries[holding.address].lease is some(lease)
     and lease.host == host
-    and orders.end_of(address) <= lease.until
-    and orders.issued <= lease.granted
+    and holding.until <= lease.until
+    and issued <= lease.granted
 }
 
 // Whether each lease ends within its host's holding time of the newest heartbeat, or else no later
@@ -664,14 +664,21 @@ pub fn Coordinator.issue_orders(edit self, host: HostId, now: Time) -> Orders? {
   claim keeps_leases(old @entries, @entries, now)
   claim if result is some(orders) {
     orders.issued == now
-      and every address in orders.addresses { covers(@entries, host, orders, address) }
+      and every holding in orders.holdings { covers(@entries, host, orders.issued, holding) }
+  }
+
+  // They list the addresses in order, each once.
+  claim if result is some(orders) {
+    every at in 1..orders.holdings.size {
+      orders.holdings[at - 1].address < orders.holdings[at].address
+    }
   }
 
   // They leave out none of the host's addresses but those that a review has asked back.
   claim if result is some(orders) {
     every address, entry in old @entries {
       if entry.lease is some(lease) and lease.host == host and not lease.is_recalled {
-        orders.addresses.has(address)
+        any holding in orders.holdings { holding.address == address }
       }
     }
   }
@@ -679,9 +686,9 @@ pub fn Coordinator.issue_orders(edit self, host: HostId, now: Time) -> Orders? {
   // They give each address the host's holding time from its newest heartbeat, or what that address
   // was already promised, whichever is later.
   claim if result is some(orders) {
-    @members[host].heartbeat is some(last) and every address in orders.addresses {
-      (old @entries)[address].lease is some(was)
-        and orders.end_of(address) == max(last.sent + @members[host].hold, was.until)
+    @members[host].heartbeat is some(last) and every holding in orders.holdings {
+      (old @entries)[holding.address].lease is some(was)
+        and holding.until == max(last.sent + @members[host].hold, was.until)
     }
   }
 
@@ -689,18 +696,19 @@ pub fn Coordinator.issue_orders(edit self, host: HostId, now: Time) -> Orders? {
   @members[host].is_owed_orders = false
   heartbeat = try @members[host].heartbeat
 
-  var orders = Orders { issued: now, until: heartbeat.sent + @members[host].hold, addresses: [] }
+  renewed_until = heartbeat.sent + @members[host].hold
+  var holdings = List<Holding>()
   for address in 0..@entries.size {
     if @entries[address].lease is some(lease) and lease.host == host and not lease.is_recalled {
       // A lease may last longer, if it was renewed before the holding time was shortened, or on a
       // newer heartbeat that a restart has wiped.
-      if lease.until > orders.until { orders.later_ends[address] = lease.until }
-      @entries[address].lease = Lease { ..lease, granted: now, until: orders.end_of(address) }
-      orders.addresses.push(address)
+      until = max(lease.until, renewed_until)
+      @entries[address].lease = Lease { ..lease, granted: now, until }
+      holdings.push(Holding { address, until })
     }
   }
 
-  orders
+  Orders { issued: now, holdings, alarm: renewed_until }
 }
 
 // The next time at which a review could decide something even though no heartbeat has arrived.

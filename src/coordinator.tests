@@ -1,3 +1,5 @@
+import ./protocol { orders_to_hold }
+
 const timing = Timing { timeout: 3s, hold: 5s }
 
 // Hears an ordinary heartbeat from each of the hosts, and then acts as `act` does.
@@ -19,7 +21,7 @@ fn Coordinator.act(edit self, now: Time) -> ignorable List<Decision> {
 fn Coordinator.holders(self) -> List<HostId?> { @entries.map(entry => entry.lease?.host) }
 
 fn ends(orders: Orders) -> List<(AddressId, Time)> {
-  orders.addresses.map(address => (address, orders.end_of(address)))
+  orders.holdings.map(holding => (holding.address, holding.until))
 }
 
 // Two hosts on one subnet, which were each given one address at 1s, until 6s.
@@ -56,7 +58,7 @@ test "a silent host keeps its address until its holding time ends" {
 test "a heartbeat is answered once, and renews from when it was sent" {
   var coordinator = pair()
   _ = coordinator.hear(1, Heartbeat { sent: 2s, obeyed: 1s, is_draining: false })
-  expect coordinator.issue_orders(1, 2500ms) == Orders { issued: 2500ms, until: 7s, addresses: [1] }
+  expect coordinator.issue_orders(1, 2500ms) == orders_to_hold([1], issued: 2500ms, until: 7s)
   expect coordinator.issue_orders(1, 2600ms) is none
 }
 
@@ -159,7 +161,7 @@ test "a draining host gives up its addresses, and gets no more" {
   var coordinator = pair()
   _ = coordinator.hear(0, Heartbeat { sent: 2s, obeyed: 1s, is_draining: true })
   expect coordinator.review(2s) == [:recalled(0, 0, :draining)]
-  expect coordinator.issue_orders(0, 2s) == Orders { issued: 2s, until: 7s, addresses: [] }
+  expect coordinator.issue_orders(0, 2s) == orders_to_hold([], issued: 2s, until: 7s)
 
   _ = coordinator.hear(0, Heartbeat { sent: 3s, obeyed: 2s, is_draining: true })
   coordinator.act(3s)
@@ -179,7 +181,7 @@ test "an unplugged host gives up that subnet's addresses alone, even if nobody c
   var coordinator = two_subnets()
   _ = coordinator.hear(0, Heartbeat { sent: 2s, obeyed: 1s, is_draining: false, unplugged: [1] })
   expect coordinator.review(2s) == [:recalled(0, 1, :unplugged)]
-  expect coordinator.issue_orders(0, 2s) == Orders { issued: 2s, until: 7s, addresses: [0] }
+  expect coordinator.issue_orders(0, 2s) == orders_to_hold([0], issued: 2s, until: 7s)
   expect coordinator.is_eligible(0, 0, 2s)
 
   _ = coordinator.hear(0, Heartbeat { sent: 3s, obeyed: 2s, is_draining: false, unplugged: [1] })
@@ -216,9 +218,9 @@ test "renewals give a shorter holding time once that takes back nothing" {
   var coordinator = pair()
   coordinator.set_hold(2s)
   _ = coordinator.hear(0, Heartbeat { sent: 3s, obeyed: 1s, is_draining: false })
-  expect coordinator.issue_orders(0, 3s)?.end_of(0) == 6s
+  expect coordinator.issue_orders(0, 3s).map(ends) == [(0, 6s)]
   _ = coordinator.hear(0, Heartbeat { sent: 5s, obeyed: 3s, is_draining: false })
-  expect coordinator.issue_orders(0, 5s)?.end_of(0) == 7s
+  expect coordinator.issue_orders(0, 5s).map(ends) == [(0, 7s)]
 }
 
 test "orders give a longer holding time only after a new heartbeat" {
@@ -229,7 +231,7 @@ test "orders give a longer holding time only after a new heartbeat" {
   _ = coordinator.hear(0, Heartbeat { sent: 500ms, obeyed: 0s, is_draining: false })
   _ = coordinator.hear(1, Heartbeat { sent: 2s, obeyed: 2s, is_draining: true })
   _ = coordinator.review(2s)
-  expect coordinator.issue_orders(0, 2s) == Orders { issued: 2s, until: 6s, addresses: [0, 1] }
+  expect coordinator.issue_orders(0, 2s) == orders_to_hold([0, 1], issued: 2s, until: 6s)
 
   _ = coordinator.hear(0, Heartbeat { sent: 3s, obeyed: 2s, is_draining: false })
   expect coordinator.issue_orders(0, 3s).map(ends) == [(0, 23s), (1, 23s)]

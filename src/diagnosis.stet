@@ -2,7 +2,7 @@
 import ./client { Memory }
 import ./cluster { Cluster, Message }
 import ./history { Ending, Event, Request }
-import ./protocol { AddressId, ClientId, HostId, SubnetId, Time }
+import ./protocol { AddressId, ClientId, Holding, HostId, SubnetId, Time }
 import ./scenario { Scenario }
 
 // The address is active, but the client sends its requests to an earlier holder.
@@ -173,7 +173,7 @@ fn Observer.restart_tally(edit self, address: AddressId, host: HostId) {
 fn Observer.see_loss(edit self, message: Message, cluster: Cluster) {
   match message.payload {
     :heartbeat(_) => @heartbeats_lost[message.host] += 1
-    :orders(orders) => for address in orders.addresses {
+    :orders(orders) => for Holding { address, .. } in orders.holdings {
       if is_assigned(address, message.host, cluster) { @addresses[address].tally.orders_lost += 1 }
     }
   }
@@ -186,9 +186,10 @@ fn Observer.see_arrival(edit self, message: Message, cluster: Cluster) {
   }
 
   :orders(orders) = message.payload else return
-  for address in orders.addresses {
+  for holding in orders.holdings {
+    address = holding.address
     if not is_assigned(address, message.host, cluster) { continue }
-    if cluster.now >= orders.end_of(address) {
+    if not holding.is_live(cluster.now) {
       @addresses[address].tally.orders_late += 1
     } else if cluster.hosts[message.host].would_obey(orders) {
       @restart_tally(address, message.host)  // The host claims the address, or has it renewed.

@@ -22,13 +22,15 @@ pub fn Host.new() -> Host {
   Host { orders: no_orders(0s), is_up: true, is_draining: false }
 }
 
-fn no_orders(issued: Time) -> Orders { Orders { issued, until: issued, addresses: [] } }
+fn no_orders(issued: Time) -> Orders { Orders { issued, holdings: [], alarm: issued } }
 
 // Whether it answers requests for the address. It needs no message to stop, so a host that's cut
 // off from the coordinator still stops in time.
 pub fn Host.is_active(self, address: AddressId, now: Time) -> Bool { @orders.allows(address, now) }
 
-pub fn Host.active_addresses(self, now: Time) -> List<AddressId> { @orders.allowed(now) }
+pub fn Host.active_addresses(self, now: Time) -> List<AddressId> {
+  @orders.holdings.filter_map(holding => if holding.is_live(now) { holding.address } else { none })
+}
 
 pub fn Host.heartbeat(self, now: Time) -> Heartbeat? {
   if not @is_up { return none }
@@ -47,8 +49,9 @@ pub fn Host.obey(edit self, orders: Orders, now: Time) -> Change {
   if not @would_obey(orders) { return Change {} }
 
   before = @active_addresses(now)
-  after = orders.allowed(now)
-  @orders = Orders { ..orders, addresses: after }
+  @orders = Orders { ..orders, holdings: orders.holdings.filter(holding => holding.is_live(now)) }
+  after = @active_addresses(now)
+  if after == before { return Change {} }  // Most orders only renew.
   Change { claimed: without(after, before), released: without(before, after) }
 }
 
@@ -59,14 +62,14 @@ fn without(addresses: [AddressId], excluded: [AddressId]) -> List<AddressId> {
 
 // Returns the addresses whose holding time has run out, once.
 pub fn Host.expire(edit self, now: Time) -> List<AddressId> {
-  expired = @orders.addresses.filter(address => now >= @orders.end_of(address))
-  if not expired.is_empty() { @orders.addresses = @orders.allowed(now) }
-  expired
+  expired = @orders.holdings.filter(holding => not holding.is_live(now))
+  if not expired.is_empty() { @orders.holdings.retain(holding => holding.is_live(now)) }
+  expired.map(holding => holding.address)
 }
 
 pub fn Host.crash(edit self) {
   @is_up = false
-  @orders.addresses = []
+  @orders.holdings = []
 }
 
 // It has forgotten which orders it obeyed, so it refuses all that were issued before it started.

@@ -1,14 +1,16 @@
+import ./protocol { Holding, orders_to_hold }
+
 // A host that was given addresses 0 and 1 at 1s, to hold until 6s.
 fn holder() -> Host {
   var host = Host.new()
-  change = host.obey(Orders { issued: 1s, until: 6s, addresses: [0, 1] }, 1s)
+  change = host.obey(orders_to_hold([0, 1], issued: 1s, until: 6s), 1s)
   expect change == Change { claimed: [0, 1] }
   host
 }
 
 test "a host holds exactly what its newest orders list" {
   var host = holder()
-  change = host.obey(Orders { issued: 2s, until: 7s, addresses: [1, 2] }, 2s)
+  change = host.obey(orders_to_hold([1, 2], issued: 2s, until: 7s), 2s)
   expect change == Change { claimed: [2], released: [0] }
   expect host.active_addresses(2s) == [1, 2]
   expect host.heartbeat(3s) == Heartbeat { sent: 3s, obeyed: 2s, is_draining: false }
@@ -24,20 +26,20 @@ test "an address stops at the very moment that its holding time ends" {
 
 test "late orders don't bring back a released address" {
   var host = holder()
-  _ = host.obey(Orders { issued: 3s, until: 8s, addresses: [] }, 3s)
-  expect host.obey(Orders { issued: 2s, until: 7s, addresses: [0, 1] }, 4s) == Change {}
+  _ = host.obey(orders_to_hold([], issued: 3s, until: 8s), 3s)
+  expect host.obey(orders_to_hold([0, 1], issued: 2s, until: 7s), 4s) == Change {}
   expect host.active_addresses(4s) == []
 }
 
 test "orders that arrive after their holding time give nothing" {
   var host = Host.new()
-  expect host.obey(Orders { issued: 1s, until: 6s, addresses: [0] }, 6s) == Change {}
+  expect host.obey(orders_to_hold([0], issued: 1s, until: 6s), 6s) == Change {}
   expect host.expire(7s) == []
 }
 
 test "each address stops at its own end, and orders come too late for each by that end" {
-  later_ends: Map<AddressId, Time> = Map.of_pairs([(0, 9s)])
-  orders = Orders { issued: 1s, until: 6s, addresses: [0, 1], later_ends }
+  holdings = [Holding { address: 0, until: 9s }, Holding { address: 1, until: 6s }]
+  orders = Orders { issued: 1s, holdings, alarm: 6s }
   var prompt = Host.new(), late = Host.new()
   expect prompt.obey(orders, 5999ms) == Change { claimed: [0, 1] }
   expect prompt.expire(6s) == [1] and prompt.active_addresses(8999ms) == [0]
@@ -50,7 +52,7 @@ test "each address stops at its own end, and orders come too late for each by th
 test "a crashed host holds, says and obeys nothing" {
   var host = holder()
   host.crash()
-  expect host.obey(Orders { issued: 2s, until: 7s, addresses: [0] }, 2s) == Change {}
+  expect host.obey(orders_to_hold([0], issued: 2s, until: 7s), 2s) == Change {}
   expect not host.is_active(0, 2s) and host.heartbeat(2s) is none
 }
 
@@ -58,14 +60,14 @@ test "a restarted host refuses orders from before its restart, and goes on drain
   var host = holder()
   host.set_draining(true)
   host.restart(3s)
-  expect host.obey(Orders { issued: 2s, until: 7s, addresses: [0] }, 4s) == Change {}
+  expect host.obey(orders_to_hold([0], issued: 2s, until: 7s), 4s) == Change {}
   expect host.heartbeat(4s) == Heartbeat { sent: 4s, obeyed: 3s, is_draining: true }
 }
 
 test "an unplugged host holds and claims as ordered, and a restart doesn't plug it in" {
   var host = holder()
   host.set_unplugged(0, true, 2s)
-  change = host.obey(Orders { issued: 3s, until: 8s, addresses: [0, 1, 2] }, 3s)
+  change = host.obey(orders_to_hold([0, 1, 2], issued: 3s, until: 8s), 3s)
   expect change == Change { claimed: [2] } and host.active_addresses(3s) == [0, 1, 2]
 
   host.set_unplugged(0, true, 4s)

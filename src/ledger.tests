@@ -5,7 +5,7 @@ import ./cluster { Message }
 import ./coordinator { Decision, Load, Recall }
 import ./diagnosis { Cure, Missing, Outage, Phase, Recovery, Stop, Trigger, Unavailable }
 import ./history { Ending, Record, Request }
-import ./protocol { Announcement, Heartbeat, HostId, Orders }
+import ./protocol { Announcement, Heartbeat, Holding, HostId, Orders }
 import ./scenario { Fault, Scenario }
 import ./simulation { Outcome }
 
@@ -230,8 +230,7 @@ pub fn Ledger.check(edit self, record: Record, outcome: Outcome) {
 
 // When the orders say that the address ends, or none if they don't list it.
 fn end_in(orders: Orders, id: Int) -> Duration? {
-  listed = try orders.addresses.first_where(each => each == id)
-  if orders.later_ends.has(listed) { orders.later_ends[listed] } else { orders.until }
+  orders.holdings.first_where(each => each.address == id)?.until
 }
 
 // By the host's newest orders.
@@ -264,10 +263,10 @@ fn Ledger.check_sending(edit self, message: Message) {
     :orders(orders) => {
       heartbeat = @heard.get(message.host) else panic("orders go only to a host that was heard")
       allowed = heartbeat.sent + @shortest_hold(@hold_when_heard[message.host])
-      expect orders.issued == @now
+      expect orders.issued == @now and orders.alarm == allowed
       for id, edit address in @addresses {
         is_owed = address.leased_to == message.host and not address.is_recalled
-        expect orders.addresses.any(listed => listed == id) == is_owed
+        expect orders.holdings.count(each => each.address == id) == if is_owed { 1 } else { 0 }
         if is_owed {
           address.promised_until = max(address.promised_until, allowed)
           expect end_in(orders, id) == address.promised_until
@@ -298,20 +297,18 @@ fn Ledger.check_arrival(edit self, message: Message) {
       }
     }
     :orders(orders) => {
-      for id in orders.addresses {
-        if end_in(orders, id) is some(end) and @now >= end {
-          @mishaps.push(:late(message.host, id))
-        }
+      for holding in orders.holdings {
+        if @now >= holding.until { @mishaps.push(:late(message.host, holding.address)) }
       }
 
       edit host = @hosts[message.host]
       if not @crashed.has(message.host) and orders.issued > host.refuses_until {
-        for id in orders.addresses {
+        for Holding { address: id, until } in orders.holdings {
           if @addresses[id].active_on != message.host { continue }
 
           // A renewal never leaves an address with less time than it had.
           earlier = host.orders else panic("a holder has orders")
-          expect end_in(orders, id) is some(end) and end_in(earlier, id) is some(was) and end >= was
+          expect end_in(earlier, id) is some(was) and until >= was
           @addresses[id].earlier_mishaps = @mishaps.size
         }
 

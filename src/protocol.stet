@@ -9,25 +9,38 @@ pub type ClientId = Size
 // The time since the simulation began. All nodes read the same clock.
 pub type Time = Duration
 
+// An address that a host may hold, and that address's end.
+pub data Holding { address: AddressId, until: Time }
+
+// It's over from the very moment of its end.
+pub fn Holding.is_live(self, now: Time) -> Bool { now < @until }
+
 // From the coordinator to a host: "hold these addresses and no others, each until its end". The one
 // message serves to give an address, to renew it, and by leaving it out, to ask for it back.
 pub data Orders {
   issued: Time,
-  until: Time,  // The end that the host's holding time gives. For an address's own, call `end_of`.
-  addresses: List<AddressId>,
-  later_ends: Map<AddressId, Time> = Map(),  // Of those that were already promised for longer.
+  holdings: List<Holding>,  // Sorted by address, so that `allows` can search them quickly.
+  // When the host's own holding time runs out. This allows and ends nothing: see `alarms`.
+  alarm: Time,
 }
-
-pub fn Orders.end_of(self, address: AddressId) -> Time { @later_ends.get(address) else @until }
 
 // Whether they let a host that obeys them hold the address at this time.
 pub fn Orders.allows(self, address: AddressId, now: Time) -> Bool {
-  @addresses.has(address) and now < @end_of(address)
+  at = @holdings.partition_point(holding => holding.address < address)
+  @holdings.get(at) is some(holding) and holding.address == address and holding.is_live(now)
 }
 
-// All the addresses that they allow at this time.
-pub fn Orders.allowed(self, now: Time) -> List<AddressId> {
-  @addresses.filter(address => now < @end_of(address))
+// The times at which a host that obeys them looks for addresses to drop. Hosts that drop addresses
+// in the same millisecond do so in the order that they first set an alarm for it. So `alarm`
+// decides the order of the timeline's "drops" lines, even in orders that have no address that ends
+// then.
+pub fn Orders.alarms(self) -> Set<Time> {
+  var times = Set.of([@alarm])
+  for holding in @holdings {
+    if holding.until != @alarm { _ = times.add(holding.until) }
+  }
+
+  times
 }
 
 // From a host to the coordinator: "I'm alive, and will never again act on orders that were issued

@@ -220,11 +220,8 @@ fn Simulation.follow_up(edit self, host: HostId, change: Change) {
   // The address is unheld until the coordinator hears this, so it doesn't wait for the next beat.
   if not change.released.is_empty() { @send_heartbeat(host) }
 
-  // `until` counts even if no address ends then yet. So of hosts that drop addresses in the same
-  // millisecond, the first is the one that was given that time first.
-  orders = @cluster.hosts[host].orders
-  for end in Set.of([orders.until] + orders.later_ends.values()) {
-    if end > @now() { @agenda.add(end, :expire(host)) }
+  for alarm in @cluster.hosts[host].orders.alarms() {
+    if alarm > @now() { @agenda.add(alarm, :expire(host)) }
   }
 }
 

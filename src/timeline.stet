@@ -133,9 +133,12 @@ fn describe_sending(plan: Scenario, message: Message) -> Line {
 
 // Groups the addresses by their ends, soonest first.
 fn holdings(plan: Scenario, orders: Orders) -> Text {
-  if orders.addresses.is_empty() { return "nothing" }
-  groups = orders.addresses.group_by(address => orders.end_of(address))
-  groups.keys().sorted().map(end => "{ips(plan, groups[end])} until {seconds(end)}").join("; ")
+  if orders.holdings.is_empty() { return "nothing" }
+  by_end = orders.holdings.group_by(holding => holding.until)
+  groups = by_end.keys()
+    .sorted()
+    .map(end => "{ips(plan, by_end[end].map(holding => holding.address))} until {seconds(end)}")
+  groups.join("; ")
 }
 
 fn describe_response(plan: Scenario, announcer: HostId, response: Response) -> Text {

@@ -1,5 +1,5 @@
 import ./parser
-import ./protocol { Announcement, Heartbeat }
+import ./protocol { Announcement, Heartbeat, Holding, orders_to_hold }
 
 const network = """
   subnet x 10.0.0.0/24
@@ -100,7 +100,7 @@ test "a heartbeat names the subnets that its host knows itself to be unplugged f
 }
 
 fn orders_for(addresses: [AddressId]) -> Message {
-  Message { host: 1, payload: :orders(Orders { issued: 2s, until: 6s, addresses }) }
+  Message { host: 1, payload: :orders(orders_to_hold(addresses, issued: 2s, until: 6s)) }
 }
 
 test "orders are described when they're sent or lost" {
@@ -111,8 +111,8 @@ test "orders are described when they're sent or lost" {
 }
 
 test "orders are grouped by end, soonest first, whichever address was declared first" {
-  later_ends: Map<AddressId, Duration> = Map.of_pairs([(0, 10s), (1, 9s)])
-  orders = Orders { issued: 2s, until: 6s, addresses: [0, 1], later_ends }
+  promised = [Holding { address: 0, until: 10s }, Holding { address: 1, until: 9s }]
+  orders = Orders { issued: 2s, holdings: promised, alarm: 6s }
   expect line(:sent(Message { host: 1, payload: :orders(orders) }))
     == "coordinator orders b to hold 10.0.1.1 until 9.000s; 10.0.0.1 until 10.000s"
 }
