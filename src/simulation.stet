@@ -177,15 +177,20 @@ fn Simulation.send_heartbeat(edit self, host: HostId) {
   if @cluster.send_heartbeat(host) is some(id) { @transmit(id) }
 }
 
-// Returns how long a message takes to arrive, or none if it's lost.
-fn transit_time(edit rng: random.Rng, settings: Settings, loss: Percent) -> Duration? {
-  if rng.below(100) < loss { return none }
+// Every seeded report depends on just which of these two draws are made, and in what order. One
+// more or fewer changes what happens to each later message.
+fn draw_is_lost(edit rng: random.Rng, loss: Percent) -> Bool { rng.below(100) < loss }
+
+fn draw_delay(edit rng: random.Rng, settings: Settings) -> Duration {
   settings.latency + 1ms * rng.between(0, settings.jitter.ms())
 }
 
 fn Simulation.transmit(edit self, id: MessageId) {
   @record(:sent(@cluster.in_flight[id]))
-  delay = transit_time(edit @rng, @plan.settings, @plan.settings.loss) else return @lose(id)
+  if draw_is_lost(edit @rng, @plan.settings.loss) { return @lose(id) }
+
+  // A message that a cut loses still draws its delay. Seeded reports depend on that.
+  delay = draw_delay(edit @rng, @plan.settings)
   if @is_cut[@cluster.in_flight[id].host] { return @lose(id) }
   @agenda.add(@now() + delay, :arrive(id))
 }
@@ -245,9 +250,13 @@ fn Simulation.announce(edit self, broadcast: Broadcast) {
 fn Simulation.send_announcement(edit self, id: ClientId, host: HostId) {
   subnet = @plan.addresses[@plan.clients[id].address].subnet
   is_blocked = @stations[id].loses_announcements or @cluster.hosts[host].is_unplugged(subnet)
-  loss = if is_blocked { 100 } else { @plan.settings.announcement_loss }
-  delay = transit_time(edit @stations[id].rng, @plan.settings, loss)
-    else return @record(:missed(id, host))
+
+  // A blocked announcement still draws for its loss, but not for a delay. Seeded reports depend on
+  // that.
+  is_lost = draw_is_lost(edit @stations[id].rng, @plan.settings.announcement_loss)
+  if is_lost or is_blocked { return @record(:missed(id, host)) }
+
+  delay = draw_delay(edit @stations[id].rng, @plan.settings)
   @agenda.add(@now() + delay, :hear(id, Announcement { host, sent: @now() }))
 }
 
