@@ -44,7 +44,7 @@ fn describe_trigger(plan: Scenario, client: Visitor, trigger: Trigger?) -> Text 
     none => "before any host had claimed the address"
     some(:stopped(stop)) => describe_stop(plan, stop)
     some(:unplugged(host, at)) => {
-      subnet = subnet_name(plan, client.address)
+      subnet = subnet_name(plan, plan.subnet_of(client.address))
       "after {host_name(plan, host)} was unplugged from {subnet} at {seconds(at)}"
     }
   }
@@ -62,6 +62,7 @@ fn describe_stop(plan: Scenario, stop: Stop) -> Text {
 }
 
 fn describe_cause(plan: Scenario, client: Visitor, cause: Cause) -> Text {
+  subnet = plan.subnet_of(client.address)
   match cause {
     :stale(stale) => {
       holding = "{host_name(plan, stale.holder)} has held it since {seconds(stale.claimed)}"
@@ -76,7 +77,7 @@ fn describe_cause(plan: Scenario, client: Visitor, cause: Cause) -> Text {
         :noticed => "{name} has noticed, but the coordinator hasn't acted yet"
       }
 
-      "{name} holds the address, but is unplugged from {subnet_name(plan, client.address)}: {why}"
+      "{name} holds the address, but is unplugged from {subnet_name(plan, subnet)}: {why}"
     }
     :holder_down(host, until, is_old_promise) => {
       name = host_name(plan, host)
@@ -95,7 +96,8 @@ fn describe_cause(plan: Scenario, client: Visitor, cause: Cause) -> Text {
     :coordinator_down => "the coordinator is down, so it can't renew or move the address"
     :coordinator_listening =>
       "the coordinator has just started, and is waiting to hear from every host"
-    :no_eligible_host(hosts) => "the coordinator finds no host for {subnet_name(plan, client.address)}: {why_no_host(plan, hosts)}"
+    :no_eligible_host(hosts) =>
+      "the coordinator finds no host for {subnet_name(plan, subnet)}: {why_no_host(plan, hosts)}"
   }
 }
 

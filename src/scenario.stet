@@ -57,3 +57,5 @@ pub data Scenario {
   faults: List<ScheduledFault> = [],
   settings: Settings = Settings {},
 }
+
+pub fn Scenario.subnet_of(self, address: AddressId) -> SubnetId { @addresses[address].subnet }

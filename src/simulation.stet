@@ -248,7 +248,7 @@ fn Simulation.announce(edit self, broadcast: Broadcast) {
 }
 
 fn Simulation.send_announcement(edit self, id: ClientId, host: HostId) {
-  subnet = @plan.addresses[@plan.clients[id].address].subnet
+  subnet = @plan.subnet_of(@plan.clients[id].address)
   is_blocked = @stations[id].loses_announcements or @cluster.hosts[host].is_unplugged(subnet)
 
   // A blocked announcement still draws for its loss, but not for a delay. Seeded reports depend on
@@ -263,7 +263,7 @@ fn Simulation.send_announcement(edit self, id: ClientId, host: HostId) {
 // The address's holder, unless it's unplugged from the clients.
 fn Simulation.answerer(self, address: AddressId) -> HostId? {
   holder = try @cluster.holder(address)
-  if @cluster.hosts[holder].is_unplugged(@plan.addresses[address].subnet) { none } else { holder }
+  if @cluster.hosts[holder].is_unplugged(@plan.subnet_of(address)) { none } else { holder }
 }
 
 // Asking and requesting take no time and are never lost, so every failure is the takeover's doing.

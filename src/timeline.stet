@@ -37,7 +37,7 @@ fn describe(plan: Scenario, event: Event) -> Line? {
     :struck(fault) => describe_fault(plan, fault)
     :noticed(host, subnet, is_unplugged) => {
       state = if is_unplugged { "unplugged from" } else { "plugged into" }
-      by_host(plan, host, "notices that it's {state} {plan.subnets[subnet].name}")
+      by_host(plan, host, "notices that it's {state} {subnet_name(plan, subnet)}")
     }
     :decided(decision) => by_coordinator(describe_decision(plan, decision))
     :claimed(host, address) => by_host(plan, host, "claims {ip(plan, address)}")
@@ -75,8 +75,8 @@ fn describe_fault(plan: Scenario, fault: Fault) -> Line {
     :heal(host) => by_host(plan, host, "IS RECONNECTED to the coordinator")
     :drain(host) => by_host(plan, host, "STARTS DRAINING")
     :resume(host) => by_host(plan, host, "STOPS DRAINING")
-    :unplug(host, subnet) => by_host(plan, host, "IS UNPLUGGED from {plan.subnets[subnet].name}")
-    :plug(host, subnet) => by_host(plan, host, "IS PLUGGED INTO {plan.subnets[subnet].name}")
+    :unplug(host, subnet) => by_host(plan, host, "IS UNPLUGGED from {subnet_name(plan, subnet)}")
+    :plug(host, subnet) => by_host(plan, host, "IS PLUGGED INTO {subnet_name(plan, subnet)}")
     :crash_coordinator => by_coordinator("CRASHES")
     :restart_coordinator => by_coordinator("RESTARTS")
     :set_hold(hold) => by_coordinator("IS SET to a holding time of {seconds(hold)}")
@@ -100,7 +100,7 @@ fn describe_decision(plan: Scenario, decision: Decision) -> Text {
     :recalled(host, address, reason) => {
       why = match reason {
         :draining => "(it's draining)"
-        :unplugged => "(it's unplugged from {subnet_name(plan, address)})"
+        :unplugged => "(it's unplugged from {subnet_name(plan, plan.subnet_of(address))})"
         :uneven(most, fewest) => loads(plan, address, [most, fewest])
       }
 
@@ -111,7 +111,7 @@ fn describe_decision(plan: Scenario, decision: Decision) -> Text {
 
 fn loads(plan: Scenario, address: AddressId, compared: [Load]) -> Text {
   counts = compared.map(load => "{host_name(plan, load.host)} has {load.count}")
-  "(on {subnet_name(plan, address)}, {counts.join(", ")})"
+  "(on {subnet_name(plan, plan.subnet_of(address))}, {counts.join(", ")})"
 }
 
 fn describe_sending(plan: Scenario, message: Message) -> Line {
@@ -120,7 +120,7 @@ fn describe_sending(plan: Scenario, message: Message) -> Line {
       var news = "refuses orders from before {seconds(heartbeat.obeyed)}"
       if heartbeat.is_draining { news.add(", and is draining") }
       if not heartbeat.unplugged.is_empty() {
-        names = heartbeat.unplugged.map(subnet => plan.subnets[subnet].name)
+        names = heartbeat.unplugged.map(subnet => subnet_name(plan, subnet))
         news.add(", and is unplugged from {names.join(", ")}")
       }
 

@@ -1,5 +1,5 @@
 // How the report writes times, counts, names and lists.
-import ./protocol { AddressId, HostId, Time }
+import ./protocol { AddressId, HostId, SubnetId, Time }
 import ./scenario { Scenario }
 
 // Always with three places, so that a column of times lines up.
@@ -12,14 +12,12 @@ pub fn counted(count: Int, singular: Str, plural: Str) -> Text {
 
 pub fn host_name(plan: Scenario, host: HostId) -> Text { plan.hosts[host].name }
 
+pub fn subnet_name(plan: Scenario, subnet: SubnetId) -> Text { plan.subnets[subnet].name }
+
 pub fn ip(plan: Scenario, address: AddressId) -> Text { "{plan.addresses[address].ip}" }
 
 pub fn ips(plan: Scenario, addresses: [AddressId]) -> Text {
   addresses.map(address => ip(plan, address)).join(", ")
-}
-
-pub fn subnet_name(plan: Scenario, address: AddressId) -> Text {
-  plan.subnets[plan.addresses[address].subnet].name
 }
 
 pub fn indented(text: Str) -> Text { text.lines().map(line => "  {line.trim_end()}\n").join("") }
