@@ -483,7 +483,7 @@ fn Ledger.check_recall(self, host: Int, id: Int, reason: Recall) {
 
 // The ledger stamped the announcement when it was sent, so one with any other time isn't found.
 fn Ledger.check_hearing(edit self, id: Int, announcement: Announcement, response: Response) {
-  visitor = @plan.clients[id]
+  declared = @plan.clients[id]
   edit client = @clients[id]
   at = client.on_the_way.find(announcement) else panic("no such announcement is on its way")
   client.on_the_way.remove(at)
@@ -493,7 +493,7 @@ fn Ledger.check_hearing(edit self, id: Int, announcement: Announcement, response
   if client.remembered(@now) is some(host) {
     is_newer = announcement.sent > client.as_of
     if host != announcement.host {
-      expected = if visitor.is_deaf {
+      expected = if declared.is_deaf {
         :ignored
       } else if is_newer {
         :corrected(host)
@@ -502,10 +502,10 @@ fn Ledger.check_hearing(edit self, id: Int, announcement: Announcement, response
       }
     }
 
-    if is_newer and not visitor.is_deaf {
+    if is_newer and not declared.is_deaf {
       client.host = announcement.host
       client.as_of = announcement.sent
-      client.forgets = @now + visitor.remember
+      client.forgets = @now + declared.remember
       if host != announcement.host { client.was_corrected = true }
     }
   }
@@ -514,11 +514,11 @@ fn Ledger.check_hearing(edit self, id: Int, announcement: Announcement, response
 }
 
 fn Ledger.check_request(edit self, id: Int, request: Request, outages: [Outage]) {
-  visitor = @plan.clients[id]
-  expect @now == visitor.interval * (@clients[id].requests + 1)
+  declared = @plan.clients[id]
+  expect @now == declared.interval * (@clients[id].requests + 1)
 
-  answer = if @unplugged_holder(visitor.address) is none {
-    @addresses[visitor.address].active_on
+  answer = if @unplugged_holder(declared.address) is none {
+    @addresses[declared.address].active_on
   } else {
     none
   }
@@ -533,7 +533,7 @@ fn Ledger.check_request(edit self, id: Int, request: Request, outages: [Outage])
   if outage is some(found) {
     phase = found.phases.last_where(each => each.start <= @now) else panic("an outage has a phase")
     @check_cause(id, request, phase)
-    if phase.cause is :coordinator_down { @addresses[visitor.address].needs_coordinator = true }
+    if phase.cause is :coordinator_down { @addresses[declared.address].needs_coordinator = true }
     expect (found.start == @now) == (@clients[id].last_failure is none)
     if found.start == @now { expect found.trigger == @trigger(id, request) }
   }
@@ -549,7 +549,7 @@ fn Ledger.check_request(edit self, id: Int, request: Request, outages: [Outage])
   if request.did_ask {
     client.host = answer
     client.as_of = @now
-    client.forgets = @now + visitor.remember
+    client.forgets = @now + declared.remember
   }
 }
 
@@ -609,8 +609,8 @@ pub fn Ledger.missing(self, host: Int, id: Int) -> Missing {
 pub fn Ledger.recovery(self, id: Int, request: Request) -> Recovery? {
   if not request.is_served { return none }
   failed = try @clients[id].last_failure
-  visitor = @plan.clients[id]
-  has_held_it_since = @addresses[visitor.address].claimed <= @now - visitor.interval
+  declared = @plan.clients[id]
+  has_held_it_since = @addresses[declared.address].claimed <= @now - declared.interval
   cure: Cure = if request.did_ask {
     if failed.did_ask { :asked } else { :forgot }
   } else if @clients[id].was_corrected {
@@ -623,17 +623,17 @@ pub fn Ledger.recovery(self, id: Int, request: Request) -> Recovery? {
 }
 
 fn Ledger.check_cause(self, id: Int, request: Request, phase: Phase) {
-  visitor = @plan.clients[id]
+  declared = @plan.clients[id]
   client = @clients[id]
-  address = @addresses[visitor.address]
-  is_last_of_phase = @now == phase.start + visitor.interval * (phase.failures - 1)
-  unplugged_holder = @unplugged_holder(visitor.address)
+  address = @addresses[declared.address]
+  is_last_of_phase = @now == phase.start + declared.interval * (phase.failures - 1)
+  unplugged_holder = @unplugged_holder(declared.address)
   expect (phase.cause is :stale(_)) == (address.active_on is not none and unplugged_holder is none)
   expect (phase.cause is :holder_unplugged(_, _)) == (unplugged_holder is not none)
   match phase.cause {
     :holder_unplugged(host, progress) => {
       expect unplugged_holder == host and (progress is :recalled) == address.is_recalled
-      cable = @cable(host, @plan.addresses[visitor.address].subnet)
+      cable = @cable(host, @plan.addresses[declared.address].subnet)
       expect address.is_recalled or (progress is :noticed) == cable.seems_unplugged
     }
     :stale(stale) => {
@@ -645,7 +645,7 @@ fn Ledger.check_cause(self, id: Int, request: Request, phase: Phase) {
 
       // The report says that those which weren't lost are still on the way.
       on_the_way = client.on_the_way.count(each => each.sent >= address.claimed)
-      expect visitor.is_deaf or on_the_way == address.announced - client.missed
+      expect declared.is_deaf or on_the_way == address.announced - client.missed
     }
     :holder_down(host, until, _) => expect @crashed.has(host)
       and address.leased_to == host
@@ -653,14 +653,14 @@ fn Ledger.check_cause(self, id: Int, request: Request, phase: Phase) {
       and until == address.promised_until
     :release_unconfirmed(host) => {
       expect not @crashed.has(host) and address.leased_to == host
-      expect @is_coordinator_up and not @is_waiting_for_orders(host, visitor.address)
+      expect @is_coordinator_up and not @is_waiting_for_orders(host, declared.address)
     }
     :awaiting_orders(host, _) | :assignee_cut_off(host) => {
       expect not @crashed.has(host) and address.leased_to == host
-      expect @is_waiting_for_orders(host, visitor.address)
+      expect @is_waiting_for_orders(host, declared.address)
       expect (phase.cause is :assignee_cut_off(_)) == @cut.has(host)
       if is_last_of_phase and phase.cause is :awaiting_orders(_, missing) {
-        expect missing == @missing(host, visitor.address)
+        expect missing == @missing(host, declared.address)
       }
     }
     :coordinator_down => expect not @is_coordinator_up
@@ -668,14 +668,14 @@ fn Ledger.check_cause(self, id: Int, request: Request, phase: Phase) {
       expect @is_coordinator_up and @is_listening() and address.leased_to is none
     :no_eligible_host(hosts) => {
       expect @is_coordinator_up and not @is_listening() and address.leased_to is none
-      expect @candidates(visitor.address).is_empty()
+      expect @candidates(declared.address).is_empty()
 
       // A host is only said to be back if the coordinator has a recent heartbeat that's now wrong.
       for Unavailable { host, condition } in hosts {
         if condition is :unheard { expect not @is_healthy(host) }
         if condition is :back {
-          expect @is_healthy(host) and @is_shunned(host, visitor.address)
-          expect not @draining.has(host) and not @is_unplugged(host, visitor.address)
+          expect @is_healthy(host) and @is_shunned(host, declared.address)
+          expect not @draining.has(host) and not @is_unplugged(host, declared.address)
         }
       }
     }

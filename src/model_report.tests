@@ -35,8 +35,8 @@ pub fn check_report(plan: Scenario, outcome: Outcome) {
   strips = lines_of(chart.section(plan, outcome.clients))[2..]
   var expected: List<Text> = ["Outages"]
   for id, edit account in accounts {
-    visitor = plan.clients[id]
-    expect strips[id] == "{visitor.name} {account.strip.join("")}"
+    declared = plan.clients[id]
+    expect strips[id] == "{declared.name} {account.strip.join("")}"
 
     if account.rows.first() is some(first) {
       account.end_outage("From {time(first.start)} to the end")
@@ -44,7 +44,7 @@ pub fn check_report(plan: Scenario, outcome: Outcome) {
 
     client = ledger.clients[id]
     tally = "{client.failures} of {client.requests} requests failed"
-    expected.push("{visitor.name}, using {plan.addresses[visitor.address].ip}: {tally}")
+    expected.push("{declared.name}, using {plan.addresses[declared.address].ip}: {tally}")
     expected.extend(account.lines)
   }
 
@@ -134,19 +134,19 @@ fn trigger(ledger: Ledger, id: Int, request: Request) -> Text {
 }
 
 fn failure(ledger: Ledger, id: Int, request: Request) -> Row {
-  visitor = ledger.plan.clients[id]
-  address = ledger.addresses[visitor.address]
+  declared = ledger.plan.clients[id]
+  address = ledger.addresses[declared.address]
   var row = Row { start: ledger.now, failures: 1, reason: "", detail: "" }
-  if ledger.unplugged_holder(visitor.address) is some(holder) {
-    row.reason = why_still_held(ledger, holder, visitor.address)
+  if ledger.unplugged_holder(declared.address) is some(holder) {
+    row.reason = why_still_held(ledger, holder, declared.address)
   } else if address.active_on is some(holder) and request.destination is some(tried) {
     holding = "{name(ledger, holder)} has held it since {time(address.claimed)}"
-    row.reason = "{holding}, but {visitor.name} remembers {name(ledger, tried)}: "
+    row.reason = "{holding}, but {declared.name} remembers {name(ledger, tried)}: "
     row.detail = why_uncorrected(ledger, id)
   } else {
-    row.reason = why_unheld(ledger, visitor.address)
+    row.reason = why_unheld(ledger, declared.address)
     if address.leased_to is some(host) and row.reason.ends_with("waiting for orders to hold it") {
-      row.detail = what_went_missing(ledger, host, visitor.address)
+      row.detail = what_went_missing(ledger, host, declared.address)
     }
   }
 
@@ -165,11 +165,11 @@ fn why_still_held(ledger: Ledger, host: Int, id: Int) -> Text {
 }
 
 fn why_uncorrected(ledger: Ledger, id: Int) -> Text {
-  visitor = ledger.plan.clients[id]
-  if visitor.is_deaf { return "it ignores announcements" }
+  declared = ledger.plan.clients[id]
+  if declared.is_deaf { return "it ignores announcements" }
   if ledger.plan.settings.announcements == 0 { return "announcements are turned off" }
 
-  claimed = ledger.addresses[visitor.address].claimed
+  claimed = ledger.addresses[declared.address].claimed
   coming = ledger.clients[id].on_the_way.count(each => each.sent >= claimed)
   are = if coming == 1 { "is" } else { "are" }
   missed = ledger.clients[id].missed
@@ -268,9 +268,9 @@ fn final_spread(ledger: Ledger) -> List<Text> {
   var lines: List<Text> = ["Final spread at {time(plan.settings.run)}"]
   for id, subnet in plan.subnets {
     lines.push("{subnet.name} {subnet.network}")
-    for host, server in plan.hosts {
-      if server.subnets.has(id) {
-        lines.push("{server.name}{condition(ledger, host, id)} {holdings(ledger, id, host)}")
+    for host, declared in plan.hosts {
+      if declared.subnets.has(id) {
+        lines.push("{declared.name}{condition(ledger, host, id)} {holdings(ledger, id, host)}")
       }
     }
 

@@ -3,7 +3,7 @@ import unicode
 import ./diagnosis {
   Cause, Condition, Experience, Missing, Outage, Recovery, Stale, Stop, Trigger, Unavailable,
 }
-import ./scenario { Scenario, Visitor }
+import ./scenario { Scenario, DeclaredClient }
 import ./wording { counted, host_name, indented, ip, seconds, subnet_name }
 
 pub fn section(plan: Scenario, experiences: [Experience]) -> Text {
@@ -19,7 +19,7 @@ pub fn section(plan: Scenario, experiences: [Experience]) -> Text {
   text
 }
 
-fn explain(plan: Scenario, client: Visitor, outage: Outage) -> Text {
+fn explain(plan: Scenario, client: DeclaredClient, outage: Outage) -> Text {
   var rows = List<List<Text>>()
   for phase in outage.phases {
     rows.push([
@@ -39,7 +39,7 @@ fn explain(plan: Scenario, client: Visitor, outage: Outage) -> Text {
   "{span}, {describe_trigger(plan, client, outage.trigger)}\n{details}"
 }
 
-fn describe_trigger(plan: Scenario, client: Visitor, trigger: Trigger?) -> Text {
+fn describe_trigger(plan: Scenario, client: DeclaredClient, trigger: Trigger?) -> Text {
   match trigger {
     none => "before any host had claimed the address"
     some(:stopped(stop)) => describe_stop(plan, stop)
@@ -61,7 +61,7 @@ fn describe_stop(plan: Scenario, stop: Stop) -> Text {
   "after {host_name(plan, stop.host)}{what} at {seconds(stop.at)}"
 }
 
-fn describe_cause(plan: Scenario, client: Visitor, cause: Cause) -> Text {
+fn describe_cause(plan: Scenario, client: DeclaredClient, cause: Cause) -> Text {
   subnet = plan.subnet_of(client.address)
   match cause {
     :stale(stale) => {
@@ -130,7 +130,7 @@ table describe_condition(condition: Condition) -> Str {
   :unheard   => "hasn't been heard from in time"
 }
 
-fn why_uncorrected(client: Visitor, stale: Stale) -> Text {
+fn why_uncorrected(client: DeclaredClient, stale: Stale) -> Text {
   if client.is_deaf { return "it ignores announcements" }
   if stale.announced == 0 { return "announcements are turned off" }
 
@@ -145,7 +145,7 @@ fn why_uncorrected(client: Visitor, stale: Stale) -> Text {
   "{lost}, and {counted(on_the_way, "is", "are")} on the way"
 }
 
-fn describe_recovery(plan: Scenario, client: Visitor, recovery: Recovery) -> Text {
+fn describe_recovery(plan: Scenario, client: DeclaredClient, recovery: Recovery) -> Text {
   host = host_name(plan, recovery.host)
   match recovery.cure {
     :corrected => "an announcement has pointed {client.name} to {host}"

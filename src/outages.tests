@@ -145,7 +145,7 @@ test "thousands of requests are counted in plain digits" {
 }
 
 fn reason(is_deaf: Bool, announced: Int, lost: Int) -> Text {
-  client = Visitor { name: "ana", address: 0, is_deaf }
+  client = DeclaredClient { name: "ana", address: 0, is_deaf }
   why_uncorrected(client, Stale { remembered: 0, holder: 1, claimed: 1s, announced, lost })
 }
 

@@ -4,8 +4,8 @@ import time
 import unicode
 import ./protocol { ClientId, HostId, SubnetId }
 import ./scenario {
-  Address, Count, Fault, Percent, Period, Scenario, ScheduledFault, Server, Settings, Subnet,
-  Visitor,
+  Address, Count, Fault, Percent, Period, Scenario, ScheduledFault, DeclaredHost, Settings, Subnet,
+  DeclaredClient,
 }
 
 pub data Mistake { line_number: Int, message: Text }
@@ -75,7 +75,7 @@ fn add_host(edit plan: Scenario, name: Str, subnet_names: [Str]) {
   var subnets = List<SubnetId>()
   for subnet_name in subnet_names { subnets.push_unique(find_subnet(plan, subnet_name)) }
 
-  plan.hosts.push(Server { name, subnets })
+  plan.hosts.push(DeclaredHost { name, subnets })
 }
 
 fn add_address(edit plan: Scenario, word: Str) {
@@ -103,7 +103,7 @@ fn add_client(edit plan: Scenario, name: Str, word: Str, options: [Str]) {
   address = plan.addresses.find_where(each => each.ip == ip)
     else fail problem("no address {word} is declared above")
 
-  var client = Visitor { name, address }, at = 0
+  var client = DeclaredClient { name, address }, at = 0
   while at < options.size {
     match options[at..] {
       ["every", value, ..] => client.interval = read_period(value)

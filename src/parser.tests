@@ -25,12 +25,12 @@ const sample = """
 test "a scenario is read, with defaults for what it leaves out" {
   plan = parse(sample)
   expect plan.hosts
-    == [Server { name: "web1", subnets: [0, 1] }, Server { name: "niño", subnets: [1] }]
+    == [DeclaredHost { name: "web1", subnets: [0, 1] }, DeclaredHost { name: "niño", subnets: [1] }]
   expect plan.addresses.map(address => "{address.ip} {address.subnet}")
     == ["203.0.113.10 0", "2001:db8::10 1"]
   expect plan.clients == [
-    Visitor { name: "ana", address: 0, interval: 1s, remember: 30s, is_deaf: false },
-    Visitor { name: "ben", address: 1, interval: 250ms, remember: 0s, is_deaf: true },
+    DeclaredClient { name: "ana", address: 0, interval: 1s, remember: 30s, is_deaf: false },
+    DeclaredClient { name: "ben", address: 1, interval: 250ms, remember: 0s, is_deaf: true },
   ]
   expect plan.settings == Settings {
     hold: 1500ms,

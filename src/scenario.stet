@@ -7,10 +7,10 @@ pub type Count = Int where it >= 0
 pub type Percent = Int where 0 <= it <= 100
 
 pub data Subnet { name: Text, network: addr.Net }
-pub data Server { name: Text, subnets: List<SubnetId> }
+pub data DeclaredHost { name: Text, subnets: List<SubnetId> }
 pub data Address { ip: addr.Addr, subnet: SubnetId }
 
-pub data Visitor {
+pub data DeclaredClient {
   name: Text,
   address: AddressId,
   interval: Period = 1s,  // Between its requests, and before its first.
@@ -51,9 +51,9 @@ pub data ScheduledFault { at: Time, fault: Fault, line_number: Int }
 
 pub data Scenario {
   subnets: List<Subnet> = [],
-  hosts: List<Server> = [],
+  hosts: List<DeclaredHost> = [],
   addresses: List<Address> = [],
-  clients: List<Visitor> = [],
+  clients: List<DeclaredClient> = [],
   faults: List<ScheduledFault> = [],
   settings: Settings = Settings {},
 }

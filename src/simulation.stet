@@ -63,10 +63,10 @@ fn Simulation.new(plan: Scenario, seed: Int, keeps_routine: Bool) -> Simulation 
   for host in 0..plan.hosts.size { agenda.add(0s, :beat(host)) }
 
   var stations = List<Station>()
-  for id, visitor in plan.clients {
-    agenda.add(visitor.interval, :request(id))
+  for id, declared in plan.clients {
+    agenda.add(declared.interval, :request(id))
     stations.push(Station {
-      client: Client(visitor.remember, visitor.is_deaf),
+      client: Client(declared.remember, declared.is_deaf),
       rng: random.stream(seed, id + 1),
     })
   }

@@ -10,11 +10,11 @@ pub fn section(plan: Scenario, outcome: Outcome) -> Text {
   var text = "Final spread at {seconds(plan.settings.run)}\n"
   for subnet_id, subnet in plan.subnets {
     var rows = List<List<Text>>()
-    for host, server in plan.hosts {
-      if not server.subnets.has(subnet_id) { continue }
+    for host, declared in plan.hosts {
+      if not declared.subnets.has(subnet_id) { continue }
       held = addresses_held_by(host, subnet_id, plan, holders)
       rows.push([
-        "{server.name}{condition(outcome, host, subnet_id)}",
+        "{declared.name}{condition(outcome, host, subnet_id)}",
         "{held.size}",
         ips(plan, held),
       ])
