@@ -4,8 +4,8 @@ import time
 import unicode
 import ./protocol { ClientId, HostId, SubnetId }
 import ./scenario {
-  Address, Count, Fault, Percent, Period, Scenario, ScheduledFault, DeclaredHost, Settings, Subnet,
-  DeclaredClient,
+  Address, Count, DeclaredClient, DeclaredHost, Fault, Percent, Period, Scenario, ScheduledFault,
+  Settings, Subnet,
 }
 
 pub data Mistake { line_number: Int, message: Text }
@@ -104,18 +104,28 @@ fn add_client(edit plan: Scenario, name: Str, word: Str, options: [Str]) {
     else fail problem("no address {word} is declared above")
 
   var client = DeclaredClient { name, address }, at = 0
-  while at < options.size {
-    match options[at..] {
-      ["every", value, ..] => client.interval = read_period(value)
-      ["remember", value, ..] => client.remember = read_time(value)
-      ["deaf", ..] => client.is_deaf = true
-      else => fail problem("expected {usage("client")}")
-    }
-
-    at += if options[at] == "deaf" { 1 } else { 2 }
-  }
+  while at < options.size { at += read_option(edit client, options[at..]) }
 
   plan.clients.push(client)
+}
+
+// Reads the option that the words begin with, and returns how many of them it took.
+fn read_option(edit client: DeclaredClient, words: [Str]) -> Int {
+  match words {
+    ["every", value, ..] => {
+      client.interval = read_period(value)
+      2
+    }
+    ["remember", value, ..] => {
+      client.remember = read_time(value)
+      2
+    }
+    ["deaf", ..] => {
+      client.is_deaf = true
+      1
+    }
+    else => fail problem("expected {usage("client")}")
+  }
 }
 
 fn change_setting(edit settings: Settings, name: Str, value: Str) {
