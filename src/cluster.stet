@@ -15,10 +15,15 @@ pub type MessageId = Int
 // What the receiver of a message did.
 pub type Reaction = heard(List<Decision>) | obeyed(Change)
 
+// What keeps a host from working normally on a subnet, whether or not any node knows of it.
+pub type Impairment = down | cut_off | draining | unplugged
+
 pub type Cluster {
   pub readonly now: Time,
   pub readonly coordinator: Coordinator,
   pub readonly hosts: List<Host>,
+  // By host, whether it's cut off from the coordinator. It's for the caller to lose those messages.
+  pub readonly is_cut: List<Bool>,
   pub readonly in_flight: Map<MessageId, Message>,
   next_id: MessageId,
 }
@@ -64,6 +69,7 @@ pub fn Cluster.new(timing: Timing, reach: [List<SubnetId>], subnets: [SubnetId])
     now: 0s,
     coordinator: Coordinator(timing, reach, subnets),
     hosts: List.filled(reach.size, Host.new()),
+    is_cut: List.filled(reach.size, false),
     in_flight: Map(),
     next_id: 0,
   }
@@ -72,6 +78,14 @@ pub fn Cluster.new(timing: Timing, reach: [List<SubnetId>], subnets: [SubnetId])
 // The host on which the address is active.
 pub fn Cluster.holder(self, address: AddressId) -> HostId? {
   @hosts.find_where(host => host.is_active(address, @now))
+}
+
+// Of several, the report names only the first.
+pub fn Cluster.impairment(self, host: HostId, subnet: SubnetId) -> Impairment? {
+  if not @hosts[host].is_up { return :down }
+  if @is_cut[host] { return :cut_off }
+  if @hosts[host].is_draining { return :draining }
+  if @hosts[host].is_unplugged(subnet) { :unplugged } else { none }
 }
 
 pub fn Cluster.advance(edit self, to: Time) {
@@ -128,6 +142,8 @@ pub fn Cluster.expire(edit self, host: HostId) -> List<AddressId> { @hosts[host]
 pub fn Cluster.crash(edit self, host: HostId) { @hosts[host].crash() }
 
 pub fn Cluster.restart(edit self, host: HostId) { @hosts[host].restart(@now) }
+
+pub fn Cluster.set_cut(edit self, host: HostId, is_cut: Bool) { @is_cut[host] = is_cut }
 
 pub fn Cluster.set_draining(edit self, host: HostId, is_draining: Bool) {
   @hosts[host].set_draining(is_draining)

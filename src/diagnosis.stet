@@ -1,6 +1,6 @@
 // Watches a run, and works out why each request failed. Unlike the nodes, it can see everything.
 import ./client { Memory }
-import ./cluster { Cluster, Message }
+import ./cluster { Cluster, Impairment, Message }
 import ./history { Ending, Event, Request }
 import ./protocol { AddressId, ClientId, Holding, HostId, SubnetId, Time }
 import ./scenario { Scenario }
@@ -21,10 +21,7 @@ pub data Missing { heartbeats_lost: Int = 0, orders_lost: Int = 0, orders_late: 
 
 // Why the coordinator can't use a host. It's the first of these that's true.
 pub type Condition =
-  | down
-  | cut_off
-  | draining
-  | unplugged
+  | impaired(Impairment)
   | back  // It counts as healthy, but its newest heartbeat is out of date.
   | unheard
 
@@ -125,8 +122,8 @@ pub fn Observer.new(plan: Scenario) -> Observer {
   }
 }
 
-// Takes each event as it happens, and whether each host is cut off.
-pub fn Observer.see(edit self, event: Event, cluster: Cluster, is_cut: [Bool]) {
+// Takes each event as it happens.
+pub fn Observer.see(edit self, event: Event, cluster: Cluster) {
   match event {
     :claimed(host, address) => {
       @addresses[address].claimed = cluster.now
@@ -151,7 +148,7 @@ pub fn Observer.see(edit self, event: Event, cluster: Cluster, is_cut: [Bool]) {
     :announced(_, address, _) => @addresses[address].announced += 1
     :missed(id, _) => @clients[id].announcements_lost += 1
     :heard(id, _, response) => if response is :corrected(_) { @clients[id].was_corrected = true }
-    :requested(id, request) => @see_request(id, request, cluster, is_cut)
+    :requested(id, request) => @see_request(id, request, cluster)
     :decided(decision) => if decision is :placed(host, address, _) { @restart_tally(address, host) }
     :lost(message) => @see_loss(message, cluster)
     :arrived(message) => @see_arrival(message, cluster)
@@ -237,17 +234,11 @@ fn Experience.enter(edit self, situation: Situation) {
   if @is_failing() { @situations.push(situation) }
 }
 
-fn Observer.see_request(
-  edit self,
-  id: ClientId,
-  request: Request,
-  cluster: Cluster,
-  is_cut: [Bool],
-) {
+fn Observer.see_request(edit self, id: ClientId, request: Request, cluster: Cluster) {
   if request.is_served {
     @clients[id].succeed(request, cluster.now)
   } else {
-    cause = @cause(@clients[id], request, cluster, is_cut)
+    cause = @cause(@clients[id], request, cluster)
     if not @clients[id].is_failing() {
       trigger = @trigger(@clients[id].address, request, cluster)
       @clients[id].begin_outage(trigger, cluster.now)
@@ -318,14 +309,8 @@ fn Cause.continues(self, earlier: Cause) -> Bool {
   self == earlier
 }
 
-fn Observer.cause(
-  self,
-  client: Experience,
-  request: Request,
-  cluster: Cluster,
-  is_cut: [Bool],
-) -> Cause {
-  holder = cluster.holder(client.address) else return @why_unheld(client.address, cluster, is_cut)
+fn Observer.cause(self, client: Experience, request: Request, cluster: Cluster) -> Cause {
+  holder = cluster.holder(client.address) else return @why_unheld(client.address, cluster)
   facts = @addresses[client.address]
   if cluster.hosts[holder].is_unplugged(facts.subnet) {
     return :holder_unplugged(holder, progress(holder, client.address, cluster))
@@ -346,14 +331,12 @@ fn progress(holder: HostId, address: AddressId, cluster: Cluster) -> Progress {
   if cluster.hosts[holder].known_unplugged.has(entry.subnet) { :noticed } else { :unnoticed }
 }
 
-fn Observer.why_unheld(self, address: AddressId, cluster: Cluster, is_cut: [Bool]) -> Cause {
+fn Observer.why_unheld(self, address: AddressId, cluster: Cluster) -> Cause {
   coordinator = cluster.coordinator
   lease = coordinator.entries[address].lease else {
     if not coordinator.is_up { return :coordinator_down }
     if coordinator.is_listening(cluster.now) { return :coordinator_listening }
-    return :no_eligible_host(
-      unavailable_hosts(coordinator.entries[address].subnet, cluster, is_cut)
-    )
+    return :no_eligible_host(unavailable_hosts(coordinator.entries[address].subnet, cluster))
   }
 
   // Until the lease is released or runs out, even a working coordinator could only wait.
@@ -369,7 +352,7 @@ fn Observer.why_unheld(self, address: AddressId, cluster: Cluster, is_cut: [Bool
     return :release_unconfirmed(lease.host)
   }
 
-  if is_cut[lease.host] { return :assignee_cut_off(lease.host) }
+  if cluster.is_cut[lease.host] { return :assignee_cut_off(lease.host) }
 
   tally = @addresses[address].tally
   :awaiting_orders(lease.host, Missing {
@@ -381,23 +364,19 @@ fn Observer.why_unheld(self, address: AddressId, cluster: Cluster, is_cut: [Bool
 
 // Takes a subnet on which the coordinator finds no host. It goes by how each host really is, since
 // the coordinator can't tell a crash from a cut, and hears late of a drain or a cable.
-fn unavailable_hosts(subnet: SubnetId, cluster: Cluster, is_cut: [Bool]) -> List<Unavailable> {
+fn unavailable_hosts(subnet: SubnetId, cluster: Cluster) -> List<Unavailable> {
   var found = List<Unavailable>()
   for id, member in cluster.coordinator.members {
     if member.subnets.has(subnet) {
-      found.push(Unavailable { host: id, condition: condition(id, subnet, cluster, is_cut) })
+      found.push(Unavailable { host: id, condition: condition(id, subnet, cluster) })
     }
   }
 
   found
 }
 
-fn condition(id: HostId, subnet: SubnetId, cluster: Cluster, is_cut: [Bool]) -> Condition {
-  host = cluster.hosts[id]
-  if not host.is_up { return :down }
-  if is_cut[id] { return :cut_off }
-  if host.is_draining { return :draining }
-  if host.is_unplugged(subnet) { return :unplugged }
+fn condition(id: HostId, subnet: SubnetId, cluster: Cluster) -> Condition {
+  if cluster.impairment(id, subnet) is some(impairment) { return :impaired(impairment) }
 
   coordinator = cluster.coordinator
   if coordinator.members[id].is_healthy(coordinator.timing, cluster.now) { :back } else { :unheard }

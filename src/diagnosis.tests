@@ -115,7 +115,7 @@ test "a heartbeat that reaches a crashed coordinator doesn't make an old promise
 
 test "an outage can last to the end" {
   outage = only_outage("at 10s crash a\nat 10s crash b")
-  hosts = [Unavailable { host: 0, condition: :down }, Unavailable { host: 1, condition: :down }]
+  hosts = List.filled_by(2, host => Unavailable { host, condition: :impaired(:down) })
   expect outage.causes() == [:holder_down(0, 14s, false), :no_eligible_host(hosts)]
   expect outage.recovery is none and outage.failures() == 51
 }

@@ -3,7 +3,7 @@ import unicode
 import ./diagnosis {
   Cause, Condition, Experience, Missing, Outage, Recovery, Stale, Stop, Trigger, Unavailable,
 }
-import ./scenario { Scenario, DeclaredClient }
+import ./scenario { DeclaredClient, Scenario }
 import ./wording { counted, host_name, indented, ip, seconds, subnet_name }
 
 pub fn section(plan: Scenario, experiences: [Experience]) -> Text {
@@ -122,12 +122,12 @@ fn why_no_host(plan: Scenario, hosts: [Unavailable]) -> Text {
 }
 
 table describe_condition(condition: Condition) -> Str {
-  :down      => "is down"
-  :cut_off   => "is cut off"
-  :draining  => "is draining"
-  :unplugged => "is unplugged"
-  :back      => "is back but the coordinator doesn't know yet"
-  :unheard   => "hasn't been heard from in time"
+  :impaired(:down)      => "is down"
+  :impaired(:cut_off)   => "is cut off"
+  :impaired(:draining)  => "is draining"
+  :impaired(:unplugged) => "is unplugged"
+  :back                 => "is back but the coordinator doesn't know yet"
+  :unheard              => "hasn't been heard from in time"
 }
 
 fn why_uncorrected(client: DeclaredClient, stale: Stale) -> Text {

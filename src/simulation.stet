@@ -14,9 +14,7 @@ import ./scenario { Fault, Percent, Scenario, Settings }
 pub data Outcome {
   timeline: List<Record>,
   clients: List<Experience>,
-  // As they were at the end.
-  cluster: Cluster,
-  is_cut: List<Bool>,
+  cluster: Cluster,  // As it was at the end.
 }
 
 // A client, and the part of the network that brings it announcements.
@@ -31,7 +29,6 @@ type Simulation {
   plan: Scenario,
   keeps_routine: Bool,
   cluster: Cluster,
-  is_cut: List<Bool>,  // By host.
   claimed_at: Map<AddressId, Time> = Map(),
   stations: List<Station>,  // By client.
   rng: random.Rng,
@@ -49,12 +46,7 @@ pub fn run(plan: Scenario, seed: Int, keeps_routine: Bool = false) -> Outcome {
   }
 
   world.cluster.advance(plan.settings.run)
-  Outcome {
-    timeline: world.timeline,
-    clients: world.observer.clients,
-    cluster: world.cluster,
-    is_cut: world.is_cut,
-  }
+  Outcome { timeline: world.timeline, clients: world.observer.clients, cluster: world.cluster }
 }
 
 fn Simulation.new(plan: Scenario, seed: Int, keeps_routine: Bool) -> Simulation {
@@ -77,7 +69,6 @@ fn Simulation.new(plan: Scenario, seed: Int, keeps_routine: Bool) -> Simulation 
     plan,
     keeps_routine,
     cluster: Cluster(timing, reach, plan.addresses.map(address => address.subnet)),
-    is_cut: List.filled(plan.hosts.size, false),
     stations,
     rng: random.stream(seed, 0),
     agenda,
@@ -88,7 +79,7 @@ fn Simulation.new(plan: Scenario, seed: Int, keeps_routine: Bool) -> Simulation 
 fn Simulation.now(self) -> Time { @cluster.now }
 
 fn Simulation.record(edit self, take event: Event) {
-  @observer.see(event, @cluster, @is_cut)
+  @observer.see(event, @cluster)
   if @keeps_routine or not event.is_routine() { @timeline.push(Record { at: @now(), event }) }
 }
 
@@ -129,8 +120,8 @@ fn Simulation.strike(edit self, fault: Fault) {
       @record_stops(host, @cluster.hosts[host].active_addresses(@now()), :restarted)
       @cluster.restart(host)
     }
-    :cut(host) => @is_cut[host] = true
-    :heal(host) => @is_cut[host] = false
+    :cut(host) => @cluster.set_cut(host, true)
+    :heal(host) => @cluster.set_cut(host, false)
     :drain(host) => @cluster.set_draining(host, true)
     :resume(host) => @cluster.set_draining(host, false)
     :unplug(host, subnet) => @move_cable(host, subnet, is_unplugged: true)
@@ -191,7 +182,7 @@ fn Simulation.transmit(edit self, id: MessageId) {
 
   // A message that a cut loses still draws its delay. Seeded reports depend on that.
   delay = draw_delay(edit @rng, @plan.settings)
-  if @is_cut[@cluster.in_flight[id].host] { return @lose(id) }
+  if @cluster.is_cut[@cluster.in_flight[id].host] { return @lose(id) }
   @agenda.add(@now() + delay, :arrive(id))
 }
 
@@ -202,7 +193,7 @@ fn Simulation.lose(edit self, id: MessageId) {
 
 fn Simulation.arrive(edit self, id: MessageId) {
   host = @cluster.in_flight[id].host
-  if @is_cut[host] { return @lose(id) }
+  if @cluster.is_cut[host] { return @lose(id) }
   @record(:arrived(@cluster.in_flight[id]))
   match @cluster.deliver(id) {
     :heard(decisions) => {

@@ -1,5 +1,6 @@
 // The report's last section: where each subnet's addresses are active at the end.
 import unicode
+import ./cluster { Impairment }
 import ./protocol { AddressId, HostId, SubnetId }
 import ./scenario { Scenario }
 import ./simulation { Outcome }
@@ -14,7 +15,7 @@ pub fn section(plan: Scenario, outcome: Outcome) -> Text {
       if not declared.subnets.has(subnet_id) { continue }
       held = addresses_held_by(host, subnet_id, plan, holders)
       rows.push([
-        "{declared.name}{condition(outcome, host, subnet_id)}",
+        "{declared.name}{note(outcome.cluster.impairment(host, subnet_id))}",
         "{held.size}",
         ips(plan, held),
       ])
@@ -44,9 +45,10 @@ fn addresses_held_by(
   held
 }
 
-fn condition(outcome: Outcome, host: HostId, subnet: SubnetId) -> Str {
-  if not outcome.cluster.hosts[host].is_up { return " (crashed)" }
-  if outcome.is_cut[host] { return " (cut off)" }
-  if outcome.cluster.hosts[host].is_draining { return " (draining)" }
-  if outcome.cluster.hosts[host].is_unplugged(subnet) { " (unplugged)" } else { "" }
+table note(impairment: Impairment?) -> Str {
+  some(:down)      => " (crashed)"
+  some(:cut_off)   => " (cut off)"
+  some(:draining)  => " (draining)"
+  some(:unplugged) => " (unplugged)"
+  none             => ""
 }
