@@ -1,6 +1,6 @@
 // A strip of time for each client, so that their outages can be compared at a glance.
 import unicode
-import ./diagnosis { Experience }
+import ./experience { Experience }
 import ./protocol { Time }
 import ./scenario { Period, Scenario }
 import ./wording { indented, seconds }

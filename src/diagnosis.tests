@@ -1,3 +1,4 @@
+import ./experience { Outage, Phase, Recovery, Stop }
 import ./parser
 import ./simulation
 
@@ -13,7 +14,7 @@ fn only_outage(extra_lines: Str) -> Outage {
   outage
 }
 
-fn Outage.causes(self) -> List<Cause> { @phases.map(phase => phase.cause) }
+fn causes(outage: Outage) -> List<Cause> { outage.phases.map(phase => phase.cause) }
 
 test "a client that's always served has no outage" { expect outages("") == [] }
 
@@ -41,7 +42,7 @@ test "a cut host is blamed only once its holding time is over" {
 test "a release that the coordinator never hears of is waited out" {
   outage = only_outage("at 10s drain a\nat 10025ms cut a")
   expect outage.trigger == :stopped(Stop { host: 0, at: 10020ms, ending: :released })
-  expect outage.causes() == [:release_unconfirmed(0), :awaiting_orders(1, Missing {})]
+  expect causes(outage) == [:release_unconfirmed(0), :awaiting_orders(1, Missing {})]
 }
 
 // The first cut loses a renewal, so a stops a second before its lease ends. The second loses the
@@ -49,12 +50,12 @@ test "a release that the coordinator never hears of is waited out" {
 test "a host that's been asked for its address isn't said to be waiting for it" {
   outage = only_outage("at 9015ms cut a\nat 10s heal a\nat 10s drain a\nat 10015ms cut a")
   expect outage.trigger == :stopped(Stop { host: 0, at: 13s, ending: :expired })
-  expect outage.causes() == [:release_unconfirmed(0), :awaiting_orders(1, Missing {})]
+  expect causes(outage) == [:release_unconfirmed(0), :awaiting_orders(1, Missing {})]
 }
 
 test "a coordinator that's down, and then listening, is blamed" {
   outage = only_outage("at 10s crash coordinator\nat 15s crash b\nat 20s restart coordinator")
-  expect outage.causes()
+  expect causes(outage)
     == [:coordinator_down, :coordinator_listening, :awaiting_orders(0, Missing {})]
   expect outage.recovery == Recovery { at: 24s, host: 0, cure: :returned }
 }
@@ -62,7 +63,7 @@ test "a coordinator that's down, and then listening, is blamed" {
 // Why the run's last failed request failed.
 fn last_cause(extra_lines: Str) -> Cause? {
   outage = try outages(extra_lines).last()
-  outage.causes().last()
+  causes(outage).last()
 }
 
 // Each cut loses a set of orders and then heartbeats. Between them, a is renewed until 9s.
@@ -103,7 +104,7 @@ test "the same orders can renew one address and come too late for another" {
   outcome = simulation.run(plan, 1)
   expect outcome.cluster.hosts[0].active_addresses(20s) == [0]
   [_, outage] = outcome.clients[1].outages else panic("ben fails at the start, and after the drain")
-  expect outage.causes().last() == :awaiting_orders(0, Missing { orders_late: 29 })
+  expect causes(outage).last() == :awaiting_orders(0, Missing { orders_late: 29 })
 }
 
 // Host a was promised until 14s, from its heartbeat of 9s. It sends its last at 12s.
@@ -116,7 +117,7 @@ test "a heartbeat that reaches a crashed coordinator doesn't make an old promise
 test "an outage can last to the end" {
   outage = only_outage("at 10s crash a\nat 10s crash b")
   hosts = List.filled_by(2, host => Unavailable { host, condition: :impaired(:down) })
-  expect outage.causes() == [:holder_down(0, 14s, false), :no_eligible_host(hosts)]
+  expect causes(outage) == [:holder_down(0, 14s, false), :no_eligible_host(hosts)]
   expect outage.recovery is none and outage.failures() == 51
 }
 

@@ -3,7 +3,7 @@
 import ./client { Response }
 import ./cluster { Message }
 import ./coordinator { Decision, Load, Recall }
-import ./diagnosis { Cure, Missing, Outage, Phase, Recovery, Stop, Trigger, Unavailable }
+import ./experience { Cure, Missing, Outage, Phase, Recovery, Stop, Trigger, Unavailable }
 import ./history { Ending, Record, Request }
 import ./protocol { Announcement, Heartbeat, Holding, HostId, Orders }
 import ./scenario { Fault, Scenario }

@@ -1,6 +1,6 @@
 // The report's account of each client's outages.
 import unicode
-import ./diagnosis {
+import ./experience {
   Cause, Condition, Experience, Missing, Outage, Recovery, Stale, Stop, Trigger, Unavailable,
 }
 import ./scenario { DeclaredClient, Scenario }

@@ -5,9 +5,10 @@ import ./agenda { Agenda, Broadcast, Task }
 import ./client { Client }
 import ./cluster { Cluster, MessageId }
 import ./coordinator { Timing }
-import ./diagnosis { Experience, Observer }
+import ./experience { Experience }
 import ./history { Ending, Event, Record, Request }
 import ./host { Change }
+import ./observer { Observer }
 import ./protocol { AddressId, Announcement, ClientId, HostId, SubnetId, Time }
 import ./scenario { Fault, Percent, Scenario, Settings }
 
