@@ -77,7 +77,7 @@ pub type Coordinator {
   // Only a restart lengthens the wait for the hosts, or reopens it.
   claim every pub method except [crash, restart] {
     every now: Time {
-      if (old self).is_ready(now) { @is_ready(now) }
+      if (old self).is_past_wait(now) { @is_past_wait(now) }
     }
   }
 
@@ -122,11 +122,12 @@ pub fn Coordinator.new(
     timing,
     entries: subnets.map(subnet => Entry { subnet }),
     members: reach.map(reached => Member { subnets: reached }),
-    wait: timing.patience(),
+    wait: timing.full_wait(),
   }
 }
 
-fn Timing.patience(self) -> Duration { min(@timeout, @hold) }
+// How long it waits for the hosts after it starts, unless the holding time is then shortened.
+fn Timing.full_wait(self) -> Duration { min(@timeout, @hold) }
 
 // A host isn't healthy once its holding time is over, since a lease would be of no use to it.
 fn Member.healthy_until(self, timing: Timing) -> Time? {
@@ -152,7 +153,7 @@ pub fn Coordinator.is_eligible(self, host: HostId, subnet: SubnetId, now: Time) 
 }
 
 // After it starts, it waits to hear from every host, or else the first would get all the addresses.
-pub fn Coordinator.is_listening(self, now: Time) -> Bool {
+pub fn Coordinator.is_waiting(self, now: Time) -> Bool {
   now < @started + @wait and @members.any(member => member.heartbeat is none)
 }
 
@@ -248,10 +249,10 @@ pub fn Coordinator.review(edit self, now: Time) -> List<Decision> {
   claim @recalls_for_cause(old @entries, now)
 
   // It asks for nothing back while it's still waiting for the hosts.
-  claim if not (old self).is_ready(now) { recalls_nothing(old @entries, @entries) }
+  claim if not (old self).is_past_wait(now) { recalls_nothing(old @entries, @entries) }
 
   // It never rests while a draining or unplugged host keeps an address, or a subnet is uneven.
-  claim if @is_ready(now) {
+  claim if @is_past_wait(now) {
     every entry in @entries {
       @spares_withdrawn_host(entry) and @is_even_or_moving(entry.subnet, now)
     }
@@ -262,7 +263,7 @@ pub fn Coordinator.review(edit self, now: Time) -> List<Decision> {
 
   @review_health(now, edit decisions)
   @end_expired_leases(now, edit decisions)
-  if @is_listening(now) { return decisions }
+  if @is_waiting(now) { return decisions }
 
   spec unplaced = self
   @place_free_addresses(now, edit decisions)
@@ -560,5 +561,5 @@ pub fn Coordinator.restart(edit self, now: Time) {
   @crash()
   @is_up = true
   @started = now
-  @wait = @timing.patience()
+  @wait = @timing.full_wait()
 }

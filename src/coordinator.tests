@@ -250,7 +250,7 @@ test "the wait for the hosts can be shortened, but only a restart lengthens it" 
   var coordinator = Coordinator(timing, [[0]], [0])
   coordinator.set_hold(2s)
   coordinator.set_hold(9s)
-  expect coordinator.next_deadline(1s) == 2s and not coordinator.is_listening(2s)
+  expect coordinator.next_deadline(1s) == 2s and not coordinator.is_waiting(2s)
 
   coordinator.restart(10s)
   expect coordinator.next_deadline(10s) == 13s

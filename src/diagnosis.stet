@@ -34,7 +34,7 @@ fn why_unheld(address: AddressId, facts: Facts, cluster: Cluster) -> Cause {
   coordinator = cluster.coordinator
   lease = coordinator.entries[address].lease else {
     if not coordinator.is_up { return :coordinator_down }
-    if coordinator.is_listening(cluster.now) { return :coordinator_listening }
+    if coordinator.is_waiting(cluster.now) { return :coordinator_waiting }
     return :no_eligible_host(unavailable_hosts(coordinator.entries[address].subnet, cluster))
   }
 

@@ -53,10 +53,10 @@ test "a host that's been asked for its address isn't said to be waiting for it" 
   expect causes(outage) == [:release_unconfirmed(0), :awaiting_orders(1, Missing {})]
 }
 
-test "a coordinator that's down, and then listening, is blamed" {
+test "a coordinator that's down, and then waiting for the hosts, is blamed" {
   outage = only_outage("at 10s crash coordinator\nat 15s crash b\nat 20s restart coordinator")
   expect causes(outage)
-    == [:coordinator_down, :coordinator_listening, :awaiting_orders(0, Missing {})]
+    == [:coordinator_down, :coordinator_waiting, :awaiting_orders(0, Missing {})]
   expect outage.recovery == Recovery { at: 24s, host: 0, cure: :returned }
 }
 

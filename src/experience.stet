@@ -38,7 +38,7 @@ pub type Cause =
   | awaiting_orders(HostId, Missing)
   | assignee_cut_off(HostId)  // It would be waiting for orders, if any could reach it.
   | coordinator_down
-  | coordinator_listening
+  | coordinator_waiting
   | no_eligible_host(List<Unavailable>)  // Every host that reaches the subnet.
 
 // The address is active, but the client sends its requests to an earlier holder.

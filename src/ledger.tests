@@ -148,9 +148,9 @@ fn Ledger.check_nothing_is_overdue(self) {
   for id, address in @addresses {
     if address.leased_to is some(host) {
       expect @now < address.promised_until
-      expect @is_listening() or address.is_recalled or not @is_shunned(host, id)
+      expect @is_waiting_for_hosts() or address.is_recalled or not @is_shunned(host, id)
     } else {
-      expect @is_listening() or @candidates(id).is_empty()
+      expect @is_waiting_for_hosts() or @candidates(id).is_empty()
     }
   }
 }
@@ -349,7 +349,7 @@ fn Ledger.is_shunned(self, host: Int, id: Int) -> Bool {
   @is_known_to_drain(host) or @is_known_unplugged(host, id)
 }
 
-pub fn Ledger.is_listening(self) -> Bool {
+pub fn Ledger.is_waiting_for_hosts(self) -> Bool {
   @heard.size < @plan.hosts.size and @is_recent(@coordinator_started, @hold_at_start)
 }
 
@@ -457,7 +457,7 @@ fn Ledger.check_decision(edit self, decision: Decision) {
       }
     }
     :placed(host, id, among) => {
-      expect @addresses[id].leased_to is none and not @is_listening()
+      expect @addresses[id].leased_to is none and not @is_waiting_for_hosts()
       expect among == @candidates(id)
       expect among.sorted_by(load => (load.count, load.host)).first()?.host == host
       @addresses[id].leased_to = host
@@ -664,10 +664,10 @@ fn Ledger.check_cause(self, id: Int, request: Request, phase: Phase) {
       }
     }
     :coordinator_down => expect not @is_coordinator_up
-    :coordinator_listening =>
-      expect @is_coordinator_up and @is_listening() and address.leased_to is none
+    :coordinator_waiting =>
+      expect @is_coordinator_up and @is_waiting_for_hosts() and address.leased_to is none
     :no_eligible_host(hosts) => {
-      expect @is_coordinator_up and not @is_listening() and address.leased_to is none
+      expect @is_coordinator_up and not @is_waiting_for_hosts() and address.leased_to is none
       expect @candidates(declared.address).is_empty()
 
       // A host is only said to be back if the coordinator has a recent heartbeat that's now wrong.

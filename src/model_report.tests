@@ -211,7 +211,7 @@ fn why_unheld(ledger: Ledger, id: Int) -> Text {
     return "{name(ledger, host)} doesn't hold the address, but the coordinator hasn't heard that yet"
   }
 
-  if ledger.is_listening() {
+  if ledger.is_waiting_for_hosts() {
     return "the coordinator has just started, and is waiting to hear from every host"
   }
 

@@ -94,7 +94,7 @@ fn describe_cause(plan: Scenario, client: DeclaredClient, cause: Cause) -> Text 
     :assignee_cut_off(host) =>
       "the address is assigned to {host_name(plan, host)}, which is cut off from the coordinator"
     :coordinator_down => "the coordinator is down, so it can't renew or move the address"
-    :coordinator_listening =>
+    :coordinator_waiting =>
       "the coordinator has just started, and is waiting to hear from every host"
     :no_eligible_host(hosts) =>
       "the coordinator finds no host for {subnet_name(plan, subnet)}: {why_no_host(plan, hosts)}"

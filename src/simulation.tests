@@ -47,7 +47,7 @@ test "an unplugged host hands over once it has noticed, and later gets its share
     == ["12.02s a released 0", "12.04s b claimed 0", "22.02s b released 1", "22.04s a claimed 1"]
 }
 
-test "a restarted coordinator asks an unplugged host only once it has finished listening" {
+test "a restarted coordinator asks an unplugged host only once its wait is over" {
   faults = "at 9s crash b\nat 9s unplug a net\nat 10s restart coordinator"
   expect moves(faults) == ["9s b crashed 1", "13.01s a released 0"]
 }

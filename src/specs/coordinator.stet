@@ -33,7 +33,7 @@ spec fn Coordinator.knows_the_same(self, other: Coordinator) -> Bool {
 }
 
 // It's running, and has either heard from every host or waited long enough.
-spec fn Coordinator.is_ready(self, now: Time) -> Bool {
+spec fn Coordinator.is_past_wait(self, now: Time) -> Bool {
   @is_up and (now >= @started + @wait or every member in @members { member.heartbeat is not none })
 }
 
@@ -93,7 +93,7 @@ spec fn without_expired(entries: [Entry], now: Time) -> [Entry] {
 
 // Whether a review at this time may leave these entries.
 pub spec fn Coordinator.is_fair_review(self, after: [Entry], now: Time) -> Bool {
-  if not @is_ready(now) { return assigns_nothing(@entries, after) }
+  if not @is_past_wait(now) { return assigns_nothing(@entries, after) }
   after.size == @entries.size and every address in 0..after.size {
     @is_placed(without_expired(@entries, now), after, address, now)
   }
