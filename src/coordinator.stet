@@ -22,6 +22,7 @@ pub data Lease {
   is_recalled: Bool = false,  // Orders now leave the address out, so that the host releases it.
 }
 
+// What the coordinator knows of an address.
 pub data Entry { subnet: SubnetId, lease: Lease? = none }
 
 // What the coordinator knows of a host.
@@ -47,19 +48,30 @@ pub type Coordinator {
   // Only a review asks for one back.
   claim every pub method except [review] { recalls_nothing(old @entries, @entries) }
 
-  // What it knows of the hosts changes only when it hears one, forgets them all, or is set to a new
-  // holding time.
-  claim every pub method except [hear, crash, restart, set_hold] { @knows_the_same(old self) }
-
-  // These three have their own claims on how long a lease lasts. Nothing else touches one.
+  // A lease changes only on a heartbeat, in a review, or when orders are issued. So neither a crash
+  // nor a new holding time touches one.
   claim every pub method except [hear, review, issue_orders] { @entries == old @entries }
 
   // No address is promised for longer than the holding time allows, unless that same address
   // already was.
   claim every pub method { @promises_no_more(old @entries) }
 
+  // The holding time changes only when it's set, so it outlasts a restart.
+  claim every pub method except [set_hold] { @timing == old @timing }
+
   // The holding time that counts for a host is never longer than the one that's set.
   claim every member in @members { member.heartbeat is none or member.hold <= @timing.hold }
+
+  // What it knows of the hosts changes only when it hears one, forgets them all, or is set to a new
+  // holding time.
+  claim every pub method except [hear, crash, restart, set_hold] { @knows_the_same(old self) }
+
+  // The timeout, and the subnets that each host can reach, never change.
+  claim every pub method {
+    @timing.timeout == old @timing.timeout
+      and @members.size == (old @members).size
+      and every host, member in @members { member.subnets == (old @members)[host].subnets }
+  }
 
   // An unhealthy host becomes healthy only through a heartbeat, however much time passes.
   claim every pub method except [hear] {
@@ -81,19 +93,9 @@ pub type Coordinator {
     }
   }
 
-  // The holding time changes only when it's set, so it outlasts a restart.
-  claim every pub method except [set_hold] { @timing == old @timing }
-
-  // These two have their own claims on how long that wait is.
+  // The start and length of that wait change only with a restart or a new holding time.
   claim every pub method except [restart, set_hold] {
     @started == old @started and @wait == old @wait
-  }
-
-  // The timeout, and the subnets that each host can reach, never change.
-  claim every pub method {
-    @timing.timeout == old @timing.timeout
-      and @members.size == (old @members).size
-      and every host, member in @members { member.subnets == (old @members)[host].subnets }
   }
 
 // How many of a subnet's addresses are leased to a host.
@@ -115,6 +117,7 @@ pub fn Coordinator.new(
   reach: [List<SubnetId>],
   subnets: [SubnetId],
 ) -> Coordinator {
+  // It starts with no address assigned, and with its full wait ahead of it.
   claim every entry in result.entries { entry.lease is none }
   claim result.started == 0s and result.wait == min(timing.timeout, timing.hold)
 
@@ -126,69 +129,9 @@ pub fn Coordinator.new(
   }
 }
 
-// How long it waits for the hosts after it starts, unless the holding time is then shortened.
-fn Timing.full_wait(self) -> Duration { min(@timeout, @hold) }
+// ---- Hearing, deciding and ordering ----
 
-// A host isn't healthy once its holding time is over, since a lease would be of no use to it.
-fn Member.healthy_until(self, timing: Timing) -> Time? {
-  @heartbeat.map(last => last.sent + min(timing.timeout, @hold))
-}
-
-pub fn Member.is_healthy(self, timing: Timing, now: Time) -> Bool {
-  @healthy_until(timing) is some(until) and now < until
-}
-
-// Why the host should have none of the subnet's addresses, going by its newest heartbeat.
-fn Member.withdrawal(self, subnet: SubnetId) -> Recall? {
-  last = try @heartbeat
-  if last.is_draining { return :draining }
-  if last.unplugged.has(subnet) { :unplugged } else { none }
-}
-
-pub fn Coordinator.is_eligible(self, host: HostId, subnet: SubnetId, now: Time) -> Bool {
-  member = @members[host]
-  member.is_healthy(@timing, now)
-    and member.withdrawal(subnet) is none
-    and member.subnets.has(subnet)
-}
-
-// After it starts, it waits to hear from every host, or else the first would get all the addresses.
-pub fn Coordinator.is_waiting(self, now: Time) -> Bool {
-  now < @started + @wait and @members.any(member => member.heartbeat is none)
-}
-
-// Returns the load of each host that's eligible on the subnet, in the hosts' order.
-fn Coordinator.loads(self, subnet: SubnetId, now: Time) -> List<Load> {
-  claim every load in result {
-    @may_take(load.host, subnet, now) and load.count == load_of(@entries, load.host, subnet)
-  }
-
-  claim every host in 0..@members.size {
-    if @may_take(host, subnet, now) {
-      any load in result { load.host == host }
-    }
-  }
-
-  var counts = List.filled(@members.size, 0)
-  for at, entry in @entries {
-    invariant every host, count in counts { count == load_of(@entries[..at], host, subnet) }
-
-    if entry.subnet == subnet and entry.lease is some(lease) { counts[lease.host] += 1 }
-  }
-
-  var loads = List<Load>()
-  for host, count in counts {
-    if @is_eligible(host, subnet, now) { loads.push(Load { host, count }) }
-  }
-
-  loads
-}
-
-// Whether the heartbeat shows that its sender has given up the lease for good.
-pub fn Lease.is_released_by(self, host: HostId, heartbeat: Heartbeat) -> Bool {
-  @host == host and @granted < heartbeat.obeyed
-}
-
+// Notes the heartbeat, and frees the addresses whose release it confirms.
 pub fn Coordinator.hear(edit self, host: HostId, heartbeat: Heartbeat) -> List<Decision> {
   // A heartbeat ends a lease only if its host has obeyed orders newer than any that list it.
   claim @entries.size == (old @entries).size
@@ -225,6 +168,11 @@ pub fn Coordinator.hear(edit self, host: HostId, heartbeat: Heartbeat) -> List<D
   decisions
 }
 
+// Whether the heartbeat shows that its sender has given up the lease for good.
+pub fn Lease.is_released_by(self, host: HostId, heartbeat: Heartbeat) -> Bool {
+  @host == host and @granted < heartbeat.obeyed
+}
+
 // Call this after heartbeats arrive and at each deadline, and then send the orders that are owed.
 pub fn Coordinator.review(edit self, now: Time) -> List<Decision> {
   // No address is taken from a host before its holding time is over.
@@ -232,20 +180,16 @@ pub fn Coordinator.review(edit self, now: Time) -> List<Decision> {
 
   // Every free address goes to an eligible host with the fewest, if there's any eligible host.
   claim (old self).is_fair_review(@entries, now)
+
+  // No host that gains an address is left with two more than another eligible host.
   claim (old self).overloads_nobody(old @entries, @entries, now)
 
   // No address goes to a host that has said that it's unplugged from the address's subnet, even
   // if its lease on that address has only just run out.
-  claim every address, entry in @entries {
-    was = (old @entries)[address].lease
-    if entry.lease is some(lease)
-        and @members.get(lease.host)?.heartbeat is some(last)
-        and last.unplugged.has(entry.subnet) {
-      was is some(kept) and kept.host == lease.host and (now < kept.until or not @is_up)
-    }
-  }
+  claim @gives_unplugged_hosts_nothing(old @entries, now)
 
-  // No host is asked for an address on account of its cable to another subnet.
+  // It asks a host for an address only if that host is draining, is unplugged from that address's
+  // own subnet, or has two more there than an eligible host.
   claim @recalls_for_cause(old @entries, now)
 
   // It asks for nothing back while it's still waiting for the hosts.
@@ -287,6 +231,179 @@ pub fn Coordinator.review(edit self, now: Time) -> List<Decision> {
   decisions
 }
 
+// Returns the orders that the host is owed, if any, and renews the leases that they list.
+pub fn Coordinator.issue_orders(edit self, host: HostId, now: Time) -> Orders? {
+  // No lease is ended or shortened, and the orders allow nothing that a lease doesn't account for.
+  claim keeps_leases(old @entries, @entries, now)
+  claim if result is some(orders) {
+    orders.issued == now
+      and every holding in orders.holdings { covers(@entries, host, orders.issued, holding) }
+  }
+
+  // They list the addresses in order, and leave out none of the host's but those that a review has
+  // asked back.
+  claim if result is some(orders) {
+    is_in_order(orders) and lists_all(orders, host, old @entries)
+  }
+
+  // They give each address the host's holding time from its newest heartbeat, or what that address
+  // was already promised, whichever is later.
+  claim if result is some(orders) { has_due_ends(orders, @members[host], old @entries) }
+
+  if not @members[host].is_owed_orders { return none }
+  @members[host].is_owed_orders = false
+  heartbeat = try @members[host].heartbeat
+
+  renewed_until = heartbeat.sent + @members[host].hold
+  var holdings = List<Holding>()
+  for address in 0..@entries.size {
+    if @entries[address].lease is some(lease) and lease.host == host and not lease.is_recalled {
+      // A lease may last longer, if it was renewed before the holding time was shortened, or on a
+      // newer heartbeat that a restart has wiped.
+      until = max(lease.until, renewed_until)
+      @entries[address].lease = Lease { ..lease, granted: now, until }
+      holdings.push(Holding { address, until })
+    }
+  }
+
+  Orders { issued: now, holdings, alarm: renewed_until }
+}
+
+// The next time at which a review could decide something even though no heartbeat has arrived.
+pub fn Coordinator.next_deadline(self, now: Time) -> Time? {
+  if not @is_up { return none }
+  var deadlines = @entries.filter_map(entry => entry.lease?.until)
+  deadlines.append(@members.filter_map(member => member.healthy_until(@timing)))
+  deadlines.push(@started + @wait)
+  deadlines.filter(deadline => deadline > now).min()
+}
+
+// ---- Faults ----
+
+// A shorter time counts at once, and a longer one from each host's next heartbeat or the next
+// start. The leases stand, since a host that's out of touch goes on answering until its orders run
+// out. Call `review` afterwards.
+pub fn Coordinator.set_hold(edit self, hold: Duration) {
+  // The wait, and the time that counts for each host, can get shorter but never longer.
+  claim @timing.hold == hold
+  claim @started == old @started and @wait == min(old @wait, hold)
+  claim every id, was in old @members {
+    @members[id].heartbeat == was.heartbeat and @members[id].hold == min(was.hold, hold)
+  }
+
+  // A host that has been heard from within the new time stays eligible.
+  claim @keeps_eligible(old self, hold)
+
+  @timing.hold = hold
+  @wait = min(@wait, hold)
+  for edit member in @members { member.hold = min(member.hold, hold) }
+}
+
+pub fn Coordinator.crash(edit self) {
+  // It forgets every heartbeat.
+  claim every member in @members { member.heartbeat is none }
+
+  @is_up = false
+  @members = @members.map(member => Member { subnets: member.subnets })
+}
+
+pub fn Coordinator.restart(edit self, now: Time) {
+  // It forgets every heartbeat, and begins its full wait again.
+  claim every member in @members { member.heartbeat is none }
+  claim @started == now and @wait == min(@timing.timeout, @timing.hold)
+
+  @crash()
+  @is_up = true
+  @started = now
+  @wait = @timing.full_wait()
+}
+
+// ---- Health, eligibility and the wait for the hosts ----
+
+// A host isn't healthy once its holding time is over, since a lease would be of no use to it.
+fn Member.healthy_until(self, timing: Timing) -> Time? {
+  @heartbeat.map(last => last.sent + min(timing.timeout, @hold))
+}
+
+pub fn Member.is_healthy(self, timing: Timing, now: Time) -> Bool {
+  @healthy_until(timing) is some(until) and now < until
+}
+
+// Why the host should have none of the subnet's addresses, going by its newest heartbeat.
+fn Member.withdrawal(self, subnet: SubnetId) -> Recall? {
+  last = try @heartbeat
+  if last.is_draining { return :draining }
+  if last.unplugged.has(subnet) { :unplugged } else { none }
+}
+
+pub fn Coordinator.is_eligible(self, host: HostId, subnet: SubnetId, now: Time) -> Bool {
+  member = @members[host]
+  member.is_healthy(@timing, now)
+    and member.withdrawal(subnet) is none
+    and member.subnets.has(subnet)
+}
+
+// How long it waits for the hosts after it starts, unless the holding time is then shortened.
+fn Timing.full_wait(self) -> Duration { min(@timeout, @hold) }
+
+// After it starts, it waits to hear from every host, or else the first would get all the addresses.
+pub fn Coordinator.is_waiting(self, now: Time) -> Bool {
+  now < @started + @wait and @members.any(member => member.heartbeat is none)
+}
+
+// Returns the load of each host that's eligible on the subnet, in the hosts' order.
+fn Coordinator.loads(self, subnet: SubnetId, now: Time) -> List<Load> {
+  claim every load in result {
+    @may_take(load.host, subnet, now) and load.count == load_of(@entries, load.host, subnet)
+  }
+
+  claim every host in 0..@members.size {
+    if @may_take(host, subnet, now) {
+      any load in result { load.host == host }
+    }
+  }
+
+  var counts = List.filled(@members.size, 0)
+  for at, entry in @entries {
+    invariant every host, count in counts { count == load_of(@entries[..at], host, subnet) }
+
+    if entry.subnet == subnet and entry.lease is some(lease) { counts[lease.host] += 1 }
+  }
+
+  var loads = List<Load>()
+  for host, count in counts {
+    if @is_eligible(host, subnet, now) { loads.push(Load { host, count }) }
+  }
+
+  loads
+}
+
+// ---- The steps of a review ----
+
+fn Coordinator.review_health(edit self, now: Time, edit decisions: List<Decision>) {
+  claim @knows_the_same(old self)
+
+  for host in 0..@members.size {
+    is_healthy = @members[host].is_healthy(@timing, now)
+    if is_healthy != @members[host].was_healthy {
+      @members[host].was_healthy = is_healthy
+      decisions.push(if is_healthy { :found_healthy(host) } else { :found_silent(host) })
+    }
+  }
+}
+
+fn Coordinator.end_expired_leases(edit self, now: Time, edit decisions: List<Decision>) {
+  claim keeps_leases(old @entries, @entries, now)
+  claim @entries == without_expired(old @entries, now)
+
+  for address in 0..@entries.size {
+    if @entries[address].lease is some(lease) and lease.until <= now {
+      decisions.push(:saw_expiry(lease.host, address))
+      @entries[address].lease = none
+    }
+  }
+}
+
 fn Coordinator.place_free_addresses(edit self, now: Time, edit decisions: List<Decision>) {
   claim keeps_leases(old @entries, @entries, now)
   claim @knows_the_same(old self)
@@ -324,30 +441,6 @@ fn Coordinator.place_free_addresses(edit self, now: Time, edit decisions: List<D
     }
 
     prove (old self).is_placed(old @entries, @entries, address, now)
-  }
-}
-
-fn Coordinator.review_health(edit self, now: Time, edit decisions: List<Decision>) {
-  claim @knows_the_same(old self)
-
-  for host in 0..@members.size {
-    is_healthy = @members[host].is_healthy(@timing, now)
-    if is_healthy != @members[host].was_healthy {
-      @members[host].was_healthy = is_healthy
-      decisions.push(if is_healthy { :found_healthy(host) } else { :found_silent(host) })
-    }
-  }
-}
-
-fn Coordinator.end_expired_leases(edit self, now: Time, edit decisions: List<Decision>) {
-  claim keeps_leases(old @entries, @entries, now)
-  claim @entries == without_expired(old @entries, now)
-
-  for address in 0..@entries.size {
-    if @entries[address].lease is some(lease) and lease.until <= now {
-      decisions.push(:saw_expiry(lease.host, address))
-      @entries[address].lease = none
-    }
   }
 }
 
@@ -458,108 +551,4 @@ fn Coordinator.recall(
   @entries[address].lease = Lease { ..lease, is_recalled: true }
   @members[lease.host].is_owed_orders = true
   decisions.push(:recalled(lease.host, address, reason))
-}
-
-// Returns the orders that the host is owed, if any, and renews the leases that they list.
-pub fn Coordinator.issue_orders(edit self, host: HostId, now: Time) -> Orders? {
-  claim keeps_leases(old @entries, @entries, now)
-  claim if result is some(orders) {
-    orders.issued == now
-      and every holding in orders.holdings { covers(@entries, host, orders.issued, holding) }
-  }
-
-  // They list the addresses in order, each once.
-  claim if result is some(orders) {
-    every at in 1..orders.holdings.size {
-      orders.holdings[at - 1].address < orders.holdings[at].address
-    }
-  }
-
-  // They leave out none of the host's addresses but those that a review has asked back.
-  claim if result is some(orders) {
-    every address, entry in old @entries {
-      if entry.lease is some(lease) and lease.host == host and not lease.is_recalled {
-        any holding in orders.holdings { holding.address == address }
-      }
-    }
-  }
-
-  // They give each address the host's holding time from its newest heartbeat, or what that address
-  // was already promised, whichever is later.
-  claim if result is some(orders) {
-    @members[host].heartbeat is some(last) and every holding in orders.holdings {
-      (old @entries)[holding.address].lease is some(was)
-        and holding.until == max(last.sent + @members[host].hold, was.until)
-    }
-  }
-
-  if not @members[host].is_owed_orders { return none }
-  @members[host].is_owed_orders = false
-  heartbeat = try @members[host].heartbeat
-
-  renewed_until = heartbeat.sent + @members[host].hold
-  var holdings = List<Holding>()
-  for address in 0..@entries.size {
-    if @entries[address].lease is some(lease) and lease.host == host and not lease.is_recalled {
-      // A lease may last longer, if it was renewed before the holding time was shortened, or on a
-      // newer heartbeat that a restart has wiped.
-      until = max(lease.until, renewed_until)
-      @entries[address].lease = Lease { ..lease, granted: now, until }
-      holdings.push(Holding { address, until })
-    }
-  }
-
-  Orders { issued: now, holdings, alarm: renewed_until }
-}
-
-// The next time at which a review could decide something even though no heartbeat has arrived.
-pub fn Coordinator.next_deadline(self, now: Time) -> Time? {
-  if not @is_up { return none }
-  var deadlines = @entries.filter_map(entry => entry.lease?.until)
-  deadlines.append(@members.filter_map(member => member.healthy_until(@timing)))
-  deadlines.push(@started + @wait)
-  deadlines.filter(deadline => deadline > now).min()
-}
-
-// A shorter time counts at once, and a longer one from each host's next heartbeat or the next
-// start. The leases stand, since a host that's out of touch goes on answering until its orders run
-// out. Call `review` afterwards.
-pub fn Coordinator.set_hold(edit self, hold: Duration) {
-  claim @timing.hold == hold
-  claim @started == old @started and @wait == min(old @wait, hold)
-  claim every id, was in old @members {
-    @members[id].heartbeat == was.heartbeat and @members[id].hold == min(was.hold, hold)
-  }
-
-  // A host that has been heard from within the new time stays eligible.
-  claim every id, member in @members {
-    every subnet: SubnetId {
-      every now: Time {
-        if member.heartbeat is some(last) and now < last.sent + hold {
-          @may_take(id, subnet, now) == (old self).may_take(id, subnet, now)
-        }
-      }
-    }
-  }
-
-  @timing.hold = hold
-  @wait = min(@wait, hold)
-  for edit member in @members { member.hold = min(member.hold, hold) }
-}
-
-pub fn Coordinator.crash(edit self) {
-  claim every member in @members { member.heartbeat is none }
-
-  @is_up = false
-  @members = @members.map(member => Member { subnets: member.subnets })
-}
-
-pub fn Coordinator.restart(edit self, now: Time) {
-  claim every member in @members { member.heartbeat is none }
-  claim @started == now and @wait == min(@timing.timeout, @timing.hold)
-
-  @crash()
-  @is_up = true
-  @started = now
-  @wait = @timing.full_wait()
 }

@@ -16,6 +16,19 @@ spec fn Coordinator.may_take(self, host: Int, subnet: SubnetId, now: Time) -> Bo
     and now < last.sent + @members[host].hold
 }
 
+// Whether each host is eligible just when it was before, for that long after its newest heartbeat.
+spec fn Coordinator.keeps_eligible(self, before: Coordinator, hold: Duration) -> Bool {
+  every id, member in @members {
+    every subnet: SubnetId {
+      every now: Time {
+        if member.heartbeat is some(last) and now < last.sent + hold {
+          @may_take(id, subnet, now) == before.may_take(id, subnet, now)
+        }
+      }
+    }
+  }
+}
+
 // Whether the host's newest heartbeat says that it's draining, or unplugged from the subnet.
 spec fn Coordinator.is_withdrawn(self, host: Int, subnet: SubnetId) -> Bool {
   @members.get(host)?.heartbeat is some(last) and (last.is_draining or last.unplugged.has(subnet))
@@ -69,15 +82,6 @@ spec fn Coordinator.promises_no_more(self, before: [Entry]) -> Bool {
           and lease.until <= last.sent + member.hold)
     }
   }
-}
-
-// Whether a lease accounts for the holding, in orders that were issued to the host at that time.
-pub spec fn covers(entries: [Entry], host: HostId, issued: Time, holding: Holding) -> Bool {
-  holding.address < entries.size
-    and entries[holding.address].lease is some(lease)
-    and lease.host == host
-    and holding.until <= lease.until
-    and issued <= lease.granted
 }
 
 // The entries, with every lease that has run out ended.
@@ -147,6 +151,20 @@ spec fn Coordinator.overloads_nobody(self, before: [Entry], after: [Entry], now:
           load_of(after, lease.host, entry.subnet) <= load_of(after, other, entry.subnet) + 1
         }
       }
+    }
+  }
+}
+
+// Whether a host that says it's unplugged has only leases on that subnet that it had before, and
+// that hadn't run out. While the coordinator is down, those that have run out stay too.
+spec fn Coordinator.gives_unplugged_hosts_nothing(self, before: [Entry], now: Time) -> Bool {
+  @entries.size == before.size and every address, entry in @entries {
+    if entry.lease is some(lease)
+        and @members.get(lease.host)?.heartbeat is some(last)
+        and last.unplugged.has(entry.subnet) {
+      before[address].lease is some(kept)
+        and kept.host == lease.host
+        and (now < kept.until or not @is_up)
     }
   }
 }
@@ -221,4 +239,40 @@ spec fn Coordinator.is_even_or_moving(self, subnet: SubnetId, now: Time) -> Bool
         }
       }
     }
+}
+
+// ---- What orders say ----
+
+// Whether a lease accounts for the holding, in orders that were issued to the host at that time.
+pub spec fn covers(entries: [Entry], host: HostId, issued: Time, holding: Holding) -> Bool {
+  holding.address < entries.size
+    and entries[holding.address].lease is some(lease)
+    and lease.host == host
+    and holding.until <= lease.until
+    and issued <= lease.granted
+}
+
+// Whether they list the addresses in rising order, and so each only once.
+spec fn is_in_order(orders: Orders) -> Bool {
+  every at in 1..orders.holdings.size {
+    orders.holdings[at - 1].address < orders.holdings[at].address
+  }
+}
+
+// Whether they list every address that's leased to the host, and isn't recalled.
+spec fn lists_all(orders: Orders, host: HostId, entries: [Entry]) -> Bool {
+  every address, entry in entries {
+    if entry.lease is some(lease) and lease.host == host and not lease.is_recalled {
+      any holding in orders.holdings { holding.address == address }
+    }
+  }
+}
+
+// Whether each address ends one holding time after the host's newest heartbeat, or when its lease
+// did before, whichever is later.
+spec fn has_due_ends(orders: Orders, member: Member, before: [Entry]) -> Bool {
+  member.heartbeat is some(last) and every holding in orders.holdings {
+    before.get(holding.address)?.lease is some(was)
+      and holding.until == max(last.sent + member.hold, was.until)
+  }
 }
