@@ -1,10 +1,8 @@
-import ./parser
-import ./simulation
+import ./fixtures { play, two_hosts_and_ana }
 
 fn chart(extra_lines: Str) -> Text {
-  base = "subnet net 10.0.0.0/24\nhost a net\nhost b net\naddress 10.0.0.1\nclient ana 10.0.0.1"
-  plan = parser.parse("{base}\n{extra_lines}")
-  section(plan, simulation.run(plan, 1).clients)
+  run = play("{two_hosts_and_ana}\n{extra_lines}")
+  section(run.plan, run.outcome.clients)
 }
 
 test "each second of a minute has a column" {

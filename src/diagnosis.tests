@@ -1,12 +1,8 @@
 import ./experience { Outage, Phase, Recovery, Stop }
-import ./parser
-import ./simulation
-
-// Hosts a (0) and b (1) can hold the one address, which a claims at 20ms. Ana asks for it at 1s.
-const base = "subnet net 10.0.0.0/24\nhost a net\nhost b net\naddress 10.0.0.1\nclient ana 10.0.0.1"
+import ./fixtures { play, two_hosts_and_ana }
 
 fn outages(extra_lines: Str) -> List<Outage> {
-  simulation.run(parser.parse("{base}\n{extra_lines}"), 1).clients[0].outages
+  play("{two_hosts_and_ana}\n{extra_lines}").outcome.clients[0].outages
 }
 
 fn only_outage(extra_lines: Str) -> Outage {
@@ -99,9 +95,8 @@ test "orders come too late from the very end of their holding time" {
 // From 13s, a gets four sets of orders a second for ben's address, each 2s after its heartbeat.
 test "the same orders can renew one address and come too late for another" {
   network = "address 10.0.0.2\nset latency 1s\nset hold 60s\nset heartbeat 250ms\nset run 20s"
-  plan =
-    parser.parse("{base}\n{network}\nclient ben 10.0.0.2\nat 5s set hold 1500ms\nat 9s drain b")
-  outcome = simulation.run(plan, 1)
+  faults = "at 5s set hold 1500ms\nat 9s drain b"
+  outcome = play("{two_hosts_and_ana}\n{network}\nclient ben 10.0.0.2\n{faults}").outcome
   expect outcome.cluster.hosts[0].active_addresses(20s) == [0]
   [_, outage] = outcome.clients[1].outages else panic("ben fails at the start, and after the drain")
   expect causes(outage).last() == :awaiting_orders(0, Missing { orders_late: 29 })

@@ -1,10 +1,8 @@
-import ./parser
-import ./simulation
+import ./fixtures { play, two_hosts }
 
 fn account(extra_lines: Str) -> Text {
-  base = "subnet net 10.0.0.0/24\nhost a net\nhost b net\naddress 10.0.0.1"
-  plan = parser.parse("{base}\n{extra_lines}")
-  section(plan, simulation.run(plan, 1).clients)
+  run = play("{two_hosts}\n{extra_lines}")
+  section(run.plan, run.outcome.clients)
 }
 
 test "one crash gives two clients different outages" {
@@ -159,20 +157,20 @@ test reason {
 
 // What the one outage of a client that tries at 20s is put down to.
 fn heading(faults: Str) -> Text {
-  shown = account("client ana 10.0.0.1 every 10s deaf\nset run 20s\n{faults.replace(", ", "\n")}")
+  shown = account("client ana 10.0.0.1 every 10s deaf\nset run 20s\n{faults}")
   (_, some(trigger)) = shown.lines()[2].cut_text(", ") else panic("the client has an outage")
   trigger
 }
 
 test heading {
   "at 11s unplug a net"                                         => "after a was unplugged from net at 11.000s"
-  "at 11s unplug a net, at 12s unplug a net"                    => "after a was unplugged from net at 11.000s"
-  "at 11s unplug a net, at 12s crash a"                         => "after a was unplugged from net at 11.000s"
-  "at 11s crash a, at 11s unplug a net"                         => "after a crashed at 11.000s"
+  "at 11s unplug a net\nat 12s unplug a net"                    => "after a was unplugged from net at 11.000s"
+  "at 11s unplug a net\nat 12s crash a"                         => "after a was unplugged from net at 11.000s"
+  "at 11s crash a\nat 11s unplug a net"                         => "after a crashed at 11.000s"
 
   // It's asked for the address at 13.01s, and releases it at 13.02s.
-  "at 11s unplug a net, at 13020ms plug a net, at 13020ms drain a" => "after a released the address at 13.020s"
-  "at 11s unplug a net, at 14s plug a net, at 15s unplug a net" => "after a was unplugged from net at 11.000s"
+  "at 11s unplug a net\nat 13020ms plug a net\nat 13020ms drain a" => "after a released the address at 13.020s"
+  "at 11s unplug a net\nat 14s plug a net\nat 15s unplug a net" => "after a was unplugged from net at 11.000s"
 }
 
 // It's asked at 11s, because it drains, and the orders take a second to arrive.
@@ -200,15 +198,15 @@ test "the heading is about the host that was tried, and the reason about the hol
 
 // How the outage ends for a client that fails at 10s, and is served at 15s.
 fn ending(faults: Str) -> Text {
-  shown = account("client ana 10.0.0.1 every 5s\nset run 20s\n{faults.replace(", ", "\n")}")
+  shown = account("client ana 10.0.0.1 every 5s\nset run 20s\n{faults}")
   (_, some(cure)) = shown.cut_text("served  ") else panic("the outage ends")
   cure.trim_end()
 }
 
 test ending {
-  "at 10s unplug a net, at 11s plug a net"                   => "a, which ana still remembers, is plugged in again"
-  "at 10s unplug a net, at 11s plug a net, at 12s restart a" => "a, which ana still remembers, has the address again"
+  "at 10s unplug a net\nat 11s plug a net"                   => "a, which ana still remembers, is plugged in again"
+  "at 10s unplug a net\nat 11s plug a net\nat 12s restart a" => "a, which ana still remembers, has the address again"
 
   // It claims the address again in the very millisecond of the failed request.
-  "set heartbeat 20ms, at 9980ms restart a, at 10s unplug a net, at 11s plug a net" => "a, which ana still remembers, is plugged in again"
+  "set heartbeat 20ms\nat 9980ms restart a\nat 10s unplug a net\nat 11s plug a net" => "a, which ana still remembers, is plugged in again"
 }

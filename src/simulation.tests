@@ -1,15 +1,14 @@
-import ./parser
+import ./fixtures { play, two_hosts }
 
-// Hosts a and b share two addresses, which they claim at 20ms.
-fn play(extra_lines: Str, seed: Int = 1, keeps_routine: Bool = false) -> Outcome {
-  base = "subnet net 10.0.0.0/24\nhost a net\nhost b net\naddress 10.0.0.1 10.0.0.2\nset run 30s"
-  run(parser.parse("{base}\n{extra_lines}"), seed, keeps_routine)
+// With a second address, so that a and b each claim one at 20ms.
+fn outcome_of(extra_lines: Str, seed: Int = 1, keeps_routine: Bool = false) -> Outcome {
+  play("{two_hosts}\naddress 10.0.0.2\nset run 30s\n{extra_lines}", seed, keeps_routine).outcome
 }
 
 // Each time that an address started or stopped on a host, after the first second.
 fn moves(extra_lines: Str) -> List<Text> {
   names = ["a", "b"]
-  play(extra_lines).timeline
+  outcome_of(extra_lines).timeline
     .filter(record => record.at > 1s)
     .filter_map(record => match record.event {
       :claimed(host, address) => "{record.at} {names[host]} claimed {address}"
@@ -90,9 +89,8 @@ test "an address that's assigned after the holding time was shortened gets the n
 // At 10.02s, a is told to hold nothing until 15s, just before b is renewed. It then gains c's
 // address.
 test "hosts whose times end together drop their addresses in the order that they got that time" {
-  network = "subnet net 10.0.0.0/24\nhost a net\nhost b net\nhost c net\naddress 10.0.0.1 10.0.0.2"
   faults = "at 0s drain a\nat 10s resume a\nat 10s drain c\nat 10500ms crash coordinator"
-  outcome = run(parser.parse("{network}\n{faults}"), 1)
+  outcome = play("{two_hosts}\nhost c net\naddress 10.0.0.2\n{faults}").outcome
   expect outcome.timeline.filter(record => record.at == 15s).map(record => record.event)
     == [:stopped(0, 1, :expired), :stopped(1, 0, :expired)]
 }
@@ -114,7 +112,7 @@ test "hosts that are heard in time lose nothing, however the holding time change
     lines.add("at {rng.below(3000) * 10}ms set hold {rng.between(5, 40) * 250}ms\n")
   }
 
-  outcome = play(lines, seed)
+  outcome = outcome_of(lines, seed)
   expect outcome.timeline.count(record => record.event is :claimed(_, _)) == 2
   expect not outcome.timeline.any(
     record => record.event is :stopped(_, _, _) | :decided(:found_silent(_))
@@ -123,20 +121,21 @@ test "hosts that are heard in time lose nothing, however the holding time change
 
 test "setting the holding time that's already in force changes nothing" (seed: u32, at: u8) {
   lossy = "set loss 50%\nset jitter 500ms\nat 9s restart coordinator"
-  shown = play("{lossy}\nat {Int(at) * 100}ms set hold 5s", seed, keeps_routine: true).timeline
+  shown =
+    outcome_of("{lossy}\nat {Int(at) * 100}ms set hold 5s", seed, keeps_routine: true).timeline
   expect shown.filter(record => record.event is not :struck(:set_hold(_)))
-    == play(lossy, seed, keeps_routine: true).timeline
+    == outcome_of(lossy, seed, keeps_routine: true).timeline
 }
 
 test "the seed decides which messages are lost" (seed: u32) {
   lossy = "set loss 50%\nset jitter 500ms"
-  expect play(lossy, seed).timeline == play(lossy, seed).timeline
-  expect play(lossy, seed).timeline != play(lossy, Int(seed) + 1).timeline
+  expect outcome_of(lossy, seed).timeline == outcome_of(lossy, seed).timeline
+  expect outcome_of(lossy, seed).timeline != outcome_of(lossy, Int(seed) + 1).timeline
 }
 
 // A mark for each of a client's requests, from 1s to 30s: the host that served it, or a dash.
 fn served(client_options: Str, extra_lines: Str) -> Text {
-  outcome = play("client ana 10.0.0.1 {client_options}\n{extra_lines}", keeps_routine: true)
+  outcome = outcome_of("client ana 10.0.0.1 {client_options}\n{extra_lines}", keeps_routine: true)
   var marks = ""
   for record in outcome.timeline {
     if record.event is :requested(_, request) {
@@ -164,7 +163,7 @@ test "a client recovers when an announcement reaches it, or else when it forgets
 }
 
 test "a host stops announcing an address that it has lost, and starts afresh on a new claim" {
-  outcome = play(
+  outcome = outcome_of(
     "set announcement-gap 5s\nat 2s restart a\nat 9s crash a\nat 9s crash b",
     keeps_routine: true,
   )
@@ -175,7 +174,8 @@ test "a host stops announcing an address that it has lost, and starts afresh on 
 
 // They're sent at 20ms, 1.02s and 2.02s, and the first is on its way when the cable is pulled.
 test "an unplugged host's announcements are lost as they're sent" {
-  outcome = play("client ana 10.0.0.1\nat 25ms unplug a net\nat 2s plug a net", keeps_routine: true)
+  outcome =
+    outcome_of("client ana 10.0.0.1\nat 25ms unplug a net\nat 2s plug a net", keeps_routine: true)
   fates = outcome.timeline.filter_map(record => match record.event {
     :heard(_, _, _) => "{record.at} heard"
     :missed(_, _) => "{record.at} lost"
@@ -187,9 +187,9 @@ test "an unplugged host's announcements are lost as they're sent" {
 
 test "clients don't change what the hosts do" (seed: u32) {
   lossy = "set loss 50%\nset jitter 500ms"
-  watched = play("{lossy}\nclient ana 10.0.0.1\nset announcement-loss 50%", seed).timeline
+  watched = outcome_of("{lossy}\nclient ana 10.0.0.1\nset announcement-loss 50%", seed).timeline
   expect watched.filter(record => record.event is :decided(_) | :claimed(_, _) | :stopped(_, _, _))
-    == play(lossy, seed).timeline
+    == outcome_of(lossy, seed).timeline
 }
 
 // With this much jitter, a's last announcements can arrive after b's first.
@@ -198,7 +198,7 @@ test "an announcement that was overtaken doesn't send a client back to the old h
     "set jitter 3s\nset timeout 20s\nset hold 20s\nset announcements 99\nset announcement-gap 100ms"
   var discarded = 0
   for seed in 0..50 {
-    outcome = play("client ana 10.0.0.1\n{network}\nat 8s drain a", seed)
+    outcome = outcome_of("client ana 10.0.0.1\n{network}\nat 8s drain a", seed)
     responses = outcome.timeline.filter_map(record => match record.event {
       :heard(_, _, response) => response
       else => none
@@ -214,13 +214,13 @@ test "an announcement that was overtaken doesn't send a client back to the old h
 // With this seed, the first heartbeat that arrives after the restart had been overtaken before it.
 test "a host that nobody asked for its address doesn't release it" {
   network = "subnet net 10.0.0.0/24\nhost a net\naddress 10.0.0.1\nset jitter 4s"
-  outcome = run(parser.parse("{network}\nat 10s restart coordinator"), 3)
+  outcome = play("{network}\nat 10s restart coordinator", seed: 3).outcome
   expect outcome.timeline.filter(record => record.event is :stopped(_, _, :released)) == []
 }
 
 // When a host noticed that its cable was out or in.
 fn notices(faults: Str) -> Text {
-  found = play(faults.replace(", ", "\n")).timeline.filter_map(record => match record.event {
+  found = outcome_of(faults).timeline.filter_map(record => match record.event {
     :noticed(_, _, is_unplugged) => "{record.at} {if is_unplugged { "out" } else { "in" }}"
     else => none
   })
@@ -229,22 +229,22 @@ fn notices(faults: Str) -> Text {
 }
 
 test notices {
-  "at 4s unplug a net, at 9s plug a net"                     => "6s out, 11s in"
+  "at 4s unplug a net\nat 9s plug a net"                     => "6s out, 11s in"
   "at 0s unplug a net"                                       => "2s out"
   "at 4s plug a net"                                         => ""
-  "at 4s unplug a net, at 5s unplug a net"                   => "6s out"
+  "at 4s unplug a net\nat 5s unplug a net"                   => "6s out"
 
   // A change has to outlast the faults of the millisecond in which it would be noticed.
-  "at 4s unplug a net, at 6s plug a net"                     => ""
-  "at 4s unplug a net, at 6001ms plug a net"                 => "6s out, 8.001s in"
-  "at 4s unplug a net, at 5s plug a net, at 5s unplug a net" => "7s out"
-  "at 4s unplug a net, at 7s plug a net, at 8s unplug a net" => "6s out"
-  "set detection 0s, at 4s unplug a net"                     => "4s out"
-  "set detection 0s, at 4s unplug a net, at 4s plug a net"   => ""
-  "set detection 2000000h, at 4s unplug a net"               => ""
+  "at 4s unplug a net\nat 6s plug a net"                     => ""
+  "at 4s unplug a net\nat 6001ms plug a net"                 => "6s out, 8.001s in"
+  "at 4s unplug a net\nat 5s plug a net\nat 5s unplug a net" => "7s out"
+  "at 4s unplug a net\nat 7s plug a net\nat 8s unplug a net" => "6s out"
+  "set detection 0s\nat 4s unplug a net"                     => "4s out"
+  "set detection 0s\nat 4s unplug a net\nat 4s plug a net"   => ""
+  "set detection 2000000h\nat 4s unplug a net"               => ""
 
   // A host that's down notices nothing, and one that has restarted knows already.
-  "at 4s unplug a net, at 6s crash a"                        => ""
-  "at 4s unplug a net, at 4s restart a, at 9s plug a net"    => "11s in"
-  "at 4s restart a, at 4s unplug a net"                      => "6s out"
+  "at 4s unplug a net\nat 6s crash a"                        => ""
+  "at 4s unplug a net\nat 4s restart a\nat 9s plug a net"    => "11s in"
+  "at 4s restart a\nat 4s unplug a net"                      => "6s out"
 }

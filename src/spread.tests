@@ -1,9 +1,8 @@
-import ./parser
-import ./simulation
+import ./fixtures { play }
 
-fn final_spread(text: Str) -> Text {
-  plan = parser.parse(text)
-  section(plan, simulation.run(plan, 1))
+fn final_spread(scenario: Str) -> Text {
+  run = play(scenario)
+  section(run.plan, run.outcome)
 }
 
 test "each host is listed on the subnets that it reaches, with its condition and what it holds" {
