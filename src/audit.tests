@@ -1,161 +1,72 @@
 // Plays random scenarios, and audits each run with the ledger.
-import random
-import time
+import ./random_scenarios { Ranges, random_scenario }
+import ./fixtures { Run, play, two_hosts }
 import ./ledger { Ledger, audit }
 import ./model_report { check_report }
 import ./outages
-import ./parser
-import ./scenario { Fault, Scenario, ScheduledFault }
-import ./simulation
+import ./simulation { Outcome }
 
-fn pick(edit rng: random.Rng, choices: Str) -> Text {
-  words = choices.words().list()
-  words[rng.below(words.size)]
+const hostile = Ranges {
+  tick: 250ms,
+  later_holds: "1ms 750ms 2s 5s 12s",
+  settings: """
+    run 45s
+    heartbeat 250ms 1s 2s
+    timeout 500ms 3s 8s
+    hold 750ms 5s 5s
+    detection 0s 250ms 2s 9s
+    latency 1ms 250ms 1s
+    jitter 0s 0s 100ms 4s
+    loss 0% 0% 20% 60%
+    announcements 0 1 3 9
+    announcement-gap 100ms 1s
+    announcement-loss 0% 50%
+    """,
 }
-
-// Faults come in the first 30s, on quarter seconds, so that many coincide with other events.
-fn random_scenario(seed: Int, settings: Str) -> Scenario {
-  var rng = random.new(seed), text = "subnet x 10.0.0.0/24\nsubnet y 10.0.1.0/24\n"
-  for host in 0..4 {
-    text.add("host h{host} {pick(edit rng, "x y")} {pick(edit rng, "x y")}\n")
-  }
-
-  for number in 0..rng.between(3, 9) {
-    ip = "10.0.{rng.below(2)}.{number + 1}"
-    text.add("address {ip}\n")
-    if number < 3 {
-      habits = "every {pick(edit rng, "250ms 1s 7s")} remember {pick(edit rng, "0s 4s 20s")}"
-      text.add("client c{number} {ip} {habits} {if rng.chance(0.2) { "deaf" } else { "" }}\n")
-    }
-  }
-
-  for _ in 0..rng.below(25) {
-    fault = match rng.below(8) {
-      0 => "{pick(edit rng, "crash restart restart")} coordinator"
-      1 => "{pick(edit rng, "lose deliver")} announcements to c{rng.below(3)}"
-      else => "{pick(edit rng, "crash restart restart cut heal drain resume")} h{rng.below(4)}"
-    }
-
-    text.add("at {rng.below(120) * 250}ms {fault}\n")
-  }
-
-  var later_holds = ""
-  for line in settings.lines() {
-    (name, some(choices)) = line.cut(' ') else panic("a setting needs choices")
-    if name == "later-holds" {
-      later_holds = choices
-    } else {
-      text.add("set {name} {pick(edit rng, choices)}\n")
-    }
-  }
-
-  var plan = parser.parse(text)
-  if rng.chance(0.7) { pull_cables(edit plan, edit rng) }
-  if rng.chance(0.6) { change_holds(edit plan, edit rng, later_holds) }
-  plan
-}
-
-// Half of the changes come just after another fault, while it may still be playing out.
-fn change_holds(edit plan: Scenario, edit rng: random.Rng, choices: Str) {
-  for _ in 0..rng.between(1, 8) {
-    var at = 250ms * rng.below(120)
-    if rng.chance(0.5) and rng.choice(plan.faults) is some(other) {
-      at = min(other.at + 250ms * rng.below(6), 29750ms)
-    }
-
-    hold = time.parse_duration(pick(edit rng, choices)) else panic("a choice is a time")
-    schedule(edit plan, edit rng, added(at, :set_hold(hold)))
-  }
-}
-
-// Most cables are plugged in again, and some so soon that the host never notices.
-fn pull_cables(edit plan: Scenario, edit rng: random.Rng) {
-  for _ in 0..rng.between(1, 8) {
-    host = rng.below(4)
-    subnet = rng.choice(plan.hosts[host].subnets) else panic("a host has a subnet")
-    start = rng.below(120)
-    end = min(start + rng.below(if rng.chance(0.5) { 10 } else { 60 }), 119)
-    schedule(edit plan, edit rng, added(250ms * start, :unplug(host, subnet)))
-    if rng.chance(0.8) {
-      schedule(edit plan, edit rng, added(250ms * end, :plug(host, subnet)))
-    }
-  }
-}
-
-// A fault that's on no line of the scenario's text.
-fn added(at: Duration, fault: Fault) -> ScheduledFault {
-  ScheduledFault { at, fault, line_number: 0 }
-}
-
-// The fault may come before or after any other of the same millisecond.
-fn schedule(edit plan: Scenario, edit rng: random.Rng, scheduled: ScheduledFault) {
-  plan.faults.insert(rng.below(plan.faults.size + 1), scheduled)
-}
-
-const hostile = """
-  run 45s
-  heartbeat 250ms 1s 2s
-  timeout 500ms 3s 8s
-  hold 750ms 5s 5s
-  later-holds 1ms 750ms 2s 5s 12s
-  detection 0s 250ms 2s 9s
-  latency 1ms 250ms 1s
-  jitter 0s 0s 100ms 4s
-  loss 0% 0% 20% 60%
-  announcements 0 1 3 9
-  announcement-gap 100ms 1s
-  announcement-loss 0% 50%
-  """
 
 test "every event of a hostile run keeps the rules, and every failure is truly explained" (
   seed: u32,
 ) {
-  plan = random_scenario(seed, hostile)
-  _ = audit(plan, simulation.run(plan, seed, keeps_routine: true))
+  Run { plan, outcome } = play(random_scenario(seed, hostile), seed, keeps_routine: true)
+  _ = audit(plan, outcome)
 }
 
 test "the report of a hostile run says just what the ledger saw" (seed: u32) {
-  plan = random_scenario(seed, hostile)
-  check_report(plan, simulation.run(plan, seed, keeps_routine: true))
+  Run { plan, outcome } = play(random_scenario(seed, hostile), seed, keeps_routine: true)
+  check_report(plan, outcome)
 }
 
-const crowded = """
-  run 180ms
-  heartbeat 1ms 2ms 7ms
-  timeout 1ms 4ms 30ms
-  hold 2ms 5ms 20ms
-  later-holds 1ms 2ms 5ms 20ms 40ms
-  detection 0s 1ms 8ms
-  latency 1ms 2ms
-  jitter 0s 3ms 8ms
-  loss 0% 0% 20%
-  announcements 0 3 9
-  announcement-gap 1ms 3ms
-  announcement-loss 0% 50%
-  """
-
 // With a quarter second squeezed into a millisecond, messages often arrive together or out of turn.
+const crowded = Ranges {
+  tick: 1ms,
+  later_holds: "1ms 2ms 5ms 20ms 40ms",
+  settings: """
+    run 180ms
+    heartbeat 1ms 2ms 7ms
+    timeout 1ms 4ms 30ms
+    hold 2ms 5ms 20ms
+    detection 0s 1ms 8ms
+    latency 1ms 2ms
+    jitter 0s 3ms 8ms
+    loss 0% 0% 20%
+    announcements 0 3 9
+    announcement-gap 1ms 3ms
+    announcement-loss 0% 50%
+    """,
+}
+
 test "so does that of a crowded run, whose coordinator keeps restarting" (seed: u32) {
-  var plan = random_scenario(seed, crowded)
-  for edit scheduled in plan.faults { scheduled.at = scheduled.at / 250 }
-  for edit client in plan.clients {
-    client.interval = client.interval / 250
-    client.remember = client.remember / 250
-  }
+  var scenario = random_scenario(seed, crowded)
+  for number in 1..10 { scenario.add("at {17 * number}ms restart coordinator\n") }
 
-  for number in 1..10 { plan.faults.push(added(17ms * number, :restart_coordinator)) }
-
-  check_report(plan, simulation.run(plan, seed, keeps_routine: true))
+  Run { plan, outcome } = play(scenario, seed, keeps_routine: true)
+  check_report(plan, outcome)
 }
 
 // Random scenarios are too short for a thousand of anything. Between them, these runs take each
 // count in the outages that far.
 test "so does that of a run whose counts reach the thousands" {
   base = """
-    subnet x 10.0.0.0/24
-    host a x
-    host b x
-    address 10.0.0.1
     client c 10.0.0.1 every 5ms
     set run 12600ms
     set timeout 9s
@@ -173,8 +84,8 @@ test "so does that of a run whose counts reach the thousands" {
     "{slow_handover}\nset announcement-loss 100%",
     "set heartbeat 1ms\nset hold 20ms\nset loss 15%",  // All orders are lost or come too late.
   )
-  plan = parser.parse("{base}\n{trouble}")
-  check_report(plan, simulation.run(plan, 1, keeps_routine: true))
+  Run { plan, outcome } = play("{two_hosts}\n{base}\n{trouble}", keeps_routine: true)
+  check_report(plan, outcome)
 }
 
 // Without this, the scenarios could stop reaching a sentence and the tests above would still pass.
@@ -222,8 +133,7 @@ test "hostile runs reach every sentence of an outage" {
     "still remembers, is plugged in again",
   ]
   for seed in 0..1000 {
-    plan = random_scenario(seed, hostile)
-    outcome = simulation.run(plan, seed, keeps_routine: true)
+    Run { plan, outcome } = play(random_scenario(seed, hostile), seed, keeps_routine: true)
     check_report(plan, outcome)
     shown = outages.section(plan, outcome.clients)
     unseen.retain(phrase => not shown.contains(phrase))
@@ -234,19 +144,22 @@ test "hostile runs reach every sentence of an outage" {
 
 // The audit needs every event, but a student's run keeps only some.
 test "leaving out the routine events changes nothing else" (seed: u32) {
-  plan = random_scenario(seed, hostile)
-  full = simulation.run(plan, seed, keeps_routine: true)
+  scenario = random_scenario(seed, hostile)
+  full = play(scenario, seed, keeps_routine: true).outcome
   timeline = full.timeline.filter(record => not record.event.is_routine())
-  expect simulation.run(plan, seed) == simulation.Outcome { ..full, timeline }
+  expect play(scenario, seed).outcome == Outcome { ..full, timeline }
 }
 
-const workable = """
-  run 90s
-  later-holds 3s 5s 12s
-  latency 1ms 250ms
-  jitter 0s 500ms
-  announcement-loss 0% 100%
-  """
+const workable = Ranges {
+  tick: 250ms,
+  later_holds: "3s 5s 12s",
+  settings: """
+    run 90s
+    latency 1ms 250ms
+    jitter 0s 500ms
+    announcement-loss 0% 100%
+    """,
+}
 
 // Whether the scenario leaves the host running, connected, not draining, and plugged into the
 // address's subnet.
@@ -256,19 +169,17 @@ fn ends_eligible(ledger: Ledger, host: Int, id: Int) -> Bool {
 }
 
 test "once the faults stop, the spread is even and every client that can be is served" (seed: u32) {
-  var plan = random_scenario(seed, workable)
+  drawn = random_scenario(seed, workable)
 
   // A restart wipes what the coordinator has heard, which could hide that it had got stuck.
   is_spared = each(true, false)
-  if is_spared {
-    plan.faults.retain(
-      scheduled => scheduled.fault is not :crash_coordinator | :restart_coordinator
-    )
+  scenario = if is_spared {
+    drawn.lines().filter(line => not line.ends_with("coordinator")).join("\n")
   } else {
-    plan.faults.push(added(30s, :restart_coordinator))
+    "{drawn}at 30s restart coordinator"
   }
 
-  outcome = simulation.run(plan, seed, keeps_routine: true)
+  Run { plan, outcome } = play(scenario, seed, keeps_routine: true)
   ledger = audit(plan, outcome)
   expect outcome.timeline.all(record => record.at < 50s or record.event is not :decided(_))
 
