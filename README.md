@@ -1,75 +1,115 @@
 # Floating Address Takeover
 
-Simulates hosts that share floating addresses under a coordinator, to show why an address can move in
-seconds while some clients go on failing. It prints a timeline, explains each client's outages, and
-shows the final spread.
+This program is for students in a networking class. It shows why a service's address can move to another
+server in seconds, while some of its clients go on failing for much longer.
 
-    stet build
-    tmp/main examples/crash.txt
-    tmp/main examples/maintenance.txt --seed 7    # other messages are lost and delayed
-    tmp/main examples/partition.txt --messages    # every heartbeat, order and request
+A *floating address* is an IP address that any of several hosts can answer for, though only one does at a
+time. You describe some hosts, addresses and clients in a text file, called a *scenario*, and say what goes
+wrong and when. The program simulates that network, and prints a report that explains each client's
+outages. It sends nothing on a real network.
 
-In examples/crash.txt, a host crashes at 10s and its address is active again at 14s. But ben's
-announcements are lost, and carlo ignores his. Here is part of the report:
+## Your first scenario
+Save these lines as `first.txt`, in the project's folder. They describe two hosts, one floating address,
+and two clients that use it. After 5 seconds the network starts to lose the news that's meant for ben, and
+after 10 seconds a host crashes.
 
-    Clients at a glance
-             0s                                                   60.000s
-      ana    ..........xxxxx.............................................
-      ben    ..........xxxxx!!!!!!!!!!!!!!!!!!...........................
-      carlo  ..........xxxxx!!!!!!!!!!!!!!!!!!!!!!!!!!!!!!!..............
-      (. no outage   x no host has the address   ! the client remembers the wrong host)
+```text
+subnet campus 203.0.113.0/24
+host makati campus
+host pasig campus
+address 203.0.113.10
 
-      ben, using 203.0.113.10: 23 of 60 requests failed
-        For 23.000s from 10.000s, after makati crashed at 10.000s
-          10.000s   4 failed  makati is down, so the address can't move until makati confirms a release or its holding time ends at 14.000s
-          14.000s   1 failed  the address is assigned to pasig, which is waiting for orders to hold it
-          15.000s  18 failed  pasig has held it since 14.010s, but ben remembers makati: 3 announcements were lost
-          33.000s     served  ben's memory has expired, so it asks, and pasig answers
+client ana 203.0.113.10
+client ben 203.0.113.10
 
-The chart has another mark, `-`, for when a request would be served but the client hasn't tried again
-yet. A client that seldom sends a request can spend most of an outage that way.
+at 5s lose announcements to ben
+at 10s crash makati
+```
 
-When messages go missing, or no host can take the address, an outage says so:
+Then build the program and run it:
 
-    the address is assigned to makati, which is waiting for orders to hold it: 4 heartbeats were lost, 2 sets of orders were lost
-    the address is assigned to pasig, which is cut off from the coordinator
-    the coordinator finds no host for campus: makati is down, pasig is draining
+```sh
+stet build
+tmp/main first.txt
+```
 
-The counts run from when the address was assigned to that host, or from when the host last claimed it or
-had it renewed. `--messages` shows each loss. It has no line for orders that come too late, only for
-their sending.
+It prints this report:
 
-In examples/cable.txt, makati is unplugged from campus twice. Its heartbeats go on, so it looks healthy,
-and it goes on holding ana's address. But on campus it answers nobody, and its announcements are lost:
+```text
+Timeline
+   0.010s  coordinator  hears from makati, and counts it as healthy
+   0.010s  coordinator  hears from pasig, and counts it as healthy
+   0.010s  coordinator  gives 203.0.113.10 to makati (on campus, makati has 0, pasig has 0)
+   0.020s  makati       claims 203.0.113.10
+   5.000s  (network)    STARTS LOSING announcements to ben
+  10.000s  makati       CRASHES
+  10.000s  makati       no longer answers for 203.0.113.10
+  12.000s  coordinator  misses makati's heartbeats, and counts it as unhealthy
+  14.000s  coordinator  frees 203.0.113.10: makati's holding time is over
+  14.000s  coordinator  gives 203.0.113.10 to pasig (on campus, pasig has 0)
+  14.010s  pasig        claims 203.0.113.10
+  14.010s  (network)    loses pasig's announcement to ben
+  14.020s  ana          hears pasig's announcement, and forgets makati
+  15.010s  (network)    loses pasig's announcement to ben
+  16.010s  (network)    loses pasig's announcement to ben
 
-    Clients at a glance
-           0s                                                   60.000s
-      ana  ..........uuu............uuuuu..............................
-      ben  ............................................................
-      (. no outage   x no host has the address   ! the client remembers the wrong host)
-      (u the host that has the address is unplugged)
+Clients at a glance
+       0s                                                   60.000s
+  ana  ..........xxxxx.............................................
+  ben  ..........xxxxx!!!!!!!!!!!!!!!!!!...........................
+  (. no outage   x no host has the address   ! the client remembers the wrong host)
 
-      ana, using 203.0.113.10: 8 of 60 requests failed
-        For 3.000s from 10.000s, after makati was unplugged from campus at 10.000s
-          10.000s  3 failed  makati holds the address, but is unplugged from campus: makati hasn't noticed yet
-          13.000s    served  makati, which ana still remembers, is plugged in again
-        For 5.000s from 25.000s, after makati was unplugged from campus at 25.000s
-          25.000s  4 failed  makati holds the address, but is unplugged from campus: makati hasn't noticed yet
-          29.000s  1 failed  makati holds the address, but is unplugged from campus: makati has noticed, but the coordinator hasn't acted yet
-          30.000s    served  an announcement has pointed ana to pasig
+Outages
+  ana, using 203.0.113.10: 5 of 60 requests failed
+    For 5.000s from 10.000s, after makati crashed at 10.000s
+      10.000s  4 failed  makati is down, so the address can't move until makati confirms a release or its holding time ends at 14.000s
+      14.000s  1 failed  the address is assigned to pasig, which is waiting for orders to hold it
+      15.000s    served  an announcement has pointed ana to pasig
+  ben, using 203.0.113.10: 23 of 60 requests failed
+    For 23.000s from 10.000s, after makati crashed at 10.000s
+      10.000s   4 failed  makati is down, so the address can't move until makati confirms a release or its holding time ends at 14.000s
+      14.000s   1 failed  the address is assigned to pasig, which is waiting for orders to hold it
+      15.000s  18 failed  pasig has held it since 14.010s, but ben remembers makati: 3 announcements were lost
+      33.000s     served  ben's memory has expired, so it asks, and pasig answers
 
-The first time is shorter than the scenario's detection time of 4s, so nothing moves. The second time,
-makati notices and says so in its next heartbeat, which `--messages` shows. The coordinator asks for the
-campus address back, and leaves the library's alone, so ben never fails. Once makati has noticed that
-the cable is back, it gets its share of campus again.
+Final spread at 60.000s
+  campus 203.0.113.0/24
+    makati (crashed)  0
+    pasig             1  203.0.113.10
+```
 
-With no file, it reads standard input. It exits with 0 after a report, 1 for a mistake in the
-scenario, 2 for a wrong option or a file that it can't read, and 3 if it can't write the whole report.
+The timeline shows that the address is working again on pasig about four seconds after the crash. The chart
+and the outages show that ana recovers at her next request. But ben never hears of the move, so he goes on
+trying makati until 33s. To experiment, add `set hold 2s`, or put `remember 5s` at the end of ben's line.
 
-A fault after the end of the run never happens, though one at exactly the end does. After the report, each
-such fault gets a warning on standard error, in the scenario's order, and the exit code is still 0:
+## How an address moves
+There are three kinds of node, and they all read the same clock.
 
-    takeover: line 6: the run ends at 60.000s, so this never happens
+**A host** (src/host.stet) sends a *heartbeat* to the coordinator every second, to say that it's alive. The
+heartbeat also says whether the host is *draining*, which means that it wants to hand its addresses over,
+and which of its cables it has noticed to be unplugged.
+
+**The coordinator** (src/coordinator.stet) decides which host has each address. It answers a heartbeat with
+*orders*, which say "hold these addresses and no others, each until its end". An address's *end* is one
+*holding time* after the host sent its newest heartbeat, and the holding time is 5s unless you set it. So
+each heartbeat renews the host's addresses. If the host was already promised a later end for an address,
+and has been assigned it ever since, that end stands.
+
+A host holds just what its newest orders list. It *claims* an address that's new in them, and *releases* one
+that they leave out, which it confirms in a heartbeat. If no orders come, it drops each address by itself at
+that address's end. That's why a takeover takes seconds: the coordinator can't tell whether a silent host
+has crashed or is still answering, so it frees an address only when the release is confirmed or the end
+has come.
+
+The coordinator gives a free address to an *eligible* host with the fewest addresses on that subnet. A host
+is eligible if it reaches the subnet, is *healthy* (it has been heard from lately), and hasn't said that
+it's draining or unplugged from that subnet. If it has said so, the coordinator asks for those addresses
+back. It also asks for one when an eligible host has two more than another. When the coordinator starts, it
+waits a short while to hear from every host, so that the first doesn't get everything.
+
+**A client** (src/client.stet) asks who has its address, and remembers the answer, as an ARP cache does. It
+keeps using that host, even while its requests fail, until its memory expires or an *announcement* corrects
+it. A host sends a few announcements whenever it claims an address, but they can be lost.
 
 ## Writing a scenario
 Declare each thing before you use it. `#` starts a comment, and times look like `250ms`, `5s` or `2m`.
@@ -100,113 +140,140 @@ Declare each thing before you use it. `#` starts a comment, and times look like 
 | `announcements`, `announcement-gap` | 3, 1s | How many times a host announces a claim, and how far apart |
 | `announcement-loss` | 0% | The chance of losing each announcement to each client |
 
-To compare two holding times in one report, put a change between two crashes. After
-`at 25s set hold 2s`, the timeline has:
+A fault after the end of the run never happens, though one at exactly the end does. After the report, each
+such fault gets a warning on standard error, in the scenario's order, and the exit code is still 0:
 
-    25.000s  coordinator  IS SET to a holding time of 2.000s
+    takeover: line 6: the run ends at 60.000s, so this never happens
 
-- A shorter time counts at once: a host that has been silent for that long is unhealthy, and a
-  coordinator that has just started waits no longer than that for the hosts. But time that was already
-  promised for an address isn't taken back, since its host may go on answering until then. So that
-  address's takeover is only as quick as the new time once its old promise has run out.
+### Changing the holding time
+To compare two holding times in one report, put a line such as `at 25s set hold 2s` between two crashes.
+
+- A shorter time counts at once, so a host that has been silent for that long is unhealthy. But time that
+  was already promised for an address isn't taken back, since its host may go on answering until then. An
+  outage that waits for such a promise says so: `its holding time ends at 69.000s, as promised before the
+  holding time was shortened`.
 - An address that's assigned after the change gets the new time, so a host's addresses can have different
-  ends. `--messages` groups them by end, soonest first, and within a group as declared:
-  `orders makati to hold 203.0.113.11 until 3.000s; 203.0.113.10, 203.0.113.12 until 60.000s`.
-- An outage that waits for an old promise says so: `its holding time ends at 69.000s, as promised before
-  the holding time was shortened`.
-- A longer time counts for a host from the next new heartbeat that the coordinator hears from it. It
-  doesn't lengthen the wait of a coordinator that has already started.
+  ends.
+- A longer time counts for a host from the next new heartbeat that the coordinator hears from it.
 - Either can be set while the coordinator is down, and outlasts its restart. The timeout still applies.
 
-## The rules that the nodes follow
-- **The coordinator** (src/coordinator.stet) answers each heartbeat with orders: "hold these addresses,
-  each until its end". That end is the host's holding time from its newest heartbeat, or what the address
-  was already promised under this assignment, whichever is later. It frees an address when its holder
-  confirms a release or its holding time ends, and gives it to an eligible host with the fewest on that
-  subnet. A host is eligible if it's healthy, reaches the subnet, and hasn't said that it's draining or
-  unplugged from that subnet. If it has, the coordinator asks for those addresses back. It also asks for
-  one when an eligible host has two more than another.
-- **A host** (src/host.stet) holds just what its newest orders list, and drops each address by itself at
-  that address's end. It announces each address that it claims, and its heartbeats say which cables it
-  has noticed to be out.
-- **A client** (src/client.stet) asks who has its address, and then keeps using that host, even while
-  requests fail, until an announcement corrects it or its memory expires.
+## Running it
+The folder examples/ has four more scenarios, and each begins with what to look for.
 
-## What's proved, and what's tested
-The proofs are about the nodes' rules, for any number of hosts and addresses, given that their clocks
-agree. They don't cover the simulation that drives the nodes, or the report. Nor do they rule out a panic:
-indexes, sums and the simulation's own assumptions are checked as it runs.
+    tmp/main examples/crash.txt                   # two ways for a client to miss the news
+    tmp/main examples/maintenance.txt --seed 7    # a planned handover, on a network that loses messages
+    tmp/main examples/partition.txt --messages    # a host that's cut off from the coordinator
+    tmp/main examples/cable.txt                   # a host that looks healthy, but is unplugged
 
-### Proved
-Who holds an address:
-- No address is ever active on two hosts, however nodes crash, the holding time changes, and messages are
-  lost, delayed or reordered. An unplugged holder counts as one.
-- An address is active only on the host that the coordinator has assigned it to. That assignment lasts
-  until its holding time is over, unless the host confirms a release.
+`--seed` chooses which messages are lost or delayed, and the same seed always gives the same report.
+`--messages` adds every heartbeat, set of orders, announcement and request to the timeline.
 
-The holding time:
-- The time that counts for a host is the shortest since the coordinator heard its newest heartbeat. Orders
-  give each address that long from when the heartbeat was sent, or what that address was already promised,
-  whichever is later. So a renewal never takes time back.
-- No address is promised for longer than that holding time allows, unless that same address already was,
-  to the same host.
-- Setting a new time ends or shortens no assignment. An eligible host stays eligible if its newest
-  heartbeat is within the new time. The new time outlasts the coordinator's restart.
-- A host that the coordinator counts as unhealthy becomes healthy only through a heartbeat from it.
+With no file, the program reads standard input. It exits with 0 after a report, 1 for a mistake in the
+scenario, 2 for a wrong option or a file that it can't read, and 3 if it can't write the whole report.
 
-The coordinator's wait for the hosts, after it starts:
-- While it waits, it assigns nothing and asks for nothing back.
-- The wait is over once it has heard every host, or once the timeout or the shortest holding time since it
-  started has passed. Only a restart reopens it.
+## Reading a report
+The chart has a strip for each client, with these marks:
 
-Each time that the coordinator decides after that wait, going by the newest heartbeat that it has heard
-from each host since it started:
-- It gives every free address to an eligible host with the fewest assigned on that subnet. An address
-  stays free only if no host is eligible, and nothing else assigns one.
-- It gives no host an address that leaves it with two more on that subnet than another eligible host.
-- It gives no address to a host that says it's unplugged from that address's subnet. The host's cables
-  to other subnets make no difference.
-- It marks an address for release if its host says it's draining, or unplugged from that subnet.
-- If a subnet's eligible hosts differ by two or more addresses, it leaves at least one address there
-  marked. To even a subnet out, it marks only an address whose host has at least two more than an
-  eligible host.
-- It marks an address for no other reason, and a host's orders list all of its addresses that aren't marked.
+| Mark | Meaning |
+|-|-|
+| `.` | The client has no outage. |
+| `x` | No host has the address. |
+| `!` | The client remembers the wrong host. |
+| `u` | The host that has the address is unplugged. It goes on holding the address, but answers nobody on that subnet, and its announcements there are lost. |
+| `-` | A request would be served, but the client hasn't tried again yet. A client that seldom sends one can spend most of an outage this way. |
 
-Clients:
-- An announcement never replaces what a client knows with older news, and a newer one corrects any
-  client that remembers a host and isn't deaf. That goes by the time that the announcement carries.
+Each outage has a row for each reason that its requests failed. Here are some that the first scenario
+doesn't show:
+
+    the address is assigned to makati, which is waiting for orders to hold it: 4 heartbeats were lost, 2 sets of orders were lost
+    the address is assigned to pasig, which is cut off from the coordinator
+    the coordinator finds no host for campus: makati is down, pasig is draining
+    makati holds the address, but is unplugged from campus: makati hasn't noticed yet
+
+`--messages` shows each of the losses that such a row counts. For orders that come too late, it shows only
+their sending. It groups the addresses in a set of orders by their ends, soonest first, and within a group
+as they were declared:
+
+    orders makati to hold 203.0.113.11 until 3.000s; 203.0.113.10, 203.0.113.12 until 60.000s
+
+NOTES.md has the finer rules, such as what happens in a tie.
+
+## What's proved
+A proof covers every case, where a test covers only those that it tries. These proofs are about the rules
+that the nodes follow, for any number of hosts and addresses, given that their clocks agree. They don't
+cover the simulation that drives the nodes, or the report. Nor do they rule out that the program stops with
+an internal error, since indexes, sums and its own assumptions are checked as it runs.
+
+**No address is ever active on two hosts.** That holds however nodes crash, the holding time changes, and
+messages are lost, delayed or reordered. An unplugged holder counts as one. An address is active only on
+the host that the coordinator has assigned it to, and that assignment lasts until the address's end, unless
+the host confirms a release.
+
+**Addresses are spread fairly.** Each time that the coordinator decides after its wait, it goes by the
+newest heartbeat that it has heard from each host since it started, and does the following.
+- It gives every free address to an eligible host with the fewest on that subnet, and leaves no host that
+  gains one with two more than another eligible host. An address stays free only if no host is eligible,
+  and nothing else assigns one.
+- It marks an address to be asked back if its host says that it's draining, or unplugged from that subnet.
+  A cable to another subnet makes no difference.
+- If a subnet's eligible hosts differ by two or more, it leaves at least one address there marked. For
+  that, it picks only a host that has at least two more than an eligible host.
+- It marks an address for no other reason, and orders list all of a host's addresses that aren't marked.
+
+**A renewal never takes time back, and never promises too much.**
+- Orders give each address one holding time from the host's newest heartbeat, or what that host was
+  already promised for that address, whichever is later. Nothing promises more.
+- The holding time that counts for a host is the shortest since the coordinator heard that heartbeat.
+- Setting a new time ends or shortens no assignment, and outlasts a restart. An eligible host stays
+  eligible if its newest heartbeat is within the new time, and only a heartbeat makes an unhealthy host
+  healthy.
+
+**The coordinator's wait ends.** While it waits for the hosts, it assigns nothing and asks for nothing back.
+The wait is over once it has heard every host, or once the timeout or the shortest holding time since it
+started has passed. Only a restart reopens it.
+
+**An announcement never takes a client back to older news.** A newer one corrects any client that remembers
+a host and isn't deaf. Both go by the time that the announcement carries.
 
 The compiler also checks that reading a scenario and writing its report use no clock, file or random
 source other than the seed.
 
-### Only tested
-On examples, and on random scenarios that src/ledger.tests checks event by event:
-- The coordinator runs again after a restart, and answers heartbeats with orders. It acts as soon as its
-  wait is over or a host turns unhealthy.
-- Orders leave out the addresses that are marked for release. An address that's assigned afresh to the
-  same host keeps nothing of its earlier promise.
-- The timeline says truly when the coordinator counts a host as healthy or unhealthy, and why it asks for
-  an address.
-- A host notices its cables on time, and its heartbeats say just what it knows. While it's unplugged
-  from a subnet, it answers no client there, and its announcements there are lost.
-- A host does claim what its orders list, and holds each address until its end. A client sends its
-  requests to the host that it remembers, and forgets it on time.
-- The simulation gives the nodes the scenario's subnets, settings, faults and new holding times. It has
-  the coordinator decide whenever something is due, and sends its orders.
-- Once faults stop, the spread becomes even, and every client whose address is held is served again,
-  whether or not the coordinator was restarted.
-- An announcement carries the time at which it was sent, and messages are lost and delayed only as the
-  scenario allows.
-- Every failed request is in an outage, with a true reason, true counts and each host's true condition.
-  Each line of the outages, each column of the chart and the final spread are compared with what the
-  ledger saw.
+## What's only tested
+Most of the rest is tested on examples and on random scenarios. A separate, simple model of the rules
+(src/ledger.tests) checks each event of a random run.
 
-On random changes of the holding time, in runs with no other fault: hosts whose messages arrive well
-within each time lose no address.
+- **The nodes do act, and on time.** The coordinator answers heartbeats, runs again after a restart, and
+  acts as soon as its wait is over or a host turns unhealthy. Its orders leave out what it has marked, and
+  an address that's assigned afresh keeps nothing of an earlier promise. A host claims what its orders
+  list, holds each address until its end, notices its cables, and says just what it knows. A client uses
+  the host that it remembers, until it forgets.
+- **The simulation follows the scenario.** The nodes get its subnets, settings and faults, and the
+  coordinator decides whenever something is due. Messages are lost and delayed only as the scenario allows,
+  and an announcement carries the time at which it was sent. An unplugged host reaches no client on that
+  subnet. Each fault either happens or gets a warning.
+- **The network recovers.** Once the faults stop, the spread becomes even, and every client whose address
+  is held is served again. In runs with no other fault, a change of the holding time costs no address to a
+  host whose messages arrive well within both times.
+- **The report is true.** Every failed request is in an outage, with a true reason and true counts. The
+  outages, the chart and the final spread are compared with the model's. So is what the timeline says of
+  a host's health, and of why an address is asked back.
 
-On random faults around the end of the run: each either happens or gets a warning.
+Which addresses can float is tested on random subnets. A few things are tested on examples alone: the rest
+of reading a scenario, that a confirmed release frees its address at once, the timeline's wording, the
+report's layout, and that a seed repeats its report.
 
-On random subnets of every size and spelling: which of their addresses can float.
+## For the next programmer
+`stet prove` checks the proofs, and `stet test --scripts` runs the tests. Everything below is in src/.
 
-On examples alone: that a confirmed release frees the address at once, reading scenarios, the timeline's
-wording, the report's layout, and that a seed repeats its report.
+| Job | Files |
+|-|-|
+| Reading a scenario | parser, scenario |
+| The nodes and their messages | coordinator, host, client, protocol, cluster |
+| The terms and lemmas of the coordinator's claims | specs/, proofs/ |
+| Playing a run | simulation, agenda, history |
+| Explaining it | observer, facts, diagnosis, experience |
+| Writing the report | timeline, chart, outages, spread, wording |
+
+A module's tests are beside it, and main.tests has those of the command itself. The folder cases/ has whole
+runs by subject, with the reports that they expect in cases/reports/. audit.tests checks random scenarios
+against two models, ledger.tests and model_report.tests, which must share no rule with the program.

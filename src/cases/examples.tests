@@ -1,7 +1,8 @@
-// Each scenario in examples/ shows what its opening comment says.
-import server/scenarios { run_command }
+// Each scenario in examples/ shows what its opening comment says, and README.md's runs as shown.
+import server/scenarios { CommandResult, run_command }
 import ../main { with_tool }
 
+const readme: [u8] = embed "../../README.md"
 const crash_example: [u8] = embed "../../examples/crash.txt"
 const partition_example: [u8] = embed "../../examples/partition.txt"
 const maintenance_example: [u8] = embed "../../examples/maintenance.txt"
@@ -66,4 +67,13 @@ test "cable.txt" with scenarios {
     "ben, using 198.51.100.20: 0 of 60 requests failed\n",
     "makati  1  198.51.100.20\n",
   ])
+}
+
+test "README.md's first scenario prints just the report that it shows" with scenarios {
+  text = readme.utf8_lossy()
+  [_, scenario, report] = text.split_text("```text\n").map(block => block.cut_text("```").0)
+    else panic("README.md has one block for the scenario, and one for its report")
+  with_tool(() => {
+    expect run_command("", input: scenario) == CommandResult { stdout: report }
+  })
 }
