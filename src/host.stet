@@ -62,9 +62,14 @@ fn without(addresses: [AddressId], excluded: [AddressId]) -> List<AddressId> {
 
 // Returns the addresses whose holding time has run out, once.
 pub fn Host.expire(edit self, now: Time) -> List<AddressId> {
-  expired = @orders.holdings.filter(holding => not holding.is_live(now))
+  expired = @orders.holdings.filter_map(holding => if holding.is_live(now) {
+    none
+  } else {
+    holding.address
+  })
+
   if not expired.is_empty() { @orders.holdings.retain(holding => holding.is_live(now)) }
-  expired.map(holding => holding.address)
+  expired
 }
 
 pub fn Host.crash(edit self) {
